@@ -1,0 +1,81 @@
+// Points, directions and poses on flat ground. Lengths are in meters, x runs east and y runs north.
+import vectors { Vec2, vec2 }
+
+pub type Point = Vec2<F64>
+
+pub fn point(x: F64, y: F64) -> Point { vec2(x, y) }
+
+// A direction. It keeps a length of 1 however often it's turned, so that a unit that's laid along
+// it neither grows nor shrinks.
+pub type Heading { pub readonly x: F64, pub readonly y: F64 }
+  claim @x.abs() <= 1.001 and @y.abs() <= 1.001 and (@x * @x + @y * @y - 1.0).abs() <= 1e-14
+
+pub fn Heading.east() -> Heading { Heading { x: 1.0, y: 0.0 } }
+
+// Returns none if the vector is too short to have a direction.
+pub fn Heading.of(vector: Point) -> Heading? {
+  require vector.x.abs() <= 1e9, vector.y.abs() <= 1e9
+
+  length = (vector.x * vector.x + vector.y * vector.y).sqrt()
+  if length < 1e-6 { return none }
+  Heading { x: vector.x / length, y: vector.y / length }
+}
+
+pub fn Heading.vector(self) -> Point { point(@x, @y) }
+
+// Turns left, or right if `chord` is negative, so that the heading's tip moves by `chord`. For a
+// small turn, that's close to the angle in radians. Unlike an angle, it needs no sine or cosine,
+// which proofs can't follow.
+pub fn Heading.turned(self, chord: F64) -> Heading {
+  require chord.abs() <= 0.5
+  claim @squared_chord_to(result) <= chord * chord + 1e-12
+
+  cosine = 1.0 - chord * chord / 2.0
+  sine = chord * (1.0 - chord * chord / 4.0).sqrt()
+  x = @x * cosine - @y * sine
+  y = @x * sine + @y * cosine
+  length = (x * x + y * y).sqrt()
+  prove (length - 1.0).abs() <= 1e-13
+  Heading { x: x / length, y: y / length }
+}
+
+pub spec fn Heading.squared_chord_to(self, other: Heading) -> F64 {
+  (other.x - @x) * (other.x - @x) + (other.y - @y) * (other.y - @y)
+}
+
+// The angle of the shorter turn to `other`, in radians. Left is positive.
+pub fn Heading.angle_to(self, other: Heading) -> F64 {
+  @vector().cross(other.vector()).atan2(@vector().dot(other.vector()))
+}
+
+// A place and a direction. Its own frame has x pointing ahead and y to the left. The range is a
+// thousand times a plan's, and keeps rounding errors far below a micrometer.
+pub data Pose { at: Point, heading: Heading } where at.x.abs() <= 1e7, at.y.abs() <= 1e7
+
+// The point that's `distance` ahead, or behind if that's negative.
+pub fn Pose.ahead(self, distance: F64) -> Point {
+  point(@at.x + @heading.x * distance, @at.y + @heading.y * distance)
+}
+
+pub fn Pose.to_ground(self, local: Point) -> Point { @at + local.rotate(@heading.vector()) }
+
+pub fn Pose.to_local(self, ground: Point) -> Point {
+  offset = ground - @at
+  point(
+    offset.x * @heading.x + offset.y * @heading.y,
+    offset.y * @heading.x - offset.x * @heading.y,
+  )
+}
+
+test "a pose's frame has x ahead and y to the left" {
+  north = Heading.of(point(0.0, 5.0)) else panic("it's long enough")
+  pose = Pose { at: point(10.0, 20.0), heading: north }
+  expect pose.ahead(2.0) == point(10.0, 22.0)
+  expect pose.to_ground(point(2.0, 1.0)) == point(9.0, 22.0)
+  expect pose.to_local(point(9.0, 22.0)) == point(2.0, 1.0)
+}
+
+test "a positive chord turns left" {
+  angle = Heading.east().angle_to(Heading.east().turned(0.5))
+  expect angle.is_near(2.0 * F64(0.25).asin(), 1e-12)
+}

@@ -1,0 +1,124 @@
+// How a train moves. The leader is steered, and each other unit is dragged behind the last.
+import ./geometry { Heading, Point, Pose, point }
+import ./train { Train, TurnRadius, Unit }
+
+// How far the leader's axle moves in one step, in meters.
+pub const step_length = 0.1
+
+// The pose of each unit's axle at each step. Step 0 is the start. Only this module can make a Run,
+// so its claims hold whoever does the steering.
+pub type Run { pub readonly train: Train, pub readonly steps: List<List<Pose>> }
+  claim @steps.size >= 1
+  claim every poses in @steps { is_hitched(@train.units, poses) }
+  claim every i in 1..@steps.size {
+    is_within_limit(@steps[i - 1][0], @steps[i][0], @train.turn_radius)
+  }
+
+// Each unit's towing eye is on the pin of the unit ahead, to a micrometer.
+spec fn is_hitched(units: [Unit], poses: [Pose]) -> Bool {
+  poses.size == units.size and every i in 1..units.size {
+    is_same_spot(poses[i].ahead(units[i].eye()), poses[i - 1].ahead(units[i - 1].pin()))
+  }
+}
+
+spec fn is_same_spot(a: Point, b: Point) -> Bool {
+  (a.x - b.x).abs() <= 5e-7 and (a.y - b.y).abs() <= 5e-7
+}
+
+// On a circle, a step moves the heading's tip by the step's length over the radius. The leader has
+// to go a whole step, or it could turn on the spot.
+spec fn is_within_limit(before: Pose, after: Pose, radius: F64) -> Bool {
+  before.heading.squared_chord_to(after.heading)
+      <= (step_length / radius) * (step_length / radius) + 1e-11
+    and is_one_step(before.at, after.at)
+}
+
+spec fn is_one_step(from: Point, to: Point) -> Bool {
+  ((to - from).length_squared() - step_length * step_length).abs() <= 1e-7
+}
+
+// Lines the train up straight behind its leader.
+pub fn Run.start(take train: Train, leader: Pose) -> Run {
+  var poses: List<Pose> = [leader]
+  for i in 1..train.units.size {
+    invariant is_hitched(train.units[..i], poses)
+
+    pin = poses[i - 1].ahead(train.units[i - 1].pin())
+    poses.push(hang(pin, leader.heading, train.units[i].eye()))
+  }
+
+  Run { train, steps: [poses] }
+}
+
+pub fn Run.latest(self) -> [Pose] { @steps[@steps.size - 1] }
+
+pub fn Run.advance(edit self, curvature: F64) {
+  @steps.push(next_poses(@train, @latest(), curvature))
+}
+
+// Takes one step. A positive curvature turns left, and asking for more than the leader can do gives
+// full lock.
+pub fn next_poses(train: Train, poses: [Pose], curvature: F64) -> List<Pose> {
+  require poses.size == train.units.size, curvature.is_finite()
+  claim is_hitched(train.units, result)
+  claim is_within_limit(poses[0], result[0], train.turn_radius)
+
+  var moved: List<Pose> = [steer(poses[0], curvature, train.turn_radius)]
+  for i in 1..train.units.size {
+    invariant is_hitched(train.units[..i], moved)
+    invariant is_within_limit(poses[0], moved[0], train.turn_radius)
+
+    pin = moved[i - 1].ahead(train.units[i - 1].pin())
+    eye = train.units[i].eye()
+    moved.push(hang(pin, dragged_heading(poses[i], eye, pin), eye))
+  }
+
+  moved
+}
+
+// A step is the chord of an arc, so it runs midway between the old heading and the new one.
+fn steer(pose: Pose, curvature: F64, radius: TurnRadius) -> Pose {
+  require curvature.is_finite()
+  claim is_within_limit(pose, result, radius)
+
+  full_lock = step_length / radius
+  heading = pose.heading.turned((curvature * step_length).clamp(-full_lock, full_lock))
+  midway = Heading.of(pose.heading.vector() + heading.vector())
+    else panic("one step turns less than 30 degrees")
+  Pose { at: one_step_ahead(Pose { at: pose.at, heading: midway }), heading }
+}
+
+fn one_step_ahead(pose: Pose) -> Point {
+  claim is_one_step(pose.at, result)
+
+  to = pose.ahead(step_length)
+  prove (to.x - pose.at.x - pose.heading.x * step_length).abs() <= 1e-8
+  prove (to.y - pose.at.y - pose.heading.y * step_length).abs() <= 1e-8
+  proof is_step_long(to.x - pose.at.x, to.y - pose.at.y, pose.heading)
+  to
+}
+
+proof fn is_step_long(x: F64, y: F64, heading: Heading) {
+  require x.abs() <= 1.0, y.abs() <= 1.0
+  require (x - heading.x * step_length).abs() <= 1e-8, (y - heading.y * step_length).abs() <= 1e-8
+  claim (x * x + y * y - step_length * step_length).abs() <= 1e-7
+}
+
+// The heading of a trailer whose eye has been pulled to `pin`. Its axle has to roll midway between
+// its old heading and its new one, which makes the new one the old one's mirror image. Simply
+// aiming the trailer at the pin would put it several centimeters off in a tight bend.
+fn dragged_heading(pose: Pose, eye: F64, pin: Point) -> Heading {
+  // There's no mirror if the trailer was pushed straight back by twice its reach, and then no turn.
+  mirror = Heading.of(pin - pose.ahead(-eye)) else return pose.heading
+  before = pose.heading.vector()
+  Heading.of(mirror.vector() * (2.0 * before.dot(mirror.vector())) - before)
+    else panic("a mirror keeps lengths")
+}
+
+// Places a trailer by its eye, so that no error can build up in the hitch.
+fn hang(pin: Point, heading: Heading, eye: F64) -> Pose {
+  require pin.x.abs() <= 2e7, pin.y.abs() <= 2e7, eye.abs() <= 200.0
+  claim is_same_spot(result.ahead(eye), pin)
+
+  Pose { at: point(pin.x - heading.x * eye, pin.y - heading.y * eye), heading }
+}

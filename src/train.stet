@@ -1,0 +1,29 @@
+// The leader and its trailers, measured as a planner would with a tape.
+
+// These ranges run from a toy cart to well past the longest road train. They're what keeps a unit
+// larger than a step, and rounding errors small enough to prove.
+pub type Extent = F64 where 0.2 <= it <= 100.0, "must be from 0.2 to 100 meters"
+pub type Offset = F64 where -100.0 <= it <= 100.0, "must be from -100 to 100 meters"
+pub type TurnRadius = F64 where 0.2 <= it <= 10_000.0, "must be from 0.2 to 10,000 meters"
+
+// A rectangle that rolls on one axle and never slides sideways.
+pub data Unit {
+  name: Text,
+  length: Extent,
+  width: Extent,
+  axle: Offset,           // how far the axle is behind the front
+  drawbar: Offset = 0.0,  // how far the towing eye is ahead of the front
+  hitch: Offset = 0.0,    // how far the pin that tows the next unit is behind the rear
+} where 0.0 <= axle <= length, "its axle must be between its front and its rear"
+
+// These four say how far a part is ahead of the axle, which is the origin of a unit's frame.
+pub fn Unit.front(self) -> F64 { @axle }
+pub fn Unit.rear(self) -> F64 { @axle - @length }
+pub fn Unit.eye(self) -> F64 { @axle + @drawbar }
+pub fn Unit.pin(self) -> F64 { @axle - @length - @hitch }
+
+// The leader is the first unit. Its turn radius is that of the path of the middle of its axle.
+pub data Train { units: List<Unit>, turn_radius: TurnRadius }
+  where units.size >= 1, every i in 1..units.size { units[i].eye() >= 0.1 }
+
+pub fn Train.max_curvature(self) -> F64 { 1.0 / @turn_radius }
