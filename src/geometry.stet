@@ -67,6 +67,39 @@ pub fn Pose.to_local(self, ground: Point) -> Point {
   )
 }
 
+pub data Segment { from: Point, to: Point }
+
+// The segments that join these points in order.
+pub fn segments(points: [Point]) -> List<Segment> {
+  var joined = List<Segment>()
+  for i in 1..points.size { joined.push(Segment { from: points[i - 1], to: points[i] }) }
+  joined
+}
+
+pub fn Segment.vector(self) -> Point { @to - @from }
+
+pub fn Segment.nearest_to(self, target: Point) -> Point {
+  along = (target - @from).dot(@vector())
+  if along <= 0.0 { return @from }
+  if along >= @vector().length_squared() { return @to }
+  @from + @vector() * (along / @vector().length_squared())
+}
+
+pub fn Segment.distance_to(self, target: Point) -> F64 { (target - @nearest_to(target)).length() }
+
+// How far the target is to the left of the segment's line. It's negative on the right.
+pub fn Segment.offset_of(self, target: Point) -> F64 {
+  @vector().normalize_or_zero().cross(target - @from)
+}
+
+test "a segment's nearest point may be one of its ends" {
+  segment = Segment { from: point(0.0, 0.0), to: point(4.0, 0.0) }
+  expect segment.nearest_to(point(1.0, 2.0)) == point(1.0, 0.0)
+  expect segment.distance_to(point(7.0, 4.0)) == 5.0
+  expect segment.distance_to(point(-3.0, -4.0)) == 5.0
+  expect segment.offset_of(point(7.0, -4.0)) == -4.0
+}
+
 test "a pose's frame has x ahead and y to the left" {
   north = Heading.of(point(0.0, 5.0)) else panic("it's long enough")
   pose = Pose { at: point(10.0, 20.0), heading: north }

@@ -1,0 +1,45 @@
+import ./geometry { point }
+import ./samples { line, turn_round_a_fence }
+
+test "the road carries straight on from a square gate at each end" {
+  road = Road.new(line([(2, 3), (10, 3)]), line([(0, -1), (13, -1)]), 5.0)
+  expect road.left == line([(-5, 3), (2, 3), (10, 3), (18, 3)])
+  expect road.right == line([(-5, -1), (0, -1), (13, -1), (18, -1)])
+  expect road.entry.middle.at == point(0.0, 1.0) and road.entry.width == 4.0
+  expect road.exit.middle.at == point(13.0, 1.0) and road.exit.width == 4.0
+}
+
+test "a hairpin contains its lanes, but not its island or the ground outside" {
+  inside = line([(0, 0), (20, 0), (20, 4), (0, 4)])
+  road = Road.new(inside, line([(0, -5), (25, -5), (25, 9), (0, 9)]), 10.0)
+  for x in -15..30 {
+    for y in -8..12 {
+      is_in_yard = -10 <= x < 25 and -5 <= y < 9
+      is_in_island = x < 20 and 0 <= y < 4
+      expect road.contains(point(F64(x) + 0.5, F64(y) + 0.5)) == (is_in_yard and not is_in_island)
+    }
+  }
+
+  // These are level with corners, which a ray mustn't count twice.
+  expect road.contains(point(22.0, 4.0)) and not road.contains(point(-12.0, 4.0))
+}
+
+test "an edge may run out and back along one fence" {
+  road = turn_round_a_fence(6)
+  expect road.contains(point(10.0, -0.1)) and road.contains(point(10.0, 0.1))
+}
+
+test "edges that make no road are refused" {
+  north = line([(0, 3), (10, 3)])
+  south = line([(0, 0), (10, 0)])
+  expect Road.new(south, north, 5.0) fails BadRoad.wrong_way_round
+  expect Road.new(north, south.reversed(), 5.0) fails BadRoad.wrong_way_round
+  expect Road.new(line([(0, 3), (10, -3)]), south, 5.0) fails BadRoad.crosses(point(5.0, 0.0))
+}
+
+test "a road that would run into itself past its exit is refused" {
+  inside = line([(0, 0), (20, 0), (20, 20), (10, 20), (10, 8)])
+  outside = line([(0, -4), (24, -4), (24, 24), (6, 24), (6, 8)])
+  expect Road.new(inside, outside, 7.0).exit.middle.at == point(8.0, 8.0)
+  expect Road.new(inside, outside, 9.0) fails BadRoad.crosses_past_an_end(_)
+}

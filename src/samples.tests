@@ -1,0 +1,17 @@
+// Roads and trains that several modules' tests share.
+import ./geometry { Point, point }
+import ./road { Road }
+
+pub fn line(pairs: [(Int, Int)]) -> List<Point> { pairs.map(((x, y)) => point(F64(x), F64(y))) }
+
+// Runs east along y = 0 from x = 0 to x = 20.
+pub fn straight_road(width: F64) -> Road {
+  half = width / 2.0
+  Road.new([point(0.0, half), point(20.0, half)], [point(0.0, -half), point(20.0, -half)], 20.0)
+}
+
+// Runs east below a fence on y = 0, and turns left round the fence's end at x = 20.
+pub fn turn_round_a_fence(width: Int) -> Road {
+  outside = line([(0, -width), (20 + width, -width), (20 + width, width), (0, width)])
+  Road.new(line([(0, 0), (20, 0), (0, 0)]), outside, 20.0)
+}
