@@ -1,8 +1,4 @@
-fn tractor_and_wagons() -> Train {
-  tractor = Unit { name: "tractor", length: 4.0, width: 2.0, axle: 3.0, hitch: 0.5 }
-  wagon = Unit { name: "wagon", length: 4.0, width: 2.0, axle: 2.0, drawbar: 1.0 }
-  Train { units: [tractor, wagon, wagon], turn_radius: 5.0 }
-}
+import ./samples { tractor_and_wagons }
 
 fn start() -> Run {
   Run.start(tractor_and_wagons(), Pose { at: point(0.0, 0.0), heading: Heading.east() })

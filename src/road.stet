@@ -16,6 +16,7 @@ pub type Road {
   pub readonly right: List<Point>,
   pub readonly entry: Gate,
   pub readonly exit: Gate,
+  pub readonly run_out: F64,
 }
 
 pub type BadRoad = wrong_way_round | crosses(Point) | crosses_past_an_end(Point)
@@ -32,6 +33,7 @@ pub fn Road.new(left: [Point], right: [Point], run_out: F64) -> Road {
     right: [entry.post(:right, -run_out)] + right + [exit.post(:right, run_out)],
     entry,
     exit,
+    run_out,
   }
 
   if find_crossing(segments(road.outline())) is some(at) { fail BadRoad.crosses_past_an_end(at) }
@@ -61,6 +63,13 @@ pub fn Road.contains(self, target: Point) -> Bool {
   if is_east_of(@left[0], @right[0], target) { crossings += 1 }
   if is_east_of(@left[@left.size - 1], @right[@right.size - 1], target) { crossings += 1 }
   crossings % 2 == 1
+}
+
+// Whether the target is on the straight that follows the exit. Being beyond the exit's line isn't
+// enough, since in a hairpin the start is beyond it too.
+pub fn Road.is_past_exit(self, target: Point) -> Bool {
+  local = @exit.middle.to_local(target)
+  0.0 <= local.x <= @run_out and local.y.abs() <= @exit.width / 2.0
 }
 
 // Whether a ray that runs east from the target crosses the segment from `a` to `b`.

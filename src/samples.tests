@@ -1,6 +1,7 @@
 // Roads and trains that several modules' tests share.
 import ./geometry { Point, point }
 import ./road { Road }
+import ./train { Train, Unit }
 
 pub fn line(pairs: [(Int, Int)]) -> List<Point> { pairs.map(((x, y)) => point(F64(x), F64(y))) }
 
@@ -14,4 +15,10 @@ pub fn straight_road(width: F64) -> Road {
 pub fn turn_round_a_fence(width: Int) -> Road {
   outside = line([(0, -width), (20 + width, -width), (20 + width, width), (0, width)])
   Road.new(line([(0, 0), (20, 0), (0, 0)]), outside, 20.0)
+}
+
+pub fn tractor_and_wagons() -> Train {
+  tractor = Unit { name: "tractor", length: 4.0, width: 2.0, axle: 3.0, hitch: 0.5 }
+  wagon = Unit { name: "wagon", length: 4.0, width: 2.0, axle: 2.0, drawbar: 1.0 }
+  Train { units: [tractor, wagon, wagon], turn_radius: 5.0 }
 }

@@ -6,14 +6,17 @@ pub type Extent = F64 where 0.2 <= it <= 100.0, "must be from 0.2 to 100 meters"
 pub type Offset = F64 where -100.0 <= it <= 100.0, "must be from -100 to 100 meters"
 pub type TurnRadius = F64 where 0.2 <= it <= 10_000.0, "must be from 0.2 to 10,000 meters"
 
+pub type Degrees = F64 where 0.0 < it <= 180.0, "must be over 0 and at most 180 degrees"
+
 // A rectangle that rolls on one axle and never slides sideways.
 pub data Unit {
   name: Text,
   length: Extent,
   width: Extent,
-  axle: Offset,           // how far the axle is behind the front
-  drawbar: Offset = 0.0,  // how far the towing eye is ahead of the front
-  hitch: Offset = 0.0,    // how far the pin that tows the next unit is behind the rear
+  axle: Offset,              // how far the axle is behind the front
+  drawbar: Offset = 0.0,     // how far the towing eye is ahead of the front
+  hitch: Offset = 0.0,       // how far the pin that tows the next unit is behind the rear
+  max_fold: Degrees = 90.0,  // how far it can turn against the unit ahead before it jackknifes
 } where 0.0 <= axle <= length, "its axle must be between its front and its rear"
 
 // These four say how far a part is ahead of the axle, which is the origin of a unit's frame.

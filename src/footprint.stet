@@ -1,0 +1,132 @@
+// The ground that a unit covers, and whether that's on the road.
+import ./geometry { Heading, Point, Pose, point }
+import ./road { Road }
+import ./train { Unit }
+
+// A gap has to be wider than this to count, so that rounding can't hide a touch.
+const least_gap = 1e-5
+
+// A rectangle. It runs from `rear` to `front` along its pose's heading.
+pub data Footprint { pose: Pose, rear: F64, front: F64, half_width: F64 }
+  where -300.0 <= rear <= front <= 300.0, 0.0 <= half_width <= 50.0
+
+pub fn body(unit: Unit, pose: Pose) -> Footprint {
+  Footprint { pose, rear: unit.rear(), front: unit.front(), half_width: unit.width / 2.0 }
+}
+
+// The unit's center line, with the drawbar and the hitch that may stick out past its body.
+pub fn spine(unit: Unit, pose: Pose) -> Footprint {
+  rear = min(unit.rear(), unit.pin())
+  Footprint { pose, rear, front: max(unit.front(), unit.eye()), half_width: 0.0 }
+}
+
+pub fn Footprint.center(self) -> Point { @pose.ahead((@rear + @front) / 2.0) }
+
+// Counterclockwise from the front left, in the pose's frame.
+pub fn Footprint.local_corners(self) -> [Point; 4] {
+  [
+    point(@front, @half_width),
+    point(@rear, @half_width),
+    point(@rear, -@half_width),
+    point(@front, -@half_width),
+  ]
+}
+
+pub fn Footprint.corners(self) -> List<Point> {
+  @local_corners().map(corner => @pose.to_ground(corner))
+}
+
+// Its center is on the road, and no point of either edge is on or under it.
+pub spec fn Footprint.is_inside(self, road: Road) -> Bool {
+  road.contains(@center()) and @is_clear_of(road.left) and @is_clear_of(road.right)
+}
+
+pub spec fn Footprint.is_clear_of(self, edge: [Point]) -> Bool {
+  every i in 1..edge.size {
+    @covers_none(@pose.to_local(edge[i - 1]), @pose.to_local(edge[i]))
+  }
+}
+
+// It covers no point between `a` and `b`, which are in its pose's frame.
+pub spec fn Footprint.covers_none(self, a: Point, b: Point) -> Bool {
+  every t: F64 {
+    if 0.0 <= t <= 1.0 { not @covers(a.x + (b.x - a.x) * t, a.y + (b.y - a.y) * t) }
+  }
+}
+
+pub spec fn Footprint.covers(self, x: F64, y: F64) -> Bool {
+  @rear <= x <= @front and -@half_width <= y <= @half_width
+}
+
+pub fn Footprint.touches(self, edge: [Point]) -> Bool {
+  claim result or @is_clear_of(edge)
+
+  for i in 1..edge.size {
+    if not @misses(@pose.to_local(edge[i - 1]), @pose.to_local(edge[i])) { return true }
+  }
+
+  false
+}
+
+// A rectangle and a segment are apart only if a line that's parallel to one of their sides runs
+// between them. `a` and `b` are in the pose's frame.
+fn Footprint.misses(self, a: Point, b: Point) -> Bool {
+  require a.x.abs() <= 1e8, a.y.abs() <= 1e8, b.x.abs() <= 1e8, b.y.abs() <= 1e8
+  claim if result { @covers_none(a, b) }
+
+  @is_parted(a, b, point(1.0, 0.0))
+    or @is_parted(a, b, point(0.0, 1.0))
+    or Heading.of((b - a).perpendicular()) is some(normal) and @is_parted(a, b, normal.vector())
+}
+
+fn Footprint.is_parted(self, a: Point, b: Point, axis: Point) -> Bool {
+  require a.x.abs() <= 1e8, a.y.abs() <= 1e8, b.x.abs() <= 1e8, b.y.abs() <= 1e8
+  require axis.x.abs() <= 1.001, axis.y.abs() <= 1.001
+  claim if result { @covers_none(a, b) }
+
+  @is_beyond(a, b, axis) or @is_beyond(a, b, -axis)
+}
+
+fn Footprint.is_beyond(self, a: Point, b: Point, axis: Point) -> Bool {
+  require a.x.abs() <= 1e8, a.y.abs() <= 1e8, b.x.abs() <= 1e8, b.y.abs() <= 1e8
+  require axis.x.abs() <= 1.001, axis.y.abs() <= 1.001
+  claim if result { @covers_none(a, b) }
+
+  extent = @extent_along(axis)
+  if not (a.dot(axis) > extent + least_gap and b.dot(axis) > extent + least_gap) { return false }
+  prove every t: F64 {
+    if 0.0 <= t <= 1.0 { not @covers(a.x + (b.x - a.x) * t, a.y + (b.y - a.y) * t) }
+  } by {
+    if 0.0 <= t <= 1.0 {
+      stays_beyond(a, b, axis, extent, t)
+      stays_within(self, axis, a.x + (b.x - a.x) * t, a.y + (b.y - a.y) * t)
+    }
+  }
+
+  true
+}
+
+// If both ends of a segment are beyond a line, so is every point between them.
+proof fn stays_beyond(a: Point, b: Point, axis: Point, extent: F64, t: F64) {
+  require a.x.abs() <= 1e8, a.y.abs() <= 1e8, b.x.abs() <= 1e8, b.y.abs() <= 1e8
+  require axis.x.abs() <= 1.001, axis.y.abs() <= 1.001, extent.abs() <= 400.0, 0.0 <= t <= 1.0
+  require a.dot(axis) > extent + least_gap, b.dot(axis) > extent + least_gap
+  claim (a.x + (b.x - a.x) * t) * axis.x + (a.y + (b.y - a.y) * t) * axis.y > extent + 1e-9
+}
+
+// No point of a footprint is beyond its extent.
+proof fn stays_within(footprint: Footprint, axis: Point, x: F64, y: F64) {
+  require axis.x.abs() <= 1.001, axis.y.abs() <= 1.001
+  claim if footprint.covers(x, y) {
+    x * axis.x + y * axis.y <= footprint.extent_along(axis) + 1e-9
+  }
+}
+
+// How far beyond the rectangle the segment begins, in the direction of `axis`.
+pub fn Footprint.gap_along(self, axis: Point, a: Point, b: Point) -> F64 {
+  min(a.dot(axis), b.dot(axis)) - @extent_along(axis)
+}
+
+fn Footprint.extent_along(self, axis: Point) -> F64 {
+  max(@front * axis.x, @rear * axis.x) + @half_width * axis.y.abs()
+}
