@@ -1,5 +1,6 @@
 // Roads and trains that several modules' tests share.
-import ./geometry { Point, point }
+import ./geometry { Heading, Point, Pose, point }
+import ./motion { Run }
 import ./road { Road }
 import ./train { Train, Unit }
 
@@ -21,4 +22,11 @@ pub fn tractor_and_wagons() -> Train {
   tractor = Unit { name: "tractor", length: 4.0, width: 2.0, axle: 3.0, hitch: 0.5 }
   wagon = Unit { name: "wagon", length: 4.0, width: 2.0, axle: 2.0, drawbar: 1.0 }
   Train { units: [tractor, wagon, wagon], turn_radius: 5.0 }
+}
+
+// Starts with the leader's axle at (x, y), facing east, and holds one curvature.
+pub fn steady_run(train: Train, x: F64, y: F64, curvature: F64, steps: Int) -> Run {
+  var run = Run.start(train, Pose { at: point(x, y), heading: Heading.east() })
+  for _ in 0..steps { run.advance(curvature) }
+  run
 }

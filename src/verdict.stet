@@ -1,0 +1,107 @@
+// Decides whether a run is clear. It trusts nothing about how the line was chosen.
+import ./footprint { body, spine }
+import ./geometry { Point, Pose }
+import ./motion { Run }
+import ./road { Road, Side }
+import ./train { Unit }
+
+pub type Fault = crosses(Side) | is_off_road | jackknifes | stops_short
+
+// `unit` counts from 0, which is the leader.
+pub data Offense { step: Int, unit: Int, fault: Fault }
+
+pub type Verdict = clear | not_clear(Offense)
+
+pub fn judge(run: Run, road: Road) -> Verdict {
+  claim if result is :clear { stays_inside(run, road) and gets_through(run, road) }
+
+  // It's clear unless something offends, and otherwise nothing offends before what's named.
+  claim match result {
+    :clear => is_faultless_before(run, road, run.steps.size, 0)
+    :not_clear(first) => 0 <= first.step < run.steps.size
+      and 0 <= first.unit < run.train.units.size
+      and fault_at(run, road, first.step, first.unit) == first.fault
+      and is_faultless_before(run, road, first.step, first.unit)
+  }
+
+  for step in 0..run.steps.size {
+    invariant is_faultless_before(run, road, step, 0)
+    invariant if step == run.steps.size { gets_through(run, road) }
+
+    for unit in 0..run.train.units.size {
+      invariant is_faultless_before(run, road, step, unit)
+      invariant if step == run.steps.size - 1 {
+        every done in 0..unit { has_left(run.train.units[done], run.steps[step][done], road) }
+      }
+
+      if fault_at(run, road, step, unit) is some(fault) {
+        return :not_clear(Offense { step, unit, fault })
+      }
+    }
+  }
+
+  :clear
+}
+
+pub spec fn stays_inside(run: Run, road: Road) -> Bool {
+  every step in 0..run.steps.size {
+    every unit in 0..run.train.units.size {
+      is_inside(run.train.units[unit], run.steps[step][unit], road)
+    }
+  }
+}
+
+spec fn is_inside(unit: Unit, pose: Pose, road: Road) -> Bool {
+  body(unit, pose).is_inside(road)
+    and spine(unit, pose).is_clear_of(road.left)
+    and spine(unit, pose).is_clear_of(road.right)
+}
+
+pub spec fn gets_through(run: Run, road: Road) -> Bool {
+  every unit in 0..run.train.units.size {
+    has_left(run.train.units[unit], run.steps[run.steps.size - 1][unit], road)
+  }
+}
+
+spec fn is_faultless_before(run: Run, road: Road, first_step: Int, first_unit: Int) -> Bool {
+  every step in 0..run.steps.size {
+    every unit in 0..run.train.units.size {
+      if step < first_step or (step == first_step and unit < first_unit) {
+        fault_at(run, road, step, unit) is none
+      }
+    }
+  }
+}
+
+fn fault_at(run: Run, road: Road, step: Int, index: Int) -> Fault? {
+  require 0 <= step < run.steps.size, 0 <= index < run.train.units.size
+  claim if result is none {
+    is_inside(run.train.units[index], run.steps[step][index], road)
+  }
+
+  claim if result is none and step == run.steps.size - 1 {
+    has_left(run.train.units[index], run.steps[step][index], road)
+  }
+
+  unit = run.train.units[index]
+  pose = run.steps[step][index]
+  if touches(unit, pose, road.left) { return :crosses(:left) }
+  if touches(unit, pose, road.right) { return :crosses(:right) }
+  if not road.contains(body(unit, pose).center()) { return :is_off_road }
+  if index > 0 and fold(run.steps[step], index) > unit.max_fold { return :jackknifes }
+  if step == run.steps.size - 1 and not has_left(unit, pose, road) { return :stops_short }
+  none
+}
+
+fn touches(unit: Unit, pose: Pose, edge: [Point]) -> Bool {
+  body(unit, pose).touches(edge) or spine(unit, pose).touches(edge)
+}
+
+// The angle between a trailer and the unit ahead, in degrees.
+pub fn fold(poses: [Pose], index: Int) -> F64 {
+  poses[index].heading.angle_to(poses[index - 1].heading).abs().to_degrees()
+}
+
+fn has_left(unit: Unit, pose: Pose, road: Road) -> Bool {
+  body(unit, pose).corners().all(corner => road.is_past_exit(corner))
+}

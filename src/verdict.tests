@@ -1,0 +1,72 @@
+import ./geometry { point }
+import ./samples { line, steady_run, straight_road, tractor_and_wagons, turn_round_a_fence }
+import ./train { Train }
+
+// The train's nose starts at x = 0 and its tail at x = -14.5.
+fn drive_straight(train: Train, steps: Int = 350) -> Run {
+  steady_run(train, -3.0, 0.0, 0.0, steps)
+}
+
+fn offense(step: Int, unit: Int, fault: Fault) -> Verdict {
+  :not_clear(Offense { step, unit, fault })
+}
+
+// A road that's 6 m wide, with a post that reaches in from the right to y at x = 10.05.
+fn road_with_post(y: F64) -> Road {
+  right = line([(0, -3), (10, -3)]) + [point(10.05, y), point(10.1, -3.0), point(20.0, -3.0)]
+  Road.new(line([(0, 3), (20, 3)]), right, 20.0)
+}
+
+test "a millimeter to spare is clear, and touching isn't" {
+  run = drive_straight(tractor_and_wagons())
+  expect judge(run, straight_road(2.002)) == :clear
+  expect judge(run, straight_road(2.0)) == offense(0, 0, :crosses(:left))
+}
+
+test "the first unit to meet a post is named, with the step at which it does" {
+  var train = tractor_and_wagons()
+  expect judge(drive_straight(train), road_with_post(-1.01)) == :clear
+  expect judge(drive_straight(train), road_with_post(-0.99)) == offense(101, 0, :crosses(:right))
+
+  // The last wagon's front is 10.5 m behind the nose.
+  train.units[2].width = 2.4
+  expect judge(drive_straight(train), road_with_post(-1.1)) == offense(206, 2, :crosses(:right))
+}
+
+test "an earlier step comes before an earlier unit" {
+  var train = tractor_and_wagons()
+  train.units[2].width = 7.0
+  expect judge(drive_straight(train), road_with_post(0.0)) == offense(0, 2, :crosses(:left))
+}
+
+test "a train that's beside the road isn't clear, though it touches no edge" {
+  run = steady_run(tractor_and_wagons(), -3.0, 9.0, 0.0, 350)
+  expect judge(run, straight_road(6.0)) == offense(0, 0, :is_off_road)
+}
+
+test "a run isn't clear until the whole train is past the exit" {
+  train = tractor_and_wagons()
+  expect judge(drive_straight(train, 344), straight_road(6.0)) == offense(344, 2, :stops_short)
+  expect judge(drive_straight(train, 346), straight_road(6.0)) == :clear
+
+  // This one starts beyond the exit's line, but in the other lane.
+  expect judge(steady_run(train, -4.0, -3.0, 0.0, 0), turn_round_a_fence(6))
+    == offense(0, 0, :stops_short)
+}
+
+test "a hitch that swings over an edge offends, though the body stays inside" {
+  cart = Unit { name: "cart", length: 1.0, width: 1.0, axle: 0.5, hitch: 6.0 }
+  run = steady_run(Train { units: [cart], turn_radius: 1.0 }, 10.0, 0.0, 1.0, 10)
+
+  // The pin is at y = 1 - cos a - 6.5 sin a, which passes -3 between a = 0.5 and a = 0.6.
+  expect judge(run, straight_road(6.0)) == offense(6, 0, :crosses(:right))
+}
+
+test "a trailer that folds too far offends" {
+  var train = tractor_and_wagons()
+  train.units[1].max_fold = 30.0
+  run = steady_run(train, 0.0, 0.0, 0.2, 100)
+  :not_clear(first) = judge(run, straight_road(100.0)) else panic("it isn't clear")
+  expect first.unit == 1 and first.fault == :jackknifes
+  expect fold(run.steps[first.step - 1], 1) <= 30.0 < fold(run.steps[first.step], 1)
+}
