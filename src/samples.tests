@@ -1,4 +1,5 @@
 // Roads and trains that several modules' tests share.
+import ./drive { Course }
 import ./geometry { Heading, Point, Pose, point }
 import ./motion { Run }
 import ./road { Road }
@@ -29,4 +30,18 @@ pub fn steady_run(train: Train, x: F64, y: F64, curvature: F64, steps: Int) -> R
   var run = Run.start(train, Pose { at: point(x, y), heading: Heading.east() })
   for _ in 0..steps { run.advance(curvature) }
   run
+}
+
+// A left turn round an island that ends at x = 20. Both lanes are `width` wide, and all corners are
+// square.
+pub fn hairpin(train: Train, island: Int, width: Int) -> Course {
+  far = island + width
+  inside = if island == 0 {
+    line([(0, 0), (20, 0), (0, 0)])
+  } else {
+    line([(0, 0), (20, 0), (20, island), (0, island)])
+  }
+
+  outside = line([(0, -width), (20 + width, -width), (20 + width, far), (0, far)])
+  Course.new(train, inside, outside)
 }

@@ -30,3 +30,15 @@ pub data Train { units: List<Unit>, turn_radius: TurnRadius }
   where units.size >= 1, every i in 1..units.size { units[i].eye() >= 0.1 }
 
 pub fn Train.max_curvature(self) -> F64 { 1.0 / @turn_radius }
+
+// No part of the train is ever farther than this from the leader's axle, however it's bent.
+pub fn Train.reach(self) -> F64 {
+  var reach = 0.0, to_axle = 0.0
+  for i, unit in @units {
+    if i > 0 { to_axle += @units[i - 1].pin().abs() + unit.eye() }
+    overhang = max(max(unit.front(), -unit.rear()), unit.pin().abs())
+    reach = max(reach, to_axle + overhang.hypot(unit.width / 2.0))
+  }
+
+  reach
+}

@@ -1,0 +1,69 @@
+// Takes a train from the entry of a road to its exit.
+import ./geometry { Point, Pose }
+import ./middle { Middle, stations_in }
+import ./motion { Run }
+import ./road { Road }
+import ./train { Train }
+
+pub data Course { train: Train, road: Road, middle: Middle }
+
+pub fn Course.new(take train: Train, left: [Point], right: [Point]) -> Course {
+  // When the tail is on a gate, the leader's nose has to be on the road still.
+  longest = train.units.map(unit => unit.length).max() else panic("a train has a leader")
+  road = Road.new(left, right, train.reach() + longest + 1.0)
+  middle = Middle.new(road)
+  Course { train, road, middle }
+}
+
+// A run, with how it was steered out of each step, and the station of each unit's axle at each
+// step.
+pub data Drive { run: Run, curvatures: List<F64>, stations: List<List<Int>> }
+
+// The train starts straight, in the middle of the road, with its nose at the entry. `steer` gets
+// the step and its poses, and returns a curvature, or none to steer for the middle.
+pub fn Course.drive(self, steer: fn(Int, [Pose]) -> F64?) -> Drive {
+  entry = @road.entry.middle
+  var run = Run.start(@train, Pose { ..entry, at: entry.ahead(-@train.units[0].front()) })
+  var curvatures = List<F64>()
+  var stations: List<List<Int>> = [
+    run.latest().map(pose => @middle.nearest_station(pose.at, 0, @middle.entry_station)),
+  ]
+
+  // A leader that can't make the turn may never come back, so it only gets so many steps.
+  finish = @middle.exit_station + stations_in(@train.reach()) + 1
+  for step in 0..2 * (finish - stations[0][0]) {
+    if stations[step][0] >= finish { break }
+    wanted =
+      steer(step, run.latest()) else @curvature_for_middle(run.latest()[0], stations[step][0])
+    curvature = wanted.clamp(-@train.max_curvature(), @train.max_curvature())
+    run.advance(curvature)
+    curvatures.push(curvature)
+    stations.push(@next_stations(run.latest(), stations[step]))
+  }
+
+  Drive { run, curvatures, stations }
+}
+
+pub fn Course.drive_down_the_middle(self) -> Drive { @drive((_, _) => none) }
+
+// Steers along the arc that leads to a mark a little way ahead (pure pursuit).
+fn Course.curvature_for_middle(self, leader: Pose, station: Int) -> F64 {
+  // With a shorter look, it turns too late for a tight bend, and runs wide at full lock.
+  look_ahead = stations_in(1.0 + 0.6 * @train.turn_radius)
+  target = leader.to_local(@middle.mark(station + look_ahead).at)
+  if target.x <= 0.0 { return @train.max_curvature().copysign(target.y) }
+  2.0 * target.y / target.length_squared()
+}
+
+// No unit goes back along the road, or overtakes the one ahead. A leader that cuts a corner can
+// pass many stations in one step, and the wider the road, the more.
+fn Course.next_stations(self, poses: [Pose], before: [Int]) -> List<Int> {
+  var last = before[0] + stations_in(2.0 + 2.0 * @middle.marks[before[0]].half_width)
+  var stations = List<Int>()
+  for i, pose in poses {
+    last = @middle.nearest_station(pose.at, before[i], last)
+    stations.push(last)
+  }
+
+  stations
+}
