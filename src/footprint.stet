@@ -36,6 +36,11 @@ pub fn Footprint.corners(self) -> List<Point> {
   @local_corners().map(corner => @pose.to_ground(corner))
 }
 
+// The target and the result are in the pose's frame.
+pub fn Footprint.nearest_to(self, target: Point) -> Point {
+  point(target.x.clamp(@rear, @front), target.y.clamp(-@half_width, @half_width))
+}
+
 // Its center is on the road, and no point of either edge is on or under it.
 pub spec fn Footprint.is_inside(self, road: Road) -> Bool {
   road.contains(@center()) and @is_clear_of(road.left) and @is_clear_of(road.right)
