@@ -1,4 +1,5 @@
 // The leader and its trailers, measured as a planner would with a tape.
+import json { Json }
 
 // These ranges run from a toy cart to well past the longest road train. They're what keeps a unit
 // larger than a step, and rounding errors small enough to prove.
@@ -19,15 +20,20 @@ pub data Unit {
   max_fold: Degrees = 90.0,  // how far it can turn against the unit ahead before it jackknifes
 } where 0.0 <= axle <= length, "its axle must be between its front and its rear"
 
+pub Unit is Json
+
 // These four say how far a part is ahead of the axle, which is the origin of a unit's frame.
 pub fn Unit.front(self) -> F64 { @axle }
 pub fn Unit.rear(self) -> F64 { @axle - @length }
 pub fn Unit.eye(self) -> F64 { @axle + @drawbar }
 pub fn Unit.pin(self) -> F64 { @axle - @length - @hitch }
 
+// The least distance from a trailer's eye back to its axle. One with less couldn't be dragged.
+pub const least_tow = 0.1
+
 // The leader is the first unit. Its turn radius is that of the path of the middle of its axle.
 pub data Train { units: List<Unit>, turn_radius: TurnRadius }
-  where units.size >= 1, every i in 1..units.size { units[i].eye() >= 0.1 }
+  where units.size >= 1, every i in 1..units.size { units[i].eye() >= least_tow }
 
 pub fn Train.max_curvature(self) -> F64 { 1.0 / @turn_radius }
 

@@ -1,0 +1,90 @@
+// Reads the planner's file, and says what's wrong with it in the planner's terms.
+import json { Json }
+import ./drive { Course }
+import ./edge { Corner, trace_edge }
+import ./geometry { Point, point }
+import ./middle { DeadEnd }
+import ./road { BadRoad }
+import ./train { Train, TurnRadius, Unit, least_tow }
+
+// `margin` is the clearance that the leader swings out to gain.
+pub data Plan { title: Text, margin: F64, course: Course }
+
+pub data BadPlan { message: Text }
+
+data PlanFile is Json {
+  title: Text = "Trailers around the hairpin",
+  turn_radius: TurnRadius,
+  margin: Margin = 0.5,
+  units: Units,
+  left_edge: Edge,
+  right_edge: Edge,
+}
+
+type Margin = F64 where 0.0 <= it <= 100.0, "must be from 0 to 100 meters"
+type Units = List<Unit> where it.size >= 1, "must have a leader"
+type Edge = List<EdgePoint> where it.size >= 2, "must have at least two points"
+
+type EdgePoint = List<Coordinate>
+  where it.size == 2 or (it.size == 3 and it[2] >= 0.0),
+    "must be [x, y] or [x, y, radius], and a radius can't be negative"
+
+type Coordinate = F64 where -10_000.0 <= it <= 10_000.0, "must be from -10,000 to 10,000 meters"
+
+pub fn read_plan(source: [u8]) -> Plan {
+  file = json.decode_strict<PlanFile>(source, accepts_non_finite: false) catch e {
+    fail BadPlan { message: "{e}" }
+  }
+
+  train = read_train(file.units, file.turn_radius)
+  left = read_edge("left_edge", file.left_edge)
+  right = read_edge("right_edge", file.right_edge)
+  course = Course.new(train, left, right) catch e {
+    fail BadPlan {
+      message: match e {
+        BadRoad(problem) => explain(problem)
+        DeadEnd(end) => "the edges leave no way through near {place(end.near)}"
+      },
+    }
+  }
+
+  Plan { title: file.title, margin: file.margin, course }
+}
+
+fn read_train(units: Units, turn_radius: TurnRadius) -> Train {
+  if units[0].drawbar != 0.0 {
+    fail BadPlan { message: "\"units[0]\": is the leader, so it can't have a drawbar" }
+  }
+
+  for i in 1..units.size {
+    if units[i].eye() < least_tow {
+      fail BadPlan {
+        message: "\"units[{i}]\": its towing eye must be at least {least_tow} m ahead of its axle",
+      }
+    }
+  }
+
+  Train { units, turn_radius }
+}
+
+fn read_edge(name: Str, edge: Edge) -> List<Point> {
+  corners =
+    edge.map(given => Corner { at: point(given[0], given[1]), radius: given.get(2) else 0.0 })
+  trace_edge(corners) catch e {
+    fail BadPlan { message: "\"{name}[{e.index}]\": {e.mistake.message}" }
+  }
+}
+
+fn explain(problem: BadRoad) -> Text {
+  match problem {
+    :wrong_way_round =>
+      "both edges must be listed in the order of travel, with left_edge on the driver's left"
+    :crosses(at) => "the edges cross at {place(at)}"
+    :crosses_past_an_end(at) => "carried straight on past its ends, the road runs into itself at {place(at)}, so draw more or less of it"
+  }
+}
+
+pub fn place(at: Point) -> Text {
+  // Adding 0 keeps the sign off a coordinate that rounds to zero.
+  "({(at.x.round_to(1) + 0.0).to_fixed(1)}, {(at.y.round_to(1) + 0.0).to_fixed(1)})"
+}
