@@ -27,7 +27,9 @@ pub fn survey(run: Run, road: Road) -> Survey {
       gap_by_step[step] = min(gap_by_step[step], pinch.gap)
     }
 
-    tightest_by_unit.push(spots.min_by(spot => spot.pinch.gap) else panic("a run has a start"))
+    // Along a straight, steps differ only by rounding, and then the first is the one to name.
+    tightest = spots.min_by(spot => spot.pinch.gap.round_to(4)) else panic("a run has a start")
+    tightest_by_unit.push(tightest)
   }
 
   Survey { tightest_by_unit, gap_by_step }

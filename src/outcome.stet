@@ -1,0 +1,45 @@
+// All that's known about one way of driving a course.
+import ./clearance { Survey, survey }
+import ./drive { Course, Drive }
+import ./geometry { Point }
+import ./road { Side }
+import ./verdict { Verdict, judge }
+
+// The leader's axle is `width` to one side of the middle of the road, which is at `from`.
+pub data Swing { side: Side, width: F64, step: Int, from: Point, to: Point }
+
+pub data Outcome { drive: Drive, verdict: Verdict, survey: Survey, swings: List<Swing> }
+
+// Less than this is only the wobble of steering.
+const least_swing = 0.1
+
+pub fn assess(course: Course, take drive: Drive) -> Outcome {
+  claim result.verdict == judge(result.drive.run, course.road)
+
+  Outcome {
+    verdict: judge(drive.run, course.road),
+    survey: survey(drive.run, course.road),
+    swings: widest_swings(course, drive),
+    drive,
+  }
+}
+
+pub fn Outcome.gap(self) -> F64 { @survey.tightest().pinch.gap }
+
+// The widest swing to each side that has one, with the wider first.
+fn widest_swings(course: Course, drive: Drive) -> List<Swing> {
+  swings = List.filled_by(drive.run.steps.size, step => {
+    to = drive.run.steps[step][0].at
+    middle = course.middle.tangent(drive.stations[step][0])
+    side: Side = if middle.offset_of(to) > 0.0 { :left } else { :right }
+    Swing { side, width: middle.distance_to(to), step, from: middle.nearest_to(to), to }
+  })
+
+  var widest = List<Swing>()
+  for side in Side.all {
+    to_side = swings.filter(swing => swing.side == side and swing.width >= least_swing)
+    if to_side.max_by(swing => swing.width) is some(swing) { widest.push(swing) }
+  }
+
+  widest.sorted_by(swing => -swing.width)
+}

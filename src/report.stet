@@ -1,0 +1,77 @@
+// Puts an outcome into words. Units are numbered from 1, and steps from 0, which is the start.
+import printf
+import ./clearance { Pinch }
+import ./outcome { Outcome }
+import ./plan { Plan, place }
+import ./train { Train }
+import ./verdict { Fault }
+
+pub fn report(plan: Plan, outcome: Outcome) -> Text {
+  train = plan.course.train
+  var lines: List<Text> = [plan.title, "{status(outcome)}: {reason(outcome)}"]
+  lines.append(findings(outcome))
+  lines.push("Least clearance of each unit:")
+  for spot in outcome.survey.tightest_by_unit {
+    lines.push("  {label(train, spot.unit)}: {distance_from_edge(spot.pinch)} at step {spot.step}")
+  }
+
+  lines.map(line => "{printf.replace_control_chars(line.replace("\n", " "))}\n").join("")
+}
+
+pub fn status(outcome: Outcome) -> Str {
+  claim (result == "CLEAR") == (outcome.verdict is :clear)
+
+  if outcome.verdict is :clear { "CLEAR" } else { "NOT CLEAR" }
+}
+
+pub fn reason(outcome: Outcome) -> Text {
+  run = outcome.drive.run
+  match outcome.verdict {
+    :clear => "every unit stays inside the edges from step 0 to step {run.steps.size - 1}."
+    :not_clear(first) =>
+      "{label(run.train, first.unit)} {describe(first.fault)} at step {first.step}."
+  }
+}
+
+pub fn findings(outcome: Outcome) -> List<Text> {
+  [tightest_spot(outcome), swing(outcome), tightest_turn(outcome)]
+}
+
+fn tightest_spot(outcome: Outcome) -> Text {
+  spot = outcome.survey.tightest()
+  unit = label(outcome.drive.run.train, spot.unit)
+  "Tightest spot: {unit} is {distance_from_edge(spot.pinch)} at step {spot.step}, near {place(spot.pinch.on_edge)}."
+}
+
+fn swing(outcome: Outcome) -> Text {
+  if outcome.swings.is_empty() { return "Swing: none, as the leader keeps to the middle." }
+  swings = outcome.swings.map(swing => {
+    "{meters(swing.width)} {swing.side.name} of the middle at step {swing.step}"
+  })
+
+  "Swing: the leader goes {swings.join(", and ")}."
+}
+
+fn tightest_turn(outcome: Outcome) -> Text {
+  limit = outcome.drive.run.train.turn_radius
+  curvature = outcome.drive.curvatures.map(each => each.abs()).max() else panic("it takes a step")
+  radius = if curvature < 1e-4 { "none" } else { "a radius of {meters(1.0 / curvature)}" }
+  "Tightest turn: {radius}, where the leader's limit is {meters(limit)}."
+}
+
+fn describe(fault: Fault) -> Text {
+  match fault {
+    :crosses(side) => "crosses the {side.name} edge"
+    :is_off_road => "is off the road"
+    :jackknifes => "jackknifes"
+    :stops_short => "still isn't past the exit"
+  }
+}
+
+fn distance_from_edge(pinch: Pinch) -> Text {
+  "{meters(pinch.gap.abs())} {if pinch.gap > 0.0 { "from" } else { "over" }} the {pinch.side.name} edge"
+}
+
+fn label(train: Train, unit: Int) -> Text { "unit {unit + 1} ({train.units[unit].name})" }
+
+pub fn meters(length: F64) -> Text { "{length.to_fixed(2)} m" }
