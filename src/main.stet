@@ -1,4 +1,4 @@
-// hairpin PLAN
+// hairpin PLAN [PICTURE]
 //
 // Exits with 0 if the route is clear, 1 if it isn't, 2 for a mistake in the command or the plan,
 // and 3 if output was lost.
@@ -6,15 +6,17 @@ import cli
 import io
 import system
 import ./outcome { assess }
+import ./picture/picture { picture }
 import ./plan { read_plan }
 import ./report { report }
 
 // Drives a leader and its trailers round a bend, and says whether they stay inside its edges.
 data Options {
-  plan: cli.File,  // the train and the bend, in JSON
+  plan: cli.File,      // the train and the bend, in JSON
+  picture: cli.File?,  // where to save the animated SVG
 }
 
-Options is cli.Cli { plan as "PLAN" }
+Options is cli.Cli { plan as "PLAN", picture as "PICTURE" }
 
 // Each holds the message for the user.
 type Failure = bad_input(Text) | lost_output(Text)
@@ -24,11 +26,28 @@ fn run(options: Options) -> Bool {
   source = io.read(options.plan.path()) catch e { fail Failure.bad_input("{e}") }
   plan = read_plan(source) catch e { fail Failure.bad_input("{options.plan.text()}: {e.message}") }
   outcome = assess(plan.course, plan.course.drive_down_the_middle())
+  if options.picture is some(file) {
+    save(picture(plan, outcome), file.path(), options.plan.path())
+  }
+
   io.write_stdout(report(plan, outcome)) catch e {
     fail Failure.lost_output("the report is incomplete: {e}")
   }
 
   outcome.verdict is :clear
+}
+
+fn save(svg: Str, target: Path, plan: Path) {
+  claim before io.save_or_print(_, _) { io.is_same_file(plan, target) returned false }
+
+  is_plan = io.is_same_file(plan, target) catch e { fail Failure.lost_output("{e}") }
+  if is_plan {
+    fail Failure.bad_input("the picture would overwrite the plan")
+  }
+
+  io.save_or_print(target, add => add(svg)) catch e {
+    fail Failure.lost_output("the picture wasn't saved: {e}")
+  }
 }
 
 fn complain(exit_code: u8, message: Str) -> u8 {

@@ -1,5 +1,5 @@
 // These tests run the real main on a simulated machine.
-import server/scenarios { CommandResult, run_command, write_file }
+import server/scenarios { CommandResult, read_file, run_command }
 
 // A straight lane that's 3 m wide.
 const lane = """
@@ -61,5 +61,29 @@ test "a missing or mistaken plan is refused, with exit code 2" with scenarios {
 
     expect run_command("x")
       == CommandResult { exit_code: 2, stderr: "hairpin: \"x\": no such file or folder\n" }
+  })
+}
+
+test "the picture is saved, and carries the report's verdict" with scenarios {
+  (width, verdict) = each(("1.4", ">CLEAR<"), ("3.5", ">NOT CLEAR<"))
+  with_plan(lane.replace("1.4", width).replace("Farm lane", "<Fish & chips>"), () => {
+    expect run_command("plan.json out.svg").stdout == run_command("plan.json").stdout
+    svg = read_file("out.svg") else panic("it was saved")
+    expect svg.starts_with("<svg ") and svg.contains(verdict)
+    expect svg.contains("<title>&lt;Fish &amp; chips&gt;</title>")
+  })
+}
+
+test "the picture never replaces the plan" with scenarios {
+  with_plan(lane, () => {
+    expect run_command("plan.json ./plan.json")
+      == CommandResult { exit_code: 2, stderr: "hairpin: the picture would overwrite the plan\n" }
+    expect read_file("plan.json") == lane
+  })
+}
+
+test "a picture that can't be saved gives exit code 3" with scenarios {
+  with_plan(lane, () => {
+    expect run_command("plan.json nowhere/out.svg").exit_code == 3
   })
 }

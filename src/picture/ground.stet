@@ -1,0 +1,69 @@
+// Draws the road, and the marks that the train leaves on it.
+import markup
+import /src/drive { Course }
+import /src/geometry { point }
+import /src/motion { Run }
+import /src/road { Road, Side }
+import ./sweep { drawn_poses, swept_polygons, track }
+import ./view { View }
+
+pub fn ground(view: View, course: Course, run: Run) -> Html {
+  outline = view.points(course.road.outline())
+  middle = course.middle.marks.chunks(3).map(marks => marks[0].at)
+
+  // All that's swept is painted as trespass, and then the road covers the part that isn't.
+  """
+    <defs>
+    <polygon id="road" points="{outline}"/>
+    <clipPath id="on-road"><use href="#road"/></clipPath>
+    <g id="swept">{swept(view, run)}</g>
+    </defs>
+    <use href="#swept" class="trespass"/>
+    <use href="#road" class="road"/>
+    <use href="#swept" class="swept" clip-path="url(#on-road)"/>
+    <polyline class="middle" points="{view.points(middle)}"/>
+    {wheel_tracks(view, run)}
+    <polyline class="line" points="{view.points(drawn_poses(run, 0).map(pose => pose.at))}"/>
+    {edges(view, course.road)}
+    """
+}
+
+fn swept(view: View, run: Run) -> List<Html> {
+  var shapes = List<Html>()
+  for index, unit in run.train.units {
+    for polygon in swept_polygons(unit, drawn_poses(run, index)) {
+      shapes.push("<polygon points=\"{view.points(polygon)}\"/>\n")
+    }
+  }
+
+  shapes
+}
+
+fn wheel_tracks(view: View, run: Run) -> List<Html> {
+  var tracks = List<Html>()
+  for index, unit in run.train.units {
+    for side in Side.all {
+      points =
+        view.points(track(drawn_poses(run, index), point(0.0, side.sign * 0.42 * unit.width)))
+      tracks.push(
+        "<polyline class=\"track\" stroke=\"{unit_color(index)}\" points=\"{points}\"/>\n"
+      )
+    }
+  }
+
+  tracks
+}
+
+fn edges(view: View, road: Road) -> List<Html> {
+  var lines = List<Html>()
+  for side in Side.all {
+    lines.push("<polyline class=\"edge\" points=\"{view.points(road.edge(side))}\"/>\n")
+  }
+
+  lines
+}
+
+const unit_colors: List<Text> = ["#1f6fb2", "#2a8c74", "#8659b5", "#b5651d", "#b0437f", "#5b6b7a"]
+
+// A unit and its tracks share a color.
+pub fn unit_color(index: Int) -> Str { unit_colors[index % unit_colors.size] }

@@ -1,0 +1,68 @@
+// Lays out the page: the verdict, then the map, then the findings.
+import markup
+import /src/outcome { Outcome }
+import /src/plan { Plan }
+import /src/report { findings, reason, status }
+import /src/road { Side }
+import ./ground { ground }
+import ./view { View, map_width }
+
+const style: Html = embed "style.html"
+const page_margin = 20.0
+const map_top = 90.0
+const line_height = 22.0
+
+pub fn picture(plan: Plan, outcome: Outcome) -> Text {
+  view = frame(plan, outcome)
+  lines = findings(outcome)
+  findings_top = map_top + view.height + 28.0
+  width = map_width + 2.0 * page_margin
+  height = findings_top + F64(lines.size) * line_height
+  page: Html = """
+    <svg xmlns="http://www.w3.org/2000/svg" width="{width}" height="{height}" viewBox="0 0 {width} {height}">
+    <title>{plan.title}</title>
+    {style}
+    <rect class="paper" width="{width}" height="{height}"/>
+    <g transform="translate({page_margin})">
+    {heading(plan, outcome)}
+    <svg y="{map_top}" width="{map_width}" height="{view.height}">
+    <rect class="verge" width="{map_width}" height="{view.height}"/>
+    {ground(view, plan.course, outcome.drive.run)}
+    </svg>
+    {text_lines(lines, findings_top)}
+    </g>
+    </svg>
+
+    """
+
+  page.xml()
+}
+
+// The map shows what the planner drew, and the tightest spot even if that's past an end.
+fn frame(plan: Plan, outcome: Outcome) -> View {
+  drawn = Side.all.flat_map(side => {
+    edge = plan.course.road.edge(side)
+    copy edge[1..edge.size - 1]
+  })
+
+  View.around(drawn + [outcome.survey.tightest().pinch.on_edge])
+}
+
+fn heading(plan: Plan, outcome: Outcome) -> Html {
+  badge = if outcome.verdict is :clear { "clear" } else { "not-clear" }
+  """
+    <text class="title" y="38">{plan.title}</text>
+    <rect class="{badge}" y="52" width="110" height="26" rx="13"/>
+    <text class="status" x="55" y="70">{status(outcome)}</text>
+    <text class="reason" x="120" y="71">{reason(outcome)}</text>
+    """
+}
+
+fn text_lines(lines: [Text], top: F64) -> List<Html> {
+  var texts = List<Html>()
+  for i, line in lines {
+    texts.push("<text y=\"{top + F64(i) * line_height}\">{line}</text>\n")
+  }
+
+  texts
+}

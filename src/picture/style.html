@@ -1,0 +1,18 @@
+<style>
+text { font: 14px system-ui, "Helvetica Neue", Arial, sans-serif; fill: #2b2f33 }
+polyline { fill: none; stroke-linejoin: round }
+.paper { fill: #fbfaf6 }
+.title { font-size: 24px; font-weight: 700 }
+.reason { font-size: 16px; font-weight: 600 }
+.status { font-weight: 700; fill: #fff; text-anchor: middle }
+.clear { fill: #237a45 }
+.not-clear { fill: #c62f26 }
+.verge { fill: #cfe0bd }
+.road { fill: #f1ede4 }
+.swept { fill: #f8d98c; stroke: #f8d98c; stroke-width: .6 }
+.trespass { fill: #e5574b; stroke: #e5574b; stroke-width: .6 }
+.middle { stroke: #857f72; stroke-width: 1.2; stroke-dasharray: 7 6 }
+.line { stroke: #12395c; stroke-width: 2.2 }
+.track { stroke-width: 1.4; opacity: .75 }
+.edge { stroke: #3d4436; stroke-width: 2 }
+</style>

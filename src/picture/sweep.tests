@@ -1,0 +1,45 @@
+import /src/geometry { segments }
+import /src/samples { steady_run, tractor_and_wagons }
+
+// SVG fills the points that a polygon winds round.
+fn is_filled(polygon: [Point], target: Point) -> Bool {
+  var angle = 0.0
+  for side in segments(polygon + [polygon[0]]) {
+    angle += (side.from - target).cross(side.to - target)
+      .atan2((side.from - target).dot(side.to - target))
+  }
+
+  angle.abs() > 3.0
+}
+
+test "through a slalom, what's drawn as swept is what the unit covered" {
+  var run = steady_run(tractor_and_wagons(), 0.0, 0.0, 0.0, 0)
+  for step in 0..150 {
+    run.advance(if step / 25 % 2 == 0 { 0.2 } else { -0.2 })
+  }
+
+  index = each(0, 2)
+  unit = run.train.units[index]
+  polygons = swept_polygons(unit, drawn_poses(run, index))
+  for column in -40..60 {
+    for row in -8..28 {
+      target = point(F64(column) * 0.31, F64(row) * 0.27 + 0.01)
+
+      // How far the target ever got inside the unit.
+      depth = run.steps
+          .map(poses => {
+            local = poses[index].to_local(target)
+            min(
+              min(unit.front() - local.x, local.x - unit.rear()),
+              unit.width / 2.0 - local.y.abs(),
+            )
+          })
+          .max()
+        else panic("there are steps")
+
+      if depth.abs() > 0.05 {
+        expect polygons.any(polygon => is_filled(polygon, target)) == (depth > 0.0)
+      }
+    }
+  }
+}
