@@ -1,0 +1,112 @@
+// Finds where a unit presses on each edge, and which way it has to move to get away. The search
+// needs this because clearance alone can't say which side of a fence a unit belongs on.
+import /src/footprint { Footprint, body, spine }
+import /src/geometry { Point, Pose, Segment, point, segments }
+import /src/middle { Middle, stations_in }
+import /src/road { Road, Side }
+import /src/train { Unit }
+
+// Moving the part of the unit that's at `at` along `away` widens `gap`, which is negative if the
+// unit is over the edge.
+pub data Contact { gap: F64, at: Point, away: Point }
+
+// A *post* is a corner of an edge that juts into the road. `post` is the way that the piece's start
+// juts, if it does.
+data Piece { segment: Segment, direction: Point, post: Point? }
+
+pub type Wall { side: Side, pieces: List<Piece> }
+
+pub fn Wall.new(road: Road, side: Side) -> Wall {
+  var pieces = List<Piece>()
+  for segment in segments(road.edge(side)) {
+    direction = segment.vector().normalize_or_zero()
+    post = if pieces.last() is some(before) { jut(before.direction, direction, side) } else { none }
+    pieces.push(Piece { segment, direction, post })
+  }
+
+  Wall { side, pieces }
+}
+
+// An edge that turns straight back is a fence, whose end juts whichever way rounding says it turns.
+fn jut(before: Point, after: Point, side: Side) -> Point? {
+  is_post = before.cross(after) * side.sign > 1e-9 or before.dot(after) < -0.999999
+  if is_post { (before - after).normalize() } else { none }
+}
+
+// Passes on each contact between this wall and a unit whose axle is at `station`.
+pub fn Wall.for_each_contact(
+  self,
+  middle: Middle,
+  unit: Unit,
+  pose: Pose,
+  station: Int,
+  found: fn(Contact),
+) {
+  whole = spine(unit, pose)
+  first = @piece_at(middle, station - stations_in(2.0 - whole.rear))
+  last = @piece_at(middle, station + stations_in(2.0 + whole.front))
+  flank = @side.sign * unit.width / 2.0
+  var tips: List<Point> = [point(unit.front(), flank), point(unit.rear(), flank)]
+  if whole.rear < unit.rear() { tips.push(point(whole.rear, 0.0)) }
+  for tip in tips {
+    if @tip_contact(pose.to_ground(tip), pose, first, last) is some(contact) { found(contact) }
+  }
+
+  if @post_contact(body(unit, pose), first, last) is some(contact) { found(contact) }
+}
+
+fn Wall.piece_at(self, middle: Middle, station: Int) -> Int {
+  match @side {
+    :left => middle.mark(station).left_piece
+    :right => middle.mark(station).right_piece
+  }
+}
+
+// The contact between a corner of a unit and the nearest of these pieces. A piece that runs against
+// the unit belongs to the other lane of a hairpin.
+fn Wall.tip_contact(self, tip: Point, pose: Pose, first: Int, last: Int) -> Contact? {
+  var nearest: Int? = none, least = F64.infinity()
+  for i in first..=last {
+    if @pieces[i].direction.dot(pose.heading.vector()) < -0.3 { continue }
+    squared = (tip - @pieces[i].segment.nearest_to(tip)).length_squared()
+    if squared < least {
+      least = squared
+      nearest = i
+    }
+  }
+
+  index = try nearest
+  piece = @pieces[index]
+  foot = piece.segment.nearest_to(tip)
+  inward = piece.direction.perpendicular() * -@side.sign
+  is_off_post = (foot == piece.segment.from and piece.post is not none)
+    or (foot == piece.segment.to and @pieces.get(index + 1) is some(next) and next.post is not none)
+  sign = if is_off_post or inward.dot(tip - foot) >= 0.0 { 1.0 } else { -1.0 }
+  Contact { gap: sign * least.sqrt(), at: tip, away: ((tip - foot) * sign).normalize() else inward }
+}
+
+// The contact between a unit's flank and the post that comes nearest to it. A post still counts
+// once it's passed right through the unit.
+fn Wall.post_contact(self, footprint: Footprint, first: Int, last: Int) -> Contact? {
+  // Past either end of the unit, the gap grows this fast, so that the search meets no jump there.
+  fade = 3.0
+  heading = footprint.pose.heading.vector()
+  inward = heading.perpendicular() * -@side.sign
+  var nearest: Contact? = none
+  for piece in @pieces[first..max(first, min(last + 2, @pieces.size))] {
+    post = piece.post else continue
+    if post.dot(inward) < -0.5 { continue }
+    local = footprint.pose.to_local(piece.segment.from)
+    beyond = local.x - footprint.nearest_to(local).x
+    gap = local.y * @side.sign - footprint.half_width + fade * beyond.abs()
+    if gap < (nearest?.gap else F64.infinity()) {
+      nearest = Contact {
+        gap,
+        at: piece.segment.from,
+        away: inward - heading * (fade * beyond.sign()),
+      }
+    }
+  }
+
+  nearest
+}
