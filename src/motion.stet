@@ -39,15 +39,24 @@ spec fn is_one_step(from: Point, to: Point) -> Bool {
 
 // Lines the train up straight behind its leader.
 pub fn Run.start(take train: Train, leader: Pose) -> Run {
-  var poses: List<Pose> = [leader]
+  poses = hitch_up(train, leader.at, List.filled(train.units.size, leader.heading))
+  Run { train, steps: [poses] }
+}
+
+// The poses of a train whose leader's axle is at `at`, and whose units have these headings.
+pub fn hitch_up(train: Train, at: Point, headings: [Heading]) -> List<Pose> {
+  require headings.size == train.units.size
+  claim is_hitched(train.units, result)
+
+  var poses: List<Pose> = [Pose { at, heading: headings[0] }]
   for i in 1..train.units.size {
     invariant is_hitched(train.units[..i], poses)
 
     pin = poses[i - 1].ahead(train.units[i - 1].pin())
-    poses.push(hang(pin, leader.heading, train.units[i].eye()))
+    poses.push(hang(pin, headings[i], train.units[i].eye()))
   }
 
-  Run { train, steps: [poses] }
+  poses
 }
 
 pub fn Run.latest(self) -> [Pose] { @steps[@steps.size - 1] }
