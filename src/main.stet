@@ -5,6 +5,7 @@
 import cli
 import io
 import system
+import ./adjust/adjust { adjust }
 import ./outcome { assess }
 import ./picture/picture { picture }
 import ./plan { read_plan }
@@ -25,7 +26,8 @@ type Failure = bad_input(Text) | lost_output(Text)
 fn run(options: Options) -> Bool {
   source = io.read(options.plan.path()) catch e { fail Failure.bad_input("{e}") }
   plan = read_plan(source) catch e { fail Failure.bad_input("{options.plan.text()}: {e.message}") }
-  outcome = assess(plan.course, plan.course.drive_down_the_middle())
+  middle = assess(plan.course, plan.course.drive_down_the_middle())
+  outcome = adjust(plan.course, plan.margin, middle)
   if options.picture is some(file) {
     save(picture(plan, outcome), file.path(), options.plan.path())
   }

@@ -3,7 +3,7 @@
 // unit is.
 import math { pi }
 import ./geometry { Point, Segment, point, segments }
-import ./road { Road, Side }
+import ./road { Road, Side, nearness }
 
 // The distance between marks, in meters.
 pub const spacing = 0.1
@@ -95,13 +95,8 @@ fn trace(road: Road) -> List<Mark> {
   marks
 }
 
-// Where an edge runs out and back along a fence, two pieces are equally near. The one that has the
-// target on its road side wins.
 fn nearest_piece(pieces: [Segment], side: Side, target: Point) -> Int {
-  pieces.find_min_by(piece => {
-    is_behind = piece.vector().cross(target - piece.from) * side.sign > 0.0
-    piece.distance_to(target) + if is_behind { 1e-4 } else { 0.0 }
-  }) else panic("an edge has pieces")
+  pieces.find_min_by(piece => nearness(piece, side, target)) else panic("an edge has pieces")
 }
 
 // Bisects the half circle ahead for the point that's equally far from both edges.

@@ -14,7 +14,7 @@ pub data Outcome { drive: Drive, verdict: Verdict, survey: Survey, swings: List<
 const least_swing = 0.1
 
 pub fn assess(course: Course, take drive: Drive) -> Outcome {
-  claim result.verdict == judge(result.drive.run, course.road)
+  claim is_judged(result, course)
 
   Outcome {
     verdict: judge(drive.run, course.road),
@@ -24,7 +24,13 @@ pub fn assess(course: Course, take drive: Drive) -> Outcome {
   }
 }
 
+pub spec fn is_judged(outcome: Outcome, course: Course) -> Bool {
+  outcome.verdict == judge(outcome.drive.run, course.road)
+}
+
 pub fn Outcome.gap(self) -> F64 { @survey.tightest().pinch.gap }
+
+pub fn Outcome.widest_swing(self) -> F64 { @swings.first()?.width else 0.0 }
 
 // The widest swing to each side that has one, with the wider first.
 fn widest_swings(course: Course, drive: Drive) -> List<Swing> {

@@ -17,7 +17,7 @@ pub type Road {
   pub readonly entry: Gate,
   pub readonly exit: Gate,
   pub readonly run_out: F64,
-}
+} where left.size >= 4, right.size >= 4
 
 pub type BadRoad = wrong_way_round | crosses(Point) | crosses_past_an_end(Point)
 
@@ -75,6 +75,14 @@ pub fn Road.is_past_exit(self, target: Point) -> Bool {
 // Whether a ray that runs east from the target crosses the segment from `a` to `b`.
 fn is_east_of(a: Point, b: Point, target: Point) -> Bool {
   (a.y > target.y) != (b.y > target.y) and ((b - a).cross(target - a) > 0.0) == (b.y > a.y)
+}
+
+// Ranks the pieces of an edge by their distance from a target. Where an edge runs out and back
+// along a fence, two are equally near, and the one that has the target on its road side comes
+// first.
+pub fn nearness(piece: Segment, side: Side, target: Point) -> F64 {
+  is_behind = piece.vector().cross(target - piece.from) * side.sign > 0.0
+  (target - piece.nearest_to(target)).length_squared() + if is_behind { 1e-7 } else { 0.0 }
 }
 
 // Where one side of the road is, at `distance` beyond the gate.

@@ -3,7 +3,7 @@
 import /src/footprint { Footprint, body, spine }
 import /src/geometry { Point, Pose, Segment, point, segments }
 import /src/middle { Middle, stations_in }
-import /src/road { Road, Side }
+import /src/road { Road, Side, nearness }
 import /src/train { Unit }
 
 // Moving the part of the unit that's at `at` along `away` widens `gap`, which is negative if the
@@ -33,7 +33,8 @@ fn jut(before: Point, after: Point, side: Side) -> Point? {
   if is_post { (before - after).normalize() } else { none }
 }
 
-// Passes on each contact between this wall and a unit whose axle is at `station`.
+// Passes on each contact between this wall and a unit whose axle is at `station`. It only looks at
+// the stretch beside the unit, which leaves out the other lane of a hairpin.
 pub fn Wall.for_each_contact(
   self,
   middle: Middle,
@@ -49,7 +50,7 @@ pub fn Wall.for_each_contact(
   var tips: List<Point> = [point(unit.front(), flank), point(unit.rear(), flank)]
   if whole.rear < unit.rear() { tips.push(point(whole.rear, 0.0)) }
   for tip in tips {
-    if @tip_contact(pose.to_ground(tip), pose, first, last) is some(contact) { found(contact) }
+    if @tip_contact(pose.to_ground(tip), first, last) is some(contact) { found(contact) }
   }
 
   if @post_contact(body(unit, pose), first, last) is some(contact) { found(contact) }
@@ -62,15 +63,13 @@ fn Wall.piece_at(self, middle: Middle, station: Int) -> Int {
   }
 }
 
-// The contact between a corner of a unit and the nearest of these pieces. A piece that runs against
-// the unit belongs to the other lane of a hairpin.
-fn Wall.tip_contact(self, tip: Point, pose: Pose, first: Int, last: Int) -> Contact? {
+// The contact between a corner of a unit and the nearest of these pieces.
+fn Wall.tip_contact(self, tip: Point, first: Int, last: Int) -> Contact? {
   var nearest: Int? = none, least = F64.infinity()
   for i in first..=last {
-    if @pieces[i].direction.dot(pose.heading.vector()) < -0.3 { continue }
-    squared = (tip - @pieces[i].segment.nearest_to(tip)).length_squared()
-    if squared < least {
-      least = squared
+    rank = nearness(@pieces[i].segment, @side, tip)
+    if rank < least {
+      least = rank
       nearest = i
     }
   }
@@ -82,7 +81,11 @@ fn Wall.tip_contact(self, tip: Point, pose: Pose, first: Int, last: Int) -> Cont
   is_off_post = (foot == piece.segment.from and piece.post is not none)
     or (foot == piece.segment.to and @pieces.get(index + 1) is some(next) and next.post is not none)
   sign = if is_off_post or inward.dot(tip - foot) >= 0.0 { 1.0 } else { -1.0 }
-  Contact { gap: sign * least.sqrt(), at: tip, away: ((tip - foot) * sign).normalize() else inward }
+  Contact {
+    gap: sign * (tip - foot).length(),
+    at: tip,
+    away: ((tip - foot) * sign).normalize() else inward,
+  }
 }
 
 // The contact between a unit's flank and the post that comes nearest to it. A post still counts

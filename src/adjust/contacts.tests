@@ -28,7 +28,7 @@ test "a unit in its lane is pushed away from each edge" {
 }
 
 test "a unit that's strayed into the other lane is pushed back over the fence" {
-  contact = tightest(:left, point(16.0, 2.0), point(1.0, 0.0), point(16.0, -3.0))
+  contact = tightest(:left, point(10.0, 2.0), point(1.0, 0.0), point(10.0, -3.0))
   expect contact.gap == -3.0 and contact.away == point(0.0, -1.0)
 }
 

@@ -1,0 +1,122 @@
+// Adjusts the leader's line to gain clearance. The search only proposes ways to steer. Each is
+// driven and judged like any other, so a mistake here can cost clearance but can't make a false
+// verdict.
+import /src/drive { Course }
+import /src/outcome { Outcome, assess, is_judged }
+import ./cost { Cost, Spring, Springs }
+import ./settle { settle }
+
+// A spring always gives a little, so the search aims this far past the margin.
+const overshoot = 0.02
+
+// The soft spring is stiffened in stages, which lets the line make its large moves while that's
+// easy.
+const soft_stiffnesses = [3.0, 10.0]
+
+// The search ends once the hard spring reaches less than this past the tightest gap.
+const least_reach = 0.005
+const most_rounds = 16
+
+// Returns the best line that's found, starting from `first`. Clearance comes first, up to the
+// margin, and then a narrow swing.
+pub fn adjust(course: Course, margin: F64, first: Outcome) -> Outcome {
+  claim is_no_worse(result, first)
+  claim if is_judged(first, course) { is_judged(result, course) }
+
+  if has_margin(first, margin) { return first }
+  roomy = gain_clearance(course, margin, first)
+  if has_margin(roomy, margin) { narrow_swing(course, margin, roomy) } else { roomy }
+}
+
+fn has_margin(outcome: Outcome, margin: F64) -> Bool {
+  outcome.verdict is :clear and outcome.gap() >= margin
+}
+
+fn gain_clearance(course: Course, margin: F64, first: Outcome) -> Outcome {
+  claim is_no_worse(result, first)
+  claim if is_judged(first, course) { is_judged(result, course) }
+
+  aim = margin + overshoot
+  var best = first, drive = best.drive, gap = best.gap(), reach = 0.0
+  for round in 0..most_rounds {
+    invariant is_no_worse(best, first)
+    invariant if is_judged(first, course) { is_judged(best, course) }
+
+    if has_margin(best, margin) { break }
+    is_soft = round < soft_stiffnesses.size
+    if not is_soft and reach < least_reach { break }
+    springs = if is_soft {
+      soft_springs(aim, soft_stiffnesses[round])
+    } else {
+      hard_springs(aim, gap, reach)
+    }
+
+    drive = settle(course, Cost.new(course, springs), drive)
+    candidate = assess(course, drive)
+
+    // The hard spring keeps its reach for as long as that pays, and then narrows.
+    gain = candidate.gap() - gap
+    gap = candidate.gap()
+    if is_soft {
+      reach = max((aim - gap) / 4.0, overshoot)
+    } else if gain < reach / 4.0 {
+      reach /= 3.0
+    }
+
+    if is_better(candidate, best) { best = candidate }
+  }
+
+  best
+}
+
+// Makes the widest part of the swing costly, while a stiff spring holds the margin. Doing this from
+// the start would lose clearance in the tightest bends.
+fn narrow_swing(course: Course, margin: F64, first: Outcome) -> Outcome {
+  claim if has_margin(first, margin) { has_margin(result, margin) }
+  claim if is_judged(first, course) { is_judged(result, course) }
+
+  var best = first, drive = best.drive
+  easy_swing = max(first.widest_swing() / 2.0, overshoot)
+  for stiffness in [100.0, 400.0, 1600.0] {
+    invariant if has_margin(first, margin) { has_margin(best, margin) }
+    invariant if is_judged(first, course) { is_judged(best, course) }
+
+    springs = soft_springs(margin + overshoot, stiffness)
+    drive = settle(course, Cost.new(course, springs, easy_swing), drive)
+    candidate = assess(course, drive)
+    if has_margin(candidate, margin) {
+      if candidate.widest_swing() < best.widest_swing() { best = candidate }
+      break
+    }
+  }
+
+  best
+}
+
+// A clear route stays clear. Clearance is only given up to make a route clear, as when the first
+// one jackknifes.
+spec fn is_no_worse(after: Outcome, before: Outcome) -> Bool {
+  is_narrower = after.gap() < before.gap()
+  if before.verdict is :clear {
+    after.verdict is :clear and not is_narrower
+  } else {
+    after.verdict is :clear or not is_narrower
+  }
+}
+
+fn is_better(candidate: Outcome, best: Outcome) -> Bool {
+  is_clear = candidate.verdict is :clear
+  if is_clear == (best.verdict is :clear) { candidate.gap() > best.gap() } else { is_clear }
+}
+
+fn soft_springs(aim: F64, stiffness: F64) -> Springs {
+  Springs { soft: Spring { gap: aim, stiffness }, hard: Spring { gap: aim, stiffness: 0.0 } }
+}
+
+// `gap` is the tightest so far. The shorter the hard spring's reach, the stiffer it has to be to
+// outweigh the soft one.
+fn hard_springs(aim: F64, gap: F64, reach: F64) -> Springs {
+  soft = Spring { gap: aim, stiffness: soft_stiffnesses[soft_stiffnesses.size - 1] }
+  stiffness = 4.0 * soft.stiffness * max(aim - gap, 0.1) / reach
+  Springs { soft, hard: Spring { gap: min(gap + reach, aim), stiffness } }
+}

@@ -1,0 +1,62 @@
+import /src/geometry { point }
+import /src/road { Side }
+import /src/samples { hairpin, line, tractor_and_wagons }
+import /src/train { Train, Unit }
+import /src/verdict { Offense }
+
+// The outcome down the middle, and the adjusted one.
+fn both(course: Course, margin: F64) -> (Outcome, Outcome) {
+  middle = assess(course, course.drive_down_the_middle())
+  (middle, adjust(course, margin, middle))
+}
+
+fn long_train() -> Train {
+  var train = tractor_and_wagons()
+  train.units[2].drawbar = 5.0
+  train
+}
+
+test "a leader that has its margin keeps to the middle" {
+  (middle, adjusted) = both(hairpin(tractor_and_wagons(), 10, 10), 0.5)
+  expect adjusted.drive.curvatures == middle.drive.curvatures
+}
+
+test "the leader swings to the outside, and only as wide as the margin needs" {
+  set_time_limit(120s)
+  course = hairpin(long_train(), 8, 7)
+  (middle, narrow) = both(course, 0.1)
+  (_, wide) = both(course, 0.4)
+  expect middle.verdict != :clear and narrow.verdict == :clear and wide.verdict == :clear
+  expect 0.1 <= narrow.gap() < 0.15 and 0.4 <= wide.gap() < 0.45
+  expect narrow.swings[0].side == Side.right and narrow.swings[0].width < wide.swings[0].width
+}
+
+// A cart with its axle at its front can turn about at full lock between walls that are
+// 2 × hypot(4 + 0.5, 1) = 9.22 m apart, so it has at least 0.39 m to spare in these lanes. It can't
+// have more than 0.5 m, since its outer wheel needs 9 m.
+test "a turn round a fence that needs full lock is found" {
+  set_time_limit(120s)
+  cart = Unit { name: "cart", length: 1.0, width: 1.0, axle: 0.0 }
+  (middle, adjusted) = both(hairpin(Train { units: [cart], turn_radius: 4.0 }, 0, 5), 1.0)
+  expect middle.verdict != :clear and adjusted.verdict == :clear
+  expect 0.39 <= adjusted.gap() <= 0.5
+}
+
+test "a line that would jackknife is eased" {
+  set_time_limit(120s)
+  var train = tractor_and_wagons()
+  train.units[1].max_fold = 35.0
+  train.units[2].max_fold = 45.0
+  (middle, adjusted) = both(hairpin(train, 4, 11), 0.2)
+  expect middle.verdict is :not_clear(Offense { fault: :jackknifes, .. })
+  expect adjusted.verdict == :clear
+}
+
+test "a gap that's too narrow stays blocked, and the train is centered in it" {
+  set_time_limit(120s)
+  left = line([(0, 3), (8, 3)]) + [point(9.0, 0.9), point(10.0, 3.0), point(15.0, 3.0)]
+  right = left.map(at => point(at.x, -at.y))
+  (_, adjusted) = both(Course.new(tractor_and_wagons(), left, right), 0.5)
+  expect adjusted.verdict is :not_clear(Offense { unit: 0, fault: :crosses(_), .. })
+  expect adjusted.gap().is_near(-0.1, 0.01)
+}

@@ -1,0 +1,104 @@
+// What the search thinks of a drive. Its cost is a sum of squares: a little for steering and for
+// leaving the middle, and a lot for coming near an edge or a jackknife.
+import /src/drive { Course, Drive }
+import /src/geometry { Point, Pose, Segment, point }
+import /src/road { Side }
+import ./contacts { Contact, Wall }
+import ./regulator { CostToGo }
+import ./state { angle_index, gradient }
+
+// A step's curvature costs this times its square. A step that's a little way from the middle costs
+// the square of that distance.
+pub const steering_weight = 30.0
+
+// A trailer is kept this many radians short of its limit, as if each radian were this many meters.
+const fold_reserve = 0.06
+const fold_scale = 5.0
+
+// A gap that's under `gap` costs the square of the shortfall times `stiffness`.
+pub data Spring { gap: F64, stiffness: F64 }
+
+// `soft` asks for the plan's margin everywhere. `hard` only reaches the tightest spots, and pushes
+// them open at the expense of the others.
+pub data Springs { soft: Spring, hard: Spring }
+
+// A swing that's wider than `easy_swing` costs much more, so that a long, shallow one is preferred.
+pub type Cost { walls: List<Wall>, springs: Springs, easy_swing: F64 }
+
+pub fn Cost.new(course: Course, springs: Springs, easy_swing: F64 = F64.infinity()) -> Cost {
+  Cost { walls: Side.all.map(side => Wall.new(course.road, side)), springs, easy_swing }
+}
+
+// A value that costs its square. It grows as the part of the unit that's at `at` moves along
+// `direction`, and by `by_fold` for each radian that the unit turns against the one ahead.
+data Strain {
+  unit: Int,
+  value: F64,
+  at: Point,
+  direction: Point = point(0.0, 0.0),
+  by_fold: F64 = 0.0,
+}
+
+pub fn Cost.total(self, course: Course, drive: Drive) -> F64 {
+  var total = 0.0
+  for step, curvature in drive.curvatures {
+    total += steering_weight * curvature * curvature
+    for strain in @strains(course, drive, step + 1) { total += strain.value * strain.value }
+  }
+
+  total
+}
+
+pub fn Cost.add_step(self, edit to_go: CostToGo, course: Course, drive: Drive, step: Int) {
+  for strain in @strains(course, drive, step) {
+    var rates =
+      gradient(course.train, drive.run.steps[step], strain.unit, strain.at, strain.direction)
+    if strain.unit > 0 {
+      rates[angle_index(strain.unit)] += strain.by_fold
+      rates[angle_index(strain.unit - 1)] -= strain.by_fold
+    }
+
+    to_go.add_square(strain.value, rates)
+  }
+}
+
+fn Cost.strains(self, course: Course, drive: Drive, step: Int) -> List<Strain> {
+  poses = drive.run.steps[step]
+  stations = drive.stations[step]
+  var strains: List<Strain> = [@swing_strain(course.middle.tangent(stations[0]), poses[0].at)]
+  for index, unit in course.train.units {
+    for wall in @walls {
+      wall.for_each_contact(course.middle, unit, poses[index], stations[index], contact => {
+        for spring in [@springs.soft, @springs.hard] {
+          if contact.gap < spring.gap { strains.push(spring.strain(index, contact)) }
+        }
+      })
+    }
+
+    if index > 0 and @fold_strain(poses, index, unit.max_fold) is some(strain) {
+      strains.push(strain)
+    }
+  }
+
+  strains
+}
+
+fn Spring.strain(self, unit: Int, contact: Contact) -> Strain {
+  value = (contact.gap - @gap) * @stiffness
+  Strain { unit, value, at: contact.at, direction: contact.away * @stiffness }
+}
+
+fn Cost.swing_strain(self, middle: Segment, at: Point) -> Strain {
+  offset = middle.offset_of(at)
+  excess = (offset / @easy_swing).powi(2)
+  leftward = middle.vector().perpendicular().normalize_or_zero()
+  Strain { unit: 0, value: offset * (1.0 + excess), at, direction: leftward * (1.0 + 3.0 * excess) }
+}
+
+fn Cost.fold_strain(self, poses: [Pose], unit: Int, max_fold: F64) -> Strain? {
+  fold = poses[unit - 1].heading.angle_to(poses[unit].heading)
+  excess = fold.abs() - max_fold.to_radians() + fold_reserve
+  if excess <= 0.0 { return none }
+  stiffness = fold_scale * max(@springs.soft.stiffness, @springs.hard.stiffness)
+  Strain { unit, value: excess * stiffness, at: poses[unit].at, by_fold: stiffness.copysign(fold) }
+}
