@@ -1,4 +1,4 @@
-// hairpin PLAN [PICTURE]
+// hairpin [--middle] PLAN [PICTURE]
 //
 // Exits with 0 if the route is clear, 1 if it isn't, 2 for a mistake in the command or the plan,
 // and 3 if output was lost.
@@ -9,12 +9,13 @@ import ./adjust/adjust { adjust }
 import ./outcome { assess }
 import ./picture/picture { picture }
 import ./plan { read_plan }
-import ./report { report }
+import ./report { findings, report }
 
 // Drives a leader and its trailers round a bend, and says whether they stay inside its edges.
 data Options {
   plan: cli.File,      // the train and the bend, in JSON
   picture: cli.File?,  // where to save the animated SVG
+  middle: Bool,        // steer down the middle, and don't adjust the line
 }
 
 Options is cli.Cli { plan as "PLAN", picture as "PICTURE" }
@@ -27,12 +28,13 @@ fn run(options: Options) -> Bool {
   source = io.read(options.plan.path()) catch e { fail Failure.bad_input("{e}") }
   plan = read_plan(source) catch e { fail Failure.bad_input("{options.plan.text()}: {e.message}") }
   middle = assess(plan.course, plan.course.drive_down_the_middle())
-  outcome = adjust(plan.course, plan.margin, middle)
+  outcome = if options.middle { middle } else { adjust(plan.course, plan.margin, middle) }
+  notes = findings(plan, outcome, if options.middle { none } else { middle })
   if options.picture is some(file) {
-    save(picture(plan, outcome), file.path(), options.plan.path())
+    save(picture(plan, outcome, notes), file.path(), options.plan.path())
   }
 
-  io.write_stdout(report(plan, outcome)) catch e {
+  io.write_stdout(report(plan, outcome, notes)) catch e {
     fail Failure.lost_output("the report is incomplete: {e}")
   }
 

@@ -87,3 +87,32 @@ test "a picture that can't be saved gives exit code 3" with scenarios {
     expect run_command("plan.json nowhere/out.svg").exit_code == 3
   })
 }
+
+test "the line is adjusted unless --middle is given, and the report says what that gained"
+    with scenarios {
+  set_time_limit(120s)
+  corner = lane
+    .replace("[[0, 3], [20, 3]]", "[[0, 3], [8, 3], [8, 9]]")
+    .replace("[20, 0]", "[11.4, 0], [11.4, 9]")
+  with_plan(corner, () => {
+    middle = run_command("--middle plan.json")
+    adjusted = run_command("plan.json")
+    expect middle.exit_code == 1 and adjusted.exit_code == 0
+    expect middle.stdout.lines()[1].starts_with("NOT CLEAR: unit 2 (cart) crosses the left edge")
+    expect not middle.stdout.contains("Without adjusting")
+    expect adjusted.stdout.contains(
+      "Without adjusting: steered down the middle, unit 2 (cart) gets 0."
+    )
+  })
+}
+
+test "a route that's clear but short of its margin says so" with scenarios {
+  set_time_limit(120s)
+  with_plan(lane.replace(`"margin": 0.1`, `"margin": 1`), () => {
+    outcome = run_command("plan.json")
+    expect outcome.exit_code == 0
+    expect outcome.stdout.contains(
+      "Margin: this is less clearance than the 1.00 m that was asked for."
+    )
+  })
+}

@@ -6,10 +6,10 @@ import ./plan { Plan, place }
 import ./train { Train }
 import ./verdict { Fault }
 
-pub fn report(plan: Plan, outcome: Outcome) -> Text {
+pub fn report(plan: Plan, outcome: Outcome, findings: [Text]) -> Text {
   train = plan.course.train
   var lines: List<Text> = [plan.title, "{status(outcome)}: {reason(outcome)}"]
-  lines.append(findings(outcome))
+  lines.extend(findings)
   lines.push("Least clearance of each unit:")
   for spot in outcome.survey.tightest_by_unit {
     lines.push("  {label(train, spot.unit)}: {distance_from_edge(spot.pinch)} at step {spot.step}")
@@ -33,8 +33,31 @@ pub fn reason(outcome: Outcome) -> Text {
   }
 }
 
-pub fn findings(outcome: Outcome) -> List<Text> {
-  [tightest_spot(outcome), swing(outcome), tightest_turn(outcome)]
+// The lines that the report and the picture share. `middle` is the outcome that was adjusted, if
+// any.
+pub fn findings(plan: Plan, outcome: Outcome, middle: Outcome?) -> List<Text> {
+  var lines: List<Text> = [tightest_spot(outcome), swing(outcome), tightest_turn(outcome)]
+  if outcome.verdict is :clear and outcome.gap() < plan.margin {
+    lines.push("Margin: this is less clearance than the {meters(plan.margin)} that was asked for.")
+  }
+
+  if middle is some(unadjusted) and unadjusted.drive.curvatures != outcome.drive.curvatures {
+    lines.push(without_swing(unadjusted))
+  }
+
+  lines
+}
+
+fn without_swing(middle: Outcome) -> Text {
+  train = middle.drive.run.train
+  spot = middle.survey.tightest()
+  trouble = match middle.verdict {
+    :not_clear(first) if spot.pinch.gap > 0.0 =>
+      "{label(train, first.unit)} {describe(first.fault)}"
+    else => "{label(train, spot.unit)} gets {distance_from_edge(spot.pinch)}"
+  }
+
+  "Without adjusting: steered down the middle, {trouble}."
 }
 
 fn tightest_spot(outcome: Outcome) -> Text {

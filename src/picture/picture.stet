@@ -2,7 +2,7 @@
 import markup
 import /src/outcome { Outcome }
 import /src/plan { Plan }
-import /src/report { findings, reason, status }
+import /src/report { reason, status }
 import /src/road { Side }
 import ./ground { ground }
 import ./view { View, map_width }
@@ -12,12 +12,11 @@ const page_margin = 20.0
 const map_top = 90.0
 const line_height = 22.0
 
-pub fn picture(plan: Plan, outcome: Outcome) -> Text {
+pub fn picture(plan: Plan, outcome: Outcome, findings: [Text]) -> Text {
   view = frame(plan, outcome)
-  lines = findings(outcome)
   findings_top = map_top + view.height + 28.0
   width = map_width + 2.0 * page_margin
-  height = findings_top + F64(lines.size) * line_height
+  height = findings_top + F64(findings.size) * line_height
   page: Html = """
     <svg xmlns="http://www.w3.org/2000/svg" width="{width}" height="{height}" viewBox="0 0 {width} {height}">
     <title>{plan.title}</title>
@@ -29,7 +28,7 @@ pub fn picture(plan: Plan, outcome: Outcome) -> Text {
     <rect class="verge" width="{map_width}" height="{view.height}"/>
     {ground(view, plan.course, outcome.drive.run)}
     </svg>
-    {text_lines(lines, findings_top)}
+    {text_lines(findings, findings_top)}
     </g>
     </svg>
 
