@@ -9,9 +9,13 @@ pub type TurnRadius = F64 where 0.2 <= it <= 10_000.0, "must be from 0.2 to 10,0
 
 pub type Degrees = F64 where 0.0 < it <= 180.0, "must be over 0 and at most 180 degrees"
 
+// How a unit is drawn. It makes no difference to how it moves.
+pub type Look = tractor | truck | trailer | wagon | dogs | sled
+
 // A rectangle that rolls on one axle and never slides sideways.
 pub data Unit {
   name: Text,
+  look: Look? = none,
   length: Extent,
   width: Extent,
   axle: Offset,              // how far the axle is behind the front
@@ -34,6 +38,10 @@ pub const least_tow = 0.1
 // The leader is the first unit. Its turn radius is that of the path of the middle of its axle.
 pub data Train { units: List<Unit>, turn_radius: TurnRadius }
   where units.size >= 1, every i in 1..units.size { units[i].eye() >= least_tow }
+
+pub fn Train.look(self, unit: Int) -> Look {
+  @units[unit].look else (if unit == 0 { :truck } else { :trailer })
+}
 
 pub fn Train.max_curvature(self) -> F64 { 1.0 / @turn_radius }
 

@@ -4,6 +4,7 @@ import /src/drive { Course }
 import /src/geometry { point }
 import /src/motion { Run }
 import /src/road { Road, Side }
+import ./figure { track_offset, unit_color }
 import ./sweep { drawn_poses, swept_polygons, track }
 import ./view { View }
 
@@ -42,11 +43,13 @@ fn swept(view: View, run: Run) -> List<Html> {
 fn wheel_tracks(view: View, run: Run) -> List<Html> {
   var tracks = List<Html>()
   for index, unit in run.train.units {
+    look = run.train.look(index)
+    style = if look is :dogs { "track paws" } else { "track" }
     for side in Side.all {
-      points =
-        view.points(track(drawn_poses(run, index), point(0.0, side.sign * 0.42 * unit.width)))
+      wheel = point(0.0, side.sign * track_offset(look) * unit.width)
+      points = view.points(track(drawn_poses(run, index), wheel))
       tracks.push(
-        "<polyline class=\"track\" stroke=\"{unit_color(index)}\" points=\"{points}\"/>\n"
+        "<polyline class=\"{style}\" stroke=\"{unit_color(index)}\" points=\"{points}\"/>\n"
       )
     }
   }
@@ -62,8 +65,3 @@ fn edges(view: View, road: Road) -> List<Html> {
 
   lines
 }
-
-const unit_colors: List<Text> = ["#1f6fb2", "#2a8c74", "#8659b5", "#b5651d", "#b0437f", "#5b6b7a"]
-
-// A unit and its tracks share a color.
-pub fn unit_color(index: Int) -> Str { unit_colors[index % unit_colors.size] }

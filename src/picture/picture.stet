@@ -4,6 +4,7 @@ import /src/outcome { Outcome }
 import /src/plan { Plan }
 import /src/report { reason, status }
 import /src/road { Side }
+import ./animation { Timeline, moving_train }
 import ./ground { ground }
 import ./view { View, map_width }
 
@@ -14,6 +15,7 @@ const line_height = 22.0
 
 pub fn picture(plan: Plan, outcome: Outcome, findings: [Text]) -> Text {
   view = frame(plan, outcome)
+  timeline = Timeline.new(view, outcome.drive.run, outcome.survey.tightest().step)
   findings_top = map_top + view.height + 28.0
   width = map_width + 2.0 * page_margin
   height = findings_top + F64(findings.size) * line_height
@@ -27,6 +29,7 @@ pub fn picture(plan: Plan, outcome: Outcome, findings: [Text]) -> Text {
     <svg y="{map_top}" width="{map_width}" height="{view.height}">
     <rect class="verge" width="{map_width}" height="{view.height}"/>
     {ground(view, plan.course, outcome.drive.run)}
+    {moving_train(view, outcome.drive.run, timeline)}
     </svg>
     {text_lines(findings, findings_top)}
     </g>

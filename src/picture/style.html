@@ -15,4 +15,9 @@ polyline { fill: none; stroke-linejoin: round }
 .line { stroke: #12395c; stroke-width: 2.2 }
 .track { stroke-width: 1.4; opacity: .75 }
 .edge { stroke: #3d4436; stroke-width: 2 }
+.paws { stroke-width: 2.4; stroke-linecap: round; stroke-dasharray: .1 7; opacity: .55 }
+.art *, .outline { vector-effect: non-scaling-stroke; stroke-linejoin: round; stroke-linecap: round }
+.art { stroke: #20262b; stroke-width: 1 }
+.outline { fill: #fff; fill-opacity: .25; stroke: currentColor; stroke-width: 1 }
+.iron { fill: #20262b; stroke: #20262b; stroke-width: 2.2; vector-effect: non-scaling-stroke }
 </style>
