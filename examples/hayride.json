@@ -1,7 +1,7 @@
 {
   "title": "Hay ride at the mill hairpin",
   "turn_radius": 4.2,
-  "margin": 0.4,
+  "margin": 0.3,
   "units": [
     {"name": "tractor", "look": "tractor", "length": 3.8, "width": 2.0, "axle": 2.9, "hitch": 0.2},
     {"name": "first wagon", "look": "wagon", "length": 4.5, "width": 2.2, "axle": 2.9, "drawbar": 1.3, "hitch": 0.2},

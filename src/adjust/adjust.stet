@@ -114,9 +114,9 @@ fn soft_springs(aim: F64, stiffness: F64) -> Springs {
 }
 
 // `gap` is the tightest so far. The shorter the hard spring's reach, the stiffer it has to be to
-// outweigh the soft one.
+// outweigh the soft one, and the costs of steering and swinging, which count as another half meter.
 fn hard_springs(aim: F64, gap: F64, reach: F64) -> Springs {
   soft = Spring { gap: aim, stiffness: soft_stiffnesses[soft_stiffnesses.size - 1] }
-  stiffness = 4.0 * soft.stiffness * max(aim - gap, 0.1) / reach
+  stiffness = 4.0 * soft.stiffness * (max(aim - gap, 0.0) + 0.5) / reach
   Springs { soft, hard: Spring { gap: min(gap + reach, aim), stiffness } }
 }

@@ -3,13 +3,17 @@
 import /src/drive { Course, Drive }
 import /src/geometry { Point, Pose, Segment, point }
 import /src/road { Side }
+import /src/train { Train }
 import ./contacts { Contact, Wall }
 import ./regulator { CostToGo }
 import ./state { angle_index, gradient }
 
-// A step's curvature costs this times its square. A step that's a little way from the middle costs
-// the square of that distance.
-pub const steering_weight = 30.0
+// A step at full lock costs this, where one that's 1 m from the middle costs about 1. If steering
+// is much cheaper, the leader flicks from lock to lock to gain a few millimeters.
+const full_lock_cost = 60.0
+
+// A step's curvature costs this times its square.
+pub fn steering_weight(train: Train) -> F64 { full_lock_cost * train.turn_radius.powi(2) }
 
 // A trailer is kept this many radians short of its limit, as if each radian were this many meters.
 const fold_reserve = 0.06
@@ -42,7 +46,7 @@ data Strain {
 pub fn Cost.total(self, course: Course, drive: Drive) -> F64 {
   var total = 0.0
   for step, curvature in drive.curvatures {
-    total += steering_weight * curvature * curvature
+    total += steering_weight(course.train) * curvature * curvature
     for strain in @strains(course, drive, step + 1) { total += strain.value * strain.value }
   }
 

@@ -33,10 +33,11 @@ pub fn settle(course: Course, cost: Cost, take start: Drive) -> Drive {
 
 fn corrections(course: Course, cost: Cost, drive: Drive, damping: F64) -> List<Correction> {
   limit = course.train.max_curvature()
+  weight = steering_weight(course.train)
   var to_go = CostToGo.new(state_size(course.train)), found = List<Correction>()
   for step, value in reverse drive.curvatures {
     cost.add_step(edit to_go, course, drive, step + 1)
-    control = Control { value, limit, weight: steering_weight, damping }
+    control = Control { value, limit, weight, damping }
     found.push(to_go.step_back(response(course.train, drive.run.steps[step], value), control))
   }
 
