@@ -1,6 +1,6 @@
 // The marks that a run leaves on the ground, as shapes in meters.
 import /src/footprint { body }
-import /src/geometry { Point, Pose, point }
+import /src/geometry { Point, Pose, Segment, point, segments }
 import /src/motion { Run }
 import /src/train { Unit }
 
@@ -29,10 +29,21 @@ pub fn swept_polygons(unit: Unit, poses: [Pose]) -> List<List<Point>> {
   [front_left, rear_left, rear_right, front_right] = start.local_corners()
   axle_left = point(0.0, start.half_width)
   outline = [front_left, axle_left, rear_left, rear_right, -axle_left, front_right, front_left]
+
+  // A drawbar or a hitch that sticks out sweeps ground of its own.
+  var sides = segments(outline)
+  if unit.drawbar > 0.0 {
+    sides.push(Segment { from: point(unit.front(), 0.0), to: point(unit.eye(), 0.0) })
+  }
+
+  if unit.hitch > 0.0 {
+    sides.push(Segment { from: point(unit.rear(), 0.0), to: point(unit.pin(), 0.0) })
+  }
+
   var polygons: List<List<Point>> = [start.corners()]
   for turn in split_into_turns(poses) {
-    for i in 1..outline.size {
-      polygons.push(track(turn, outline[i - 1]) + track(turn, outline[i]).reversed())
+    for side in sides {
+      polygons.push(track(turn, side.from) + track(turn, side.to).reversed())
     }
   }
 

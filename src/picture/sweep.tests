@@ -1,4 +1,3 @@
-import /src/geometry { segments }
 import /src/samples { steady_run, tractor_and_wagons }
 
 // SVG fills the points that a polygon winds round.
@@ -12,14 +11,14 @@ fn is_filled(polygon: [Point], target: Point) -> Bool {
   angle.abs() > 3.0
 }
 
-test "through a slalom, what's drawn as swept is what the unit covered" {
+test "through a slalom, what's drawn as swept is what the body covered" {
   var run = steady_run(tractor_and_wagons(), 0.0, 0.0, 0.0, 0)
   for step in 0..150 {
     run.advance(if step / 25 % 2 == 0 { 0.2 } else { -0.2 })
   }
 
   index = each(0, 2)
-  unit = run.train.units[index]
+  unit = Unit { ..run.train.units[index], drawbar: 0.0, hitch: 0.0 }
   polygons = swept_polygons(unit, drawn_poses(run, index))
   for column in -40..60 {
     for row in -8..28 {
@@ -42,4 +41,13 @@ test "through a slalom, what's drawn as swept is what the unit covered" {
       }
     }
   }
+}
+
+test "a long drawbar sweeps ground that the body doesn't" {
+  run = steady_run(tractor_and_wagons(), 0.0, 0.0, 0.2, 100)
+  unit = Unit { ..run.train.units[1], drawbar: 5.0 }
+  target = run.steps[70][1].ahead(6.5)
+  expect swept_polygons(unit, drawn_poses(run, 1)).any(polygon => is_filled(polygon, target))
+  expect not swept_polygons(Unit { ..unit, drawbar: 0.0 }, drawn_poses(run, 1))
+    .any(polygon => is_filled(polygon, target))
 }
