@@ -70,6 +70,10 @@ test "the picture is saved, and carries the report's verdict" with scenarios {
     expect run_command("plan.json out.svg").stdout == run_command("plan.json").stdout
     svg = read_file("out.svg") else panic("it was saved")
     expect svg.starts_with("<svg ") and svg.contains(verdict)
+    expect svg.contains("first offense: unit 2, step 0") == (verdict == ">NOT CLEAR<")
+    expect svg.contains(
+      if width == "1.4" { "tightest: 0.80 m to spare" } else { "tightest: 0.25 m over" }
+    )
     expect svg.contains("<title>&lt;Fish &amp; chips&gt;</title>")
   })
 }

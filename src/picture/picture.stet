@@ -6,6 +6,7 @@ import /src/report { reason, status }
 import /src/road { Side }
 import ./animation { Timeline, moving_train }
 import ./ground { ground }
+import ./markers { ghosts, marked_ground, markers }
 import ./view { View, map_width }
 
 const style: Html = embed "style.html"
@@ -29,7 +30,9 @@ pub fn picture(plan: Plan, outcome: Outcome, findings: [Text]) -> Text {
     <svg y="{map_top}" width="{map_width}" height="{view.height}">
     <rect class="verge" width="{map_width}" height="{view.height}"/>
     {ground(view, plan.course, outcome.drive.run)}
+    {ghosts(view, outcome)}
     {moving_train(view, outcome.drive.run, timeline)}
+    {markers(view, outcome)}
     </svg>
     {text_lines(findings, findings_top)}
     </g>
@@ -40,14 +43,14 @@ pub fn picture(plan: Plan, outcome: Outcome, findings: [Text]) -> Text {
   page.xml()
 }
 
-// The map shows what the planner drew, and the tightest spot even if that's past an end.
+// The map shows what the planner drew, and what's marked even if that's past an end.
 fn frame(plan: Plan, outcome: Outcome) -> View {
   drawn = Side.all.flat_map(side => {
     edge = plan.course.road.edge(side)
     copy edge[1..edge.size - 1]
   })
 
-  View.around(drawn + [outcome.survey.tightest().pinch.on_edge])
+  View.around(drawn + marked_ground(outcome))
 }
 
 fn heading(plan: Plan, outcome: Outcome) -> Html {

@@ -20,4 +20,11 @@ polyline { fill: none; stroke-linejoin: round }
 .art { stroke: #20262b; stroke-width: 1 }
 .outline { fill: #fff; fill-opacity: .25; stroke: currentColor; stroke-width: 1 }
 .iron { fill: #20262b; stroke: #20262b; stroke-width: 2.2; vector-effect: non-scaling-stroke }
+.spot { color: #8f2d86 }
+.swing { color: #12395c }
+.offense { color: #c62f26 }
+.ghost { fill: currentColor; fill-opacity: .1; stroke: currentColor; stroke-width: 1.5; stroke-dasharray: 5 3 }
+.ring, .measure { fill: none; stroke: currentColor; stroke-width: 3 }
+.callout { fill: currentColor; stroke: currentColor; stroke-width: 1.2 }
+.callout text { font-size: 13px; font-weight: 600; fill: #fff; stroke: none; text-anchor: middle }
 </style>
