@@ -1,11 +1,13 @@
-// Lays out the page: the verdict, then the map, then the findings.
+// Lays out the page: the verdict, the map and its key, the chart, and then the findings.
 import markup
 import /src/outcome { Outcome }
 import /src/plan { Plan }
 import /src/report { reason, status }
 import /src/road { Side }
 import ./animation { Timeline, moving_train }
+import ./chart { chart, chart_height }
 import ./ground { ground }
+import ./key { key }
 import ./markers { ghosts, marked_ground, markers }
 import ./view { View, map_width }
 
@@ -17,7 +19,9 @@ const line_height = 22.0
 pub fn picture(plan: Plan, outcome: Outcome, findings: [Text]) -> Text {
   view = frame(plan, outcome)
   timeline = Timeline.new(view, outcome.drive.run, outcome.survey.tightest().step)
-  findings_top = map_top + view.height + 28.0
+  key_top = map_top + view.height + 24.0
+  chart_top = key_top + 26.0
+  findings_top = chart_top + chart_height + 24.0
   width = map_width + 2.0 * page_margin
   height = findings_top + F64(findings.size) * line_height
   page: Html = """
@@ -34,6 +38,8 @@ pub fn picture(plan: Plan, outcome: Outcome, findings: [Text]) -> Text {
     {moving_train(view, outcome.drive.run, timeline)}
     {markers(view, outcome)}
     </svg>
+    <g transform="translate(0 {key_top})">{key(view)}</g>
+    <g transform="translate(0 {chart_top})">{chart(outcome.survey.gap_by_step, timeline)}</g>
     {text_lines(findings, findings_top)}
     </g>
     </svg>

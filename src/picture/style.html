@@ -27,4 +27,9 @@ polyline { fill: none; stroke-linejoin: round }
 .ring, .measure { fill: none; stroke: currentColor; stroke-width: 3 }
 .callout { fill: currentColor; stroke: currentColor; stroke-width: 1.2 }
 .callout text { font-size: 13px; font-weight: 600; fill: #fff; stroke: none; text-anchor: middle }
+.small, .legend text { font-size: 13px; fill: #555c63 }
+.end { text-anchor: end }
+.axis { fill: none; stroke: #555c63 }
+.room { fill: #b4d6b0 }
+.cursor { stroke: #12395c; stroke-width: 2 }
 </style>

@@ -28,8 +28,6 @@ pub fn View.to_page(self, ground: Point) -> Point {
   point(map_width / 2.0 + offset.x, @height / 2.0 - offset.y)
 }
 
-pub fn View.pixels(self, meters: F64) -> Text { number(meters * @scale) }
-
 // The value of a polyline's or a polygon's `points`.
 pub fn View.points(self, ground: [Point]) -> Text {
   ground.map(each => pair(@to_page(each))).join(" ")
