@@ -71,7 +71,7 @@ pub fn markers(view: View, outcome: Outcome) -> List<Html> {
       text: "swing: {meters(swing.width)}",
       tone: :swing,
       at: view.to_page(swing.to),
-      toward: page_left(run.steps[swing.step][0]) * swing.side.sign,
+      toward: outward(view, run.steps[swing.step][0]),
     })
   }
 
@@ -81,51 +81,70 @@ pub fn markers(view: View, outcome: Outcome) -> List<Html> {
       text: "first offense: unit {first.unit + 1}, step {first.step}",
       tone: :offense,
       at: view.to_page(body(run.train.units[first.unit], pose).center()),
-      toward: page_left(pose) * if first.fault is :crosses(side) { side.sign } else { 1.0 },
+      toward: outward(view, pose),
     })
   }
 
-  for i, center in place_labels(view, callouts) { shapes.push(label(callouts[i], center)) }
+  centers = place_labels(view, callouts)
+  for i, callout in callouts { shapes.push(pointer(callout, centers[i])) }
+  for i, callout in callouts { shapes.push(label(callout, centers[i])) }
   shapes
 }
 
 // The direction on the page that's to a unit's left.
 fn page_left(pose: Pose) -> Point { point(-pose.heading.y, -pose.heading.x) }
 
+// Whichever of a unit's sides faces away from the middle of the map. The inside of a bend is left
+// for the tightest spot, which is usually there.
+fn outward(view: View, pose: Pose) -> Point {
+  page_left(pose) * -F64(1.0).copysign(pose.to_local(view.center).y)
+}
+
 fn Callout.half_size(self) -> Point {
   point(F64(@text.size) * letter_width / 2.0 + 8.0, label_height / 2.0)
 }
 
-// The center of each label. One is kept on the map, and moved up or down to miss those before it.
+// A rectangle on the page.
+data Patch { center: Point, half_size: Point }
+
+fn Patch.overlaps(self, other: Patch) -> Bool {
+  apart = (@center - other.center).abs() - @half_size - other.half_size
+  apart.x < 2.0 and apart.y < 2.0
+}
+
+// The center of each label. One is kept on the map, and moved up or down to miss the places that
+// are marked and the labels before it.
 fn place_labels(view: View, callouts: [Callout]) -> List<Point> {
+  var taken = callouts.map(callout => Patch { center: callout.at, half_size: point(26.0, 26.0) })
   var centers = List<Point>()
   for callout in callouts {
-    half = callout.half_size()
-    wanted = callout.at + callout.toward * 60.0 + callout.toward.times(half)
-    var center = wanted.max(half + 4.0).min(point(map_width, view.height) - half - 4.0)
-    toward_middle = F64(label_height).copysign(view.height / 2.0 - center.y)
-    while any i in 0..centers.size {
-      overlaps(center - centers[i], half + callouts[i].half_size())
-    } {
-      center.y += toward_middle
-    }
-
-    centers.push(center)
+    half_size = callout.half_size()
+    wanted = callout.at + callout.toward * 72.0 + callout.toward.times(half_size)
+    center = wanted.max(half_size + 4.0).min(point(map_width, view.height) - half_size - 4.0)
+    toward_middle = F64(4.0).copysign(view.height / 2.0 - center.y)
+    var patch = Patch { center, half_size }
+    while taken.any(other => patch.overlaps(other)) { patch.center.y += toward_middle }
+    taken.push(patch)
+    centers.push(patch.center)
   }
 
   centers
 }
 
-fn overlaps(offset: Point, reach: Point) -> Bool {
-  offset.x.abs() < reach.x and offset.y.abs() < reach.y + 2.0
+fn pointer(callout: Callout, center: Point) -> Html {
+  """
+    <g class="callout {callout.tone}">
+    <line x1="{number(callout.at.x)}" y1="{number(callout.at.y)}" x2="{number(center.x)}" y2="{number(center.y)}"/>
+    <circle cx="{number(callout.at.x)}" cy="{number(callout.at.y)}" r="3"/>
+    </g>
+
+    """
 }
 
 fn label(callout: Callout, center: Point) -> Html {
   half = callout.half_size()
   """
     <g class="callout {callout.tone}">
-    <line x1="{number(callout.at.x)}" y1="{number(callout.at.y)}" x2="{number(center.x)}" y2="{number(center.y)}"/>
-    <circle cx="{number(callout.at.x)}" cy="{number(callout.at.y)}" r="3"/>
     <rect x="{number(center.x - half.x)}" y="{number(center.y - half.y)}" width="{number(2.0 * half.x)}" height="{label_height}" rx="5"/>
     <text x="{number(center.x)}" y="{number(center.y + 4.5)}">{callout.text}</text>
     </g>
@@ -133,13 +152,14 @@ fn label(callout: Callout, center: Point) -> Html {
     """
 }
 
-test "labels for one place stay on the map, and apart" {
+test "labels for one place stay on the map, apart, and off that place" {
   at = point(each(-50.0, 480.0, 2000.0), each(-50.0, 140.0, 400.0))
   callout = Callout { text: "swing: 1.00 m", tone: :swing, at, toward: point(0.0, 1.0) }
   centers =
     place_labels(View { center: at, scale: 1.0, height: 280.0 }, [callout, callout, callout])
   for i, center in centers {
     expect 58.0 < center.x < 902.0 and 11.0 < center.y < 269.0
+    expect (center - at).length() > 26.0
     expect centers[..i].all(other => (other.y - center.y).abs() > label_height)
   }
 }
