@@ -31,6 +31,8 @@ test "a mistake in a unit is named" {
     == `"units[1]": its towing eye must be at least 0.1 m ahead of its axle`
   expect complaint(`"axle": 1.6`, `"axle": 1.6, "drawbar": 1`)
     == `"units[0]": is the leader, so it can't have a drawbar`
+  expect complaint(`"axle": 1.6`, `"axle": 1.6, "hitch": -2.1`)
+    == `"units[0]": its hitch can't be ahead of its front`
   expect complaint("drawbar", "drawbra").contains("drawbra")
 }
 

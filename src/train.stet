@@ -22,7 +22,9 @@ pub data Unit {
   drawbar: Offset = 0.0,     // how far the towing eye is ahead of the front
   hitch: Offset = 0.0,       // how far the pin that tows the next unit is behind the rear
   max_fold: Degrees = 90.0,  // how far it can turn against the unit ahead before it jackknifes
-} where 0.0 <= axle <= length, "its axle must be between its front and its rear"
+}
+  where 0.0 <= axle <= length, "its axle must be between its front and its rear",
+    hitch >= -length, "its hitch can't be ahead of its front"
 
 pub Unit is Json
 
