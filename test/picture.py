@@ -1,0 +1,134 @@
+#!/usr/bin/env python3
+# Replays the animation in the built program's pictures, and holds it to the plan and the report. It
+# shares no code with the program. Points are complex numbers, in meters.
+import cmath
+import json
+import math
+import os
+import re
+import subprocess
+import xml.etree.ElementTree as xml
+
+SVG = "{http://www.w3.org/2000/svg}"
+UNITS = [
+    dict(name="tractor", length=4, width=2, axle=3, hitch=0.5),
+    dict(name="cart", length=3, width=1.8, axle=2, drawbar=1, hitch=-0.5),
+    dict(name="boat", length=7, width=2.2, axle=4.5, drawbar=1.5),
+]
+
+
+def hairpin(width, side):
+    inside = [[0, 0], [20, 0], [20, 7], [0, 7]]
+    outside = [[0, -width], [20 + width, -width], [20 + width, 7 + width], [0, 7 + width]]
+    edges = [[[x, y * side] for x, y in edge] for edge in (inside, outside)][::side]
+    return dict(turn_radius=4.5, margin=0.2, units=UNITS, left_edge=edges[0], right_edge=edges[1])
+
+
+def numbers(text):
+    return [float(word) for word in re.findall(r"-?[\d.]+", text)]
+
+
+def place_units(group, frame, origin, axis, found):
+    """Follows the nested transforms down to each unit's outline."""
+    transform = group.get("transform", "")
+    animation = group.find(SVG + "animateTransform")
+    values = numbers(transform if animation is None else animation.get("values").split(";")[frame])
+    if transform.startswith("translate"):
+        origin += axis * complex(*values)
+    elif transform.startswith("rotate"):
+        axis *= cmath.rect(1, math.radians(values[0]))
+    elif transform.startswith("scale"):
+        axis *= values[0]
+    outline = group.find(SVG + "rect")
+    if outline is not None:
+        found.append((origin, axis, [float(outline.get(name)) for name in ("x", "width", "height")]))
+    for child in group.findall(SVG + "g"):
+        place_units(child, frame, origin, axis, found)
+    return found
+
+
+def read_frames(plan):
+    """For each frame, each unit's axle and heading."""
+    ground = next(xml.parse("out.svg").getroot().iterfind(f".//{SVG}svg"))
+    train = next(g for g in ground.findall(SVG + "g") if g.find(SVG + "animateTransform") is not None)
+    # The leader starts in the middle of the road, with its nose at the entry.
+    start = (complex(*plan["left_edge"][0]) + complex(*plan["right_edge"][0])) / 2 - UNITS[0]["axle"]
+    start_on_page, scale, _ = place_units(train, 0, 0, 1, [])[0]
+
+    def to_ground(page):
+        return (page - start_on_page).conjugate() / abs(scale) + start
+
+    edges = [numbers(line.get("points")) for line in ground if line.get("class") == "edge"]
+    for drawn, given in zip(edges, (plan["left_edge"], plan["right_edge"]), strict=True):
+        for x, y, corner in zip(drawn[2:-2:2], drawn[3:-2:2], given, strict=True):
+            assert abs(to_ground(complex(x, y)) - complex(*corner)) < 0.01, "an edge is misplaced"
+
+    frames = []
+    for frame in range(train[0].get("values").count(";") + 1):
+        poses = []
+        for unit, (origin, axis, shape) in zip(UNITS, place_units(train, frame, 0, 1, []), strict=True):
+            assert shape == [unit["axle"] - unit["length"], unit["length"], unit["width"]]
+            poses.append((to_ground(origin), axis.conjugate() / abs(axis)))
+        frames.append(poses)
+    return frames
+
+
+def gap(plan, unit, axle, heading):
+    """The least distance from a body to an edge, by walking round the body. It's negative if over."""
+    width = abs(plan["left_edge"][0][1] - plan["right_edge"][0][1])
+    side = math.copysign(1, plan["left_edge"][3][1])
+    least = math.inf
+    # Where a corner of the island is abeam, this is how far the body is from passing it.
+    for corner in (20, complex(20, 7 * side)):
+        local = (corner - axle) / heading
+        if unit["axle"] - unit["length"] <= local.real <= unit["axle"]:
+            least = min(least, local.imag * side - unit["width"] / 2)
+    for i in range(101):
+        along = unit["axle"] - unit["length"] * i / 100
+        for across in (-1, 1):
+            at = axle + heading * complex(along, across * unit["width"] / 2)
+            past_x, past_y = at.real - 20, abs(at.imag * side - 3.5) - 3.5
+            outside = math.hypot(max(past_x, 0), max(past_y, 0))
+            least = min(least, outside or max(past_x, past_y), width - max(past_x, past_y))
+    return least
+
+
+def check(plan, options, is_clear):
+    with open("plan.json", "w") as file:
+        json.dump(plan, file)
+    command = [os.environ["PROGRAM"], *options, "plan.json", "out.svg"]
+    done = subprocess.run(command, capture_output=True, text=True)
+    assert done.returncode == (0 if is_clear else 1), done
+    frames = read_frames(plan)
+
+    steps = [0]
+    for before, after in zip(frames, frames[1:]):
+        moved = abs(after[0][0] - before[0][0])
+        steps.append(steps[-1] + round(moved / 0.1))
+        assert abs(after[0][1] - before[0][1]) <= moved / plan["turn_radius"] + 1e-4, "turns too tight"
+        for (was, old), (now, new) in zip(before, after):
+            assert abs(((now - was) / (old + new)).imag) < 0.002, "an axle slides sideways"
+
+    for poses in frames:
+        for ahead, behind, (a, a_heading), (b, b_heading) in zip(UNITS, UNITS[1:], poses, poses[1:]):
+            pin = a + a_heading * (ahead["axle"] - ahead["length"] - ahead["hitch"])
+            assert abs(b + b_heading * (behind["axle"] + behind["drawbar"]) - pin) < 1e-6, "a hitch gives"
+
+    gaps = [[gap(plan, unit, *pose) for unit, pose in zip(UNITS, poses)] for poses in frames]
+    least = min(map(min, gaps))
+    figure, word = re.search(r"Tightest spot: .* is ([\d.]+) m (from|over)", done.stdout).groups()
+    assert abs(float(figure) * (1 if word == "from" else -1) - least) < 0.02, (least, done.stdout)
+    assert (least > 0) == is_clear
+    if is_clear:
+        assert all(axle.real < 0 and heading.real < 0 for axle, heading in frames[-1]), "stops short"
+    else:
+        unit, step = map(int, re.search(r"NOT CLEAR: unit (\d+) .* step (\d+)", done.stdout).groups())
+        frame = next(i for i, each in enumerate(gaps) if min(each) < 0)
+        assert steps[frame - 1] < step <= steps[frame], (steps[frame], done.stdout)
+        assert gaps[frame][unit - 1] < 0
+
+
+for side in (1, -1):
+    check(hairpin(6.5, side), ["--middle"], is_clear=False)
+    check(hairpin(6.5, side), [], is_clear=True)
+    check(hairpin(4.5, side), [], is_clear=False)
