@@ -1,6 +1,6 @@
 {
   "title": "Stage truck round the end of the fence",
-  "turn_radius": 6,
+  "turn_radius": 5.2,
   "units": [
     {"name": "cab", "length": 6, "width": 2.5, "axle": 5, "hitch": -1.5},
     {"name": "stage trailer", "length": 13.6, "width": 2.55, "axle": 9.4, "drawbar": -1.6}

@@ -30,6 +30,8 @@ pub spec fn is_judged(outcome: Outcome, course: Course) -> Bool {
 
 pub fn Outcome.gap(self) -> F64 { @survey.tightest().pinch.gap }
 
+pub fn Outcome.leader_gap(self) -> F64 { @survey.tightest_by_unit[0].pinch.gap }
+
 pub fn Outcome.widest_swing(self) -> F64 { @swings.first()?.width else 0.0 }
 
 // The widest swing to each side that has one, with the wider first.

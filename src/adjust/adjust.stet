@@ -13,6 +13,9 @@ const overshoot = 0.02
 // easy.
 const soft_stiffnesses = [3.0, 10.0]
 
+// The gap that the leader keeps for itself on a route that isn't clear.
+const leader_room = 0.05
+
 // The search ends once the hard spring reaches less than this past the tightest gap.
 const least_reach = 0.005
 const most_rounds = 16
@@ -25,6 +28,7 @@ pub fn adjust(course: Course, margin: F64, first: Outcome) -> Outcome {
 
   if has_margin(first, margin) { return first }
   roomy = gain_clearance(course, margin, first)
+  if roomy.verdict is not :clear { return keep_leader_inside(course, roomy, first) }
   if has_margin(roomy, margin) { narrow_swing(course, margin, roomy) } else { roomy }
 }
 
@@ -91,6 +95,27 @@ fn narrow_swing(course: Course, margin: F64, first: Outcome) -> Outcome {
   }
 
   best
+}
+
+// If no line is clear, the roomiest one sends the leader over one edge to spare its tail the other.
+// No driver would, and it hides where the trouble is. So this looks for a line whose only fault is
+// that the tail cuts the corner, and takes it if the leader stays inside and it's better than
+// `first`.
+fn keep_leader_inside(course: Course, roomiest: Outcome, first: Outcome) -> Outcome {
+  claim if is_no_worse(roomiest, first) { is_no_worse(result, first) }
+  claim if is_judged(roomiest, course) { is_judged(result, course) }
+
+  if roomiest.leader_gap() > 0.0 { return roomiest }
+  var drive = roomiest.drive
+  for stiffness in [100.0, 1000.0] {
+    soft = Spring { gap: leader_room, stiffness: soft_stiffnesses[soft_stiffnesses.size - 1] }
+
+    hard = Spring { gap: leader_room, stiffness, allows_cutting: true }
+    drive = settle(course, Cost.new(course, Springs { soft, hard }), drive)
+  }
+
+  candidate = assess(course, drive)
+  if candidate.leader_gap() > 0.0 and is_better(candidate, first) { candidate } else { roomiest }
 }
 
 // A clear route stays clear. Clearance is only given up to make a route clear, as when the first

@@ -60,3 +60,10 @@ test "a gap that's too narrow stays blocked, and the train is centered in it" {
   expect adjusted.verdict is :not_clear(Offense { unit: 0, fault: :crosses(_), .. })
   expect adjusted.gap().is_near(-0.1, 0.01)
 }
+
+test "where only the tail can't get round, the leader stays inside and the tail is named" {
+  set_time_limit(120s)
+  (middle, adjusted) = both(hairpin(long_train(), 8, 5), 0.2)
+  expect adjusted.leader_gap() > 0.0 and adjusted.gap() > middle.gap()
+  expect adjusted.verdict is :not_clear(Offense { unit: 2, fault: :crosses(:left), .. })
+}

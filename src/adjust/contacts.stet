@@ -14,7 +14,7 @@ pub data Contact { gap: F64, at: Point, away: Point }
 // juts, if it does.
 data Piece { segment: Segment, direction: Point, post: Point? }
 
-pub type Wall { side: Side, pieces: List<Piece> }
+pub type Wall { pub readonly side: Side, pieces: List<Piece> }
 
 pub fn Wall.new(road: Road, side: Side) -> Wall {
   var pieces = List<Piece>()

@@ -20,7 +20,8 @@ const fold_reserve = 0.06
 const fold_scale = 5.0
 
 // A gap that's under `gap` costs the square of the shortfall times `stiffness`.
-pub data Spring { gap: F64, stiffness: F64 }
+// One that `allows_cutting` leaves out the edge on the inside of a trailer's turn.
+pub data Spring { gap: F64, stiffness: F64, allows_cutting: Bool = false }
 
 // `soft` asks for the plan's margin everywhere. `hard` only reaches the tightest spots, and pushes
 // them open at the expense of the others.
@@ -74,6 +75,7 @@ fn Cost.strains(self, course: Course, drive: Drive, step: Int) -> List<Strain> {
     for wall in @walls {
       wall.for_each_contact(course.middle, unit, poses[index], stations[index], contact => {
         for spring in [@springs.soft, @springs.hard] {
+          if spring.allows_cutting and is_inside_of_turn(poses, index, wall.side) { continue }
           if contact.gap < spring.gap { strains.push(spring.strain(index, contact)) }
         }
       })
@@ -85,6 +87,11 @@ fn Cost.strains(self, course: Course, drive: Drive, step: Int) -> List<Strain> {
   }
 
   strains
+}
+
+fn is_inside_of_turn(poses: [Pose], unit: Int, side: Side) -> Bool {
+  unit > 0
+    and poses[unit].heading.vector().cross(poses[unit - 1].heading.vector()) * side.sign > 0.0
 }
 
 fn Spring.strain(self, unit: Int, contact: Contact) -> Strain {
