@@ -6,10 +6,13 @@ import ./state { difference, response, state_size }
 
 const most_passes = 40
 
+// A drive has settled once two passes in a row each save less than this share of its cost.
+const least_gain = 0.003
+
 // Each pass tries the whole of its corrections, and then smaller shares. The less of them that
 // helps, the more the next pass is damped.
 pub fn settle(course: Course, cost: Cost, take start: Drive) -> Drive {
-  var drive = start, total = cost.total(course, drive), damping = 1.0
+  var drive = start, total = cost.total(course, drive), damping = 1.0, idle_passes = 0
   for _ in 0..most_passes {
     changes = corrections(course, cost, drive, damping)
     before = total
@@ -23,9 +26,13 @@ pub fn settle(course: Course, cost: Cost, take start: Drive) -> Drive {
       }
     }
 
-    is_settled = used == 1.0 and before - total < 1e-4 * before
+    // A pass that's no use at all only shows that there was too little damping.
+    if used > 0.0 {
+      idle_passes = if total > (1.0 - least_gain) * before { idle_passes + 1 } else { 0 }
+    }
+
     damping *= if used == 1.0 { 0.2 } else if used > 0.0 { 3.0 } else { 30.0 }
-    if is_settled or damping > 1e14 { break }
+    if idle_passes == 2 or damping > 1e14 { break }
   }
 
   drive
