@@ -1,7 +1,7 @@
 {
   "title": "Eight dogs round the birch switchback",
   "turn_radius": 1.5,
-  "margin": 0.3,
+  "margin": 0.15,
   "units": [
     {"name": "lead dogs", "look": "dogs", "length": 1.1, "width": 0.8, "axle": 0.55},
     {"name": "swing dogs", "look": "dogs", "length": 1.1, "width": 0.8, "axle": 0.55, "drawbar": 1.3},

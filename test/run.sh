@@ -20,8 +20,19 @@ expect_text() {
 
 examples=$(dirname "$0")/../examples
 
+for name in hayride dogsled; do
+  expect_exit 1 "$PROGRAM" --middle "$examples/$name.json"
+  expect_exit 0 "$PROGRAM" "$examples/$name.json" "$name.svg"
+  expect_text "$name.svg" '>CLEAR<'
+done
+
 expect_exit 1 "$PROGRAM" "$examples/semi.json"
-expect_text out 'NOT CLEAR: unit '
+expect_text out 'NOT CLEAR: unit 2 (stage trailer) crosses the left edge at step '
+
+cp "$examples/semi.json" plan.json
+ln -s plan.json link.svg
+expect_exit 2 "$PROGRAM" --middle plan.json link.svg
+cmp "$examples/semi.json" plan.json
 
 expect_exit 2 "$PROGRAM" missing
 expect_text err 'no such file or folder'
