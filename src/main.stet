@@ -6,7 +6,7 @@ import cli
 import io
 import system
 import ./adjust/adjust { adjust }
-import ./outcome { assess }
+import ./outcome { assess, is_judged }
 import ./picture/picture { picture }
 import ./plan { read_plan }
 import ./report { findings, report }
@@ -25,6 +25,10 @@ type Failure = bad_input(Text) | lost_output(Text)
 
 // Returns whether the route is clear.
 fn run(options: Options) -> Bool {
+  claim before report(shown_plan, shown, _) { is_judged(shown, shown_plan.course) }
+  claim before picture(shown_plan, shown, _) { is_judged(shown, shown_plan.course) }
+  claim never uses files except [files.read, save]
+
   source = io.read(options.plan.path()) catch e { fail Failure.bad_input("{e}") }
   plan = read_plan(source) catch e { fail Failure.bad_input("{options.plan.text()}: {e.message}") }
   middle = assess(plan.course, plan.course.drive_down_the_middle())
@@ -42,7 +46,11 @@ fn run(options: Options) -> Bool {
 }
 
 fn save(svg: Str, target: Path, plan: Path) {
-  claim before io.save_or_print(_, _) { io.is_same_file(plan, target) returned false }
+  claim before io.save_or_print(out, _) {
+    out is some(path) and io.is_same_file(plan, path) returned false
+  }
+
+  claim never uses files except [files.read, io.save_or_print]
 
   is_plan = io.is_same_file(plan, target) catch e { fail Failure.lost_output("{e}") }
   if is_plan {
