@@ -6,7 +6,7 @@
 - **What lies beyond the ends of the edges?** The spec doesn't say. The road is taken to carry
   straight on, so that the whole train can be driven through all that was drawn.
 - **How much clearance is enough?** The spec gives no figure. Any gap counts as clear, and the leader
-  swings only as wide as it must to gain the plan's `margin`.
+  swings only as wide as the search needs to gain the plan's `margin`.
 
 ## Rules that must always hold
 1. A hitch never stretches or comes apart.
@@ -17,3 +17,22 @@
 5. Adjusting the leader's line never makes things worse than steering down the middle.
 6. The picture shows the same run that the report judges.
 7. My plan is never overwritten by its picture.
+
+## Other rules
+- Touching an edge counts as crossing it, and so does a drawbar or a hitch that's over one.
+- Units are numbered from 1, which is the leader, and steps from 0, which is the start. If two units
+  first offend at the same step, the one nearer the front is named.
+- The middle of the road is the line that's as far from one edge as from the other. A swing of less
+  than 0.1 m isn't reported, and if steering down the middle has the margin, the line isn't adjusted.
+- If the margin can't be reached, the line with the most clearance is used, and the report says so.
+- If no line is clear, the one that's shown keeps the leader inside and lets the tail cut the corner,
+  where that's possible and better than steering down the middle.
+- "Over an edge" is how far the unit would have to move to get off the piece of edge that it's
+  deepest on, or how far a corner of it is from the road, whichever is more.
+- An edge may run out and back along one line, as round the end of a fence.
+- A plan is refused if its edges cross or come within about 0.2 m of each other, or if the road runs
+  into itself when it's carried on past its ends for a little more than the train's length.
+- A rounded corner is made of straight pieces that are within a millimeter of its arc.
+- The animation pauses at the tightest spot, and a viewer that can't animate shows the train there.
+- The picture is saved whether or not the route is clear, and replaces any file of that name but the
+  plan.
