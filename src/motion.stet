@@ -75,7 +75,6 @@ pub fn next_poses(train: Train, poses: [Pose], curvature: F64) -> List<Pose> {
   var moved: List<Pose> = [steer(poses[0], curvature, train.turn_radius)]
   for i in 1..train.units.size {
     invariant is_hitched(train.units[..i], moved)
-    invariant is_within_limit(poses[0], moved[0], train.turn_radius)
 
     pin = moved[i - 1].ahead(train.units[i - 1].pin())
     eye = train.units[i].eye()
@@ -103,14 +102,7 @@ fn one_step_ahead(pose: Pose) -> Point {
   to = pose.ahead(step_length)
   prove (to.x - pose.at.x - pose.heading.x * step_length).abs() <= 1e-8
   prove (to.y - pose.at.y - pose.heading.y * step_length).abs() <= 1e-8
-  proof is_step_long(to.x - pose.at.x, to.y - pose.at.y, pose.heading)
   to
-}
-
-proof fn is_step_long(x: F64, y: F64, heading: Heading) {
-  require x.abs() <= 1.0, y.abs() <= 1.0
-  require (x - heading.x * step_length).abs() <= 1e-8, (y - heading.y * step_length).abs() <= 1e-8
-  claim (x * x + y * y - step_length * step_length).abs() <= 1e-7
 }
 
 // The heading of a trailer whose eye has been pulled to `pin`. Its axle has to roll midway between

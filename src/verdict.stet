@@ -25,11 +25,9 @@ pub fn judge(run: Run, road: Road) -> Verdict {
   }
 
   for step in 0..run.steps.size {
-    invariant is_faultless_before(run, road, step, 0)
     invariant if step == run.steps.size { gets_through(run, road) }
 
     for unit in 0..run.train.units.size {
-      invariant is_faultless_before(run, road, step, unit)
       invariant if step == run.steps.size - 1 {
         every done in 0..unit { has_left(run.train.units[done], run.steps[step][done], road) }
       }

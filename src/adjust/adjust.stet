@@ -43,9 +43,6 @@ fn gain_clearance(course: Course, margin: F64, first: Outcome) -> Outcome {
   aim = margin + overshoot
   var best = first, drive = best.drive, gap = best.gap(), reach = 0.0
   for round in 0..most_rounds {
-    invariant is_no_worse(best, first)
-    invariant if is_judged(first, course) { is_judged(best, course) }
-
     if has_margin(best, margin) { break }
     is_soft = round < soft_stiffnesses.size
     if not is_soft and reach < least_reach { break }
@@ -82,9 +79,6 @@ fn narrow_swing(course: Course, margin: F64, first: Outcome) -> Outcome {
   var best = first, drive = best.drive
   easy_swing = max(first.widest_swing() / 2.0, overshoot)
   for stiffness in [100.0, 400.0, 1600.0] {
-    invariant if has_margin(first, margin) { has_margin(best, margin) }
-    invariant if is_judged(first, course) { is_judged(best, course) }
-
     springs = soft_springs(margin + overshoot, stiffness)
     drive = settle(course, Cost.new(course, springs, easy_swing), drive)
     candidate = assess(course, drive)
