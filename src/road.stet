@@ -21,6 +21,9 @@ pub type Road {
 
 pub type BadRoad = wrong_way_round | crosses(Point) | crosses_past_an_end(Point)
 
+// How far apart the places are that are tested for an overlap. It's less than the shortest unit.
+const overlap_spacing = 0.1
+
 // `run_out` is how far the road carries on before its entry and after its exit.
 pub fn Road.new(left: [Point], right: [Point], run_out: F64) -> Road {
   require left.size >= 2, right.size >= 2
@@ -37,6 +40,7 @@ pub fn Road.new(left: [Point], right: [Point], run_out: F64) -> Road {
   }
 
   if find_crossing(segments(road.outline())) is some(at) { fail BadRoad.crosses_past_an_end(at) }
+  if road.find_overlap() is some(at) { fail BadRoad.crosses_past_an_end(at) }
   road
 }
 
@@ -50,19 +54,36 @@ pub fn Road.edge(self, side: Side) -> [Point] {
 // Goes once round the road, and ends where it began.
 pub fn Road.outline(self) -> List<Point> { @left + @right.reversed() + [@left[0]] }
 
-// A ray from a point on the road crosses its outline an odd number of times.
-pub fn Road.contains(self, target: Point) -> Bool {
-  var crossings = 0
-  for side in Side.all {
-    edge = @edge(side)
-    for i in 1..edge.size {
-      if is_east_of(edge[i - 1], edge[i], target) { crossings += 1 }
+pub fn Road.contains(self, target: Point) -> Bool { @layers_at(target) == 1 }
+
+// How many stretches of road lie on the target. The outline runs clockwise, so a ray from the
+// target crosses it southward once more than northward for each.
+fn Road.layers_at(self, target: Point) -> Int {
+  var layers = 0
+  for i in 1..@left.size {
+    layers += southward_crossings(@left[i - 1], @left[i], target)
+  }
+
+  for i in 1..@right.size {
+    layers -= southward_crossings(@right[i - 1], @right[i], target)
+  }
+
+  layers += southward_crossings(@left[@left.size - 1], @right[@right.size - 1], target)
+  layers - southward_crossings(@left[0], @right[0], target)
+}
+
+// The road can run into itself though no two pieces of its outline cross, as on a lap whose exit is
+// in line with its entry. So this walks down the middle of the straight at each end.
+fn Road.find_overlap(self) -> Point? {
+  count = (@run_out / overlap_spacing).ceil().to_int() else panic("a train's length is finite")
+  for i in 0..count {
+    distance = @run_out * (F64(i) + 0.5) / F64(count)
+    for at in [@entry.middle.ahead(-distance), @exit.middle.ahead(distance)] {
+      if @layers_at(at) > 1 { return at }
     }
   }
 
-  if is_east_of(@left[0], @right[0], target) { crossings += 1 }
-  if is_east_of(@left[@left.size - 1], @right[@right.size - 1], target) { crossings += 1 }
-  crossings % 2 == 1
+  none
 }
 
 // Whether the target is on the straight that follows the exit. Being beyond the exit's line isn't
@@ -72,9 +93,12 @@ pub fn Road.is_past_exit(self, target: Point) -> Bool {
   0.0 <= local.x <= @run_out and local.y.abs() <= @exit.width / 2.0
 }
 
-// Whether a ray that runs east from the target crosses the segment from `a` to `b`.
-fn is_east_of(a: Point, b: Point, target: Point) -> Bool {
-  (a.y > target.y) != (b.y > target.y) and ((b - a).cross(target - a) > 0.0) == (b.y > a.y)
+// 1 if the segment from `a` to `b` passes east of the target going south, -1 if it does so going
+// north, and otherwise 0.
+fn southward_crossings(a: Point, b: Point, target: Point) -> Int {
+  is_east =
+    (a.y > target.y) != (b.y > target.y) and ((b - a).cross(target - a) > 0.0) == (b.y > a.y)
+  if not is_east { 0 } else if b.y < a.y { 1 } else { -1 }
 }
 
 // Ranks the pieces of an edge by their distance from a target. Where an edge runs out and back

@@ -43,3 +43,22 @@ test "a road that would run into itself past its exit is refused" {
   expect Road.new(inside, outside, 7.0).exit.middle.at == point(8.0, 8.0)
   expect Road.new(inside, outside, 9.0) fails BadRoad.crosses_past_an_end(_)
 }
+
+// A lap that starts at x = 20, and ends in the same lane at x = `end`.
+fn lap(end: Int, toward: Point) -> Road {
+  inside = line([(20, 0), (40, 0), (40, 10), (0, 10), (0, 0), (end, 0)])
+  outside = line([(20, -6), (46, -6), (46, 16), (-6, 16), (-6, -6), (end, -6)])
+  Road.new(inside.map(at => at.rotate(toward)), outside.map(at => at.rotate(toward)), 7.0)
+}
+
+test "a lap whose ends run into each other is refused, though they're in line and nothing crosses" {
+  toward = each(point(1.0, 0.0), point(0.0, -1.0), point(0.6, 0.8))
+  expect lap(each(7, 10, 15, 20, 25), toward) fails BadRoad.crosses_past_an_end(_)
+  expect lap(5, toward) succeeds
+}
+
+test "a road that would run into itself is refused, even if the edges only cross at their corners" {
+  inside = line([(0, 0), (6, 0), (10, 0), (20, 0), (20, 20), (10, 20), (10, 8)])
+  outside = line([(0, -4), (6, -4), (10, -4), (24, -4), (24, 24), (6, 24), (6, 8)])
+  expect Road.new(inside, outside, each(9.0, 15.0)) fails BadRoad.crosses_past_an_end(_)
+}
