@@ -8,9 +8,9 @@ import ./train { Train }
 pub data Course { train: Train, road: Road, middle: Middle }
 
 pub fn Course.new(take train: Train, left: [Point], right: [Point]) -> Course {
-  // When the tail is on a gate, the leader's nose has to be on the road still.
+  // When the tail is on a gate, the nose has to be on the road still.
   longest = train.units.map(unit => unit.length).max() else panic("a train has a leader")
-  road = Road.new(left, right, train.reach() + longest + 1.0)
+  road = Road.new(left, right, train.reach() + max(longest, train.nose()) + 1.0)
   middle = Middle.new(road)
   Course { train, road, middle }
 }
@@ -23,7 +23,7 @@ pub data Drive { run: Run, curvatures: List<F64>, stations: List<List<Int>> }
 // the step and its poses, and returns a curvature, or none to steer for the middle.
 pub fn Course.drive(self, steer: fn(Int, [Pose]) -> F64?) -> Drive {
   entry = @road.entry.middle
-  var run = Run.start(@train, Pose { ..entry, at: entry.ahead(-@train.units[0].front()) })
+  var run = Run.start(@train, Pose { ..entry, at: entry.ahead(-@train.nose()) })
   var curvatures = List<F64>()
   var stations: List<List<Int>> = [
     run.latest().map(pose => @middle.nearest_station(pose.at, 0, @middle.entry_station)),

@@ -1,5 +1,6 @@
 import ./geometry { point }
 import ./samples { hairpin, line, tractor_and_wagons }
+import ./train { Unit }
 import ./verdict { Offense, judge }
 
 test "a train starts with its nose at the entry, and is driven until its tail is past the exit" {
@@ -8,6 +9,29 @@ test "a train starts with its nose at the entry, and is driven until its tail is
   expect run.steps[0][0].at == point(-3.0, 3.0)
   expect 22.0 < run.latest()[2].at.x < 22.6
   expect judge(run, course.road) == :clear
+}
+
+// The boom is hitched to the leader's front, and reaches 3.5 m past it.
+fn overhung_train() -> Train {
+  tug = Unit { name: "tug", length: 4.0, width: 1.0, axle: 4.0, hitch: -4.0 }
+  boom = Unit { name: "boom", length: 4.0, width: 1.0, axle: 4.0, drawbar: -3.5, hitch: -4.0 }
+  Train { units: [tug, boom], turn_radius: 5.0 }
+}
+
+test "a trailer that overhangs the leader starts at the entry, and has room after the exit" {
+  course = Course.new(overhung_train(), line([(0, 5), (20, 5)]), line([(0, 1), (20, 1)]))
+  run = course.drive_down_the_middle().run
+  expect run.steps[0][1].ahead(4.0) == point(0.0, 3.0)
+  expect judge(run, course.road) == :clear
+}
+
+test "a trailer that's wholly ahead of the leader still has to fit through the entry" {
+  var train = overhung_train()
+  train.units.push(Unit { name: "basket", length: 1.0, width: 3.0, axle: 0.5 })
+  left = line([(0, 3), (1, 1), (2, 3), (20, 3)])
+  course = Course.new(train, left, left.map(at => point(at.x, -at.y)))
+  expect judge(course.drive_down_the_middle().run, course.road)
+    is :not_clear(Offense { unit: 2, fault: :crosses(:left), .. })
 }
 
 test "the leader keeps near the middle of a roomy hairpin" {

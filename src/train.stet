@@ -47,6 +47,18 @@ pub fn Train.look(self, unit: Int) -> Look {
 
 pub fn Train.max_curvature(self) -> F64 { 1.0 / @turn_radius }
 
+// How far the front of the train is ahead of the leader's axle, when it's straight. A trailer may
+// overhang the leader.
+pub fn Train.nose(self) -> F64 {
+  var nose = @units[0].front(), axle = 0.0
+  for i in 1..@units.size {
+    axle += @units[i - 1].pin() - @units[i].eye()
+    nose = max(nose, axle + @units[i].front())
+  }
+
+  nose
+}
+
 // No part of the train is ever farther than this from the leader's axle, however it's bent.
 pub fn Train.reach(self) -> F64 {
   var reach = 0.0, to_axle = 0.0
