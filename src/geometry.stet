@@ -39,6 +39,23 @@ pub fn Heading.turned(self, chord: F64) -> Heading {
   Heading { x: x / length, y: y / length }
 }
 
+// The heading that's halfway through a small turn to `other`.
+pub fn Heading.midway_to(self, other: Heading) -> Heading {
+  proved require @squared_chord_to(other) <= 0.26
+  claim @vector().dot(result.vector()) >= 0.92 and other.vector().dot(result.vector()) >= 0.92
+  claim (@vector().cross(result.vector()) + other.vector().cross(result.vector())).abs() <= 1e-13
+
+  sum = @vector() + other.vector()
+  prove 3.7 <= sum.length_squared() <= 4.01
+  prove @vector().dot(sum) >= 1.86 and other.vector().dot(sum) >= 1.86
+  length = (sum.x * sum.x + sum.y * sum.y).sqrt()
+  prove 1.9 <= length <= 2.01
+  midway = Heading { x: sum.x / length, y: sum.y / length }
+  prove (@vector().dot(midway.vector()) * length - @vector().dot(sum)).abs() <= 1e-13
+  prove (other.vector().dot(midway.vector()) * length - other.vector().dot(sum)).abs() <= 1e-13
+  midway
+}
+
 pub spec fn Heading.squared_chord_to(self, other: Heading) -> F64 {
   (other.x - @x) * (other.x - @x) + (other.y - @y) * (other.y - @y)
 }

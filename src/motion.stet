@@ -1,4 +1,6 @@
 // How a train moves. The leader is steered, and each other unit is dragged behind the last.
+part proofs/motion
+
 import ./geometry { Heading, Point, Pose, point }
 import ./train { Train, TurnRadius, Unit }
 
@@ -26,15 +28,45 @@ spec fn is_same_spot(a: Point, b: Point) -> Bool {
 }
 
 // On a circle, a step moves the heading's tip by the step's length over the radius. The leader has
-// to go a whole step, or it could turn on the spot.
+// to go a whole step, or it could turn on the spot, and to go the way that it points, or its track
+// could bend more than its heading does.
 spec fn is_within_limit(before: Pose, after: Pose, radius: F64) -> Bool {
   before.heading.squared_chord_to(after.heading)
       <= (step_length / radius) * (step_length / radius) + 1e-11
     and is_one_step(before.at, after.at)
+    and rolls_forward(before, after)
+}
+
+// The axle moves ahead, and as far to one side of its old heading as to the other side of its new
+// one.
+spec fn rolls_forward(before: Pose, after: Pose) -> Bool {
+  move = after.at - before.at
+  before.heading.vector().dot(move) > 0.09
+    and after.heading.vector().dot(move) > 0.09
+    and (before.heading.vector().cross(move) + after.heading.vector().cross(move)).abs() <= 1e-7
 }
 
 spec fn is_one_step(from: Point, to: Point) -> Bool {
   ((to - from).length_squared() - step_length * step_length).abs() <= 1e-7
+}
+
+// The leader's track bends no tighter than its limit, whatever its heading says.
+pub proof fn track_keeps_limit(run: Run, step: Int) {
+  require 2 <= step < run.steps.size
+
+  spec a = run.steps[step - 2][0]
+  spec b = run.steps[step - 1][0]
+  spec c = run.steps[step][0]
+  claim is_gentle_bend(a.at, b.at, c.at, run.train.turn_radius)
+
+  two_steps_bend_gently(a, b, c, run.train.turn_radius)
+}
+
+// On a circle, a step differs from the one before by the square of its length over the radius. This
+// allows five micrometers more.
+spec fn is_gentle_bend(a: Point, b: Point, c: Point, radius: F64) -> Bool {
+  most = step_length * step_length / radius + 5e-6
+  ((c - b) - (b - a)).length_squared() <= most * most
 }
 
 // Lines the train up straight behind its leader.
@@ -84,19 +116,31 @@ pub fn next_poses(train: Train, poses: [Pose], curvature: F64) -> List<Pose> {
   moved
 }
 
-// A step is the chord of an arc, so it runs midway between the old heading and the new one.
 fn steer(pose: Pose, curvature: F64, radius: TurnRadius) -> Pose {
   require curvature.is_finite()
   claim is_within_limit(pose, result, radius)
 
   full_lock = step_length / radius
   heading = pose.heading.turned((curvature * step_length).clamp(-full_lock, full_lock))
-  midway = Heading.of(pose.heading.vector() + heading.vector())
-    else panic("one step turns less than 30 degrees")
-  Pose { at: one_step_ahead(Pose { at: pose.at, heading: midway }), heading }
+  prove pose.heading.squared_chord_to(heading) <= full_lock * full_lock + 1e-11
+  roll(pose, heading)
+}
+
+// A step is the chord of an arc, so it runs midway between the old heading and the new one.
+fn roll(pose: Pose, heading: Heading) -> Pose {
+  proved require pose.heading.squared_chord_to(heading) <= 0.26
+  claim identical(result.heading, heading)
+  claim is_one_step(pose.at, result.at) and rolls_forward(pose, result)
+
+  midway = pose.heading.midway_to(heading)
+  at = one_step_ahead(Pose { at: pose.at, heading: midway })
+  proof runs_midway(pose.heading, heading, midway, at - pose.at)
+  Pose { at, heading }
 }
 
 fn one_step_ahead(pose: Pose) -> Point {
+  claim (result.x - pose.at.x - pose.heading.x * step_length).abs() <= 1e-8
+  claim (result.y - pose.at.y - pose.heading.y * step_length).abs() <= 1e-8
   claim is_one_step(pose.at, result)
 
   to = pose.ahead(step_length)
