@@ -1,4 +1,6 @@
 // Points, directions and poses on flat ground. Lengths are in meters, x runs east and y runs north.
+part proofs/geometry
+
 import vectors { Vec2, vec2 }
 
 pub type Point = Vec2<F64>
@@ -54,6 +56,38 @@ pub fn Heading.midway_to(self, other: Heading) -> Heading {
   prove (@vector().dot(midway.vector()) * length - @vector().dot(sum)).abs() <= 1e-13
   prove (other.vector().dot(midway.vector()) * length - other.vector().dot(sum)).abs() <= 1e-13
   midway
+}
+
+// The mirror image in a line that runs along `line`. One that's too short to have a direction
+// leaves the heading as it is.
+pub fn Heading.mirrored(self, line: Point) -> Heading {
+  require line.x.abs() <= 3.1e7, line.y.abs() <= 3.1e7
+  claim (@vector().cross(line) + result.vector().cross(line)).abs() <= 8e-6
+
+  mirror = Heading.of(line) else {
+    prove line.x.abs() <= 1.1e-6 and line.y.abs() <= 1.1e-6
+    return self
+  }
+
+  prove mirror.vector().cross(line).abs() <= 1e-7
+  image = mirror.vector() * (2.0 * @vector().dot(mirror.vector())) - @vector()
+  proof mirror_keeps_length(self, mirror, image)
+  heading = Heading.of_unit(image)
+  proof sum_runs_along_mirror(self, mirror, image, heading, line)
+  heading
+}
+
+// Takes out what rounding has added to a length of 1.
+fn Heading.of_unit(vector: Point) -> Heading {
+  proved require vector.x.abs() <= 6.0,
+    vector.y.abs() <= 6.0,
+    (vector.length_squared() - 1.0).abs() <= 1e-13
+  claim (result.x - vector.x).abs() <= 1e-13 and (result.y - vector.y).abs() <= 1e-13
+
+  length = (vector.x * vector.x + vector.y * vector.y).sqrt()
+  prove (length - 1.0).abs() <= 6e-14
+  prove vector.x.abs() <= 1.001 and vector.y.abs() <= 1.001
+  Heading { x: vector.x / length, y: vector.y / length }
 }
 
 pub spec fn Heading.squared_chord_to(self, other: Heading) -> F64 {

@@ -15,6 +15,7 @@ pub type Run { pub readonly train: Train, pub readonly steps: List<List<Pose>> }
   claim every i in 1..@steps.size {
     is_within_limit(@steps[i - 1][0], @steps[i][0], @train.turn_radius)
   }
+  claim every i in 1..@steps.size { is_dragged(@steps[i - 1], @steps[i]) }
 
 // Each unit's towing eye is on the pin of the unit ahead, to a micrometer.
 spec fn is_hitched(units: [Unit], poses: [Pose]) -> Bool {
@@ -37,13 +38,23 @@ spec fn is_within_limit(before: Pose, after: Pose, radius: F64) -> Bool {
     and rolls_forward(before, after)
 }
 
-// The axle moves ahead, and as far to one side of its old heading as to the other side of its new
-// one.
 spec fn rolls_forward(before: Pose, after: Pose) -> Bool {
   move = after.at - before.at
   before.heading.vector().dot(move) > 0.09
     and after.heading.vector().dot(move) > 0.09
-    and (before.heading.vector().cross(move) + after.heading.vector().cross(move)).abs() <= 1e-7
+    and slip(before, after).abs() <= 1e-7
+}
+
+// No trailer slides sideways, which could keep it off an edge that it would really cut.
+spec fn is_dragged(before: [Pose], after: [Pose]) -> Bool {
+  before.size >= after.size and every i in 1..after.size { slip(before[i], after[i]).abs() <= 1e-5 }
+}
+
+// An axle that only rolls moves as far to one side of its old heading as to the other side of its
+// new one, which makes this 0.
+spec fn slip(before: Pose, after: Pose) -> F64 {
+  move = after.at - before.at
+  before.heading.vector().cross(move) + after.heading.vector().cross(move)
 }
 
 spec fn is_one_step(from: Point, to: Point) -> Bool {
@@ -103,14 +114,15 @@ pub fn next_poses(train: Train, poses: [Pose], curvature: F64) -> List<Pose> {
   require poses.size == train.units.size, curvature.is_finite()
   claim is_hitched(train.units, result)
   claim is_within_limit(poses[0], result[0], train.turn_radius)
+  claim is_dragged(poses, result)
 
   var moved: List<Pose> = [steer(poses[0], curvature, train.turn_radius)]
   for i in 1..train.units.size {
     invariant is_hitched(train.units[..i], moved)
+    invariant is_dragged(poses, moved)
 
     pin = moved[i - 1].ahead(train.units[i - 1].pin())
-    eye = train.units[i].eye()
-    moved.push(hang(pin, dragged_heading(poses[i], eye, pin), eye))
+    moved.push(drag(poses[i], train.units[i].eye(), pin))
   }
 
   moved
@@ -149,15 +161,19 @@ fn one_step_ahead(pose: Pose) -> Point {
   to
 }
 
-// The heading of a trailer whose eye has been pulled to `pin`. Its axle has to roll midway between
+// The pose of a trailer whose eye has been pulled to `pin`. Its axle has to roll midway between
 // its old heading and its new one, which makes the new one the old one's mirror image. Simply
 // aiming the trailer at the pin would put it several centimeters off in a tight bend.
-fn dragged_heading(pose: Pose, eye: F64, pin: Point) -> Heading {
-  // There's no mirror if the trailer was pushed straight back by twice its reach, and then no turn.
-  mirror = Heading.of(pin - pose.ahead(-eye)) else return pose.heading
-  before = pose.heading.vector()
-  Heading.of(mirror.vector() * (2.0 * before.dot(mirror.vector())) - before)
-    else panic("a mirror keeps lengths")
+fn drag(pose: Pose, eye: F64, pin: Point) -> Pose {
+  require pin.x.abs() <= 2e7, pin.y.abs() <= 2e7, eye.abs() <= 200.0
+  claim is_same_spot(result.ahead(eye), pin)
+  claim slip(pose, result).abs() <= 1e-5
+
+  pull = pin - pose.ahead(-eye)
+  heading = pose.heading.mirrored(pull)
+  dragged = hang(pin, heading, eye)
+  proof rolls_along_pull(pose, eye, pin, heading, dragged.at)
+  dragged
 }
 
 // Places a trailer by its eye, so that no error can build up in the hitch.

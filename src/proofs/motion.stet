@@ -101,3 +101,16 @@ proof fn eastward_steps_differ_little(u: Point, v: Point, most: F64) {
   prove u.y * u.y <= (most / 2.0 + 1e-6) * (most / 2.0 + 1e-6) + 1e-17
   prove v.y * v.y <= (most / 2.0 + 1e-6) * (most / 2.0 + 1e-6) + 1e-17
 }
+
+// A trailer's move is the pull, less a part that runs along the sum of its two headings.
+proof fn rolls_along_pull(pose: Pose, eye: F64, pin: Point, heading: Heading, at: Point) {
+  require pin.x.abs() <= 2e7, pin.y.abs() <= 2e7, eye.abs() <= 200.0
+  require identical(at, point(pin.x - heading.x * eye, pin.y - heading.y * eye))
+
+  spec pull = pin - pose.ahead(-eye)
+  spec move = at - pose.at
+
+  require (pose.heading.vector().cross(pull) + heading.vector().cross(pull)).abs() <= 8e-6
+
+  claim (pose.heading.vector().cross(move) + heading.vector().cross(move)).abs() <= 1e-5
+}
