@@ -1,13 +1,15 @@
 // Takes a train from the entry of a road to its exit.
 import ./geometry { Point, Pose }
 import ./middle { Middle, stations_in }
-import ./motion { Run }
+import ./motion { Run, is_same_spot }
 import ./road { Road }
 import ./train { Train }
 
 pub data Course { train: Train, road: Road, middle: Middle }
 
 pub fn Course.new(take train: Train, left: [Point], right: [Point]) -> Course {
+  claim if succeeds { identical(result.train, old train) }
+
   // When the tail is on a gate, the nose has to be on the road still.
   longest = train.units.map(unit => unit.length).max() else panic("a train has a leader")
   road = Road.new(left, right, train.reach() + max(longest, train.nose()) + 1.0)
@@ -19,11 +21,19 @@ pub fn Course.new(take train: Train, left: [Point], right: [Point]) -> Course {
 // step.
 pub data Drive { run: Run, curvatures: List<F64>, stations: List<List<Int>> }
 
-// The train starts straight, in the middle of the road, with its nose at the entry. `steer` gets
-// the step and its poses, and returns a curvature, or none to steer for the middle.
+// The run is of this course's train, which starts straight, in the middle of the road, with its
+// nose at the entry.
+pub spec fn Course.is_course_of(self, run: Run) -> Bool {
+  identical(run.train, @train)
+    and is_same_spot(run.steps[0][0].ahead(@train.nose()), @road.entry.middle.at)
+    and every pose in run.steps[0] { identical(pose.heading, @road.entry.middle.heading) }
+}
+
+// `steer` gets the step and its poses, and returns a curvature, or none to steer for the middle.
 pub fn Course.drive(self, steer: fn(Int, [Pose]) -> F64?) -> Drive {
-  entry = @road.entry.middle
-  var run = Run.start(@train, Pose { ..entry, at: entry.ahead(-@train.nose()) })
+  claim @is_course_of(result.run)
+
+  var run = Run.start(@train, @road.entry.middle.moved_back(@train.nose()))
   var curvatures = List<F64>()
   var stations: List<List<Int>> = [
     run.latest().map(pose => @middle.nearest_station(pose.at, 0, @middle.entry_station)),
@@ -32,6 +42,8 @@ pub fn Course.drive(self, steer: fn(Int, [Pose]) -> F64?) -> Drive {
   // A leader that can't make the turn may never come back, so it only gets so many steps.
   finish = @middle.exit_station + stations_in(@train.reach()) + 1
   for step in 0..2 * (finish - stations[0][0]) {
+    invariant @is_course_of(run)
+
     if stations[step][0] >= finish { break }
     wanted =
       steer(step, run.latest()) else @curvature_for_middle(run.latest()[0], stations[step][0])

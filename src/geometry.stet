@@ -108,6 +108,15 @@ pub fn Pose.ahead(self, distance: F64) -> Point {
   point(@at.x + @heading.x * distance, @at.y + @heading.y * distance)
 }
 
+pub fn Pose.moved_back(self, distance: F64) -> Pose {
+  require distance.abs() <= 3e7
+  claim identical(result.heading, @heading)
+  claim (result.ahead(distance).x - @at.x).abs() <= 5e-7
+    and (result.ahead(distance).y - @at.y).abs() <= 5e-7
+
+  Pose { ..self, at: @ahead(-distance) }
+}
+
 pub fn Pose.to_ground(self, local: Point) -> Point { @at + local.rotate(@heading.vector()) }
 
 pub fn Pose.to_local(self, ground: Point) -> Point {

@@ -24,7 +24,7 @@ spec fn is_hitched(units: [Unit], poses: [Pose]) -> Bool {
   }
 }
 
-spec fn is_same_spot(a: Point, b: Point) -> Bool {
+pub spec fn is_same_spot(a: Point, b: Point) -> Bool {
   (a.x - b.x).abs() <= 5e-7 and (a.y - b.y).abs() <= 5e-7
 }
 
@@ -82,6 +82,10 @@ spec fn is_gentle_bend(a: Point, b: Point, c: Point, radius: F64) -> Bool {
 
 // Lines the train up straight behind its leader.
 pub fn Run.start(take train: Train, leader: Pose) -> Run {
+  claim identical(result.train, old train) and result.steps.size == 1
+  claim identical(result.steps[0][0].at, leader.at)
+  claim every pose in result.steps[0] { identical(pose.heading, leader.heading) }
+
   poses = hitch_up(train, leader.at, List.filled(train.units.size, leader.heading))
   Run { train, steps: [poses] }
 }
@@ -90,10 +94,14 @@ pub fn Run.start(take train: Train, leader: Pose) -> Run {
 pub fn hitch_up(train: Train, at: Point, headings: [Heading]) -> List<Pose> {
   require headings.size == train.units.size
   claim is_hitched(train.units, result)
+  claim identical(result[0].at, at)
+  claim every i, pose in result { identical(pose.heading, headings[i]) }
 
   var poses: List<Pose> = [Pose { at, heading: headings[0] }]
   for i in 1..train.units.size {
     invariant is_hitched(train.units[..i], poses)
+    invariant identical(poses[0].at, at)
+    invariant every done, pose in poses { identical(pose.heading, headings[done]) }
 
     pin = poses[i - 1].ahead(train.units[i - 1].pin())
     poses.push(hang(pin, headings[i], train.units[i].eye()))
@@ -105,6 +113,8 @@ pub fn hitch_up(train: Train, at: Point, headings: [Heading]) -> List<Pose> {
 pub fn Run.latest(self) -> [Pose] { @steps[@steps.size - 1] }
 
 pub fn Run.advance(edit self, curvature: F64) {
+  claim identical(@train, old @train) and identical(@steps[0], old @steps[0])
+
   @steps.push(next_poses(@train, @latest(), curvature))
 }
 

@@ -14,7 +14,8 @@ pub data Outcome { drive: Drive, verdict: Verdict, survey: Survey, swings: List<
 const least_swing = 0.1
 
 pub fn assess(course: Course, take drive: Drive) -> Outcome {
-  claim is_judged(result, course)
+  proved require course.is_course_of(drive.run)
+  claim is_judged(result, course) and identical(result.drive, old drive)
 
   Outcome {
     verdict: judge(drive.run, course.road),
@@ -24,8 +25,10 @@ pub fn assess(course: Course, take drive: Drive) -> Outcome {
   }
 }
 
+// The outcome is that of a run on this course, and has that run's own verdict.
 pub spec fn is_judged(outcome: Outcome, course: Course) -> Bool {
-  outcome.verdict == judge(outcome.drive.run, course.road)
+  course.is_course_of(outcome.drive.run)
+    and outcome.verdict == judge(outcome.drive.run, course.road)
 }
 
 pub fn Outcome.gap(self) -> F64 { @survey.tightest().pinch.gap }

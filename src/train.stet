@@ -50,10 +50,15 @@ pub fn Train.max_curvature(self) -> F64 { 1.0 / @turn_radius }
 // How far the front of the train is ahead of the leader's axle, when it's straight. A trailer may
 // overhang the leader.
 pub fn Train.nose(self) -> F64 {
+  claim result >= @units[0].axle
+
   var nose = @units[0].front(), axle = 0.0
   for i in 1..@units.size {
+    invariant nose >= @units[0].axle
+
     axle += @units[i - 1].pin() - @units[i].eye()
-    nose = max(nose, axle + @units[i].front())
+    front = axle + @units[i].front()
+    if front > nose { nose = front }
   }
 
   nose

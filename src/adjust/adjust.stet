@@ -23,8 +23,9 @@ const most_rounds = 16
 // Returns the best line that's found, starting from `first`. Clearance comes first, up to the
 // margin, and then a narrow swing.
 pub fn adjust(course: Course, margin: F64, first: Outcome) -> Outcome {
+  proved require is_judged(first, course)
   claim is_no_worse(result, first)
-  claim if is_judged(first, course) { is_judged(result, course) }
+  claim is_judged(result, course)
 
   if has_margin(first, margin) { return first }
   roomy = gain_clearance(course, margin, first)
@@ -37,8 +38,9 @@ fn has_margin(outcome: Outcome, margin: F64) -> Bool {
 }
 
 fn gain_clearance(course: Course, margin: F64, first: Outcome) -> Outcome {
+  proved require is_judged(first, course)
   claim is_no_worse(result, first)
-  claim if is_judged(first, course) { is_judged(result, course) }
+  claim is_judged(result, course)
 
   aim = margin + overshoot
   var best = first, drive = best.drive, gap = best.gap(), reach = 0.0
@@ -73,8 +75,9 @@ fn gain_clearance(course: Course, margin: F64, first: Outcome) -> Outcome {
 // Makes the widest part of the swing costly, while a stiff spring holds the margin. Doing this from
 // the start would lose clearance in the tightest bends.
 fn narrow_swing(course: Course, margin: F64, first: Outcome) -> Outcome {
+  proved require is_judged(first, course)
   claim if has_margin(first, margin) { has_margin(result, margin) }
-  claim if is_judged(first, course) { is_judged(result, course) }
+  claim is_judged(result, course)
 
   var best = first, drive = best.drive
   easy_swing = max(first.widest_swing() / 2.0, overshoot)
@@ -96,8 +99,9 @@ fn narrow_swing(course: Course, margin: F64, first: Outcome) -> Outcome {
 // that the tail cuts the corner, and takes it if the leader stays inside and it's better than
 // `first`.
 fn keep_leader_inside(course: Course, roomiest: Outcome, first: Outcome) -> Outcome {
+  proved require is_judged(roomiest, course)
   claim if is_no_worse(roomiest, first) { is_no_worse(result, first) }
-  claim if is_judged(roomiest, course) { is_judged(result, course) }
+  claim is_judged(result, course)
 
   if roomiest.leader_gap() > 0.0 { return roomiest }
   var drive = roomiest.drive

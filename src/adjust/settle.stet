@@ -12,6 +12,8 @@ const least_gain = 0.003
 // Each pass tries the whole of its corrections, and then smaller shares. The less of them that
 // helps, the more the next pass is damped.
 pub fn settle(course: Course, cost: Cost, take start: Drive) -> Drive {
+  claim if course.is_course_of((old start).run) { course.is_course_of(result.run) }
+
   var drive = start, total = cost.total(course, drive), damping = 1.0, idle_passes = 0
   for _ in 0..most_passes {
     changes = corrections(course, cost, drive, damping)
@@ -56,6 +58,8 @@ fn corrections(course: Course, cost: Cost, drive: Drive, damping: F64) -> List<C
 // follow, which is past the end of the old drive, or where the estimate overflowed, as it can for a
 // trailer that's being pushed backward.
 fn corrected(course: Course, before: Drive, changes: [Correction], share: F64) -> Drive {
+  claim course.is_course_of(result.run)
+
   course.drive((step, poses) => {
     correction = try changes.get(step)
     drift = difference(before.run.steps[step], poses)
