@@ -25,13 +25,23 @@ pub fn assess(course: Course, take drive: Drive) -> Outcome {
   }
 }
 
-// The outcome is that of a run on this course, and has that run's own verdict.
+// The outcome is that of a run on this course, and has that run's own verdict, clearances and
+// swings.
 pub spec fn is_judged(outcome: Outcome, course: Course) -> Bool {
   course.is_course_of(outcome.drive.run)
     and outcome.verdict == judge(outcome.drive.run, course.road)
+    and identical(outcome.survey, survey(outcome.drive.run, course.road))
+    and identical(outcome.swings, widest_swings(course, outcome.drive))
 }
 
-pub fn Outcome.gap(self) -> F64 { @survey.tightest().pinch.gap }
+pub fn Outcome.gap(self) -> F64 {
+  claim any spot in @survey.tightest_by_unit { identical(result, spot.pinch.gap) }
+  claim if every spot in @survey.tightest_by_unit { not spot.pinch.gap.is_nan() } {
+    every spot in @survey.tightest_by_unit { result <= spot.pinch.gap }
+  }
+
+  @survey.tightest().pinch.gap
+}
 
 pub fn Outcome.leader_gap(self) -> F64 { @survey.tightest_by_unit[0].pinch.gap }
 
