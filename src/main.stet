@@ -5,11 +5,11 @@
 import cli
 import io
 import system
-import ./adjust/adjust { adjust }
-import ./outcome { assess, is_judged }
+import ./outcome { Outcome, is_judged }
 import ./picture/picture { picture }
-import ./plan { read_plan }
-import ./report { findings, report }
+import ./plan { Plan, read_plan }
+import ./report { report }
+import ./study { Study, study_plan }
 
 // Drives a leader and its trailers round a bend, and says whether they stay inside its edges.
 data Options {
@@ -29,20 +29,44 @@ fn run(options: Options) -> Bool {
   claim before picture(shown_plan, shown, _) { is_judged(shown, shown_plan.course) }
   claim never uses files except [files.read, save]
 
-  source = io.read(options.plan.path()) catch e { fail Failure.bad_input("{e}") }
-  plan = read_plan(source) catch e { fail Failure.bad_input("{options.plan.text()}: {e.message}") }
-  middle = assess(plan.course, plan.course.drive_down_the_middle())
-  outcome = if options.middle { middle } else { adjust(plan.course, plan.margin, middle) }
-  notes = findings(plan, outcome, if options.middle { none } else { middle })
-  if options.picture is some(file) {
-    save(picture(plan, outcome, notes), file.path(), options.plan.path())
+  // There's one study, and it's of the plan that the command line names.
+  claim study_plan.calls.size <= 1
+  claim before study_plan(studied, keeps_to_middle) {
+    keeps_to_middle == options.middle and last read_plan returned plan and identical(plan, studied)
   }
 
-  io.write_stdout(report(plan, outcome, notes)) catch e {
+  claim before read_plan(text) {
+    last io.read(path, _) returned source and path == options.plan.path() and source == text
+  }
+
+  // The report, the picture and the answer all come from that study.
+  claim before report(plan, outcome, findings) { is_studied(plan, outcome, findings) }
+  claim before picture(plan, outcome, findings) { is_studied(plan, outcome, findings) }
+  claim before io.write_stdout(bytes) { last report returned text and bytes == text.bytes }
+  claim before save(svg, _, _) { last picture returned drawn and svg == drawn }
+  claim if succeeds {
+    last study_plan returned found and result == (found.outcome.verdict is :clear)
+  }
+
+  source = io.read(options.plan.path()) catch e { fail Failure.bad_input("{e}") }
+  plan = read_plan(source) catch e { fail Failure.bad_input("{options.plan.text()}: {e.message}") }
+  Study { outcome, findings } = study_plan(plan, options.middle)
+  if options.picture is some(file) {
+    save(picture(plan, outcome, findings), file.path(), options.plan.path())
+  }
+
+  io.write_stdout(report(plan, outcome, findings)) catch e {
     fail Failure.lost_output("the report is incomplete: {e}")
   }
 
   outcome.verdict is :clear
+}
+
+spec fn is_studied(plan: Plan, outcome: Outcome, findings: [Text]) -> Bool {
+  last study_plan(studied, _) returned found
+    and identical(studied, plan)
+    and identical(found.outcome, outcome)
+    and found.findings == findings
 }
 
 fn save(svg: Str, target: Path, plan: Path) {

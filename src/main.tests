@@ -100,13 +100,20 @@ test "the line is adjusted unless --middle is given, and the report says what th
     .replace("[20, 0]", "[11.4, 0], [11.4, 9]")
   with_plan(corner, () => {
     middle = run_command("--middle plan.json")
-    adjusted = run_command("plan.json")
+    adjusted = run_command("plan.json out.svg")
     expect middle.exit_code == 1 and adjusted.exit_code == 0
     expect middle.stdout.lines()[1].starts_with("NOT CLEAR: unit 2 (cart) crosses the left edge")
     expect not middle.stdout.contains("Without adjusting")
     expect adjusted.stdout.contains(
       "Without adjusting: steered down the middle, unit 2 (cart) gets 0."
     )
+
+    // The findings are the adjusted run's, and the picture has the same ones.
+    findings = adjusted.stdout.lines()[2..6]
+    svg = read_file("out.svg") else panic("it was saved")
+    expect findings[0].contains(" m from the ")
+      and middle.stdout.lines()[2].contains(" m over the ")
+    expect findings.all(line => svg.contains(">{line.replace("'", "&#39;")}</text>"))
   })
 }
 

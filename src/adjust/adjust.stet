@@ -118,7 +118,7 @@ fn keep_leader_inside(course: Course, roomiest: Outcome, first: Outcome) -> Outc
 
 // A clear route stays clear. Clearance is only given up to make a route clear, as when the first
 // one jackknifes.
-spec fn is_no_worse(after: Outcome, before: Outcome) -> Bool {
+pub spec fn is_no_worse(after: Outcome, before: Outcome) -> Bool {
   is_narrower = after.gap() < before.gap()
   if before.verdict is :clear {
     after.verdict is :clear and not is_narrower
