@@ -23,11 +23,14 @@ Options is cli.Cli { plan as "PLAN", picture as "PICTURE" }
 // Each holds the message for the user.
 type Failure = bad_input(Text) | lost_output(Text)
 
+// Nothing but `save` writes a file, and it's always told which file the plan was read from.
+claim never uses files except [files.read, save]
+claim before save(_, _, plan) { last io.read(path, _) returned _ and path == plan }
+
 // Returns whether the route is clear.
 fn run(options: Options) -> Bool {
   claim before report(shown_plan, shown, _) { is_judged(shown, shown_plan.course) }
   claim before picture(shown_plan, shown, _) { is_judged(shown, shown_plan.course) }
-  claim never uses files except [files.read, save]
 
   // There's one study, and it's of the plan that the command line names.
   claim study_plan.calls.size <= 1
@@ -43,7 +46,18 @@ fn run(options: Options) -> Bool {
   claim before report(plan, outcome, findings) { is_studied(plan, outcome, findings) }
   claim before picture(plan, outcome, findings) { is_studied(plan, outcome, findings) }
   claim before io.write_stdout(bytes) { last report returned text and bytes == text.bytes }
-  claim before save(svg, _, _) { last picture returned drawn and svg == drawn }
+  claim before save(svg, target, plan) {
+    last picture returned drawn
+      and svg == drawn
+      and plan == options.plan.path()
+      and options.picture is some(file)
+      and target == file.path()
+  }
+
+  claim if succeeds {
+    io.write_stdout returned _ and (options.picture is none or save returned _)
+  }
+
   claim if succeeds {
     last study_plan returned found and result == (found.outcome.verdict is :clear)
   }
@@ -91,6 +105,10 @@ fn complain(exit_code: u8, message: Str) -> u8 {
 }
 
 fn main() -> u8 {
+  claim if run called {
+    (result == 0) == (last run returned true) and (result == 1) == (last run returned false)
+  }
+
   options = cli.read<Options>("hairpin") catch e { return cli.report(e) }
   is_clear = run(options) catch failure {
     return match failure {

@@ -32,6 +32,11 @@ expect_text out 'NOT CLEAR: unit 2 (stage trailer) crosses the left edge at step
 cp "$examples/semi.json" plan.json
 ln -s plan.json link.svg
 expect_exit 2 "$PROGRAM" --middle plan.json link.svg
+ln plan.json hard.svg
+expect_exit 2 "$PROGRAM" --middle plan.json hard.svg
+expect_exit 2 "$PROGRAM" --middle link.svg plan.json
+expect_exit 2 "$PROGRAM" --middle /dev/stdin plan.json < plan.json
+expect_text err 'the picture would overwrite the plan'
 cmp "$examples/semi.json" plan.json
 
 expect_exit 2 "$PROGRAM" missing
