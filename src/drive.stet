@@ -8,7 +8,9 @@ import ./train { Train }
 pub data Course { train: Train, road: Road, middle: Middle }
 
 pub fn Course.new(take train: Train, left: [Point], right: [Point]) -> Course {
-  claim if succeeds { identical(result.train, old train) }
+  claim if succeeds {
+    identical(result.train, old train) and result.road.runs_between(left, right)
+  }
 
   // When the tail is on a gate, the nose has to be on the road still.
   longest = train.units.map(unit => unit.length).max() else panic("a train has a leader")

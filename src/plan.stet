@@ -32,10 +32,19 @@ type EdgePoint = List<Coordinate>
 type Coordinate = F64 where -10_000.0 <= it <= 10_000.0, "must be from -10,000 to 10,000 meters"
 
 pub fn read_plan(source: [u8]) -> Plan {
-  file = json.decode_strict<PlanFile>(source, accepts_non_finite: false) catch e {
-    fail BadPlan { message: "{e}" }
+  // The course has the file's own train, and runs between the file's own edges.
+  claim if succeeds {
+    decode(source) returns file
+      and identical(result.course.train.units, file.units)
+      and result.course.train.turn_radius == file.turn_radius
+      and result.margin == file.margin
+      and result.course.road.runs_between(
+        read_edge("left_edge", file.left_edge),
+        read_edge("right_edge", file.right_edge),
+      )
   }
 
+  file = decode(source)
   train = read_train(file.units, file.turn_radius)
   left = read_edge("left_edge", file.left_edge)
   right = read_edge("right_edge", file.right_edge)
@@ -49,6 +58,12 @@ pub fn read_plan(source: [u8]) -> Plan {
   }
 
   Plan { title: file.title, margin: file.margin, course }
+}
+
+fn decode(source: [u8]) -> PlanFile {
+  json.decode_strict<PlanFile>(source, accepts_non_finite: false) catch e {
+    fail BadPlan { message: "{e}" }
+  }
 }
 
 fn read_train(units: Units, turn_radius: TurnRadius) -> Train {

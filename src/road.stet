@@ -1,5 +1,7 @@
 // The ground between two edges. Both edges carry straight on past their ends, so that a train can
 // start before the bend and finish after it.
+part proofs/road
+
 import ./geometry { Heading, Point, Pose, Segment, segments }
 
 pub table Side | sign: F64 {
@@ -27,6 +29,7 @@ const overlap_spacing = 0.1
 // `run_out` is how far the road carries on before its entry and after its exit.
 pub fn Road.new(left: [Point], right: [Point], run_out: F64) -> Road {
   require left.size >= 2, right.size >= 2
+  claim if succeeds { result.runs_between(left, right) }
 
   if find_crossing(segments(left) + segments(right)) is some(at) { fail BadRoad.crosses(at) }
   entry = gate(first_piece(left), first_piece(right), -1.0) else fail BadRoad.wrong_way_round
@@ -42,6 +45,27 @@ pub fn Road.new(left: [Point], right: [Point], run_out: F64) -> Road {
   if find_crossing(segments(road.outline())) is some(at) { fail BadRoad.crosses_past_an_end(at) }
   if road.find_overlap() is some(at) { fail BadRoad.crosses_past_an_end(at) }
   road
+}
+
+// The road has these edges, and all of their length lies between its gates.
+pub spec fn Road.runs_between(self, left: [Point], right: [Point]) -> Bool {
+  identical(@left[1..@left.size - 1], left)
+    and identical(@right[1..@right.size - 1], right)
+    and @entry.spans(left[0], right[0], -1.0)
+    and @exit.spans(left[left.size - 1], right[right.size - 1], 1.0)
+}
+
+// The edges' ends are in line with the gate's two sides, and neither is outside it, to a
+// micrometer. `outward` is -1 for the entry and 1 for the exit.
+spec fn Gate.spans(self, left_end: Point, right_end: Point, outward: F64) -> Bool {
+  is_lined_up(@middle.to_local(left_end), @middle.to_local(right_end), @width, outward)
+}
+
+spec fn is_lined_up(left: Point, right: Point, width: F64, outward: F64) -> Bool {
+  left.x * outward <= 1e-6
+    and right.x * outward <= 1e-6
+    and (left.y - width / 2.0).abs() <= 1e-6
+    and (right.y + width / 2.0).abs() <= 1e-6
 }
 
 pub fn Road.edge(self, side: Side) -> [Point] {
@@ -126,10 +150,32 @@ fn last_piece(edge: [Point]) -> Segment {
 fn gate(left: Segment, right: Segment, outward: F64) -> Gate? {
   heading = try Heading.of(left.vector().normalize_or_zero() + right.vector().normalize_or_zero())
   (left_end, right_end) = if outward > 0.0 { (left.to, right.to) } else { (left.from, right.from) }
+  gate_across(left_end, right_end, heading, outward)
+}
+
+fn gate_across(left_end: Point, right_end: Point, heading: Heading, outward: F64) -> Gate? {
+  require left_end.x.abs() <= 1e6,
+    left_end.y.abs() <= 1e6,
+    right_end.x.abs() <= 1e6,
+    right_end.y.abs() <= 1e6
+  require outward == 1.0 or outward == -1.0
+  claim if result is some(found) { found.spans(left_end, right_end, outward) }
+
   between = Pose { at: left_end.mix(right_end, 0.5), heading }
   half_across = between.to_local(left_end)
   if half_across.y <= 0.0 { return none }
-  middle = Pose { at: between.ahead(half_across.x.abs() * outward), heading }
+  shift = half_across.x.abs() * outward
+  middle = Pose { at: between.ahead(shift), heading }
+  proof ends_are_opposite(between, left_end, right_end)
+  proof shifts_along(between, shift, middle, left_end)
+  proof shifts_along(between, shift, middle, right_end)
+  proof lines_up(
+    half_across,
+    between.to_local(right_end),
+    middle.to_local(left_end),
+    middle.to_local(right_end),
+    outward,
+  )
   Gate { middle, width: 2.0 * half_across.y }
 }
 
