@@ -1,7 +1,7 @@
 // Takes a train from the entry of a road to its exit.
-import ./geometry { Point, Pose }
+import ./geometry { Point, Pose, is_same_spot }
 import ./middle { Middle, stations_in }
-import ./motion { Run, is_same_spot }
+import ./motion { Run }
 import ./road { Road }
 import ./train { Train }
 

@@ -11,11 +11,19 @@ pub data Footprint { pose: Pose, rear: F64, front: F64, half_width: F64 }
   where -300.0 <= rear <= front <= 300.0, 0.0 <= half_width <= 50.0
 
 pub fn body(unit: Unit, pose: Pose) -> Footprint {
+  claim identical(result.pose, pose) and result.front == unit.axle
+  claim (result.front - result.rear - unit.length).abs() <= 1e-12
+  claim (2.0 * result.half_width - unit.width).abs() <= 1e-12
+
   Footprint { pose, rear: unit.rear(), front: unit.front(), half_width: unit.width / 2.0 }
 }
 
 // The unit's center line, with the drawbar and the hitch that may stick out past its body.
 pub fn spine(unit: Unit, pose: Pose) -> Footprint {
+  claim identical(result.pose, pose)
+  claim result.front >= unit.axle + unit.drawbar
+  claim result.rear <= unit.axle - unit.length - unit.hitch
+
   rear = min(unit.rear(), unit.pin())
   Footprint { pose, rear, front: max(unit.front(), unit.eye()), half_width: 0.0 }
 }

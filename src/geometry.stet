@@ -7,6 +7,10 @@ pub type Point = Vec2<F64>
 
 pub fn point(x: F64, y: F64) -> Point { vec2(x, y) }
 
+pub spec fn is_same_spot(a: Point, b: Point) -> Bool {
+  (a.x - b.x).abs() <= 5e-7 and (a.y - b.y).abs() <= 5e-7
+}
+
 // A direction. It keeps a length of 1 however often it's turned, so that a unit that's laid along
 // it neither grows nor shrinks.
 pub type Heading { pub readonly x: F64, pub readonly y: F64 }
@@ -111,8 +115,7 @@ pub fn Pose.ahead(self, distance: F64) -> Point {
 pub fn Pose.moved_back(self, distance: F64) -> Pose {
   require distance.abs() <= 3e7
   claim identical(result.heading, @heading)
-  claim (result.ahead(distance).x - @at.x).abs() <= 5e-7
-    and (result.ahead(distance).y - @at.y).abs() <= 5e-7
+  claim is_same_spot(result.ahead(distance), @at)
 
   Pose { ..self, at: @ahead(-distance) }
 }
@@ -125,6 +128,21 @@ pub fn Pose.to_local(self, ground: Point) -> Point {
     offset.x * @heading.x + offset.y * @heading.y,
     offset.y * @heading.x - offset.x * @heading.y,
   )
+}
+
+// The claims about hitches and edges are stated with a pose's frame, so this pins that down. Its x
+// runs along the heading and its y to the left, and all three ways of using it agree.
+pub proof fn frame_is_true(pose: Pose, local: Point) {
+  require local.x.abs() <= 1e5, local.y.abs() <= 1e5
+
+  spec ground = point(
+    pose.at.x + pose.heading.x * local.x - pose.heading.y * local.y,
+    pose.at.y + pose.heading.y * local.x + pose.heading.x * local.y,
+  )
+
+  claim is_same_spot(pose.to_ground(local), ground)
+  claim is_same_spot(pose.to_local(ground), local)
+  claim if local.y == 0.0 { is_same_spot(pose.ahead(local.x), ground) }
 }
 
 pub data Segment { from: Point, to: Point }

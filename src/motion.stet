@@ -1,7 +1,7 @@
 // How a train moves. The leader is steered, and each other unit is dragged behind the last.
 part proofs/motion
 
-import ./geometry { Heading, Point, Pose, point }
+import ./geometry { Heading, Point, Pose, is_same_spot, point }
 import ./train { Train, TurnRadius, Unit }
 
 // How far the leader's axle moves in one step, in meters.
@@ -22,10 +22,6 @@ spec fn is_hitched(units: [Unit], poses: [Pose]) -> Bool {
   poses.size == units.size and every i in 1..units.size {
     is_same_spot(poses[i].ahead(units[i].eye()), poses[i - 1].ahead(units[i - 1].pin()))
   }
-}
-
-pub spec fn is_same_spot(a: Point, b: Point) -> Bool {
-  (a.x - b.x).abs() <= 5e-7 and (a.y - b.y).abs() <= 5e-7
 }
 
 // On a circle, a step moves the heading's tip by the step's length over the radius. The leader has

@@ -31,8 +31,18 @@ pub Unit is Json
 // These four say how far a part is ahead of the axle, which is the origin of a unit's frame.
 pub fn Unit.front(self) -> F64 { @axle }
 pub fn Unit.rear(self) -> F64 { @axle - @length }
-pub fn Unit.eye(self) -> F64 { @axle + @drawbar }
-pub fn Unit.pin(self) -> F64 { @axle - @length - @hitch }
+
+pub fn Unit.eye(self) -> F64 {
+  claim (result - @front() - @drawbar).abs() <= 1e-12
+
+  @axle + @drawbar
+}
+
+pub fn Unit.pin(self) -> F64 {
+  claim (@rear() - result - @hitch).abs() <= 1e-12
+
+  @axle - @length - @hitch
+}
 
 // The least distance from a trailer's eye back to its axle. One with less couldn't be dragged.
 pub const least_tow = 0.1
