@@ -1,6 +1,6 @@
 // Decides whether a run is clear. It trusts nothing about how the line was chosen.
 import ./footprint { body, spine }
-import ./geometry { Point, Pose }
+import ./geometry { Point, Pose, point }
 import ./motion { Run }
 import ./road { Road, Side }
 import ./train { Unit }
@@ -14,6 +14,7 @@ pub type Verdict = clear | not_clear(Offense)
 
 pub fn judge(run: Run, road: Road) -> Verdict {
   claim if result is :clear { stays_inside(run, road) and gets_through(run, road) }
+  claim if result is :clear { never_jackknifes(run) }
 
   // It's clear unless something offends, and otherwise nothing offends before what's named.
   claim match result {
@@ -24,12 +25,14 @@ pub fn judge(run: Run, road: Road) -> Verdict {
       and is_faultless_before(run, road, first.step, first.unit)
   }
 
+  claim if result is :not_clear(first) { is_guilty(run, road, first.step, first.unit, first.fault) }
+
   for step in 0..run.steps.size {
     invariant if step == run.steps.size { gets_through(run, road) }
 
     for unit in 0..run.train.units.size {
       invariant if step == run.steps.size - 1 {
-        every done in 0..unit { has_left(run.train.units[done], run.steps[step][done], road) }
+        every done in 0..unit { is_out(run.train.units[done], run.steps[step][done], road) }
       }
 
       if fault_at(run, road, step, unit) is some(fault) {
@@ -57,7 +60,50 @@ spec fn is_inside(unit: Unit, pose: Pose, road: Road) -> Bool {
 
 pub spec fn gets_through(run: Run, road: Road) -> Bool {
   every unit in 0..run.train.units.size {
-    has_left(run.train.units[unit], run.steps[run.steps.size - 1][unit], road)
+    is_out(run.train.units[unit], run.steps[run.steps.size - 1][unit], road)
+  }
+}
+
+// All four corners are beyond the exit, on the straight that follows it.
+spec fn is_out(unit: Unit, pose: Pose, road: Road) -> Bool {
+  outline = body(unit, pose)
+  is_on_exit(pose.to_ground(point(outline.front, outline.half_width)), road)
+    and is_on_exit(pose.to_ground(point(outline.front, -outline.half_width)), road)
+    and is_on_exit(pose.to_ground(point(outline.rear, outline.half_width)), road)
+    and is_on_exit(pose.to_ground(point(outline.rear, -outline.half_width)), road)
+}
+
+spec fn is_on_exit(corner: Point, road: Road) -> Bool {
+  local = road.exit.middle.to_local(corner)
+  0.0 <= local.x <= road.run_out and local.y.abs() <= road.exit.width / 2.0
+}
+
+spec fn never_jackknifes(run: Run) -> Bool {
+  every step in 0..run.steps.size {
+    every unit in 1..run.train.units.size { not is_jackknifed(run, step, unit) }
+  }
+}
+
+spec fn is_jackknifed(run: Run, step: Int, index: Int) -> Bool {
+  require 0 <= step < run.steps.size, 0 <= index < run.train.units.size
+
+  index > 0 and fold(run.steps[step], index) > run.train.units[index].max_fold
+}
+
+// The unit fails the check that the fault names.
+spec fn is_guilty(run: Run, road: Road, step: Int, index: Int, fault: Fault) -> Bool {
+  require 0 <= step < run.steps.size, 0 <= index < run.train.units.size
+
+  unit = run.train.units[index]
+  pose = run.steps[step][index]
+  match fault {
+    :crosses(side) => {
+      edge = if side == :left { road.left } else { road.right }
+      body(unit, pose).touches(edge) or spine(unit, pose).touches(edge)
+    }
+    :is_off_road => not road.contains(body(unit, pose).center())
+    :jackknifes => is_jackknifed(run, step, index)
+    :stops_short => step == run.steps.size - 1 and not is_out(unit, pose, road)
   }
 }
 
@@ -78,8 +124,11 @@ fn fault_at(run: Run, road: Road, step: Int, index: Int) -> Fault? {
   }
 
   claim if result is none and step == run.steps.size - 1 {
-    has_left(run.train.units[index], run.steps[step][index], road)
+    is_out(run.train.units[index], run.steps[step][index], road)
   }
+
+  claim if result is none { not is_jackknifed(run, step, index) }
+  claim if result is some(fault) { is_guilty(run, road, step, index, fault) }
 
   unit = run.train.units[index]
   pose = run.steps[step][index]
@@ -101,5 +150,7 @@ pub fn fold(poses: [Pose], index: Int) -> F64 {
 }
 
 fn has_left(unit: Unit, pose: Pose, road: Road) -> Bool {
+  claim result == is_out(unit, pose, road)
+
   body(unit, pose).corners().all(corner => road.is_past_exit(corner))
 }
