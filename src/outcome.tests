@@ -1,0 +1,141 @@
+import random
+import ./geometry { Pose, point }
+import ./model { corners, degrees_between, gap_to, is_on_road }
+import ./samples { line, tractor_and_wagons }
+import ./train { Train, Unit }
+
+fn between(edit rng: random.Rng, low: F64, high: F64) -> F64 { low + (high - low) * rng.float() }
+
+// Drawbars and hitches may stick out, or be under the body.
+fn random_train(edit rng: random.Rng) -> Train {
+  var units = List<Unit>()
+  for index in 0..1 + rng.below(3) {
+    length = between(edit rng, 0.2, 3.0)
+    axle = between(edit rng, 0.0, length)
+    units.push(Unit {
+      name: "unit",
+      length,
+      width: between(edit rng, 0.2, 2.0),
+      axle,
+      drawbar: if index == 0 { 0.0 } else { between(edit rng, 0.2 - axle, 2.0) },
+      hitch: between(edit rng, -length, 2.0),
+      max_fold: between(edit rng, 30.0, 150.0),
+    })
+  }
+
+  Train { units, turn_radius: between(edit rng, 0.5, 4.0) }
+}
+
+// An uneven road with two bends, which sets off in any direction.
+fn random_course(edit rng: random.Rng) -> Course {
+  var left = List<Point>(), right = List<Point>()
+  var at = point(between(edit rng, -9000.0, 9000.0), 0.0), angle = between(edit rng, 0.0, 6.3)
+  for corner in 0..4 {
+    turn = if corner is 1 | 2 { between(edit rng, -1.2, 1.2) } else { 0.0 }
+    across = direction(angle + turn / 2.0).perpendicular()
+    left.push(at + across * between(edit rng, 0.8, 2.5))
+    right.push(at - across * between(edit rng, 0.8, 2.5))
+    angle += turn
+    at += direction(angle) * 7.0
+  }
+
+  Course.new(random_train(edit rng), left, right)
+}
+
+fn direction(angle: F64) -> Point { point(angle.cos(), angle.sin()) }
+
+// Steers for the middle, apart from one swerve.
+fn random_drive(edit rng: random.Rng, course: Course) -> Drive {
+  start = rng.below(200)
+  end = start + rng.below(20)
+  curvature = between(edit rng, -1.0, 1.0)
+  course.drive((step, _) => if start <= step < end { curvature } else { none })
+}
+
+// Holds the verdict and the clearances to the model, as far as the first offense.
+fn check_against_model(course: Course, outcome: Outcome) {
+  road = course.road
+  units = course.train.units
+  steps = outcome.drive.run.steps
+  var least_by_unit = List.filled(units.size, F64.infinity())
+  for step, poses in steps {
+    var least = F64.infinity()
+    for index, unit in units {
+      left = gap_to(road.left, unit, poses[index])
+      right = gap_to(road.right, unit, poses[index])
+      is_folded = index > 0 and degrees_between(poses[index], poses[index - 1]) > unit.max_fold
+      if outcome.verdict is :not_clear(first) and (first.step, first.unit) == (step, index) {
+        // A gap of a hundredth of a millimeter or so counts as touching.
+        expect match first.fault {
+          :crosses(:left) => left < 2e-5
+          :crosses(:right) => right < 2e-5
+          :jackknifes => is_folded
+          :is_off_road => not is_on_road(road, unit, poses[index])
+          :stops_short => step == steps.size - 1 and not is_through(course, unit, poses[index])
+        }
+
+        if first.fault is :crosses(_) { expect outcome.gap() < 1e-4 }
+        return
+      }
+
+      expect left > 0.0 and right > 0.0 and is_on_road(road, unit, poses[index]) and not is_folded
+      least = min(least, min(left, right))
+      least_by_unit[index] = min(least_by_unit[index], min(left, right))
+    }
+
+    expect outcome.survey.gap_by_step[step].is_near(least, 1e-9)
+  }
+
+  expect outcome.verdict == :clear
+  for index, spot in outcome.survey.tightest_by_unit {
+    edge = if spot.pinch.side == :left { road.left } else { road.right }
+    expect spot.unit == index and spot.pinch.gap.is_near(least_by_unit[index], 1e-4)
+    expect spot.pinch.gap.is_near(gap_to(edge, units[index], steps[spot.step][index]), 1e-9)
+    expect is_through(course, units[index], steps[steps.size - 1][index])
+  }
+}
+
+// Whether a unit is past the ends of both edges as they were drawn.
+fn is_through(course: Course, unit: Unit, pose: Pose) -> Bool {
+  [.., left_end, far] = course.road.left else panic("an edge has ends")
+  [.., right_end, _] = course.road.right else panic("an edge has ends")
+  corners(unit, pose).all(corner => {
+    (corner - left_end).dot(far - left_end) >= 0.0
+      and (corner - right_end).dot(far - left_end) >= 0.0
+  })
+}
+
+test "the verdict and the clearances agree with a plain model" (seed: u64) {
+  var rng = random.new(seed)
+  course = random_course(edit rng)
+  check_against_model(course, assess(course, random_drive(edit rng, course)))
+}
+
+test "the curvatures that a drive records are those of the leader's track" (seed: u64) {
+  var rng = random.new(seed)
+  drive = random_drive(edit rng, random_course(edit rng))
+  expect drive.curvatures.size == drive.run.steps.size - 1
+  for step, curvature in drive.curvatures {
+    before = drive.run.steps[step][0].heading.vector()
+    after = drive.run.steps[step + 1][0].heading.vector()
+    expect ((after - before).length().copysign(before.cross(after)) / 0.1).is_near(curvature, 1e-9)
+  }
+}
+
+// An arc of 10 steps with a radius of 5 m moves the leader 0.1 m aside, and one of 20 moves it
+// 0.395 m. It takes two to get aside and straighten up.
+test "a swing is how far the leader gets to each side of the middle, with the wider first" {
+  side = each(Side.all)
+  course = Course.new(tractor_and_wagons(), line([(0, 5), (20, 5)]), line([(0, -5), (20, -5)]))
+  drive = course.drive(
+    (step, _) => side.sign * match step {
+      0..=9 | 60..=79 => 0.2
+      10..=19 | 40..=59 => -0.2
+      else => 0.0
+    }
+  )
+
+  [wide, narrow] = assess(course, drive).swings else panic("it swings both ways")
+  expect wide.side != side and wide.width.is_near(0.59, 0.001) and wide.step >= 80
+  expect narrow.side == side and narrow.width.is_near(0.199, 0.001) and 20 <= narrow.step <= 40
+}
