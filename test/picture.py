@@ -2,6 +2,7 @@
 # Replays the animation in the built program's pictures, and holds it to the plan and the report. It
 # shares no code with the program. Points are complex numbers, in meters.
 import cmath
+import collections
 import json
 import math
 import os
@@ -47,8 +48,8 @@ def place_units(group, frame, origin, axis, found):
     return found
 
 
-def read_frames(plan):
-    """For each frame, each unit's axle and heading."""
+def read_map(plan):
+    """Returns each unit's axle and heading in each frame, and the points of each class's shapes."""
     ground = next(xml.parse("out.svg").getroot().iterfind(f".//{SVG}svg"))
     train = next(g for g in ground.findall(SVG + "g") if g.find(SVG + "animateTransform") is not None)
     # The leader starts in the middle of the road, with its nose at the entry.
@@ -70,7 +71,59 @@ def read_frames(plan):
             assert shape == [unit["axle"] - unit["length"], unit["length"], unit["width"]]
             poses.append((to_ground(origin), axis.conjugate() / abs(axis)))
         frames.append(poses)
-    return frames
+
+    shapes = collections.defaultdict(list)
+    swept = ground.find(".//*[@id='swept']")
+    for name, shape in [(each.get("class"), each) for each in ground] + [("swept", each) for each in swept]:
+        values = numbers(shape.get("points") or f"{shape.get('cx')} {shape.get('cy')}")
+        if values:
+            shapes[name].append([to_ground(complex(x, y)) for x, y in zip(values[::2], values[1::2])])
+    return frames, shapes
+
+
+def corners(unit, axle, heading, inset=0):
+    front, rear, side = unit["axle"] - inset, unit["axle"] - unit["length"] + inset, unit["width"] / 2 - inset
+    return [axle + heading * complex(*at) for at in ((front, side), (rear, side), (rear, -side), (front, -side))]
+
+
+def is_filled(polygon, at):
+    sides = zip(polygon, polygon[1:] + polygon[:1])
+    return abs(sum(cmath.phase((b - at) * (a - at).conjugate()) for a, b in sides)) > math.pi
+
+
+def is_along(line, places, within=0.01):
+    """Whether the line's points are at these places. The place where the train pauses may be extra."""
+    return all(min(abs(at - place) for place in places) < within for at in line) and len(line) >= len(places) - 2
+
+
+def check_marks(frames, shapes, steps, report):
+    """Holds what's drawn on the ground to the moving train, and to the report."""
+    assert is_along(shapes["line"][0], [poses[0][0] for poses in frames]), "the leader's line is astray"
+    wheels = [(index, side * 0.42 * unit["width"]) for index, unit in enumerate(UNITS) for side in (1, -1)]
+    for track, (index, offset) in zip(shapes["track"], wheels, strict=True):
+        places = [poses[index][0] + poses[index][1] * 1j * offset for poses in frames]
+        assert is_along(track, places), "a wheel track is astray"
+
+    for poses in frames[::10]:
+        for unit, pose in zip(UNITS, poses):
+            for at in corners(unit, *pose, inset=0.05):
+                assert any(is_filled(polygon, at) for polygon in shapes["swept"]), "ground isn't swept"
+
+    spot = re.search(r"Tightest spot: unit (\d+) .* step (\d+), near \((.*), (.*)\)", report)
+    index, step = int(spot[1]) - 1, int(spot[2])
+    assert steps.count(step) == 2, "the train doesn't pause at the tightest spot"
+    assert is_along(shapes["ghost spot"][0], corners(UNITS[index], *frames[steps.index(step)][index]))
+    assert abs(shapes["ring spot"][0][0] - complex(float(spot[3]), float(spot[4]))) < 0.08
+
+    # A frame may be a step to either side of the one that's named.
+    offense = re.search(r"NOT CLEAR: unit (\d+) .* step (\d+)", report)
+    assert len(shapes["ghost offense"]) == bool(offense)
+    if offense:
+        index, step = int(offense[1]) - 1, int(offense[2])
+        poses = next(poses for poses, shown in zip(frames, steps) if abs(shown - step) <= 1)
+        assert is_along(shapes["ghost offense"][0], corners(UNITS[index], *poses[index]), within=0.15)
+    else:
+        assert f"from step 0 to step {steps[-1]}." in report, "the animation has other steps"
 
 
 def gap(plan, unit, axle, heading):
@@ -99,7 +152,7 @@ def check(plan, options, is_clear):
     command = [os.environ["PROGRAM"], *options, "plan.json", "out.svg"]
     done = subprocess.run(command, capture_output=True, text=True)
     assert done.returncode == (0 if is_clear else 1), done
-    frames = read_frames(plan)
+    frames, shapes = read_map(plan)
 
     steps = [0]
     for before, after in zip(frames, frames[1:]):
@@ -109,6 +162,7 @@ def check(plan, options, is_clear):
         for (was, old), (now, new) in zip(before, after):
             assert abs(((now - was) / (old + new)).imag) < 0.002, "an axle slides sideways"
 
+    check_marks(frames, shapes, steps, done.stdout)
     for poses in frames:
         for ahead, behind, (a, a_heading), (b, b_heading) in zip(UNITS, UNITS[1:], poses, poses[1:]):
             pin = a + a_heading * (ahead["axle"] - ahead["length"] - ahead["hitch"])

@@ -17,6 +17,18 @@ const map_top = 90.0
 const line_height = 22.0
 
 pub fn picture(plan: Plan, outcome: Outcome, findings: [Text]) -> Text {
+  // Each part is drawn from the outcome that's given.
+  claim before heading(_, shown) { identical(shown, outcome) }
+  claim before ground(_, course, run) {
+    identical(course, plan.course) and identical(run, outcome.drive.run)
+  }
+
+  claim before ghosts(_, shown) { identical(shown, outcome) }
+  claim before moving_train(_, run, _) { identical(run, outcome.drive.run) }
+  claim before markers(_, shown) { identical(shown, outcome) }
+  claim before chart(gaps, _) { identical(gaps, outcome.survey.gap_by_step) }
+  claim before text_lines(lines, _) { lines == findings }
+
   view = frame(plan, outcome)
   timeline = Timeline.new(view, outcome.drive.run, outcome.survey.tightest().step)
   key_top = map_top + view.height + 24.0
