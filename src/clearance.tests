@@ -1,4 +1,5 @@
 import ./samples { hairpin, line, steady_run, straight_road, tractor_and_wagons }
+import ./train { Train, Unit }
 import ./verdict { judge }
 
 test "the tightest spot is where the widest unit passes a post" {
@@ -35,4 +36,13 @@ test "the first step with no gap is the one that the verdict names" {
     :clear => none
     :not_clear(offense) => offense.step
   }
+}
+
+// The walls are 2 m from the bus's center, and the corner that juts out is 5.3 m from it.
+test "the tightest spot may be at the far end of a long unit" {
+  bus = Unit { name: "bus", length: 10.0, width: 2.0, axle: 5.0 }
+  left = [point(0.0, 2.0), point(15.2, 2.0), point(15.2, 1.0), point(20.0, 1.0)]
+  road = Road.new(left, line([(0, -2), (20, -2)]), 20.0)
+  run = steady_run(Train { units: [bus], turn_radius: 5.0 }, 10.0, 0.0, 0.0, 0)
+  expect survey(run, road).tightest().pinch.gap.is_near(0.2, 1e-9)
 }

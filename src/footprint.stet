@@ -1,5 +1,5 @@
 // The ground that a unit covers, and whether that's on the road.
-import ./geometry { Heading, Point, Pose, point }
+import ./geometry { Heading, Point, Pose, is_same_spot, point }
 import ./road { Road }
 import ./train { Unit }
 
@@ -28,7 +28,11 @@ pub fn spine(unit: Unit, pose: Pose) -> Footprint {
   Footprint { pose, rear, front: max(unit.front(), unit.eye()), half_width: 0.0 }
 }
 
-pub fn Footprint.center(self) -> Point { @pose.ahead((@rear + @front) / 2.0) }
+pub fn Footprint.center(self) -> Point {
+  claim is_same_spot(result, @pose.ahead(@rear).mix(@pose.ahead(@front), 0.5))
+
+  @pose.ahead((@rear + @front) / 2.0)
+}
 
 // Counterclockwise from the front left, in the pose's frame.
 pub fn Footprint.local_corners(self) -> [Point; 4] {

@@ -17,9 +17,9 @@ fn road_with_post(y: F64) -> Road {
   Road.new(line([(0, 3), (20, 3)]), right, 20.0)
 }
 
-test "a millimeter to spare is clear, and touching isn't" {
+test "a twentieth of a millimeter to spare is clear, and touching isn't" {
   run = drive_straight(tractor_and_wagons())
-  expect judge(run, straight_road(2.002)) == :clear
+  expect judge(run, straight_road(each(2.002, 2.0001))) == :clear
   expect judge(run, straight_road(2.0)) == offense(0, 0, :crosses(:left))
 }
 

@@ -1,0 +1,39 @@
+import ./drive { Course }
+import ./outcome { assess }
+import ./samples { line, tractor_and_wagons }
+import ./verdict { Offense }
+
+// An S-bend that turns by an angle a and back, on radii r and s, moves the leader aside by
+// (r + s)(1 - cos a). This line goes 0.14 m left, then 1.18 m right, and then a little way back.
+fn swerve() -> (Plan, Outcome) {
+  course = Course.new(tractor_and_wagons(), line([(0, 5), (20, 5)]), line([(0, -5), (20, -5)]))
+  drive = course.drive((step, _) => match step {
+    0..=11 | 44..=93 => 0.1
+    12..=23 | 94..=103 => -0.1
+    24..=43 => -0.2
+    else => 0.0
+  })
+
+  (Plan { title: "Swerve", margin: 0.5, course }, assess(course, drive))
+}
+
+test "the findings give each swing and the tightest turn, whichever way that goes" {
+  (plan, outcome) = swerve()
+  expect findings(plan, outcome, none)[1..] == [
+    "Swing: the leader goes 1.04 m right of the middle at step 84, and 0.14 m left of the middle at step 24.",
+    "Tightest turn: a radius of 5.00 m, where the leader's limit is 5.00 m.",
+  ]
+}
+
+test "the reason names the offender, counted from 1, with its own fault and step" {
+  (fault, words) = each(
+    (Fault.crosses(:left), "crosses the left edge"),
+    (Fault.crosses(:right), "crosses the right edge"),
+    (Fault.is_off_road, "is off the road"),
+    (Fault.jackknifes, "jackknifes"),
+    (Fault.stops_short, "still isn't past the exit"),
+  )
+
+  outcome = Outcome { ..swerve().1, verdict: :not_clear(Offense { step: 37, unit: 1, fault }) }
+  expect reason(outcome) == "unit 2 (wagon) {words} at step 37."
+}
