@@ -44,8 +44,6 @@ pub fn Course.drive(self, steer: fn(Int, [Pose]) -> F64?) -> Drive {
   // A leader that can't make the turn may never come back, so it only gets so many steps.
   finish = @middle.exit_station + stations_in(@train.reach()) + 1
   for step in 0..2 * (finish - stations[0][0]) {
-    invariant @is_course_of(run)
-
     if stations[step][0] >= finish { break }
     wanted =
       steer(step, run.latest()) else @curvature_for_middle(run.latest()[0], stations[step][0])

@@ -68,11 +68,7 @@ pub fn Heading.mirrored(self, line: Point) -> Heading {
   require line.x.abs() <= 3.1e7, line.y.abs() <= 3.1e7
   claim (@vector().cross(line) + result.vector().cross(line)).abs() <= 8e-6
 
-  mirror = Heading.of(line) else {
-    prove line.x.abs() <= 1.1e-6 and line.y.abs() <= 1.1e-6
-    return self
-  }
-
+  mirror = Heading.of(line) else return self
   prove mirror.vector().cross(line).abs() <= 1e-7
   image = mirror.vector() * (2.0 * @vector().dot(mirror.vector())) - @vector()
   proof mirror_keeps_length(self, mirror, image)
@@ -89,8 +85,6 @@ fn Heading.of_unit(vector: Point) -> Heading {
   claim (result.x - vector.x).abs() <= 1e-13 and (result.y - vector.y).abs() <= 1e-13
 
   length = (vector.x * vector.x + vector.y * vector.y).sqrt()
-  prove (length - 1.0).abs() <= 6e-14
-  prove vector.x.abs() <= 1.001 and vector.y.abs() <= 1.001
   Heading { x: vector.x / length, y: vector.y / length }
 }
 

@@ -96,8 +96,6 @@ pub fn hitch_up(train: Train, at: Point, headings: [Heading]) -> List<Pose> {
   var poses: List<Pose> = [Pose { at, heading: headings[0] }]
   for i in 1..train.units.size {
     invariant is_hitched(train.units[..i], poses)
-    invariant identical(poses[0].at, at)
-    invariant every done, pose in poses { identical(pose.heading, headings[done]) }
 
     pin = poses[i - 1].ahead(train.units[i - 1].pin())
     poses.push(hang(pin, headings[i], train.units[i].eye()))
@@ -125,7 +123,6 @@ pub fn next_poses(train: Train, poses: [Pose], curvature: F64) -> List<Pose> {
   var moved: List<Pose> = [steer(poses[0], curvature, train.turn_radius)]
   for i in 1..train.units.size {
     invariant is_hitched(train.units[..i], moved)
-    invariant is_dragged(poses, moved)
 
     pin = moved[i - 1].ahead(train.units[i - 1].pin())
     moved.push(drag(poses[i], train.units[i].eye(), pin))
@@ -161,10 +158,7 @@ fn one_step_ahead(pose: Pose) -> Point {
   claim (result.y - pose.at.y - pose.heading.y * step_length).abs() <= 1e-8
   claim is_one_step(pose.at, result)
 
-  to = pose.ahead(step_length)
-  prove (to.x - pose.at.x - pose.heading.x * step_length).abs() <= 1e-8
-  prove (to.y - pose.at.y - pose.heading.y * step_length).abs() <= 1e-8
-  to
+  pose.ahead(step_length)
 }
 
 // The pose of a trailer whose eye has been pulled to `pin`. Its axle has to roll midway between

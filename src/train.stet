@@ -64,8 +64,6 @@ pub fn Train.nose(self) -> F64 {
 
   var nose = @units[0].front(), axle = 0.0
   for i in 1..@units.size {
-    invariant nose >= @units[0].axle
-
     axle += @units[i - 1].pin() - @units[i].eye()
     front = axle + @units[i].front()
     if front > nose { nose = front }

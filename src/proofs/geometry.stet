@@ -11,9 +11,7 @@ proof fn mirror_keeps_length(heading: Heading, mirror: Heading, image: Point) {
 
   across = heading.vector().cross(mirror.vector())
   prove (along * along + across * across - 1.0).abs() <= 1e-13
-  prove along.abs() <= 1.001
   stretch = mirror.vector().length_squared() - 1.0
-  prove (along * along * stretch).abs() <= 1.1e-14
   prove (
     image.length_squared() - heading.vector().length_squared() - 4.0 * (along * along * stretch)
   ).abs() <= 4e-14

@@ -60,16 +60,12 @@ proof fn cross_is_small(turn: Point, move: Point, most: F64) {
   (along, across) = (turn.dot(move), turn.cross(move))
   product = turn.length_squared() * move.length_squared()
   prove (along * along + across * across - product).abs() <= 1e-15
-  prove product <= most * most * 0.0100002 + 1e-16
-  prove across * across <= most * most * 0.0100002 + 2e-15
   root_is_small(across.abs(), most * 0.1000011)
 }
 
 proof fn root_is_small(x: F64, most: F64) {
   require 0.0 <= x <= 1.0, 1e-6 <= most <= 1.0, x * x <= most * most + 3e-15
   claim x <= most + 5e-8
-
-  prove (x - most) * (x + most) <= 1e-14
 }
 
 proof fn steps_differ_little(heading: Heading, first: Point, second: Point, most: F64) {
