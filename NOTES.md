@@ -31,7 +31,9 @@
   deepest on, or how far a corner of it is from the road, whichever is more.
 - An edge may run out and back along one line, as round the end of a fence.
 - A plan is refused if its edges cross or come within about 0.2 m of each other, or if the road runs
-  into itself when it's carried on past its ends for a little more than the train's length.
+  into itself when it's carried on past its ends for a little more than the train's length. So a
+  lap has to be drawn with a gap between its end and its start.
+- If a trailer overhangs the leader, its front is the train's nose, which starts at the entry.
 - A rounded corner is made of straight pieces that are within a millimeter of its arc.
 - The animation pauses at the tightest spot, and a viewer that can't animate shows the train there.
 - The picture is saved whether or not the route is clear, and replaces any file of that name but the

@@ -62,24 +62,43 @@ road.
 NOT CLEAR means that the search found no clear line, which doesn't prove that there's none.
 
 ## What's proved
-- At every step, each trailer's eye is on the pin of the unit ahead, to a micrometer.
-- At every step, the leader moves 0.1 m, and turns no more than it would on its tightest circle.
-- A route is called clear only if, at every step, no point of either edge is on or under any unit,
-  drawbar or hitch, each unit's center tests as on the road, and the whole train ends up past the exit.
-- Otherwise the unit and step that are named are the first to fail those checks or the one for a
-  jackknife.
-- The report and the picture are each given a run together with that run's own verdict.
-- Adjusting never spoils a clear route, and never lowers the measured clearance, except to make a
-  route clear.
-- The only file that's written is the picture, after a check that it isn't the plan.
+These hold whenever the command gives an answer. That it never crashes isn't proved.
 
-## What's only tested
-- What those proofs build on: placing a unit from its measurements, rounding corners, and telling
-  whether a point is on the road or past the exit.
-- That a unit which is said to cross an edge really does, and the figures for clearance and swing.
-- That trailers follow the right paths, which are compared with the exact circle and tractrix.
-- That the search finds a good line.
-- The report's words, the exit code and the picture. test/picture.py replays the saved animation, and
-  holds it to the plan and the report with geometry of its own.
+- The run that's judged has the plan's own units and turn radius, and the road has the plan's edges,
+  once their corners are rounded. Decoding the JSON and rounding the corners are only tested.
+- The train starts straight and in the middle, with the leader's nose at or behind the entry, which is
+  at or before the start of both edges. That no trailer starts past the entry is only tested.
+- At every step, each trailer's eye is on the pin of the unit ahead, to a micrometer, and no trailer's
+  axle slides sideways.
+- At every step, the leader moves 0.1 m the way that it points, and turns no more than it would on its
+  tightest circle. Its track bends no tighter than that circle either, to 5 micrometers a step.
+- A route is called clear only if, at every step, no point of either edge is on or under any unit,
+  drawbar or hitch, as laid out from the plan's measurements, each unit's center tests as on the road,
+  and no trailer is past its `max_fold`. Every corner of every unit also ends up past the exit, which is
+  at or beyond the end of both edges. The test for being on the road, and measuring a fold, are only
+  tested.
+- Otherwise the verdict has the first step and unit to fail one of those checks, and a check that it
+  fails. That a unit which fails the check for an edge really touches it is only tested.
+- Adjusting never spoils a route that's clear down the middle, and never lowers the clearance that's
+  measured for the whole train, except to make a route clear. Each run's clearances are measured on that
+  run. The measuring itself, and steering down the middle, are only tested.
+- The report, the picture and the exit code all come from one run, with that run's own verdict,
+  clearances, swings and findings. Once there's a verdict and the output is written, the exit code is 0
+  for a clear route and 1 for any other. Putting those into words and shapes is only tested.
+- The only file that's written is the picture, after a check that it isn't the file that the plan was
+  read from. Another program could still swap the two between the check and the save.
+
+## What else is tested
+- Verdicts and clearances are compared with a plain model (src/model.tests), on random trains and
+  roads. The depth of a unit that's over an edge, and the swings, only have examples.
+- Trailers' paths are compared with the exact circle and tractrix.
+- The search finds a good line on several bends.
+- Plans that make no road are refused.
+- test/picture.py replays the saved animation, and holds it, the tracks, the swept ground and the
+  markers for the tightest spot and the first offense to the plan and the report, with geometry of its
+  own.
+
+The ranges that keep rounding small, such as every axle being within 10,000 km of the origin, are checked
+as the program runs.
 
 Nothing is checked between one step and the next, so leave a margin of a few centimeters at least.
