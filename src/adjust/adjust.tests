@@ -67,3 +67,25 @@ test "where only the tail can't get round, the leader stays inside and the tail 
   expect adjusted.leader_gap() > 0.0 and adjusted.gap() > middle.gap()
   expect adjusted.verdict is :not_clear(Offense { unit: 2, fault: :crosses(:left), .. })
 }
+
+// The edges aren't quite parallel at the exit, so the right one has a corner there, 30 m from the
+// bend.
+test "a bend is cleared, though its outer edge has a corner far away" {
+  set_time_limit(120s)
+  bus = Unit { name: "bus", length: 12.0, width: 2.5, axle: 8.5 }
+  left = line([(0, 0), (30, 0), (21, 29)])
+  right = line([(0, -9), (41, -9), (28, 31)])
+  (_, adjusted) = both(Course.new(Train { units: [bus], turn_radius: 8.0 }, left, right), 0.3)
+  expect adjusted.verdict == :clear and adjusted.gap() >= 0.3
+}
+
+test "a long trailer gets round a fence that's drawn post by post" {
+  set_time_limit(120s)
+  cab = Unit { name: "cab", length: 6.0, width: 2.5, axle: 5.0, hitch: -1.5 }
+  trailer = Unit { name: "trailer", length: 13.6, width: 2.55, axle: 9.4, drawbar: -1.6 }
+  fence = List.filled_by(41, i => point(30.0 - 1.5 * F64((i - 20).abs()), 0.0))
+  outside = [point(0.0, -8.3), point(42.3, -8.3), point(42.3, 10.0), point(0.0, 10.0)]
+  course = Course.new(Train { units: [cab, trailer], turn_radius: 6.1 }, fence, outside)
+  (_, adjusted) = both(course, 0.5)
+  expect adjusted.verdict == :clear and adjusted.gap() >= 0.5
+}
