@@ -1,10 +1,8 @@
 import random
 import ./geometry { Pose, point }
 import ./model { corners, degrees_between, gap_to, is_on_road }
-import ./samples { line, tractor_and_wagons }
+import ./samples { between, line, tractor_and_wagons }
 import ./train { Train, Unit }
-
-fn between(edit rng: random.Rng, low: F64, high: F64) -> F64 { low + (high - low) * rng.float() }
 
 // Drawbars and hitches may stick out, or be under the body.
 fn random_train(edit rng: random.Rng) -> Train {
