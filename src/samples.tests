@@ -8,7 +8,9 @@ import ./train { Train, Unit }
 
 pub fn line(pairs: [(Int, Int)]) -> List<Point> { pairs.map(((x, y)) => point(F64(x), F64(y))) }
 
-pub fn between(edit rng: random.Rng, low: F64, high: F64) -> F64 { low + (high - low) * rng.float() }
+pub fn between(edit rng: random.Rng, low: F64, high: F64) -> F64 {
+  low + (high - low) * rng.float()
+}
 
 // Runs east along y = 0 from x = 0 to x = 20.
 pub fn straight_road(width: F64) -> Road {

@@ -1,8 +1,9 @@
 // Finds where a unit presses on each edge, and which way it has to move to get away. The search
 // needs this because clearance alone can't say which side of a fence a unit belongs on.
+import math { pi }
 import /src/footprint { Footprint, body, spine }
 import /src/geometry { Point, Pose, Segment, point, segments }
-import /src/middle { Middle, stations_in }
+import /src/middle { Mark, Middle, stations_in }
 import /src/road { Road, Side, nearness }
 import /src/train { Unit }
 
@@ -44,8 +45,14 @@ pub fn Wall.for_each_contact(
   found: fn(Contact),
 ) {
   whole = spine(unit, pose)
-  first = @piece_at(middle, station - stations_in(2.0 - whole.rear))
-  last = @piece_at(middle, station + stations_in(2.0 + whole.front))
+  behind = station - stations_in(2.0 - whole.rear)
+  ahead = station + stations_in(2.0 + whole.front)
+
+  // The middle goes round the end of a fence in a half circle. A unit may cut inside that, and then
+  // its corners are farther along the road than its length says.
+  detour = stations_in(pi * middle.mark(station).half_width)
+  first = @piece_at(middle.mark(behind - detour))
+  last = @piece_at(middle.mark(ahead + detour))
   flank = @side.sign * unit.width / 2.0
   var tips: List<Point> = [point(unit.front(), flank), point(unit.rear(), flank)]
   if whole.rear < unit.rear() { tips.push(point(whole.rear, 0.0)) }
@@ -53,13 +60,24 @@ pub fn Wall.for_each_contact(
     if @tip_contact(pose.to_ground(tip), first, last) is some(contact) { found(contact) }
   }
 
-  if @post_contact(body(unit, pose), first, last) is some(contact) { found(contact) }
+  beside = @starting_between(middle.mark(behind), middle.mark(ahead))
+  if @post_contact(body(unit, pose), beside) is some(contact) { found(contact) }
 }
 
-fn Wall.piece_at(self, middle: Middle, station: Int) -> Int {
+// The pieces that start beside the stretch between two marks. A long piece may run beside it and
+// start far away, where its post could seem to have passed right through a unit that's since
+// turned.
+fn Wall.starting_between(self, behind: Mark, ahead: Mark) -> [Piece] {
+  var first = @piece_at(behind), last = @piece_at(ahead)
+  if @pieces[first].segment.nearest_to(behind.at) != @pieces[first].segment.from { first += 1 }
+  if @pieces[last].segment.nearest_to(ahead.at) == @pieces[last].segment.to { last += 1 }
+  @pieces[first..(last + 1).clamp(first, @pieces.size)]
+}
+
+fn Wall.piece_at(self, mark: Mark) -> Int {
   match @side {
-    :left => middle.mark(station).left_piece
-    :right => middle.mark(station).right_piece
+    :left => mark.left_piece
+    :right => mark.right_piece
   }
 }
 
@@ -90,13 +108,13 @@ fn Wall.tip_contact(self, tip: Point, first: Int, last: Int) -> Contact? {
 
 // The contact between a unit's flank and the post that comes nearest to it. A post still counts
 // once it's passed right through the unit.
-fn Wall.post_contact(self, footprint: Footprint, first: Int, last: Int) -> Contact? {
+fn Wall.post_contact(self, footprint: Footprint, pieces: [Piece]) -> Contact? {
   // Past either end of the unit, the gap grows this fast, so that the search meets no jump there.
   fade = 3.0
   heading = footprint.pose.heading.vector()
   inward = heading.perpendicular() * -@side.sign
   var nearest: Contact? = none
-  for piece in @pieces[first..max(first, min(last + 2, @pieces.size))] {
+  for piece in pieces {
     post = piece.post else continue
     if post.dot(inward) < -0.5 { continue }
     local = footprint.pose.to_local(piece.segment.from)
