@@ -137,3 +137,15 @@ test "a swing is how far the leader gets to each side of the middle, with the wi
   expect wide.side != side and wide.width.is_near(0.59, 0.001) and wide.step >= 80
   expect narrow.side == side and narrow.width.is_near(0.199, 0.001) and 20 <= narrow.step <= 40
 }
+
+// The yard is 40 m wide, and is drawn for 1 m or for 30 m. Either way, it carries on.
+test "the swing out of a lane doesn't depend on how much of the yard beyond it is drawn" {
+  [short, long] = [21, 50].map(end => {
+    left = line([(0, 3), (20, 3), (20, 37), (end, 37)])
+    course = Course.new(tractor_and_wagons(), left, line([(0, -3), (end, -3)]))
+    assess(course, course.drive_down_the_middle())
+  }) else panic("there are two")
+
+  expect short.verdict == :clear and long.verdict == :clear
+  expect short.widest_swing() <= long.widest_swing() + 0.01
+}
