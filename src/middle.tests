@@ -1,4 +1,5 @@
-import ./samples { line, straight_road, turn_round_a_fence }
+import random
+import ./samples { between, line, straight_road, turn_round_a_fence }
 
 test "the middle of a straight road is straight, and evenly marked" {
   middle = Middle.new(straight_road(6.0))
@@ -33,4 +34,26 @@ test "the middle passes a side street without going down it" {
 test "edges that meet are a dead end" {
   road = Road.new(line([(0, 3), (10, -3), (20, 3)]), line([(0, -3), (20, -3)]), 5.0)
   expect Middle.new(road) fails DeadEnd { .. }
+}
+
+// One edge of a lane that opens out or closes in, just before it ends. `sign` is 1 for the left.
+fn uneven_end(edit rng: random.Rng, sign: F64) -> List<Point> {
+  mouth = between(edit rng, 10.0, 12.0)
+  corner = point(mouth + between(edit rng, 0.0, 2.0), sign * between(edit rng, 1.0, 20.0))
+  end = corner + point(between(edit rng, 0.5, 5.0), 0.0)
+  [point(0.0, 2.0 * sign), point(mouth, 2.0 * sign), corner, end]
+}
+
+test "the middle is unbroken, and as far from one edge as from the other, to its end" (seed: u64) {
+  var rng = random.new(seed)
+  run_out = between(edit rng, 2.0, 30.0)
+  road = Road.new(uneven_end(edit rng, 1.0), uneven_end(edit rng, -1.0), run_out)
+  marks = Middle.new(road).marks
+  for i, mark in marks {
+    expect distance(segments(road.left), mark.at).is_near(mark.half_width, 0.01)
+    expect distance(segments(road.right), mark.at).is_near(mark.half_width, 0.01)
+    expect i == 0 or (mark.at - marks[i - 1].at).length() < 0.21
+  }
+
+  expect road.exit.middle.to_local(marks[marks.size - 1].at).x.is_near(run_out, 0.21)
 }
