@@ -42,7 +42,7 @@ pub fn Course.drive(self, steer: fn(Int, [Pose]) -> F64?) -> Drive {
   ]
 
   // A leader that can't make the turn may never come back, so it only gets so many steps.
-  finish = @middle.exit_station + stations_in(@train.reach()) + 1
+  finish = @finish_station()
   for step in 0..2 * (finish - stations[0][0]) {
     if stations[step][0] >= finish { break }
     wanted =
@@ -54,6 +54,14 @@ pub fn Course.drive(self, steer: fn(Int, [Pose]) -> F64?) -> Drive {
   }
 
   Drive { run, curvatures, stations }
+}
+
+// Once the leader is here, its tail is past the exit, with two steps to spare.
+fn Course.finish_station(self) -> Int {
+  reach = @train.reach()
+  beyond = @middle.marks[@middle.exit_station..]
+  found = beyond.find_where(mark => @road.exit.middle.to_local(mark.at).x >= reach)
+  @middle.exit_station + (found else panic("the straight is longer than the train")) + 2
 }
 
 pub fn Course.drive_down_the_middle(self) -> Drive { @drive((_, _) => none) }

@@ -31,18 +31,11 @@ pub fn Middle.new(road: Road) -> Middle {
     right_piece: 0,
   })
 
-  marks.append(trace(road))
-  exit_station = marks.size
-  for i in 0..run_out {
-    marks.push(Mark {
-      at: road.exit.middle.ahead(F64(i + 1) * spacing),
-      half_width: road.exit.width / 2.0,
-      left_piece: road.left.size - 2,
-      right_piece: road.right.size - 2,
-    })
-  }
-
-  Middle { marks, entry_station: run_out, exit_station }
+  traced = trace(road)
+  to_exit =
+    traced.find_where(mark => road.is_past_exit(mark.at)) else panic("it ends past the exit")
+  marks.append(traced)
+  Middle { marks, entry_station: run_out, exit_station: run_out + to_exit }
 }
 
 pub fn stations_in(distance: F64) -> Int {
@@ -66,7 +59,7 @@ pub fn Middle.tangent(self, station: Int) -> Segment {
   Segment { from: at - half, to: at + half }
 }
 
-// Walks from the entry to the exit.
+// Walks from the entry to the end of the straight that follows the exit.
 fn trace(road: Road) -> List<Mark> {
   left = segments(road.left)
   right = segments(road.right)
@@ -74,12 +67,21 @@ fn trace(road: Road) -> List<Mark> {
   // No middle is anywhere near this long, so a walk that is has gone astray.
   most_marks = 2 * stations_in((left + right).sum(piece => piece.vector().length()))
   var marks = List<Mark>(), at = road.entry.middle.at
-  while marks.is_empty() or not road.is_past_exit(at) {
+  loop {
     left_piece = nearest_piece(left, :left, at)
     right_piece = nearest_piece(right, :right, at)
     to_left = left[left_piece].nearest_to(at) - at
     to_right = right[right_piece].nearest_to(at) - at
     half_width = min(to_left.length(), to_right.length())
+
+    // Where the road opens out just before its exit, the middle goes on bending past it, for as
+    // long as a corner is nearer than the sides of the straight.
+    if not marks.is_empty() and road.is_past_exit(at) {
+      past_exit = road.exit.middle.to_local(at).x
+      if past_exit > road.run_out - spacing { return marks }
+      if half_width > road.exit.width / 2.0 - 0.001 { return marks + exit_center(road, past_exit) }
+    }
+
     if half_width < spacing or marks.size > most_marks { fail DeadEnd { near: at } }
     marks.push(Mark { at, half_width, left_piece, right_piece })
 
@@ -90,6 +92,19 @@ fn trace(road: Road) -> List<Mark> {
       left.filter(piece => piece.distance_to(at) <= to_left.length() + 2.0 * spacing),
       right.filter(piece => piece.distance_to(at) <= to_right.length() + 2.0 * spacing),
     )
+  }
+}
+
+// The marks down the center of the straight that follows the exit, from `start` meters along it.
+fn exit_center(road: Road, start: F64) -> List<Mark> {
+  var marks = List<Mark>()
+  for station in max(stations_in(start), 1)..=stations_in(road.run_out) {
+    marks.push(Mark {
+      at: road.exit.middle.ahead(F64(station) * spacing),
+      half_width: road.exit.width / 2.0,
+      left_piece: road.left.size - 2,
+      right_piece: road.right.size - 2,
+    })
   }
 
   marks
