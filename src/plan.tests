@@ -56,3 +56,10 @@ test "a damaged plan is read or refused, and never panics" (position: u16, new_b
   if new_byte is some(byte) { source[index] = byte } else { source.truncate(index) }
   _ = read_plan(source) catch e { expect not e.message.is_empty() }
 }
+
+test "a turn round a fence is read, though its last lane narrows by 10 cm" {
+  plan = valid
+    .replace("[[0, 3], [10, 3, 2], [10, 9]]", "[[0, 0], [30, 0], [0, 0]]")
+    .replace("[[0, 0], [13, 0], [13, 9]]", "[[0, -8], [39, -8], [39, 8], [0, 7.9]]")
+  expect read_plan(plan) succeeds
+}
