@@ -1,5 +1,6 @@
+import random
 import ./geometry { point }
-import ./samples { line, turn_round_a_fence }
+import ./samples { between, line, turn_round_a_fence }
 
 test "the road carries straight on from a square gate at each end" {
   road = Road.new(line([(2, 3), (10, 3)]), line([(0, -1), (13, -1)]), 5.0)
@@ -27,6 +28,35 @@ test "a hairpin contains its lanes, but not its island or the ground outside" {
 test "an edge may run out and back along one fence" {
   road = turn_round_a_fence(6)
   expect road.contains(point(10.0, -0.1)) and road.contains(point(10.0, 0.1))
+}
+
+// Either lane may narrow or widen, and may be drawn for longer than the other.
+test "every turn round a fence makes a road, with a lane on each side of it" (seed: u64) {
+  var rng = random.new(seed)
+  start = between(edit rng, 0.0, 10.0)
+  end = if rng.below(2) == 0 { start } else { between(edit rng, 0.0, 10.0) }
+  fence = [point(start, 0.0), point(30.0, 0.0), point(end, 0.0)]
+  outside = [
+    point(start, -between(edit rng, 4.0, 8.0)),
+    point(38.0, -6.0),
+    point(38.0, 6.0),
+    point(end, between(edit rng, 4.0, 8.0)),
+  ]
+
+  angle = between(edit rng, 0.0, 6.3)
+  toward = point(angle.cos(), angle.sin())
+  turned_fence = fence.map(at => at.rotate(toward))
+  turned_outside = outside.map(at => at.rotate(toward))
+  run_out = between(edit rng, 2.0, 40.0)
+  road = if rng.below(2) == 0 {
+    Road.new(turned_fence, turned_outside, run_out)
+  } else {
+    Road.new(turned_outside.reversed(), turned_fence.reversed(), run_out)
+  }
+
+  for x in 11..30 {
+    expect [-1.0, 1.0].all(y => road.contains(point(F64(x), y).rotate(toward)))
+  }
 }
 
 test "edges that make no road are refused" {
