@@ -30,6 +30,8 @@
 - "Over an edge" is how far the unit would have to move to get off the piece of edge that it's
   deepest on, or how far a corner of it is from the road, whichever is more.
 - An edge may run out and back along one line, as round the end of a fence.
+- Past each end, the road carries on midway between the directions of the two edges' last pieces. If
+  it would then run into itself, as beside a fence, it follows one edge's direction at both ends.
 - A plan is refused if its edges cross or come within about 0.2 m of each other, or if the road runs
   into itself when it's carried on past its ends for a little more than the train's length. So a
   lap has to be drawn with a gap between its end and its start.

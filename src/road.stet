@@ -32,20 +32,38 @@ pub fn Road.new(left: [Point], right: [Point], run_out: F64) -> Road {
   claim if succeeds { result.runs_between(left, right) }
 
   if find_crossing(segments(left) + segments(right)) is some(at) { fail BadRoad.crosses(at) }
-  entry = gate(first_piece(left), first_piece(right), -1.0) else fail BadRoad.wrong_way_round
-  exit = gate(last_piece(left), last_piece(right), 1.0) else fail BadRoad.wrong_way_round
-  road = Road {
+  road = carry_on(left, right, run_out, none) else fail BadRoad.wrong_way_round
+  collision = road.find_collision() else return road
+
+  // Where two lanes share a fence, only the fence's own direction keeps them apart.
+  for guide in Side.all {
+    if carry_on(left, right, run_out, guide) is some(guided) and guided.find_collision() is none {
+      return guided
+    }
+  }
+
+  fail BadRoad.crosses_past_an_end(collision)
+}
+
+// Carries the road on past its ends, the way that the `guide` edge runs there, or with no guide,
+// midway between the two edges' directions.
+fn carry_on(left: [Point], right: [Point], run_out: F64, guide: Side?) -> Road? {
+  require left.size >= 2, right.size >= 2
+  claim if result is some(road) { road.runs_between(left, right) }
+
+  entry = try gate(first_piece(left), first_piece(right), -1.0, guide)
+  exit = try gate(last_piece(left), last_piece(right), 1.0, guide)
+  Road {
     left: [entry.post(:left, -run_out)] + left + [exit.post(:left, run_out)],
     right: [entry.post(:right, -run_out)] + right + [exit.post(:right, run_out)],
     entry,
     exit,
     run_out,
   }
-
-  if find_crossing(segments(road.outline())) is some(at) { fail BadRoad.crosses_past_an_end(at) }
-  if road.find_overlap() is some(at) { fail BadRoad.crosses_past_an_end(at) }
-  road
 }
+
+// A place where the road runs into itself.
+fn Road.find_collision(self) -> Point? { find_crossing(segments(@outline())) else @find_overlap() }
 
 // The road has these edges, and all of their length lies between its gates.
 pub spec fn Road.runs_between(self, left: [Point], right: [Point]) -> Bool {
@@ -145,10 +163,15 @@ fn last_piece(edge: [Point]) -> Segment {
 }
 
 // The gate at one end of the road, given the edges' pieces there. `outward` is -1 for the entry and
-// 1 for the exit. The gate is square to the edges' mean direction, and level with the one that
-// reaches farther. Returns none if the edges run opposite ways, or the left one isn't on the left.
-fn gate(left: Segment, right: Segment, outward: F64) -> Gate? {
-  heading = try Heading.of(left.vector().normalize_or_zero() + right.vector().normalize_or_zero())
+// 1 for the exit. The gate is level with the edge that reaches farther. Returns none if the edges
+// run opposite ways, or the left one isn't on the left.
+fn gate(left: Segment, right: Segment, outward: F64, guide: Side?) -> Gate? {
+  heading = try Heading.of(match guide {
+    none => left.vector().normalize_or_zero() + right.vector().normalize_or_zero()
+    some(:left) => left.vector()
+    some(:right) => right.vector()
+  })
+
   (left_end, right_end) = if outward > 0.0 { (left.to, right.to) } else { (left.from, right.from) }
   gate_across(left_end, right_end, heading, outward)
 }
