@@ -127,3 +127,10 @@ test "a route that's clear but short of its margin says so" with scenarios {
     )
   })
 }
+
+test "a route that has just its margin isn't said to be short of it" with scenarios {
+  with_plan(lane.replace("1.4", "2.2").replace(`"margin": 0.1`, `"margin": 0.4`), () => {
+    report = run_command("plan.json").stdout
+    expect report.contains("is 0.40 m from the") and not report.contains("Margin")
+  })
+}
