@@ -1,6 +1,8 @@
 import ./drive { Course }
+import ./geometry { point }
 import ./outcome { assess }
 import ./samples { line, tractor_and_wagons }
+import ./study { study_plan }
 import ./verdict { Offense }
 
 // An S-bend that turns by an angle a and back, on radii r and s, moves the leader aside by
@@ -36,4 +38,16 @@ test "the reason names the offender, counted from 1, with its own fault and step
 
   outcome = Outcome { ..swerve().1, verdict: :not_clear(Offense { step: 37, unit: 1, fault }) }
   expect reason(outcome) == "unit 2 (wagon) {words} at step 37."
+}
+
+// The clearance goes up by millimeters, and the margin is the whole centimeter below or above it.
+test "the margin is said to be missed just when the report's own figures show it" {
+  room = each(370..430)
+  half = 1.0 + F64(room) / 1000.0
+  left = [point(0.0, half), point(1.0, half)]
+  course = Course.new(tractor_and_wagons(), left, left.map(at => point(at.x, -at.y)))
+  margin = F64(room / 10 + each(0, 1)) / 100.0
+  lines = study_plan(Plan { title: "Lane", margin, course }, true).findings
+  shown = lines[0].words().get(6)?.to_float() else panic("it has the clearance")
+  expect lines.any(finding => finding.starts_with("Margin")) == (shown < margin)
 }
