@@ -24,7 +24,8 @@
   first offend at the same step, the one nearer the front is named.
 - The middle of the road is the line that's as far from one edge as from the other. A swing of less
   than 0.1 m isn't reported, and if steering down the middle has the margin, the line isn't adjusted.
-- If the margin can't be reached, the line with the most clearance is used, and the report says so.
+- Clearance is held to the margin to the nearest centimeter, as both are reported. If the margin
+  isn't reached, the roomiest line that was found is used, and the report says so.
 - If no line is clear, the one that's shown keeps the leader inside and lets the tail cut the corner,
   where that's possible and better than steering down the middle.
 - "Over an edge" is how far the unit would have to move to get off the piece of edge that it's

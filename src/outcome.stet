@@ -43,6 +43,11 @@ pub fn Outcome.gap(self) -> F64 {
   @survey.tightest().pinch.gap
 }
 
+// It's clear, with the margin to spare. They're compared to the centimeter, as they're reported.
+pub fn Outcome.has_margin(self, margin: F64) -> Bool {
+  @verdict is :clear and @gap() >= margin.round_to(2) - 0.005
+}
+
 pub fn Outcome.leader_gap(self) -> F64 { @survey.tightest_by_unit[0].pinch.gap }
 
 pub fn Outcome.widest_swing(self) -> F64 { @swings.first()?.width else 0.0 }

@@ -37,7 +37,7 @@ pub fn reason(outcome: Outcome) -> Text {
 // any.
 pub fn findings(plan: Plan, outcome: Outcome, middle: Outcome?) -> List<Text> {
   var lines: List<Text> = [tightest_spot(outcome), swing(outcome), tightest_turn(outcome)]
-  if outcome.verdict is :clear and outcome.gap() < plan.margin {
+  if outcome.verdict is :clear and not outcome.has_margin(plan.margin) {
     lines.push("Margin: this is less clearance than the {meters(plan.margin)} that was asked for.")
   }
 

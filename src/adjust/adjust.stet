@@ -27,14 +27,10 @@ pub fn adjust(course: Course, margin: F64, first: Outcome) -> Outcome {
   claim is_no_worse(result, first)
   claim is_judged(result, course)
 
-  if has_margin(first, margin) { return first }
+  if first.has_margin(margin) { return first }
   roomy = gain_clearance(course, margin, first)
   if roomy.verdict is not :clear { return keep_leader_inside(course, roomy, first) }
-  if has_margin(roomy, margin) { narrow_swing(course, margin, roomy) } else { roomy }
-}
-
-fn has_margin(outcome: Outcome, margin: F64) -> Bool {
-  outcome.verdict is :clear and outcome.gap() >= margin
+  if roomy.has_margin(margin) { narrow_swing(course, margin, roomy) } else { roomy }
 }
 
 fn gain_clearance(course: Course, margin: F64, first: Outcome) -> Outcome {
@@ -45,7 +41,7 @@ fn gain_clearance(course: Course, margin: F64, first: Outcome) -> Outcome {
   aim = margin + overshoot
   var best = first, drive = best.drive, gap = best.gap(), reach = 0.0
   for round in 0..most_rounds {
-    if has_margin(best, margin) { break }
+    if best.has_margin(margin) { break }
     is_soft = round < soft_stiffnesses.size
     if not is_soft and reach < least_reach { break }
     springs = if is_soft {
@@ -76,7 +72,7 @@ fn gain_clearance(course: Course, margin: F64, first: Outcome) -> Outcome {
 // the start would lose clearance in the tightest bends.
 fn narrow_swing(course: Course, margin: F64, first: Outcome) -> Outcome {
   proved require is_judged(first, course)
-  claim if has_margin(first, margin) { has_margin(result, margin) }
+  claim if first.has_margin(margin) { result.has_margin(margin) }
   claim is_judged(result, course)
 
   var best = first, drive = best.drive
@@ -85,7 +81,7 @@ fn narrow_swing(course: Course, margin: F64, first: Outcome) -> Outcome {
     springs = soft_springs(margin + overshoot, stiffness)
     drive = settle(course, Cost.new(course, springs, easy_swing), drive)
     candidate = assess(course, drive)
-    if has_margin(candidate, margin) {
+    if candidate.has_margin(margin) {
       if candidate.widest_swing() < best.widest_swing() { best = candidate }
       break
     }
