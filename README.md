@@ -21,7 +21,7 @@ code is 0 if the route is clear, 1 if it isn't, 2 for a mistake in the command o
 output was lost. examples/ also has a dog team, and a truck that doesn't fit.
 
 A bend takes a second or two. The time grows with the road and faster with the train, so 21 units on
-a kilometer of switchbacks take about two minutes.
+a kilometer of switchbacks take about two minutes. Edges with thousands of points slow it too.
 
 ## The plan
 Lengths are in meters. x runs east and y runs north.
@@ -92,8 +92,11 @@ These hold whenever the command gives an answer. That it never crashes isn't pro
 - Verdicts and clearances are compared with a plain model (src/model.tests), on random trains and
   roads. The depth of a unit that's over an edge, and the swings, only have examples.
 - Trailers' paths are compared with the exact circle and tractrix.
-- The search finds a good line on several bends.
-- Plans that make no road are refused.
+- The search finds a good line on several bends. On random hairpins, it never takes a train that's
+  inside the edges to be over one.
+- On random roads with uneven ends, the middle is unbroken and as far from one edge as from the other.
+- Plans that make no road are refused, and random turns round a fence are accepted.
+- The report says that the margin is missed just when its own figures show that.
 - test/picture.py replays the saved animation, and holds it, the tracks, the swept ground and the
   markers for the tightest spot and the first offense to the plan and the report, with geometry of its
   own.
@@ -101,4 +104,5 @@ These hold whenever the command gives an answer. That it never crashes isn't pro
 The ranges that keep rounding small, such as every axle being within 10,000 km of the origin, are checked
 as the program runs.
 
-Nothing is checked between one step and the next, so leave a margin of a few centimeters at least.
+Nothing is checked between one step and the next, when a swinging corner can clip a post unseen. So
+leave a margin of 0.1 m at least, and more for a long unit that turns almost on the spot.
