@@ -75,6 +75,21 @@ pub spec fn Footprint.covers(self, x: F64, y: F64) -> Bool {
   @rear <= x <= @front and -@half_width <= y <= @half_width
 }
 
+// No spot on the ground is under both, as seen from one of them.
+pub spec fn Footprint.is_apart_from(self, other: Footprint) -> Bool {
+  @covers_none_of(other) or other.covers_none_of(self)
+}
+
+spec fn Footprint.covers_none_of(self, other: Footprint) -> Bool {
+  every x: F64, y: F64 { if other.covers(x, y) { not @covers_spot(other.pose, x, y) } }
+}
+
+// It covers the spot that's at (x, y) in another pose's frame.
+spec fn Footprint.covers_spot(self, frame: Pose, x: F64, y: F64) -> Bool {
+  local = @pose.to_local(frame.to_ground(point(x, y)))
+  @covers(local.x, local.y)
+}
+
 pub fn Footprint.touches(self, edge: [Point]) -> Bool {
   claim result or @is_clear_of(edge)
 

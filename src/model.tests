@@ -34,6 +34,20 @@ pub fn gap_to(edge: [Point], unit: Unit, pose: Pose) -> F64 {
   least
 }
 
+// The distance between two bodies, given their corners. It's 0 if they meet.
+pub fn gap_between(first: [Point], second: [Point]) -> F64 {
+  if is_within(first, second[0]) or is_within(second, first[0]) { return 0.0 }
+  var least = F64.infinity()
+  for i in 0..4 {
+    for j in 0..4 {
+      gap = distance_between(first[i], first[(i + 1) % 4], second[j], second[(j + 1) % 4])
+      least = min(least, gap)
+    }
+  }
+
+  least
+}
+
 pub fn is_on_road(road: Road, unit: Unit, pose: Pose) -> Bool {
   is_within(road.left + road.right.reversed(), spot(unit, pose, unit.length / 2.0, 0.0))
 }

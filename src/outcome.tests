@@ -1,6 +1,7 @@
 import random
 import ./geometry { Pose, point }
-import ./model { corners, degrees_between, gap_to, is_on_road }
+import ./model { corners, degrees_between, gap_between, gap_to, is_on_road }
+import ./motion { Run }
 import ./samples { between, line, tractor_and_wagons }
 import ./train { Train, Unit }
 
@@ -50,6 +51,19 @@ fn random_drive(edit rng: random.Rng, course: Course) -> Drive {
   course.drive((step, _) => if start <= step < end { curvature } else { none })
 }
 
+// How far a unit's body is from that of each unit ahead. It's infinite if they may touch, because
+// they were within a millimeter at the start, when the train was straight.
+fn gaps_ahead(run: Run, step: Int, index: Int) -> List<F64> {
+  units = run.train.units
+  List.filled_by(index, ahead => {
+    [at_start, now] = [run.steps[0], run.steps[step]].map(poses => {
+      gap_between(corners(units[ahead], poses[ahead]), corners(units[index], poses[index]))
+    }) else panic("there are two")
+
+    if at_start > 0.001 { now } else { F64.infinity() }
+  })
+}
+
 // Holds the verdict and the clearances to the model, as far as the first offense.
 fn check_against_model(course: Course, outcome: Outcome) {
   road = course.road
@@ -62,6 +76,7 @@ fn check_against_model(course: Course, outcome: Outcome) {
       left = gap_to(road.left, unit, poses[index])
       right = gap_to(road.right, unit, poses[index])
       is_folded = index > 0 and degrees_between(poses[index], poses[index - 1]) > unit.max_fold
+      ahead = gaps_ahead(outcome.drive.run, step, index)
       if outcome.verdict is :not_clear(first) and (first.step, first.unit) == (step, index) {
         // A gap of a hundredth of a millimeter or so counts as touching.
         expect match first.fault {
@@ -77,6 +92,7 @@ fn check_against_model(course: Course, outcome: Outcome) {
       }
 
       expect left > 0.0 and right > 0.0 and is_on_road(road, unit, poses[index]) and not is_folded
+      expect ahead.all(gap => gap > 0.0)
       least = min(least, min(left, right))
       least_by_unit[index] = min(least_by_unit[index], min(left, right))
     }
@@ -107,6 +123,26 @@ test "the verdict and the clearances agree with a plain model" (seed: u64) {
   var rng = random.new(seed)
   course = random_course(edit rng)
   check_against_model(course, assess(course, random_drive(edit rng, course)))
+}
+
+// Two trains are joined up, and have room to fold right round, so most offenses are hits.
+test "so do those of a long train that swerves hard in a yard" (seed: u64) {
+  var rng = random.new(seed)
+  var train = random_train(edit rng)
+  for unit in random_train(edit rng).units {
+    train.units.push(Unit { ..unit, drawbar: max(unit.drawbar, 0.2 - unit.axle) })
+  }
+
+  for edit unit in train.units {
+    if rng.below(4) > 0 { unit.max_fold = 180.0 }
+  }
+
+  course = Course.new(train, line([(0, 12), (5, 12)]), line([(0, -12), (5, -12)]))
+  lock = if rng.below(2) == 0 { 2.0 } else { -2.0 }
+  end = rng.below(80)
+  check_against_model(course, assess(course, course.drive((step, _) => {
+    if step < end { lock } else { none }
+  })))
 }
 
 test "the curvatures that a drive records are those of the leader's track" (seed: u64) {

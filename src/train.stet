@@ -72,6 +72,24 @@ pub fn Train.nose(self) -> F64 {
   nose
 }
 
+// Whether two units' bodies are more than a millimeter apart when the train is straight. Those that
+// aren't, like a semitrailer and its cab, are built to pass over each other.
+pub fn Train.are_apart(self, ahead: Int, behind: Int) -> Bool {
+  // The extra nanometer keeps rounding from adding to a gap of exactly a millimeter.
+  @gap_when_straight(ahead, behind) > 0.001 + 1e-9
+}
+
+// The gap between two units' bodies, which is negative if they overlap. A long overhang can put a
+// unit right in front of one that's earlier in the train.
+pub fn Train.gap_when_straight(self, ahead: Int, behind: Int) -> F64 {
+  var axle = 0.0
+  for i in ahead..behind { axle += @units[i].pin() - @units[i + 1].eye() }
+  max(
+    @units[ahead].rear() - (axle + @units[behind].front()),
+    axle + @units[behind].rear() - @units[ahead].front(),
+  )
+}
+
 // No part of the train is ever farther than this from the leader's axle, however it's bent.
 pub fn Train.reach(self) -> F64 {
   var reach = 0.0, to_axle = 0.0

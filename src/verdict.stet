@@ -3,7 +3,7 @@ import ./footprint { body, spine }
 import ./geometry { Point, Pose, point }
 import ./motion { Run }
 import ./road { Road, Side }
-import ./train { Unit }
+import ./train { Train, Unit }
 
 pub type Fault = crosses(Side) | is_off_road | jackknifes | stops_short
 
@@ -14,7 +14,7 @@ pub type Verdict = clear | not_clear(Offense)
 
 pub fn judge(run: Run, road: Road) -> Verdict {
   claim if result is :clear { stays_inside(run, road) and gets_through(run, road) }
-  claim if result is :clear { never_jackknifes(run) }
+  claim if result is :clear { never_jackknifes(run) and never_hits(run) }
 
   // It's clear unless something offends, and otherwise nothing offends before what's named.
   claim match result {
@@ -88,6 +88,24 @@ spec fn is_jackknifed(run: Run, step: Int, index: Int) -> Bool {
   require 0 <= step < run.steps.size, 0 <= index < run.train.units.size
 
   index > 0 and fold(run.steps[step], index) > run.train.units[index].max_fold
+}
+
+// No two bodies that are apart when the train is straight ever touch.
+spec fn never_hits(run: Run) -> Bool {
+  every step in 0..run.steps.size {
+    every unit in 0..run.train.units.size { misses_first(run.train, run.steps[step], unit, unit) }
+  }
+}
+
+// A unit touches none of the train's first `count` units that it has to keep apart from.
+spec fn misses_first(train: Train, poses: [Pose], index: Int, count: Int) -> Bool {
+  require 0 <= count <= index < train.units.size, poses.size == train.units.size
+
+  every ahead in 0..count {
+    if train.are_apart(ahead, index) {
+      body(train.units[index], poses[index]).is_apart_from(body(train.units[ahead], poses[ahead]))
+    }
+  }
 }
 
 // The unit fails the check that the fault names.
