@@ -13,9 +13,6 @@
   corner that swings past the end of a fence can clip it unseen: by 6 cm for a 3 m nose on a 4 m
   radius, and by 13 cm on a radius of 0.5 m. The alternative is to call a route clear only if its
   clearance covers that, which would refuse some tight routes that can be driven.
-- **May units run into each other?** The spec doesn't say, and only `max_fold` is checked. So a wide
-  wagon on a short drawbar can hit the unit ahead on a route that's marked clear. The alternative is to
-  count that as an offense, and to let the plan exempt a semitrailer, which overlaps its cab.
 - **How should "over an edge" be measured?** The spec doesn't say. It's measured by pieces (below), so
   for a deep cut it depends on how the edge is drawn, and can be too low. Down the middle, the trailer
   in examples/semi.json is 2.13 m over its fence, but 1.74 m if that has a point every meter, and with
@@ -27,15 +24,19 @@
 2. The leader never turns tighter than its limit.
 3. A route is marked clear only if every unit stays inside the edges at every step, all the way
    through the bend.
-4. If a route isn't clear, the first unit and step that offend are the ones named.
+4. If a route isn't clear, the first unit and step that offend are the ones named, hits included.
 5. Adjusting the leader's line never makes things worse than steering down the middle.
 6. The picture shows the same run that the report judges.
 7. My plan is never overwritten by its picture.
+8. On a clear route, no two bodies that are apart when the train is straight touch at any step.
 
 ## Other rules
 - Touching an edge counts as crossing it, and so does a drawbar or a hitch that's over one.
 - Units are numbered from 1, which is the leader, and steps from 0, which is the start. If two units
   first offend at the same step, the one nearer the front is named.
+- A hit is the offense of the unit that's later in the train. If it hits several, the one nearest the
+  front is named. If it also crosses an edge, is off the road or jackknifes at that step, that's said
+  instead.
 - The middle of the road is the line that's as far from one edge as from the other. A swing of less
   than 0.1 m isn't reported, and if steering down the middle has the margin, the line isn't adjusted.
 - The train starts midway between the edges' starts, even if the road narrows to one side just after

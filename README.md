@@ -59,6 +59,11 @@ enough of the approach for it to swing out. It goes forward only, and slowly eno
 step is 0.1 m of the leader's travel. A swing is how far the leader's axle is from the middle of the
 road.
 
+Two bodies that are more than 1 mm apart when the train is straight must never touch, whether or not
+they're neighbors. If they do, the rear one *hits* the other, and the route isn't clear. Other pairs,
+such as a semitrailer and its cab, are held by `max_fold` alone. Drawbars and hitches don't count
+here, and clearances and the margin only concern the edges.
+
 NOT CLEAR means that the search found no clear line, which doesn't prove that there's none.
 
 ## What's proved

@@ -81,13 +81,35 @@ pub spec fn Footprint.is_apart_from(self, other: Footprint) -> Bool {
 }
 
 spec fn Footprint.covers_none_of(self, other: Footprint) -> Bool {
-  every x: F64, y: F64 { if other.covers(x, y) { not @covers_spot(other.pose, x, y) } }
+  every x: F64, y: F64 {
+    if other.covers(x, y) { not @covers_spot(other.pose, x, y) }
+  }
 }
 
 // It covers the spot that's at (x, y) in another pose's frame.
 spec fn Footprint.covers_spot(self, frame: Pose, x: F64, y: F64) -> Bool {
   local = @pose.to_local(frame.to_ground(point(x, y)))
   @covers(local.x, local.y)
+}
+
+// Two rectangles are apart only if one is wholly beyond a side of the other.
+pub fn Footprint.meets(self, other: Footprint) -> Bool {
+  claim result or @is_apart_from(other)
+
+  not (@has_beyond_a_side(other) or other.has_beyond_a_side(self))
+}
+
+fn Footprint.has_beyond_a_side(self, other: Footprint) -> Bool {
+  claim if result { @covers_none_of(other) }
+
+  // A step along this one's x or y is a step along `ahead` or `left` in the other's frame.
+  origin = @pose.to_local(other.pose.at)
+  ahead = other.pose.heading.to_local(@pose.heading.vector())
+  left = ahead.perpendicular()
+  origin.x - other.extent_along(-ahead) > @front + least_gap
+    or origin.x + other.extent_along(ahead) < @rear - least_gap
+    or origin.y - other.extent_along(-left) > @half_width + least_gap
+    or origin.y + other.extent_along(left) < -@half_width - least_gap
 }
 
 pub fn Footprint.touches(self, edge: [Point]) -> Bool {

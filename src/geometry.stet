@@ -29,6 +29,11 @@ pub fn Heading.of(vector: Point) -> Heading? {
 
 pub fn Heading.vector(self) -> Point { point(@x, @y) }
 
+// A direction on the ground, as its parts along this heading and to the left of it.
+pub fn Heading.to_local(self, direction: Point) -> Point {
+  point(@vector().dot(direction), @vector().cross(direction))
+}
+
 // Turns left, or right if `chord` is negative, so that the heading's tip moves by `chord`. For a
 // small turn, that's close to the angle in radians. Unlike an angle, it needs no sine or cosine,
 // which proofs can't follow.

@@ -75,6 +75,7 @@ fn check_against_model(course: Course, outcome: Outcome) {
     for index, unit in units {
       left = gap_to(road.left, unit, poses[index])
       right = gap_to(road.right, unit, poses[index])
+      is_inside = left > 0.0 and right > 0.0 and is_on_road(road, unit, poses[index])
       is_folded = index > 0 and degrees_between(poses[index], poses[index - 1]) > unit.max_fold
       ahead = gaps_ahead(outcome.drive.run, step, index)
       if outcome.verdict is :not_clear(first) and (first.step, first.unit) == (step, index) {
@@ -84,6 +85,10 @@ fn check_against_model(course: Course, outcome: Outcome) {
           :crosses(:right) => right < 2e-5
           :jackknifes => is_folded
           :is_off_road => not is_on_road(road, unit, poses[index])
+          :hits(other) => ahead[other] < 2e-5
+            and ahead[..other].all(gap => gap > 0.0)
+            and is_inside
+            and not is_folded
           :stops_short => step == steps.size - 1 and not is_through(course, unit, poses[index])
         }
 
@@ -91,7 +96,7 @@ fn check_against_model(course: Course, outcome: Outcome) {
         return
       }
 
-      expect left > 0.0 and right > 0.0 and is_on_road(road, unit, poses[index]) and not is_folded
+      expect is_inside and not is_folded
       expect ahead.all(gap => gap > 0.0)
       least = min(least, min(left, right))
       least_by_unit[index] = min(least_by_unit[index], min(left, right))

@@ -4,7 +4,7 @@ import ./clearance { Pinch }
 import ./outcome { Outcome }
 import ./plan { Plan, place }
 import ./train { Train }
-import ./verdict { Fault }
+import ./verdict { Offense }
 
 pub fn report(plan: Plan, outcome: Outcome, findings: [Text]) -> Text {
   train = plan.course.train
@@ -28,8 +28,7 @@ pub fn reason(outcome: Outcome) -> Text {
   run = outcome.drive.run
   match outcome.verdict {
     :clear => "every unit stays inside the edges from step 0 to step {run.steps.size - 1}."
-    :not_clear(first) =>
-      "{label(run.train, first.unit)} {describe(first.fault)} at step {first.step}."
+    :not_clear(first) => "{offense(run.train, first)} at step {first.step}."
   }
 }
 
@@ -52,8 +51,7 @@ fn without_swing(middle: Outcome) -> Text {
   train = middle.drive.run.train
   spot = middle.survey.tightest()
   trouble = match middle.verdict {
-    :not_clear(first) if spot.pinch.gap > 0.0 =>
-      "{label(train, first.unit)} {describe(first.fault)}"
+    :not_clear(first) if spot.pinch.gap > 0.0 => offense(train, first)
     else => "{label(train, spot.unit)} gets {distance_from_edge(spot.pinch)}"
   }
 
@@ -82,13 +80,16 @@ fn tightest_turn(outcome: Outcome) -> Text {
   "Tightest turn: {radius}, where the leader's limit is {meters(limit)}."
 }
 
-fn describe(fault: Fault) -> Text {
-  match fault {
+fn offense(train: Train, first: Offense) -> Text {
+  fault: Text = match first.fault {
     :crosses(side) => "crosses the {side.name} edge"
     :is_off_road => "is off the road"
     :jackknifes => "jackknifes"
+    :hits(ahead) => "hits {label(train, ahead)}"
     :stops_short => "still isn't past the exit"
   }
+
+  "{label(train, first.unit)} {fault}"
 }
 
 fn distance_from_edge(pinch: Pinch) -> Text {

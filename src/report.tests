@@ -3,7 +3,7 @@ import ./geometry { point }
 import ./outcome { assess }
 import ./samples { line, tractor_and_wagons }
 import ./study { study_plan }
-import ./verdict { Offense }
+import ./verdict { Fault }
 
 // An S-bend that turns by an angle a and back, on radii r and s, moves the leader aside by
 // (r + s)(1 - cos a). This line goes 0.14 m left, then 1.18 m right, and then a little way back.
@@ -33,6 +33,7 @@ test "the reason names the offender, counted from 1, with its own fault and step
     (Fault.crosses(:right), "crosses the right edge"),
     (Fault.is_off_road, "is off the road"),
     (Fault.jackknifes, "jackknifes"),
+    (Fault.hits(0), "hits unit 1 (tractor)"),
     (Fault.stops_short, "still isn't past the exit"),
   )
 

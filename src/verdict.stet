@@ -5,7 +5,8 @@ import ./motion { Run }
 import ./road { Road, Side }
 import ./train { Train, Unit }
 
-pub type Fault = crosses(Side) | is_off_road | jackknifes | stops_short
+// A unit `hits` one that's ahead of it in the train.
+pub type Fault = crosses(Side) | is_off_road | jackknifes | hits(Int) | stops_short
 
 // `unit` counts from 0, which is the leader.
 pub data Offense { step: Int, unit: Int, fault: Fault }
@@ -121,6 +122,10 @@ spec fn is_guilty(run: Run, road: Road, step: Int, index: Int, fault: Fault) -> 
     }
     :is_off_road => not road.contains(body(unit, pose).center())
     :jackknifes => is_jackknifed(run, step, index)
+    :hits(ahead) => 0 <= ahead < index
+      and run.train.are_apart(ahead, index)
+      and body(unit, pose).meets(body(run.train.units[ahead], run.steps[step][ahead]))
+      and misses_first(run.train, run.steps[step], index, ahead)
     :stops_short => step == run.steps.size - 1 and not is_out(unit, pose, road)
   }
 }
@@ -146,6 +151,7 @@ fn fault_at(run: Run, road: Road, step: Int, index: Int) -> Fault? {
   }
 
   claim if result is none { not is_jackknifed(run, step, index) }
+  claim if result is none { misses_first(run.train, run.steps[step], index, index) }
   claim if result is some(fault) { is_guilty(run, road, step, index, fault) }
 
   unit = run.train.units[index]
@@ -154,12 +160,27 @@ fn fault_at(run: Run, road: Road, step: Int, index: Int) -> Fault? {
   if touches(unit, pose, road.right) { return :crosses(:right) }
   if not road.contains(body(unit, pose).center()) { return :is_off_road }
   if index > 0 and fold(run.steps[step], index) > unit.max_fold { return :jackknifes }
+  if first_hit(run.train, run.steps[step], index) is some(ahead) { return :hits(ahead) }
   if step == run.steps.size - 1 and not has_left(unit, pose, road) { return :stops_short }
   none
 }
 
 fn touches(unit: Unit, pose: Pose, edge: [Point]) -> Bool {
   body(unit, pose).touches(edge) or spine(unit, pose).touches(edge)
+}
+
+// The unit nearest the front that this one hits.
+fn first_hit(train: Train, poses: [Pose], index: Int) -> Int? {
+  require 0 <= index < train.units.size, poses.size == train.units.size
+
+  outline = body(train.units[index], poses[index])
+  for ahead in 0..index {
+    if outline.meets(body(train.units[ahead], poses[ahead])) and train.are_apart(ahead, index) {
+      return ahead
+    }
+  }
+
+  none
 }
 
 // The angle between a trailer and the unit ahead, in degrees.

@@ -1,6 +1,5 @@
 import ./geometry { point }
 import ./samples { line, steady_run, straight_road, tractor_and_wagons, turn_round_a_fence }
-import ./train { Train }
 
 // The train's nose starts at x = 0 and its tail at x = -14.5.
 fn drive_straight(train: Train, steps: Int = 350) -> Run {
@@ -69,4 +68,27 @@ test "a trailer that folds too far offends" {
   :not_clear(first) = judge(run, straight_road(100.0)) else panic("it isn't clear")
   expect first.unit == 1 and first.fault == :jackknifes
   expect fold(run.steps[first.step - 1], 1) <= 30.0 < fold(run.steps[first.step], 1)
+}
+
+// The hitch and the drawbar add up to the gap, though not exactly as floats.
+test "bodies have to keep apart only if they start more than a millimeter apart" {
+  var train = tractor_and_wagons()
+  hitch = each(0.001, 0.2, 0.5, -0.3)
+  extra = each(0.0, 0.00001)
+  train.units[0].hitch = hitch
+  train.units[1].drawbar = 0.001 - hitch + extra
+  :not_clear(first) = judge(steady_run(train, 0.0, 0.0, 0.2, 20), straight_road(100.0))
+    else panic("it doesn't get to the exit")
+  expect first.fault == if extra > 0.0 { :hits(0) } else { :stops_short }
+}
+
+// The rack lies over the leader's rear, so the wagon is 5 mm behind both.
+test "a unit that hits two at once is said to hit the one nearer the front" {
+  leader = Unit { name: "leader", length: 4.0, width: 2.0, axle: 4.0, hitch: -0.5 }
+  rack = Unit { name: "rack", length: 0.5, width: 2.0, axle: 0.5, hitch: 0.005 }
+  wagon = Unit { name: "wagon", length: 4.0, width: 2.0, axle: 3.0 }
+  run = steady_run(Train { units: [leader, rack, wagon], turn_radius: 1.0 }, 0.0, 0.0, 1.0, 10)
+  outline = body(wagon, run.steps[1][2])
+  expect outline.meets(body(leader, run.steps[1][0])) and outline.meets(body(rack, run.steps[1][1]))
+  expect judge(run, straight_road(100.0)) == offense(1, 2, :hits(0))
 }
