@@ -62,7 +62,8 @@ road.
 Two bodies that are more than 1 mm apart when the train is straight must never touch, whether or not
 they're neighbors. If they do, the rear one *hits* the other, and the route isn't clear. Other pairs,
 such as a semitrailer and its cab, are held by `max_fold` alone. Drawbars and hitches don't count
-here, and clearances and the margin only concern the edges.
+here, and clearances and the margin only concern the edges. Adjusting steers to avoid a hit, as it
+does a jackknife.
 
 NOT CLEAR means that the search found no clear line, which doesn't prove that there's none.
 

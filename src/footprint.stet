@@ -6,6 +6,9 @@ import ./train { Unit }
 // A gap has to be wider than this to count, so that rounding can't hide a touch.
 const least_gap = 1e-5
 
+// The way that each side of a rectangle faces, in its own frame.
+pub const sides: [Point; 4] = [point(1.0, 0.0), point(0.0, 1.0), point(-1.0, 0.0), point(0.0, -1.0)]
+
 // A rectangle. It runs from `rear` to `front` along its pose's heading.
 pub data Footprint { pose: Pose, rear: F64, front: F64, half_width: F64 }
   where -300.0 <= rear <= front <= 300.0, 0.0 <= half_width <= 50.0
@@ -181,6 +184,7 @@ pub fn Footprint.gap_along(self, axis: Point, a: Point, b: Point) -> F64 {
   min(a.dot(axis), b.dot(axis)) - @extent_along(axis)
 }
 
-fn Footprint.extent_along(self, axis: Point) -> F64 {
+// How far the rectangle reaches from its pose, in the direction of `axis`.
+pub fn Footprint.extent_along(self, axis: Point) -> F64 {
   max(@front * axis.x, @rear * axis.x) + @half_width * axis.y.abs()
 }

@@ -176,6 +176,17 @@ test "a wagon that hits its tractor isn't clear, in the report or the picture" w
   })
 }
 
+test "adjusting finds a gentler line for that wagon, and says what it avoided" with scenarios {
+  set_time_limit(120s)
+  with_plan(short_drawbar, () => {
+    outcome = run_command("plan.json")
+    expect outcome.exit_code == 0 and not outcome.stdout.contains("Margin")
+    expect outcome.stdout.contains(
+      "Without adjusting: steered down the middle, unit 2 (wagon) hits unit 1 (tractor).\n"
+    )
+  })
+}
+
 // A turn round a fence, in lanes that are 7 m wide.
 fn round_the_fence(title: Str, margin: F64, units: Str) -> Text {
   """

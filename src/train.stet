@@ -44,6 +44,9 @@ pub fn Unit.pin(self) -> F64 {
   @axle - @length - @hitch
 }
 
+// How far the body's farthest corner is from the axle.
+pub fn Unit.radius(self) -> F64 { max(@front(), -@rear()).hypot(@width / 2.0) }
+
 // The least distance from a trailer's eye back to its axle. One with less couldn't be dragged.
 pub const least_tow = 0.1
 

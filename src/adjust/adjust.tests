@@ -52,6 +52,27 @@ test "a line that would jackknife is eased" {
   expect adjusted.verdict == :clear
 }
 
+test "so is one on which a unit would hit its neighbor, or the unit ahead of that" {
+  set_time_limit(120s)
+  tractor = Unit { name: "tractor", length: 4.0, width: 2.0, axle: 3.0, hitch: 0.1 }
+  wagon = Unit { name: "wagon", length: 4.0, width: 2.2, axle: 3.0, drawbar: 0.4 }
+  dolly = Unit { name: "dolly", length: 0.6, width: 0.6, axle: 0.3, drawbar: 0.9, hitch: -0.3 }
+  (units, hit): (List<Unit>, Int) = each(
+    ([tractor, wagon], 0),
+    ([tractor, Unit { ..wagon, drawbar: 2.0, hitch: 0.1 }, wagon], 1),
+    ([tractor, dolly, Unit { ..wagon, drawbar: -0.7 }], 0),
+  )
+
+  side = each(1.0, -1.0)
+  inside = line([(0, 7), (20, 7), (20, 27)]).map(at => point(at.x, at.y * side))
+  outside = line([(0, 0), (27, 0), (27, 27)]).map(at => point(at.x, at.y * side))
+  (left, right) = if side > 0.0 { (inside, outside) } else { (outside, inside) }
+  (middle, adjusted) = both(Course.new(Train { units, turn_radius: 3.0 }, left, right), 0.3)
+  expect middle.verdict is :not_clear(first)
+    and (first.unit, first.fault) == (units.size - 1, :hits(hit))
+  expect adjusted.has_margin(0.3)
+}
+
 test "a gap that's too narrow stays blocked, and the train is centered in it" {
   set_time_limit(120s)
   left = line([(0, 3), (8, 3)]) + [point(9.0, 0.9), point(10.0, 3.0), point(15.0, 3.0)]

@@ -1,9 +1,10 @@
 // What the search thinks of a drive. Its cost is a sum of squares: a little for steering and for
-// leaving the middle, and a lot for coming near an edge or a jackknife.
+// leaving the middle, and a lot for coming near an edge, a jackknife or a hit.
 import /src/drive { Course, Drive }
 import /src/geometry { Point, Pose, Segment, point }
 import /src/road { Side }
 import /src/train { Train }
+import ./bumpers { Bumper, bumpers }
 import ./contacts { Contact, Wall }
 import ./regulator { CostToGo }
 import ./state { angle_index, gradient }
@@ -19,6 +20,10 @@ pub fn steering_weight(train: Train) -> F64 { full_lock_cost * train.turn_radius
 const fold_reserve = 0.06
 const fold_scale = 5.0
 
+// A meter of the gap between two bodies counts as this many from an edge. Their reserve is small,
+// since a larger one takes up much of the fold that a short drawbar allows, so it has to be stiff.
+const bump_scale = 20.0
+
 // A gap that's under `gap` costs the square of the shortfall times `stiffness`.
 // One that `allows_cutting` leaves out the edge on the inside of a trailer's turn.
 pub data Spring { gap: F64, stiffness: F64, allows_cutting: Bool = false }
@@ -27,21 +32,26 @@ pub data Spring { gap: F64, stiffness: F64, allows_cutting: Bool = false }
 // them open at the expense of the others.
 pub data Springs { soft: Spring, hard: Spring }
 
+fn Springs.stiffest(self) -> F64 { max(@soft.stiffness, @hard.stiffness) }
+
 // A swing that's wider than `easy_swing` costs much more, so that a long, shallow one is preferred.
-pub type Cost { walls: List<Wall>, springs: Springs, easy_swing: F64 }
+pub type Cost { walls: List<Wall>, bumpers: List<Bumper>, springs: Springs, easy_swing: F64 }
 
 pub fn Cost.new(course: Course, springs: Springs, easy_swing: F64 = F64.infinity()) -> Cost {
-  Cost { walls: Side.all.map(side => Wall.new(course.road, side)), springs, easy_swing }
+  walls = Side.all.map(side => Wall.new(course.road, side))
+  Cost { walls, bumpers: bumpers(course.train), springs, easy_swing }
 }
 
 // A value that costs its square. It grows as the part of the unit that's at `at` moves along
-// `direction`, and by `by_fold` for each radian that the unit turns against the one ahead.
+// `direction`, and by `by_fold` for each radian that the unit turns against the one ahead. If
+// it's `against` another unit, it shrinks as that one moves the same way.
 data Strain {
   unit: Int,
   value: F64,
   at: Point,
   direction: Point = point(0.0, 0.0),
   by_fold: F64 = 0.0,
+  against: Int? = none,
 }
 
 pub fn Cost.total(self, course: Course, drive: Drive) -> F64 {
@@ -61,6 +71,11 @@ pub fn Cost.add_step(self, edit to_go: CostToGo, course: Course, drive: Drive, s
     if strain.unit > 0 {
       rates[angle_index(strain.unit)] += strain.by_fold
       rates[angle_index(strain.unit - 1)] -= strain.by_fold
+    }
+
+    if strain.against is some(other) {
+      carried = gradient(course.train, drive.run.steps[step], other, strain.at, strain.direction)
+      for i, rate in carried { rates[i] -= rate }
     }
 
     to_go.add_square(strain.value, rates)
@@ -83,6 +98,13 @@ fn Cost.strains(self, course: Course, drive: Drive, step: Int) -> List<Strain> {
 
     if index > 0 and @fold_strain(poses, index, unit.max_fold) is some(strain) {
       strains.push(strain)
+    }
+  }
+
+  for bumper in @bumpers {
+    if bumper.contact(course.train, poses) is some(contact) {
+      spring = Spring { gap: bumper.reserve, stiffness: bump_scale * @springs.stiffest() }
+      strains.push(Strain { ..spring.strain(bumper.behind, contact), against: bumper.ahead })
     }
   }
 
@@ -110,6 +132,6 @@ fn Cost.fold_strain(self, poses: [Pose], unit: Int, max_fold: F64) -> Strain? {
   fold = poses[unit - 1].heading.angle_to(poses[unit].heading)
   excess = fold.abs() - max_fold.to_radians() + fold_reserve
   if excess <= 0.0 { return none }
-  stiffness = fold_scale * max(@springs.soft.stiffness, @springs.hard.stiffness)
+  stiffness = fold_scale * @springs.stiffest()
   Strain { unit, value: excess * stiffness, at: poses[unit].at, by_fold: stiffness.copysign(fold) }
 }
