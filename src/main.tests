@@ -278,3 +278,50 @@ test "nor can a semitrailer hit its cab" with scenarios {
       unit 2 (stage trailer): 3.03 m from the left edge at step 645
     """)
 }
+
+// A tractor and three wagons, in a lane that's 3.2 m wide.
+fn hay_ride(title: Str, left: Str, right: Str) -> Text {
+  wagon = `"look": "wagon", "length": 4.5, "width": 2.2, "axle": 2.9, "drawbar": 1.3`
+  """
+    \{
+      "title": "{title}", "turn_radius": 4.2, "margin": 0.3,
+      "units": [
+        \{"name": "tractor", "look": "tractor", "length": 3.8, "width": 2, "axle": 2.9, "hitch": 0.2},
+        \{"name": "first wagon", {wagon}, "hitch": 0.2},
+        \{"name": "second wagon", {wagon}, "hitch": 0.2},
+        \{"name": "last wagon", {wagon}}
+      ],
+      "left_edge": {left}, "right_edge": {right}
+    }
+    """
+}
+
+test "a 2 cm jog at either end of a straight lane costs little clearance" with scenarios {
+  right = each("[[0, 0], [30, 0], [30.02, 0.02]]", "[[-0.02, 0.02], [0, 0], [30, 0]]")
+  with_plan(hay_ride("Jog", "[[0, 3.2], [30, 3.2]]", right), () => {
+    outcome = run_command("plan.json")
+    expect outcome.exit_code == 0
+    tightest = outcome.stdout.lines()[2].words().filter_map(word => word.to_float())
+    expect 0.45 <= tightest[1] <= 0.5
+  })
+}
+
+test "and a nick that comes back into line costs none" with scenarios {
+  (end, left, right) = each(
+    ("end", "[[0, 3.2], [30, 3.2]]", "[[0, 0], [29.98, 0], [29.98, -0.02], [30, 0]]"),
+    ("start", "[[0, 3.2], [0.02, 3.22], [0.02, 3.2], [30, 3.2]]", "[[0, 0], [30, 0]]"),
+  )
+
+  expect_middle(hay_ride("A nick at the {end} of the lane", left, right), 0, """
+    A nick at the {end} of the lane
+    CLEAR: every unit stays inside the edges from step 0 to step 536.
+    Tightest spot: unit 2 (first wagon) is 0.50 m from the left edge at step 0, near (-5.3, 3.2).
+    Swing: none, as the leader keeps to the middle.
+    Tightest turn: none, where the leader's limit is 4.20 m.
+    Least clearance of each unit:
+      unit 1 (tractor): 0.60 m from the left edge at step 0
+      unit 2 (first wagon): 0.50 m from the left edge at step 0
+      unit 3 (second wagon): 0.50 m from the left edge at step 0
+      unit 4 (last wagon): 0.50 m from the left edge at step 0
+    """)
+}
