@@ -59,6 +59,39 @@ test "every turn round a fence makes a road, with a lane on each side of it" (se
   }
 }
 
+// The end of an edge, which runs roughly east from `from`. Returns it with the direction from the
+// end to the point that's 1 m along. That meter wanders in up to five pieces, and the last of them
+// may carry on.
+fn wandering_end(edit rng: random.Rng, from: Point) -> (List<Point>, Point) {
+  stops = List.filled_by(rng.below(5), _ => between(edit rng, 0.0, 1.0)).sorted() + [1.0]
+  var points: List<Point> = [from], at = from, along = 0.0
+  for stop in stops {
+    angle = between(edit rng, -1.0, 1.0)
+    toward = point(angle.cos(), angle.sin())
+    at += toward * (stop - along)
+    along = stop
+    points.push(if stop == 1.0 and rng.below(2) == 0 { at + toward * 0.7 } else { at })
+  }
+
+  (points, (at - from).normalize_or_zero())
+}
+
+test "the road carries on the way that the first and last meter of its edges run" (seed: u64) {
+  var rng = random.new(seed)
+  var edges = List<List<Point>>(), way_in = point(0.0, 0.0), way_out = point(0.0, 0.0)
+  for y in [4.0, -4.0] {
+    (start, entering) = wandering_end(edit rng, point(0.0, y))
+    (end, leaving) = wandering_end(edit rng, point(0.0, -y))
+    edges.push(start + end.reversed().map(at => point(20.0, 0.0) - at))
+    way_in += entering
+    way_out += leaving
+  }
+
+  road = Road.new(edges[0], edges[1], 10.0)
+  expect (road.entry.middle.heading.vector() - way_in.normalize_or_zero()).length() < 1e-9
+  expect (road.exit.middle.heading.vector() - way_out.normalize_or_zero()).length() < 1e-9
+}
+
 test "edges that make no road are refused" {
   north = line([(0, 3), (10, 3)])
   south = line([(0, 0), (10, 0)])
