@@ -3,10 +3,6 @@
 ## Open questions about the spec
 - **Is a jackknife a failure?** The spec only speaks of the edges. But a line that folds a trailer
   against the unit ahead can't be driven, so such a route isn't marked clear.
-- **What lies beyond the ends of the edges?** The spec doesn't say. The road is taken to carry
-  straight on, so that the whole train can be driven through all that was drawn. Its direction comes
-  from the edges' last pieces, however short, so a 2 cm jog at an end can add a bend that was never
-  drawn, and cost clearance. The alternative is for the plan to give each end's direction.
 - **How much clearance is enough?** The spec gives no figure. Any gap counts as clear, and the leader
   swings only as wide as the search needs to gain the plan's `margin`.
 - **Should the ground between steps be checked?** The spec says "at every step", so it isn't. A
@@ -50,8 +46,9 @@
 - "Over an edge" is how far the unit would have to move to get off the piece of edge that it's
   deepest on, or how far a corner of it is from the road, whichever is more.
 - An edge may run out and back along one line, as round the end of a fence.
-- Past each end, the road carries on midway between the directions of the two edges' last pieces. If
-  it would then run into itself, as beside a fence, it follows one edge's direction at both ends.
+- Past each end, the road carries on midway between the two edges' directions there. If it would then
+  run into itself, as beside a fence, it follows one edge's direction at both ends. An edge whose end
+  meter comes back to where it began has no direction there, and the other edge's is used.
 - A plan is refused if its edges cross or come within about 0.2 m of each other, or if the road runs
   into itself when it's carried on past its ends for a little more than the train's length. So a
   lap has to be drawn with a gap between its end and its start. A crossing that's exactly at a corner

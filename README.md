@@ -59,6 +59,10 @@ enough of the approach for it to swing out. It goes forward only, and slowly eno
 step is 0.1 m of the leader's travel. A swing is how far the leader's axle is from the middle of the
 road.
 
+Past each end, the road carries straight on. An edge's direction there is that of the straight line
+between its end and the point 1 m along it, once corners are rounded, or its other end if it's shorter
+than that. So draw the first and last meter the way that the road really goes on.
+
 Two bodies that are more than 1 mm apart when the train is straight must never touch, whether or not
 they're neighbors. If they do, the rear one *hits* the other, and the route isn't clear. Other pairs,
 such as a semitrailer and its cab, are held by `max_fold` alone. Drawbars and hitches don't count
@@ -101,7 +105,8 @@ These hold whenever the command gives an answer. That it never crashes isn't pro
 - The search finds a good line on several bends. On random hairpins, it never takes a train that's
   inside the edges to be over one.
 - On random roads with uneven ends, the middle is unbroken and as far from one edge as from the other.
-- Plans that make no road are refused, and random turns round a fence are accepted.
+- Plans that make no road are refused, and random turns round a fence are accepted. On edges whose
+  ends wander at random, the road carries on the way that their first and last meters run.
 - The report says that the margin is missed just when its own figures show that.
 - test/picture.py replays the saved animation, and holds it, the tracks, the swept ground and the
   markers for the tightest spot and the first offense to the plan and the report, with geometry of its

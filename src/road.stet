@@ -26,6 +26,9 @@ pub type BadRoad = wrong_way_round | crosses(Point) | crosses_past_an_end(Point)
 // How far apart the places are that are tested for an overlap. It's less than the shortest unit.
 const overlap_spacing = 0.1
 
+// An edge's direction at each end is taken over this much of it, so that a jog can't set it.
+const end_length = 1.0
+
 // `run_out` is how far the road carries on before its entry and after its exit.
 pub fn Road.new(left: [Point], right: [Point], run_out: F64) -> Road {
   require left.size >= 2, right.size >= 2
@@ -51,8 +54,8 @@ fn carry_on(left: [Point], right: [Point], run_out: F64, guide: Side?) -> Road? 
   require left.size >= 2, right.size >= 2
   claim if result is some(road) { road.runs_between(left, right) }
 
-  entry = try gate(first_piece(left), first_piece(right), -1.0, guide)
-  exit = try gate(last_piece(left), last_piece(right), 1.0, guide)
+  entry = try gate(first_stretch(left), first_stretch(right), -1.0, guide)
+  exit = try gate(last_stretch(left), last_stretch(right), 1.0, guide)
   Road {
     left: [entry.post(:left, -run_out)] + left + [exit.post(:left, run_out)],
     right: [entry.post(:right, -run_out)] + right + [exit.post(:right, run_out)],
@@ -156,18 +159,41 @@ pub fn Gate.post(self, side: Side, distance: F64 = 0.0) -> Point {
   @middle.to_ground(geometry.point(distance, side.sign * @width / 2.0))
 }
 
-fn first_piece(edge: [Point]) -> Segment { Segment { from: edge[0], to: edge[1] } }
+// The straight line from an edge's start to the point that's `end_length` along it, or to its other
+// end if it's shorter.
+fn first_stretch(edge: [Point]) -> Segment { Segment { from: edge[0], to: point_along(edge) } }
 
-fn last_piece(edge: [Point]) -> Segment {
-  Segment { from: edge[edge.size - 2], to: edge[edge.size - 1] }
+fn last_stretch(edge: [Point]) -> Segment {
+  Segment { from: point_along(edge.reversed()), to: edge[edge.size - 1] }
 }
 
-// The gate at one end of the road, given the edges' pieces there. `outward` is -1 for the entry and
-// 1 for the exit. The gate is level with the edge that reaches farther. Returns none if the edges
-// run opposite ways, or the left one isn't on the left.
+fn point_along(edge: [Point]) -> Point {
+  var to_go = end_length
+  for i, piece in segments(edge) {
+    length = piece.vector().length()
+
+    // All of a first piece runs the same way, and its own end has no rounding in it.
+    if length >= to_go {
+      return if i == 0 { piece.to } else { piece.from.mix(piece.to, to_go / length) }
+    }
+
+    to_go -= length
+  }
+
+  edge[edge.size - 1]
+}
+
+// A stretch that comes back to where it began, as round a short fence, has no direction.
+fn direction_of(stretch: Segment) -> Point {
+  Heading.of(stretch.vector())?.vector() else geometry.point(0.0, 0.0)
+}
+
+// The gate at one end of the road, given the edges' stretches there. `outward` is -1 for the entry
+// and 1 for the exit. The gate is level with the edge that reaches farther. Returns none if the
+// edges run opposite ways, or the left one isn't on the left.
 fn gate(left: Segment, right: Segment, outward: F64, guide: Side?) -> Gate? {
   heading = try Heading.of(match guide {
-    none => left.vector().normalize_or_zero() + right.vector().normalize_or_zero()
+    none => direction_of(left) + direction_of(right)
     some(:left) => left.vector()
     some(:right) => right.vector()
   })

@@ -92,6 +92,21 @@ test "the road carries on the way that the first and last meter of its edges run
   expect (road.exit.middle.heading.vector() - way_out.normalize_or_zero()).length() < 1e-9
 }
 
+test "an edge that's shorter than a meter runs from one of its ends to the other" {
+  short = [point(0.0, 3.0), point(0.2, 3.2), point(0.4, 3.0)]
+  road = Road.new(short, line([(0, 0), (10, 0)]), 5.0)
+  expect road.entry.middle.heading.vector() == point(1.0, 0.0)
+  expect road.exit.middle.heading.vector() == point(1.0, 0.0)
+}
+
+// The second fence is a meter long in all, apart from rounding.
+test "a fence that's too short to have a direction leaves that to the other edge" {
+  fence = [point(0.0, 0.0), each(point(0.3, 0.0), point(0.5 + 1e-12, 1e-7)), point(0.0, 0.0)]
+  road = Road.new(fence, line([(0, -5), (6, -5), (6, 5), (0, 5)]), 5.0)
+  expect road.entry.middle.heading.vector() == point(1.0, 0.0)
+  expect road.exit.middle.heading.vector() == point(-1.0, 0.0)
+}
+
 test "edges that make no road are refused" {
   north = line([(0, 3), (10, 3)])
   south = line([(0, 0), (10, 0)])
