@@ -325,3 +325,21 @@ test "and a nick that comes back into line costs none" with scenarios {
       unit 4 (last wagon): 0.50 m from the left edge at step 0
     """)
 }
+
+test "a cut is as deep over a fence with a point every 0.25 m as over a plain one" with scenarios {
+  spacing = each(0.25, 30.0)
+  last = (30.0 / spacing).to_int() else panic("it's finite")
+  posts = List.filled_by(2 * last + 1, i => "[{30.0 - spacing * F64((i - last).abs())}, 0]")
+  outside = "[[0, -8], [39, -8, 5], [39, 8, 5], [0, 8]]"
+  plan = stage_truck("Stage truck round the end of the fence", "[{posts.join(", ")}]", outside)
+  expect_middle(plan, 1, """
+    Stage truck round the end of the fence
+    NOT CLEAR: unit 2 (stage trailer) crosses the left edge at step 440.
+    Tightest spot: unit 2 (stage trailer) is 2.13 m over the left edge at step 574, near (30.0, 0.0).
+    Swing: the leader goes 2.57 m right of the middle at step 513, and 0.66 m left of the middle at step 388.
+    Tightest turn: a radius of 5.20 m, where the leader's limit is 5.20 m.
+    Least clearance of each unit:
+      unit 1 (cab): 1.53 m over the right edge at step 479
+      unit 2 (stage trailer): 2.13 m over the left edge at step 574
+    """)
+}

@@ -26,6 +26,12 @@ for name in hayride dogsled; do
   expect_text "$name.svg" '>CLEAR<'
 done
 
+# Both cut a rounded corner.
+expect_exit 1 "$PROGRAM" --middle "$examples/hayride.json"
+expect_text out 'Tightest spot: unit 4 (last wagon) is 1.44 m over the left edge'
+expect_exit 1 "$PROGRAM" --middle "$examples/dogsled.json"
+expect_text out 'Tightest spot: unit 5 (sled) is 1.57 m over the right edge'
+
 expect_exit 1 "$PROGRAM" "$examples/semi.json"
 expect_text out 'NOT CLEAR: unit 2 (stage trailer) crosses the left edge at step '
 
