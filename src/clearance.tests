@@ -1,4 +1,11 @@
-import ./samples { hairpin, line, steady_run, straight_road, tractor_and_wagons }
+import math { pi, tau }
+import random
+import ./edge { Corner, trace_edge }
+import ./geometry { Heading, Pose }
+import ./model { center, distance_to, gap_to, is_within, moved, moves_onto }
+import ./samples {
+  between, direction, divided, hairpin, line, steady_run, straight_road, tractor_and_wagons,
+}
 import ./train { Train, Unit }
 import ./verdict { judge }
 
@@ -45,4 +52,109 @@ test "the tightest spot may be at the far end of a long unit" {
   road = Road.new(left, line([(0, -2), (20, -2)]), 20.0)
   run = steady_run(Train { units: [bus], turn_radius: 5.0 }, 10.0, 0.0, 0.0, 0)
   expect survey(run, road).tightest().pinch.gap.is_near(0.2, 1e-9)
+}
+
+fn pinch_at(road: Road, unit: Unit, pose: Pose) -> Pinch {
+  survey(Run.start(Train { units: [unit], turn_radius: 5.0 }, pose), road).tightest().pinch
+}
+
+// One edge of a left turn round the origin, from `near` to `far` meters away from it. It's smooth
+// or ragged, and a ragged one may have fences that stick into the road or away from it.
+fn random_edge(edit rng: random.Rng, near: F64, far: F64) -> List<Point> {
+  lane = between(edit rng, near, far)
+  (start, end) = (point(-20.0, -lane), point(-20.0, lane))
+  if rng.below(3) == 0 {
+    radius = between(edit rng, 0.0, lane)
+    bend = [-lane, lane].map(y => Corner { at: point(lane, y), radius })
+    return trace_edge([Corner { at: start }, bend[0], bend[1], Corner { at: end }])
+  }
+
+  var points: List<Point> = [start, point(0.0, -lane)]
+  count = 2 + rng.below(10)
+  for i in 1..count {
+    outward = direction(pi * (F64(i) / F64(count) - 0.5))
+    at = outward * between(edit rng, near, far)
+    points.push(at)
+    if rng.below(4) == 0 { points.extend([outward * between(edit rng, near, far), at]) }
+  }
+
+  points + [point(0.0, lane), end]
+}
+
+// The road turns either way, and its inner edge may be just a fence. The unit is anywhere near the
+// turn, and its drawbar and hitch may stick out.
+data Scene { road: Road, inner: Side, unit: Unit, pose: Pose }
+
+fn random_scene(edit rng: random.Rng) -> Scene {
+  inside = if rng.below(4) == 0 {
+    line([(-20, 0), (5, 0), (-20, 0)])
+  } else {
+    random_edge(edit rng, 1.0, 7.0)
+  }
+
+  outside = random_edge(edit rng, 8.0, 15.0)
+  inner = Side.all[rng.below(2)]
+  road = match inner {
+    :left => Road.new(inside, outside, 30.0)
+    :right => Road.new(outside.reversed(), inside.reversed(), 30.0)
+  }
+
+  length = between(edit rng, 0.2, 9.0)
+  unit = Unit {
+    name: "unit",
+    length,
+    width: between(edit rng, 0.2, 3.0),
+    axle: between(edit rng, 0.0, length),
+    drawbar: between(edit rng, -0.1, 2.0),
+    hitch: between(edit rng, -0.1, 2.0),
+  }
+
+  angle = if rng.below(4) == 0 { 0.0 } else { between(edit rng, 0.0, tau) }
+  heading = Heading.of(direction(angle)) else panic("it has a length")
+  at = direction(between(edit rng, -2.0, 2.0)) * between(edit rng, 0.0, 18.0)
+  Scene { road, inner, unit, pose: Pose { at, heading } }
+}
+
+// Whether this move leaves the unit clear of one edge, on the road's side of it.
+fn Scene.is_freed(self, side: Side, shift: Point) -> Bool {
+  pose = moved(@pose, shift)
+  edge = @road.edge(side)
+  gap_to(edge, @unit, pose) > 0.0 and is_within(edge, center(@unit, pose)) == (side != @inner)
+}
+
+test "a unit is over an edge by the shortest move that frees it, to the place that's named" (
+  seed: u64,
+) {
+  var rng = random.new(seed)
+  scene = random_scene(edit rng)
+  Pinch { gap, side, on_edge } = pinch_at(scene.road, scene.unit, scene.pose)
+  expect (gap > 0.0) == Side.all.all(each => scene.is_freed(each, point(0.0, 0.0)))
+  if gap > 0.0 { return }
+
+  // After such a move, another millimeter frees it.
+  expect segments(scene.road.edge(side))
+    .any(piece => distance_to(piece.from, piece.to, on_edge) < 1e-9)
+  expect moves_onto(on_edge, -gap, scene.unit, scene.pose).any(move => {
+    any i in 0..720 {
+      scene.is_freed(side, move + direction(tau * F64(i) / 720.0) * 0.001)
+    }
+  })
+
+  for share in [0.2, 0.4, 0.6, 0.8, 0.9, 0.97, 0.999] {
+    for i in 0..90 {
+      expect not scene.is_freed(side, direction(tau * F64(i) / 90.0) * (-gap * share))
+    }
+  }
+}
+
+test "extra points along an edge's straight pieces don't change a unit's gap" (seed: u64) {
+  var rng = random.new(seed)
+  Scene { road, unit, pose, .. } = random_scene(edit rng)
+  [left, right] = Side.all.map(side => {
+    edge = road.edge(side)
+    divided(edge[1..edge.size - 1], 2 + rng.below(7))
+  }) else panic("there are two")
+
+  gap = pinch_at(Road.new(left, right, road.run_out), unit, pose).gap
+  expect gap.is_near(pinch_at(road, unit, pose).gap, 1e-6)
 }

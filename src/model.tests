@@ -48,8 +48,30 @@ pub fn gap_between(first: [Point], second: [Point]) -> F64 {
   least
 }
 
+pub fn center(unit: Unit, pose: Pose) -> Point { spot(unit, pose, unit.length / 2.0, 0.0) }
+
 pub fn is_on_road(road: Road, unit: Unit, pose: Pose) -> Bool {
-  is_within(road.left + road.right.reversed(), spot(unit, pose, unit.length / 2.0, 0.0))
+  is_within(road.left + road.right.reversed(), center(unit, pose))
+}
+
+pub fn moved(pose: Pose, shift: Point) -> Pose { Pose { ..pose, at: pose.at + shift } }
+
+// The moves of this length that bring a side of the unit, or its center line, up to `place`.
+pub fn moves_onto(place: Point, length: F64, unit: Unit, pose: Pose) -> List<Point> {
+  outline = corners(unit, pose)
+  var lines = List.filled_by(4, i => (outline[i], outline[(i + 1) % 4]))
+  lines.push((spot(unit, pose, -unit.drawbar, 0.0), spot(unit, pose, unit.length + unit.hitch, 0.0)))
+  var moves = List<Point>()
+  for (from, to) in lines {
+    along = (to - from).normalize_or_zero()
+    aside = max(length.powi(2) - along.cross(place - from).powi(2), 0.0).sqrt()
+    for sign in [1.0, -1.0] {
+      reach = (along.dot(place - from) + sign * aside).clamp(0.0, (to - from).length())
+      moves.push(place - from - along * reach)
+    }
+  }
+
+  moves.filter(move => move.length().is_near(length, 1e-4))
 }
 
 pub fn degrees_between(a: Pose, b: Pose) -> F64 {
@@ -57,7 +79,7 @@ pub fn degrees_between(a: Pose, b: Pose) -> F64 {
 }
 
 // Someone who stands inside a polygon turns right round to follow its outline.
-fn is_within(polygon: [Point], target: Point) -> Bool {
+pub fn is_within(polygon: [Point], target: Point) -> Bool {
   var turn = 0.0
   for i, corner in polygon {
     (from, to) = (corner - target, polygon[(i + 1) % polygon.size] - target)
@@ -81,7 +103,7 @@ fn is_between(a: Point, b: Point, c: Point, d: Point) -> Bool {
   (b - a).cross(c - a) * (b - a).cross(d - a) < 0.0
 }
 
-fn distance_to(a: Point, b: Point, target: Point) -> F64 {
+pub fn distance_to(a: Point, b: Point, target: Point) -> F64 {
   share = ((target - a).dot(b - a) / (b - a).length_squared()).clamp(0.0, 1.0)
   (a.mix(b, share) - target).length()
 }

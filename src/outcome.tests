@@ -2,7 +2,7 @@ import random
 import ./geometry { Pose, point }
 import ./model { corners, degrees_between, gap_between, gap_to, is_on_road }
 import ./motion { Run }
-import ./samples { between, line, tractor_and_wagons }
+import ./samples { between, direction, line, tractor_and_wagons }
 import ./train { Train, Unit }
 
 // Drawbars and hitches may stick out, or be under the body.
@@ -40,8 +40,6 @@ fn random_course(edit rng: random.Rng) -> Course {
 
   Course.new(random_train(edit rng), left, right)
 }
-
-fn direction(angle: F64) -> Point { point(angle.cos(), angle.sin()) }
 
 // Steers for the middle, apart from one swerve.
 fn random_drive(edit rng: random.Rng, course: Course) -> Drive {

@@ -1,7 +1,7 @@
 // Roads and trains that several modules' tests share.
 import random
 import ./drive { Course }
-import ./geometry { Heading, Point, Pose, point }
+import ./geometry { Heading, Point, Pose, point, segments }
 import ./motion { Run }
 import ./road { Road }
 import ./train { Train, Unit }
@@ -10,6 +10,16 @@ pub fn line(pairs: [(Int, Int)]) -> List<Point> { pairs.map(((x, y)) => point(F6
 
 pub fn between(edit rng: random.Rng, low: F64, high: F64) -> F64 {
   low + (high - low) * rng.float()
+}
+
+pub fn direction(angle: F64) -> Point { point(angle.cos(), angle.sin()) }
+
+// The same edge, with each piece drawn in several parts.
+pub fn divided(edge: [Point], parts: Int) -> List<Point> {
+  starts = segments(edge)
+    .flat_map(piece => List.filled_by(parts, i => piece.from.mix(piece.to, F64(i) / F64(parts))))
+
+  starts + [edge[edge.size - 1]]
 }
 
 // Runs east along y = 0 from x = 0 to x = 20.

@@ -1,7 +1,7 @@
 import random
 import /src/drive { Course }
 import /src/geometry { Heading }
-import /src/samples { between, hairpin, line, tractor_and_wagons }
+import /src/samples { between, divided, hairpin, line, tractor_and_wagons }
 import /src/train { Train }
 import /src/verdict { judge }
 
@@ -68,13 +68,6 @@ fn random_hairpin(edit rng: random.Rng) -> Course {
 
   if rng.below(2) == 0 { return Course.new(train, inside, outside) }
   Course.new(train, outside.map(at => point(at.x, -at.y)), inside.map(at => point(at.x, -at.y)))
-}
-
-fn divided(edge: [Point], parts: Int) -> List<Point> {
-  starts = segments(edge)
-    .flat_map(piece => List.filled_by(parts, i => piece.from.mix(piece.to, F64(i) / F64(parts))))
-
-  starts + [edge[edge.size - 1]]
 }
 
 fn least_gap(course: Course, unit: Unit, pose: Pose, station: Int) -> F64 {
