@@ -1,19 +1,11 @@
 # Notes
 
 ## Open questions about the spec
-- **Is a jackknife a failure?** The spec only speaks of the edges. But a line that folds a trailer
-  against the unit ahead can't be driven, so such a route isn't marked clear.
-- **How much clearance is enough?** The spec gives no figure. Any gap counts as clear, and the leader
-  swings only as wide as the search needs to gain the plan's `margin`.
-- **Should the ground between steps be checked?** The spec says "at every step", so it isn't. A
-  corner that swings past the end of a fence can clip it unseen: by 6 cm for a 3 m nose on a 4 m
-  radius, and by 13 cm on a radius of 0.5 m. The alternative is to call a route clear only if its
-  clearance covers that, which would refuse some tight routes that can be driven.
-- **How should "over an edge" be measured?** The spec doesn't say. It's measured by pieces (below), so
-  for a deep cut it depends on how the edge is drawn, and can be too low. Down the middle, the trailer
-  in examples/semi.json is 2.13 m over its fence, but 1.74 m if that has a point every meter, and with
-  more points the cab is named as the tightest spot. The alternative is how far the edge would have to
-  be moved back.
+- **How far over is a unit that no move can free?** "Over an edge" is a move without turning, and a
+  13.6 m trailer that lies across a hairpin 12 m wide has none, since the outer edge carries straight
+  on along both sides. If the unit fits nowhere along the road, as far as that's carried on, the
+  figure at that step is how far its farthest corner is from the road, and the place is the nearest
+  point of the edge to that corner. The alternative is for the report to say that it doesn't fit.
 
 ## Rules that must always hold
 1. A hitch never stretches or comes apart.
@@ -25,8 +17,11 @@
 6. The picture shows the same run that the report judges.
 7. My plan is never overwritten by its picture.
 8. On a clear route, no two bodies that are apart when the train is straight touch at any step.
+9. For the same run, extra points along a straight piece of edge don't change how far a unit is over it.
 
 ## Other rules
+- A route on which a trailer jackknifes isn't clear. Any gap from the edges is, and `margin` is only
+  what adjusting aims for.
 - Touching an edge counts as crossing it, and so does a drawbar or a hitch that's over one.
 - Units are numbered from 1, which is the leader, and steps from 0, which is the start. If two units
   first offend at the same step, the one nearer the front is named.
@@ -43,8 +38,8 @@
   isn't reached, the roomiest line that was found is used, and the report says so.
 - If no line is clear, the one that's shown keeps the leader inside and lets the tail cut the corner,
   where that's possible and better than steering down the middle.
-- "Over an edge" is how far the unit would have to move to get off the piece of edge that it's
-  deepest on, or how far a corner of it is from the road, whichever is more.
+- A unit that's over both edges is reported for the one that takes the longer move. One that's right
+  off the road is over the nearer edge.
 - An edge may run out and back along one line, as round the end of a fence.
 - Past each end, the road carries on midway between the two edges' directions there. If it would then
   run into itself, as beside a fence, it follows one edge's direction at both ends. An edge whose end

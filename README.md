@@ -14,7 +14,7 @@ That prints this, and then the least clearance of each unit:
     Tightest spot: unit 4 (last wagon) is 0.31 m from the left edge at step 683, near (28.9, 8.0).
     Swing: the leader goes 1.42 m right of the middle at step 473, and 0.37 m left of the middle at step 706.
     Tightest turn: a radius of 6.05 m, where the leader's limit is 4.20 m.
-    Without adjusting: steered down the middle, unit 4 (last wagon) gets 1.30 m over the left edge.
+    Without adjusting: steered down the middle, unit 4 (last wagon) gets 1.44 m over the left edge.
 
 Leave out the picture's name for just the report. With `--middle`, the line isn't adjusted. The exit
 code is 0 if the route is clear, 1 if it isn't, 2 for a mistake in the command or the plan, and 3 if
@@ -69,6 +69,12 @@ such as a semitrailer and its cab, are held by `max_fold` alone. Drawbars and hi
 here, and clearances and the margin only concern the edges. Adjusting steers to avoid a hit, as it
 does a jackknife.
 
+How far a unit is *over* an edge is the shortest distance that it would have to be moved, with its
+drawbar and hitch and without turning, to stand clear of that whole edge on the road's side. Either
+side of a fence will do. The place that's named is where it would then rest against the edge. So if
+it's jammed between two stretches of one edge, the figure is the distance to where there's room for
+it. If there's none, the figure is how far its farthest corner is from the road.
+
 NOT CLEAR means that the search found no clear line, which doesn't prove that there's none.
 
 ## What's proved
@@ -100,7 +106,10 @@ These hold whenever the command gives an answer. That it never crashes isn't pro
 
 ## What else is tested
 - Verdicts and clearances are compared with a plain model (src/model.tests), on random trains and
-  roads. The depth of a unit that's over an edge, and the swings, only have examples.
+  roads, hits included. The swings only have examples.
+- For random units on smooth, ragged and fenced turns, a move as long as the depth that's reported
+  frees the unit at the place that's named, and no shorter one that's tried does. Extra points along
+  the edges change the depth by less than a millimeter.
 - Trailers' paths are compared with the exact circle and tractrix.
 - The search finds a good line on several bends. On random hairpins, it never takes a train that's
   inside the edges to be over one.

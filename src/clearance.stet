@@ -1,10 +1,13 @@
 // Measures how much room each unit has. The verdict doesn't depend on these figures.
+import ./escape { escape }
 import ./footprint { Footprint, body, spine }
-import ./geometry { Point, Segment, point, segments }
+import ./geometry { Point, Pose, Segment, point, segments }
 import ./motion { Run }
 import ./road { Road, Side }
+import ./train { Unit }
 
-// Where a unit comes nearest to an edge. If it's over the edge, `gap` is negative and says how far.
+// Where a unit comes nearest to an edge. If it's over the edge, `gap` is negative and says how far
+// it would have to be moved to stand clear, and `on_edge` is where it would then rest.
 pub data Pinch { gap: F64, side: Side, on_edge: Point }
 
 pub data Spot { step: Int, unit: Int, pinch: Pinch }
@@ -21,8 +24,7 @@ pub fn survey(run: Run, road: Road) -> Survey {
   for index, unit in run.train.units {
     var spots = List<Spot>()
     for step, poses in run.steps {
-      pose = poses[index]
-      pinch = tighter(edges.pinch(body(unit, pose), road), edges.pinch(spine(unit, pose), road))
+      pinch = edges.pinch(unit, poses[index], road)
       spots.push(Spot { step, unit: index, pinch })
       gap_by_step[step] = min(gap_by_step[step], pinch.gap)
     }
@@ -39,14 +41,41 @@ fn tighter(first: Pinch, second: Pinch) -> Pinch {
   if second.gap < first.gap { second } else { first }
 }
 
-// The pieces of both edges.
-type Edges { pieces: List<(Side, Segment)> }
+// The pieces of both edges, and the lines beyond the ends of each, in the order of `Side.all`.
+type Edges { pieces: List<(Side, Segment)>, beyond: List<List<Segment>> }
 
 fn Edges.new(road: Road) -> Edges {
-  Edges { pieces: Side.all.flat_map(side => segments(road.edge(side)).map(piece => (side, piece))) }
+  Edges {
+    pieces: Side.all.flat_map(side => segments(road.edge(side)).map(piece => (side, piece))),
+    beyond: Side.all.map(side => road.beyond(side)),
+  }
 }
 
-fn Edges.pinch(self, footprint: Footprint, road: Road) -> Pinch {
+fn Edges.pinch(self, unit: Unit, pose: Pose, road: Road) -> Pinch {
+  parts = [body(unit, pose), spine(unit, pose)]
+  nearest = tighter(@nearest_pinch(parts[0]), @nearest_pinch(parts[1]))
+  if nearest.gap > 0.0 and road.contains(parts[0].center()) { return nearest }
+
+  // It's over each edge that it touches, or if it's right off the road, over the nearer one.
+  var least = Pinch { ..nearest, gap: 0.0 }
+  for side in Side.all {
+    if side != nearest.side and not parts.any(part => part.touches(road.edge(side))) { continue }
+    if escape(parts, road, side, @beyond[Int(side)]) is some(way) {
+      least = tighter(least, Pinch { gap: -way.distance, side, on_edge: way.on_edge })
+    } else {
+      // No move frees a trailer that lies across a turn which is narrower than it's long.
+      for corner in parts.flat_map(part => part.corners()).filter(at => not road.contains(at)) {
+        way_back = @nearest_to(corner)
+        least = tighter(least, Pinch { ..way_back, gap: -way_back.gap })
+      }
+    }
+  }
+
+  least
+}
+
+// The gap is 0 if the footprint is on an edge, however far.
+fn Edges.nearest_pinch(self, footprint: Footprint) -> Pinch {
   center = footprint.center()
   radius = (footprint.corners()[0] - center).length()
   var least = @nearest_to(center)
@@ -56,14 +85,6 @@ fn Edges.pinch(self, footprint: Footprint, road: Road) -> Pinch {
   for (side, piece) in @pieces {
     if (piece.nearest_to(center) - center).length_squared() <= limit * limit {
       least = tighter(least, pinch_with(footprint, side, piece))
-    }
-  }
-
-  if least.gap > 0.0 and road.contains(center) { return least }
-  for corner in footprint.corners() {
-    if not road.contains(corner) {
-      way_back = @nearest_to(corner)
-      least = tighter(least, Pinch { ..way_back, gap: -way_back.gap })
     }
   }
 
@@ -81,7 +102,7 @@ fn pinch_with(footprint: Footprint, side: Side, piece: Segment) -> Pinch {
   pose = footprint.pose
   local = Segment { from: pose.to_local(piece.from), to: pose.to_local(piece.to) }
 
-  // If they overlap, this is the least that the unit would have to move to get free.
+  // They overlap unless this is positive.
   var separation = -F64.infinity()
   for axis in [
     point(1.0, 0.0),
@@ -109,9 +130,5 @@ fn pinch_with(footprint: Footprint, side: Side, piece: Segment) -> Pinch {
     }
   }
 
-  Pinch {
-    gap: if separation > 0.0 { gap } else { separation },
-    side,
-    on_edge: pose.to_ground(nearest),
-  }
+  Pinch { gap: if separation > 0.0 { gap } else { 0.0 }, side, on_edge: pose.to_ground(nearest) }
 }

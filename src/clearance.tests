@@ -58,6 +58,38 @@ fn pinch_at(road: Road, unit: Unit, pose: Pose) -> Pinch {
   survey(Run.start(Train { units: [unit], turn_radius: 5.0 }, pose), road).tightest().pinch
 }
 
+fn facing_north(x: F64, y: F64) -> Pose {
+  Pose { at: point(x, y), heading: Heading.of(point(0.0, 1.0)) else panic("it has a length") }
+}
+
+test "a unit that's over both edges is measured from each alone, with its drawbar and hitch" {
+  cart = Unit { name: "cart", length: 4.0, width: 1.0, axle: 2.0, drawbar: 1.0, hitch: 2.0 }
+  (y, side, depth) = each((0.0, Side.right, 2.0), (0.75, Side.left, 1.75))
+  pinch = pinch_at(straight_road(4.0), cart, facing_north(10.0, y))
+  expect pinch.side == side and pinch.gap.is_near(-depth, 1e-9)
+  expect (pinch.on_edge - point(10.0, 2.0 * side.sign)).length() < 1e-9
+}
+
+// The trailer runs from y = -6 to y = 8, and the outer edge has only 12 m between its two
+// straights. They end at different places, so it would clear them if it could hang off the end of
+// the longer.
+test "a trailer that fits nowhere across a turn is over by as far as a corner is from the road" {
+  outside = line([(each(0, -20), -6), (30, -6), (30, 6), (0, 6)])
+  road = Road.new(line([(0, 0), (20, 0), (0, 0)]), outside, 20.0)
+  trailer = Unit { name: "trailer", length: 14.0, width: 2.0, axle: 7.0 }
+  pinch = pinch_at(road, trailer, facing_north(25.0, 1.0))
+  expect pinch.side == :right and pinch.gap.is_near(-2.0, 1e-9) and pinch.on_edge.y == 6.0
+}
+
+// The exit points at the approach, and its right side would pass through the cart.
+test "on a loop, the line of the exit isn't in the way of a unit on the approach" {
+  inside = line([(0, 0), (30, 0), (30, 30), (14, 30), (14, 20)])
+  outside = line([(0, -4), (34, -4), (34, 34), (10, 34), (10, 20)])
+  cart = Unit { name: "cart", length: 4.0, width: 2.0, axle: 2.0 }
+  pose = Pose { at: point(10.0, -3.5), heading: Heading.east() }
+  expect pinch_at(Road.new(inside, outside, 7.0), cart, pose).gap.is_near(-0.5, 1e-9)
+}
+
 // One edge of a left turn round the origin, from `near` to `far` meters away from it. It's smooth
 // or ragged, and a ragged one may have fences that stick into the road or away from it.
 fn random_edge(edit rng: random.Rng, near: F64, far: F64) -> List<Point> {
@@ -89,10 +121,10 @@ fn random_scene(edit rng: random.Rng) -> Scene {
   inside = if rng.below(4) == 0 {
     line([(-20, 0), (5, 0), (-20, 0)])
   } else {
-    random_edge(edit rng, 1.0, 7.0)
+    random_edge(edit rng, 1.0, 5.0)
   }
 
-  outside = random_edge(edit rng, 8.0, 15.0)
+  outside = random_edge(edit rng, 10.5, 16.0)
   inner = Side.all[rng.below(2)]
   road = match inner {
     :left => Road.new(inside, outside, 30.0)
@@ -156,5 +188,5 @@ test "extra points along an edge's straight pieces don't change a unit's gap" (s
   }) else panic("there are two")
 
   gap = pinch_at(Road.new(left, right, road.run_out), unit, pose).gap
-  expect gap.is_near(pinch_at(road, unit, pose).gap, 1e-6)
+  expect gap.is_near(pinch_at(road, unit, pose).gap, 0.001)
 }

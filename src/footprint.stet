@@ -6,7 +6,8 @@ import ./train { Unit }
 // A gap has to be wider than this to count, so that rounding can't hide a touch.
 const least_gap = 1e-5
 
-// The way that each side of a rectangle faces, in its own frame.
+// The way that each side of a rectangle faces, in its own frame. Each ends at the corner that has
+// the same position in `local_corners`.
 pub const sides: [Point; 4] = [point(1.0, 0.0), point(0.0, 1.0), point(-1.0, 0.0), point(0.0, -1.0)]
 
 // A rectangle. It runs from `rear` to `front` along its pose's heading.

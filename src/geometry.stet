@@ -155,6 +155,9 @@ pub fn segments(points: [Point]) -> List<Segment> {
 
 pub fn Segment.vector(self) -> Point { @to - @from }
 
+// The point that's this share of the way along.
+pub fn Segment.at(self, share: F64) -> Point { @from.mix(@to, share) }
+
 pub fn Segment.nearest_to(self, target: Point) -> Point {
   along = (target - @from).dot(@vector())
   if along <= 0.0 { return @from }

@@ -60,7 +60,9 @@ pub fn moved(pose: Pose, shift: Point) -> Pose { Pose { ..pose, at: pose.at + sh
 pub fn moves_onto(place: Point, length: F64, unit: Unit, pose: Pose) -> List<Point> {
   outline = corners(unit, pose)
   var lines = List.filled_by(4, i => (outline[i], outline[(i + 1) % 4]))
-  lines.push((spot(unit, pose, -unit.drawbar, 0.0), spot(unit, pose, unit.length + unit.hitch, 0.0)))
+  lines.push(
+    (spot(unit, pose, -unit.drawbar, 0.0), spot(unit, pose, unit.length + unit.hitch, 0.0))
+  )
   var moves = List<Point>()
   for (from, to) in lines {
     along = (to - from).normalize_or_zero()

@@ -96,6 +96,19 @@ pub fn Road.edge(self, side: Side) -> [Point] {
   }
 }
 
+// The lines along which an edge would carry on past its ends, to well beyond any plan. One that
+// would cross the road, as on a loop, is left out.
+pub fn Road.beyond(self, side: Side) -> List<Segment> {
+  horizon = @run_out + 1e5
+  lines: List<Segment> = [
+    Segment { from: @entry.post(side, -horizon), to: @entry.post(side, -@run_out) },
+    Segment { from: @exit.post(side, @run_out), to: @exit.post(side, horizon) },
+  ]
+
+  outline = segments(@outline())
+  lines.filter(line => not outline.any(piece => crosses(line, piece)))
+}
+
 // Goes once round the road, and ends where it began.
 pub fn Road.outline(self) -> List<Point> { @left + @right.reversed() + [@left[0]] }
 
@@ -232,7 +245,7 @@ fn gate_across(left_end: Point, right_end: Point, heading: Heading, outward: F64
 fn find_crossing(pieces: [Segment]) -> Point? {
   for i, piece in pieces {
     for other in pieces[..i] {
-      if straddles(piece, other) and straddles(other, piece) {
+      if crosses(piece, other) {
         before = piece.offset_of(other.from)
         return other.from.mix(other.to, before / (before - piece.offset_of(other.to)))
       }
@@ -241,6 +254,8 @@ fn find_crossing(pieces: [Segment]) -> Point? {
 
   none
 }
+
+fn crosses(a: Segment, b: Segment) -> Bool { straddles(a, b) and straddles(b, a) }
 
 // Whether the ends of `other` are on opposite sides of `line`, by more than rounding could explain.
 fn straddles(line: Segment, other: Segment) -> Bool {

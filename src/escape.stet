@@ -1,0 +1,158 @@
+// Finds the shortest move, without turning, that leaves a unit clear of an edge on the road's side.
+//
+// After that move the unit rests against the edge, with a corner on a piece or a side on a post. So
+// this slides the unit along each such contact, and takes the nearest place where no other part of
+// the edge is in its way. It works in the unit's frame, where a move is a point.
+import ./footprint { Footprint, sides }
+import ./geometry { Point, Segment, point, segments }
+import ./road { Road, Side }
+
+// A sliding unit is held this far off the edge, so that what it rests on isn't in its way.
+const standoff = 1e-5
+
+// The moved unit rests against `on_edge`.
+pub data Escape { distance: F64, on_edge: Point }
+
+// `parts` are the rectangles that make up the unit, and share its pose. `beyond` has more of the
+// edge, which is only in the way. Returns none if the unit fits nowhere on the road's side.
+pub fn escape(parts: [Footprint], road: Road, side: Side, beyond: [Segment]) -> Escape? {
+  pose = parts[0].pose
+  edge = road.edge(side).map(at => pose.to_local(at))
+  pieces = segments(edge)
+  in_the_way = pieces
+    + beyond.map(piece => Segment { from: pose.to_local(piece.from), to: pose.to_local(piece.to) })
+
+  obstacles = find_obstacles(parts, in_the_way)
+  all = parts.flat_map(part => corner_slides(part, pieces, side) + post_slides(part, edge))
+  var slides = Heap.of(all, is_nearer), best: Escape? = none
+  while slides.pop(is_nearer) is some(slide) {
+    if slide.distance >= (best?.distance else F64.infinity()) { break }
+    for span in slide.free_spans(obstacles) {
+      share = slide.nearest_share().clamp(span.low, span.high)
+      distance = slide.moves.at(share).length()
+      if distance >= (best?.distance else F64.infinity()) { continue }
+
+      // A fence that points away from the road has no road on either side.
+      beside = slide.contacts.at((span.low + span.high) / 2.0) + slide.away * standoff
+      if road.contains(pose.to_ground(beside)) {
+        best = Escape { distance, on_edge: pose.to_ground(slide.contacts.at(share)) }
+      }
+    }
+  }
+
+  best
+}
+
+// A line of moves that keep a part against the edge, with the point of the edge that it touches
+// after each. `away` leads off the edge, and `distance` is the length of the shortest of the moves.
+data Slide { moves: Segment, contacts: Segment, away: Point, distance: F64 }
+
+fn Slide.new(moves: Segment, contacts: Segment, away: Point) -> Slide {
+  Slide { moves, contacts, away, distance: moves.distance_to(point(0.0, 0.0)) }
+}
+
+fn is_nearer(a: Slide, b: Slide) -> Bool { a.distance < b.distance }
+
+// The corner that reaches farthest over each piece slides along it.
+fn corner_slides(part: Footprint, pieces: [Segment], side: Side) -> List<Slide> {
+  corners = part.local_corners()
+  pieces.map(piece => {
+    away = piece.vector().perpendicular().normalize_or_zero() * -side.sign
+    corner = corners.min_by(each => each.dot(away)) else panic("a part has corners")
+    Slide(Segment { from: piece.from - corner, to: piece.to - corner }, piece, away)
+  })
+}
+
+// Each side slides along the posts that point at it.
+fn post_slides(part: Footprint, edge: [Point]) -> List<Slide> {
+  corners = part.local_corners()
+  var slides = List<Slide>()
+  for i, facing in sides {
+    for j in 1..edge.size - 1 {
+      post = edge[j]
+      if (edge[j - 1] - post).dot(facing) >= 0.0 and (edge[j + 1] - post).dot(facing) >= 0.0 {
+        moves = Segment { from: post - corners[(i + 3) % 4], to: post - corners[i] }
+        slides.push(Slide(moves, Segment { from: post, to: post }, -facing))
+      }
+    }
+  }
+
+  slides
+}
+
+// How far along the slide its shortest move is, on a scale where its ends are 0 and 1.
+fn Slide.nearest_share(self) -> F64 {
+  along = @moves.vector()
+  if along.length_squared() > 0.0 { -@moves.from.dot(along) / along.length_squared() } else { 0.0 }
+}
+
+// A part of a slide, on the same scale.
+data Span { low: F64, high: F64 }
+
+const whole = Span { low: 0.0, high: 1.0 }
+
+fn Slide.free_spans(self, obstacles: [Obstacle]) -> List<Span> {
+  lift = @away * standoff
+  path = Segment { from: @moves.from + lift, to: @moves.to + lift }
+  var blocked = List<Span>()
+  for obstacle in obstacles {
+    span = obstacle.span_of(path) else continue
+    if span == whole { return [] }
+    blocked.push(span)
+  }
+
+  var free = List<Span>(), low = 0.0
+  for span in blocked.sorted_by(span => span.low) {
+    if low < span.low { free.push(Span { low, high: span.low }) }
+    low = max(low, span.high)
+  }
+
+  if low < 1.0 { free.push(Span { low, high: 1.0 }) }
+  free
+}
+
+// The moves that put a part on a piece of the edge. They're those from `least` to `most` whose dot
+// product with the piece's `normal` is from `near` to `far`.
+data Obstacle { least: Point, most: Point, normal: Point, near: F64, far: F64 }
+
+fn Obstacle.new(part: Footprint, piece: Segment) -> Obstacle {
+  normal = piece.vector().perpendicular()
+  Obstacle {
+    least: piece.from.min(piece.to) - point(part.front, part.half_width),
+    most: piece.from.max(piece.to) - point(part.rear, -part.half_width),
+    normal,
+    near: part.gap_along(normal, piece.from, piece.to),
+    far: -part.gap_along(-normal, piece.from, piece.to),
+  }
+}
+
+// Neighbors block much the same moves. So this goes along the edge in strides, which lets a slide
+// that's blocked soon find out, even among thousands of pieces.
+fn find_obstacles(parts: [Footprint], pieces: [Segment]) -> List<Obstacle> {
+  stride = 64
+  var obstacles = List<Obstacle>()
+  for start in 0..stride {
+    for part in parts {
+      for i in start..pieces.size by stride { obstacles.push(Obstacle(part, pieces[i])) }
+    }
+  }
+
+  obstacles
+}
+
+// The part of a path that's in the obstacle, if any.
+fn Obstacle.span_of(self, path: Segment) -> Span? {
+  (from, to) = (path.from, path.to)
+  in_x = try whole.narrowed(from.x, to.x, @least.x, @most.x)
+  in_y = try in_x.narrowed(from.y, to.y, @least.y, @most.y)
+  in_y.narrowed(from.dot(@normal), to.dot(@normal), @near, @far)
+}
+
+// Keeps the part where a value that runs from `start` to `end` is between `least` and `most`.
+fn Span.narrowed(self, start: F64, end: F64, least: F64, most: F64) -> Span? {
+  if (start < least and end < least) or (start > most and end > most) { return none }
+  if start == end { return self }
+  (one, other) = ((least - start) / (end - start), (most - start) / (end - start))
+  span = Span { low: max(@low, min(one, other)), high: min(@high, max(one, other)) }
+  if span.low <= span.high { span } else { none }
+}
