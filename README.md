@@ -93,8 +93,12 @@ These hold whenever the command gives an answer. That it never crashes isn't pro
   and no trailer is past its `max_fold`. Every corner of every unit also ends up past the exit, which is
   at or beyond the end of both edges. The test for being on the road, and measuring a fold, are only
   tested.
+- Nor is it called clear if, at any step, a spot of ground is under two bodies that have to keep
+  apart. Working out which pairs those are, from their gap when straight, is only tested.
 - Otherwise the verdict has the first step and unit to fail one of those checks, and a check that it
-  fails. That a unit which fails the check for an edge really touches it is only tested.
+  fails. For a hit, it touches no unit that it has to keep apart from and that's nearer the front than
+  the one that's named. That a unit which fails the check for an edge or a hit really touches it, and
+  which fault is named if there are several, are only tested.
 - Adjusting never spoils a route that's clear down the middle, and never lowers the clearance that's
   measured for the whole train, except to make a route clear. Each run's clearances are measured on that
   run. The measuring itself, and steering down the middle, are only tested.
@@ -111,7 +115,7 @@ These hold whenever the command gives an answer. That it never crashes isn't pro
   frees the unit at the place that's named, and no shorter one that's tried does. Extra points along
   the edges change the depth by less than a millimeter.
 - Trailers' paths are compared with the exact circle and tractrix.
-- The search finds a good line on several bends. On random hairpins, it never takes a train that's
+- The search finds a good line on several bends, and steers out of jackknifes and hits. On random hairpins, it never takes a train that's
   inside the edges to be over one.
 - On random roads with uneven ends, the middle is unbroken and as far from one edge as from the other.
 - Plans that make no road are refused, and random turns round a fence are accepted. On edges whose

@@ -1,4 +1,6 @@
 // The ground that a unit covers, and whether that's on the road.
+part proofs/footprint
+
 import ./geometry { Heading, Point, Pose, is_same_spot, point }
 import ./road { Road }
 import ./train { Unit }
@@ -110,10 +112,21 @@ fn Footprint.has_beyond_a_side(self, other: Footprint) -> Bool {
   origin = @pose.to_local(other.pose.at)
   ahead = other.pose.heading.to_local(@pose.heading.vector())
   left = ahead.perpendicular()
-  origin.x - other.extent_along(-ahead) > @front + least_gap
-    or origin.x + other.extent_along(ahead) < @rear - least_gap
-    or origin.y - other.extent_along(-left) > @half_width + least_gap
-    or origin.y + other.extent_along(left) < -@half_width - least_gap
+  is_off_an_end = other.is_outside(origin.x, ahead, @rear, @front)
+  is_off_a_flank = other.is_outside(origin.y, left, -@half_width, @half_width)
+  if not (is_off_an_end or is_off_a_flank) { return false }
+  prove every x: F64, y: F64 {
+    if other.covers(x, y) { not @covers_spot(other.pose, x, y) }
+  } by {
+    if other.covers(x, y) { stays_off(self, other, x, y) }
+  }
+
+  true
+}
+
+// Whether all of it is below `low` or above `high`, measured along `axis` with its pose at `start`.
+fn Footprint.is_outside(self, start: F64, axis: Point, low: F64, high: F64) -> Bool {
+  start + @extent_along(axis) < low - least_gap or start - @extent_along(-axis) > high + least_gap
 }
 
 pub fn Footprint.touches(self, edge: [Point]) -> Bool {
@@ -174,7 +187,7 @@ proof fn stays_beyond(a: Point, b: Point, axis: Point, extent: F64, t: F64) {
 
 // No point of a footprint is beyond its extent.
 proof fn stays_within(footprint: Footprint, axis: Point, x: F64, y: F64) {
-  require axis.x.abs() <= 1.001, axis.y.abs() <= 1.001
+  require axis.x.abs() <= 2.01, axis.y.abs() <= 2.01
   claim if footprint.covers(x, y) {
     x * axis.x + y * axis.y <= footprint.extent_along(axis) + 1e-9
   }
