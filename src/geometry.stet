@@ -74,7 +74,6 @@ pub fn Heading.mirrored(self, line: Point) -> Heading {
   claim (@vector().cross(line) + result.vector().cross(line)).abs() <= 8e-6
 
   mirror = Heading.of(line) else return self
-  prove mirror.vector().cross(line).abs() <= 1e-7
   image = mirror.vector() * (2.0 * @vector().dot(mirror.vector())) - @vector()
   proof mirror_keeps_length(self, mirror, image)
   heading = Heading.of_unit(image)

@@ -32,6 +32,7 @@ pub fn judge(run: Run, road: Road) -> Verdict {
     invariant if step == run.steps.size { gets_through(run, road) }
 
     for unit in 0..run.train.units.size {
+      // At the last step, each unit that's found faultless is past the exit.
       invariant if step == run.steps.size - 1 {
         every done in 0..unit { is_out(run.train.units[done], run.steps[step][done], road) }
       }
