@@ -1,35 +1,43 @@
 # Notes
 
 ## Open questions about the spec
-- **How far over is a unit that no move can free?** "Over an edge" is a move without turning, and a
-  13.6 m trailer that lies across a hairpin 12 m wide has none, since the outer edge carries straight
-  on along both sides. If the unit fits nowhere along the road, as far as that's carried on, the
-  figure at that step is how far its farthest corner is from the road, and the place is the nearest
-  point of the edge to that corner. The alternative is for the report to say that it doesn't fit.
+- **Does the tie rule reach across steps and units?** The ticket says that in a tie an edge comes
+  first, and then the lower number. That's taken to hold for the whole run, so a unit that's as near
+  to obstacle 2 at step 100 as to obstacle 1 at step 300 is reported for obstacle 1. The alternative
+  is to name the earlier step, as is done between the two edges.
 
 ## Rules that must always hold
 1. A hitch never stretches or comes apart.
 2. The leader never turns tighter than its limit.
 3. A route is marked clear only if every unit stays inside the edges at every step, all the way
-   through the bend.
-4. If a route isn't clear, the first unit and step that offend are the ones named, hits included.
+   through the bend, and no unit, drawbar or hitch touches an obstacle at any step.
+4. If a route isn't clear, the first unit and step that offend are the ones named, hits and
+   obstacles included.
 5. Adjusting the leader's line never makes things worse than steering down the middle.
 6. The picture shows the same run that the report judges.
 7. My plan is never overwritten by its picture.
 8. On a clear route, no two bodies that are apart when the train is straight touch at any step.
 9. For the same run, extra points along a straight piece of edge don't change how far a unit is over it.
+10. If my plan is clear without its obstacles, on a line that misses them all, it's clear with them.
 
 ## Other rules
-- A route on which a trailer jackknifes isn't clear. Any gap from the edges is, and `margin` is only
-  what adjusting aims for.
+- A route on which a trailer jackknifes isn't clear. Any gap from the edges and obstacles is, and
+  `margin` is only what adjusting aims for.
 - Touching an edge counts as crossing it, and so does a drawbar or a hitch that's over one.
 - Units are numbered from 1, which is the leader, and steps from 0, which is the start. If two units
   first offend at the same step, the one nearer the front is named.
 - A hit is the offense of the unit that's later in the train. If it hits several, the one nearest the
-  front is named. If it also crosses an edge, is off the road or jackknifes at that step, that's said
-  instead.
-- The middle of the road is the line that's as far from one edge as from the other. A swing of less
-  than 0.1 m isn't reported, and if steering down the middle has the margin, the line isn't adjusted.
+  front is named.
+- Of one unit's faults at one step, the first of these is said: it crosses an edge, is off the road,
+  hits an obstacle (the lowest number, if it touches several), jackknifes, or hits a unit.
+- An obstacle's name can't be blank. Its outline may repeat a point, touch itself or have no area,
+  but is refused if it passes through itself, even at a corner, or goes round twice.
+- Clearances that are the same to a tenth of a millimeter are a tie. An edge is then named before an
+  obstacle, and a lower number before a higher. For one obstacle, it's then the unit nearer the
+  front, and that unit's first such step.
+- The middle of the road is the line that's as far from one edge as from the other. It takes no
+  notice of obstacles, and nor do the start and `--middle`. A swing of less than 0.1 m isn't reported,
+  and if steering down the middle has the margin, the line isn't adjusted.
 - The train starts midway between the edges' starts, even if the road narrows to one side just after
   them. The middle then runs from there to join that line.
 - Steering down the middle looks ahead by 1 m plus 0.6 of the turn radius, so a leader with a large
@@ -40,6 +48,9 @@
   where that's possible and better than steering down the middle.
 - A unit that's over both edges is reported for the one that takes the longer move. One that's right
   off the road is over the nearer edge.
+- If no move frees a unit from an edge, as when a trailer lies across a hairpin, the figure at that
+  step is how far its farthest corner is from the road, and the place is the nearest point of the edge
+  to that corner.
 - An edge may run out and back along one line, as round the end of a fence.
 - Past each end, the road carries on midway between the two edges' directions there. If it would then
   run into itself, as beside a fence, it follows one edge's direction at both ends. An edge whose end
@@ -50,6 +61,8 @@
   of an edge may be accepted, if it leaves a way through. Units still have to miss all of both edges.
 - If a trailer overhangs the leader, its front is the train's nose, which starts at the entry.
 - A rounded corner is made of straight pieces that are within a millimeter of its arc.
+- The map takes in the whole of each obstacle that touches the road, which includes the straights past
+  its ends. Any other is seen only as far as it's in view.
 - The animation pauses at the tightest spot, and a viewer that can't animate shows the train there.
 - The picture is saved whether or not the route is clear, and replaces any file of that name but the
   plan.
