@@ -22,12 +22,12 @@ pub fn escape(parts: [Footprint], road: Road, side: Side, beyond: [Segment]) -> 
   in_the_way = pieces
     + beyond.map(piece => Segment { from: pose.to_local(piece.from), to: pose.to_local(piece.to) })
 
-  obstacles = find_obstacles(parts, in_the_way)
+  blockers = find_blockers(parts, in_the_way)
   all = parts.flat_map(part => corner_slides(part, pieces, side) + post_slides(part, edge))
   var slides = Heap.of(all, is_nearer), best: Escape? = none
   while slides.pop(is_nearer) is some(slide) {
     if slide.distance >= (best?.distance else F64.infinity()) { break }
-    for span in slide.free_spans(obstacles) {
+    for span in slide.free_spans(blockers) {
       share = slide.nearest_share().clamp(span.low, span.high)
       distance = slide.moves.at(share).length()
       if distance >= (best?.distance else F64.infinity()) { continue }
@@ -91,12 +91,12 @@ data Span { low: F64, high: F64 }
 
 const whole = Span { low: 0.0, high: 1.0 }
 
-fn Slide.free_spans(self, obstacles: [Obstacle]) -> List<Span> {
+fn Slide.free_spans(self, blockers: [Blocker]) -> List<Span> {
   lift = @away * standoff
   path = Segment { from: @moves.from + lift, to: @moves.to + lift }
   var blocked = List<Span>()
-  for obstacle in obstacles {
-    span = obstacle.span_of(path) else continue
+  for blocker in blockers {
+    span = blocker.span_of(path) else continue
     if span == whole { return [] }
     blocked.push(span)
   }
@@ -113,11 +113,11 @@ fn Slide.free_spans(self, obstacles: [Obstacle]) -> List<Span> {
 
 // The moves that put a part on a piece of the edge. They're those from `least` to `most` whose dot
 // product with the piece's `normal` is from `near` to `far`.
-data Obstacle { least: Point, most: Point, normal: Point, near: F64, far: F64 }
+data Blocker { least: Point, most: Point, normal: Point, near: F64, far: F64 }
 
-fn Obstacle.new(part: Footprint, piece: Segment) -> Obstacle {
+fn Blocker.new(part: Footprint, piece: Segment) -> Blocker {
   normal = piece.vector().perpendicular()
-  Obstacle {
+  Blocker {
     least: piece.from.min(piece.to) - point(part.front, part.half_width),
     most: piece.from.max(piece.to) - point(part.rear, -part.half_width),
     normal,
@@ -128,20 +128,20 @@ fn Obstacle.new(part: Footprint, piece: Segment) -> Obstacle {
 
 // Neighbors block much the same moves. So this goes along the edge in strides, which lets a slide
 // that's blocked soon find out, even among thousands of pieces.
-fn find_obstacles(parts: [Footprint], pieces: [Segment]) -> List<Obstacle> {
+fn find_blockers(parts: [Footprint], pieces: [Segment]) -> List<Blocker> {
   stride = 64
-  var obstacles = List<Obstacle>()
+  var blockers = List<Blocker>()
   for start in 0..stride {
     for part in parts {
-      for i in start..pieces.size by stride { obstacles.push(Obstacle(part, pieces[i])) }
+      for i in start..pieces.size by stride { blockers.push(Blocker(part, pieces[i])) }
     }
   }
 
-  obstacles
+  blockers
 }
 
-// The part of a path that's in the obstacle, if any.
-fn Obstacle.span_of(self, path: Segment) -> Span? {
+// The part of a path that's in the blocker, if any.
+fn Blocker.span_of(self, path: Segment) -> Span? {
   (from, to) = (path.from, path.to)
   in_x = try whole.narrowed(from.x, to.x, @least.x, @most.x)
   in_y = try in_x.narrowed(from.y, to.y, @least.y, @most.y)

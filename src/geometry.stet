@@ -171,6 +171,37 @@ pub fn Segment.offset_of(self, target: Point) -> F64 {
   @vector().normalize_or_zero().cross(target - @from)
 }
 
+// 1 if the segment from `a` to `b` passes east of the target going south, -1 if it does so going
+// north, and otherwise 0.
+pub fn southward_crossings(a: Point, b: Point, target: Point) -> Int {
+  is_east =
+    (a.y > target.y) != (b.y > target.y) and ((b - a).cross(target - a) > 0.0) == (b.y > a.y)
+  if not is_east { 0 } else if b.y < a.y { 1 } else { -1 }
+}
+
+// Pieces may touch, as they do where an edge runs out and back along one fence.
+pub fn find_crossing(pieces: [Segment]) -> Point? {
+  for i, piece in pieces {
+    for other in pieces[..i] {
+      if crosses(piece, other) {
+        before = piece.offset_of(other.from)
+        return other.from.mix(other.to, before / (before - piece.offset_of(other.to)))
+      }
+    }
+  }
+
+  none
+}
+
+pub fn crosses(a: Segment, b: Segment) -> Bool { straddles(a, b) and straddles(b, a) }
+
+// Whether the ends of `other` are on opposite sides of `line`, by more than rounding could explain.
+fn straddles(line: Segment, other: Segment) -> Bool {
+  from = line.offset_of(other.from)
+  to = line.offset_of(other.to)
+  min(from, to) < -1e-6 and max(from, to) > 1e-6
+}
+
 test "a segment's nearest point may be one of its ends" {
   segment = Segment { from: point(0.0, 0.0), to: point(4.0, 0.0) }
   expect segment.nearest_to(point(1.0, 2.0)) == point(1.0, 0.0)

@@ -34,7 +34,10 @@ pub fn Road.new(left: [Point], right: [Point], run_out: F64) -> Road {
   require left.size >= 2, right.size >= 2
   claim if succeeds { result.runs_between(left, right) }
 
-  if find_crossing(segments(left) + segments(right)) is some(at) { fail BadRoad.crosses(at) }
+  if geometry.find_crossing(segments(left) + segments(right)) is some(at) {
+    fail BadRoad.crosses(at)
+  }
+
   road = carry_on(left, right, run_out, none) else fail BadRoad.wrong_way_round
   collision = road.find_collision() else return road
 
@@ -66,7 +69,9 @@ fn carry_on(left: [Point], right: [Point], run_out: F64, guide: Side?) -> Road? 
 }
 
 // A place where the road runs into itself.
-fn Road.find_collision(self) -> Point? { find_crossing(segments(@outline())) else @find_overlap() }
+fn Road.find_collision(self) -> Point? {
+  geometry.find_crossing(segments(@outline())) else @find_overlap()
+}
 
 // The road has these edges, and all of their length lies between its gates.
 pub spec fn Road.runs_between(self, left: [Point], right: [Point]) -> Bool {
@@ -106,7 +111,7 @@ pub fn Road.beyond(self, side: Side) -> List<Segment> {
   ]
 
   outline = segments(@outline())
-  lines.filter(line => not outline.any(piece => crosses(line, piece)))
+  lines.filter(line => not outline.any(piece => geometry.crosses(line, piece)))
 }
 
 // Goes once round the road, and ends where it began.
@@ -119,15 +124,15 @@ pub fn Road.contains(self, target: Point) -> Bool { @layers_at(target) == 1 }
 fn Road.layers_at(self, target: Point) -> Int {
   var layers = 0
   for i in 1..@left.size {
-    layers += southward_crossings(@left[i - 1], @left[i], target)
+    layers += geometry.southward_crossings(@left[i - 1], @left[i], target)
   }
 
   for i in 1..@right.size {
-    layers -= southward_crossings(@right[i - 1], @right[i], target)
+    layers -= geometry.southward_crossings(@right[i - 1], @right[i], target)
   }
 
-  layers += southward_crossings(@left[@left.size - 1], @right[@right.size - 1], target)
-  layers - southward_crossings(@left[0], @right[0], target)
+  layers += geometry.southward_crossings(@left[@left.size - 1], @right[@right.size - 1], target)
+  layers - geometry.southward_crossings(@left[0], @right[0], target)
 }
 
 // The road can run into itself though no two pieces of its outline cross, as on a lap whose exit is
@@ -149,14 +154,6 @@ fn Road.find_overlap(self) -> Point? {
 pub fn Road.is_past_exit(self, target: Point) -> Bool {
   local = @exit.middle.to_local(target)
   0.0 <= local.x <= @run_out and local.y.abs() <= @exit.width / 2.0
-}
-
-// 1 if the segment from `a` to `b` passes east of the target going south, -1 if it does so going
-// north, and otherwise 0.
-fn southward_crossings(a: Point, b: Point, target: Point) -> Int {
-  is_east =
-    (a.y > target.y) != (b.y > target.y) and ((b - a).cross(target - a) > 0.0) == (b.y > a.y)
-  if not is_east { 0 } else if b.y < a.y { 1 } else { -1 }
 }
 
 // Ranks the pieces of an edge by their distance from a target. Where an edge runs out and back
@@ -239,27 +236,4 @@ fn gate_across(left_end: Point, right_end: Point, heading: Heading, outward: F64
     outward,
   )
   Gate { middle, width: 2.0 * half_across.y }
-}
-
-// Pieces may touch, as they do where an edge runs out and back along one fence.
-fn find_crossing(pieces: [Segment]) -> Point? {
-  for i, piece in pieces {
-    for other in pieces[..i] {
-      if crosses(piece, other) {
-        before = piece.offset_of(other.from)
-        return other.from.mix(other.to, before / (before - piece.offset_of(other.to)))
-      }
-    }
-  }
-
-  none
-}
-
-fn crosses(a: Segment, b: Segment) -> Bool { straddles(a, b) and straddles(b, a) }
-
-// Whether the ends of `other` are on opposite sides of `line`, by more than rounding could explain.
-fn straddles(line: Segment, other: Segment) -> Bool {
-  from = line.offset_of(other.from)
-  to = line.offset_of(other.to)
-  min(from, to) < -1e-6 and max(from, to) > 1e-6
 }
