@@ -1,0 +1,61 @@
+// Something that stands in the way: a post, a straight barrier or a filled outline.
+import ./geometry { Point, Segment, find_crossing, segments, southward_crossings }
+
+pub type Radius = F64 where 0.0 <= it <= 100.0, "must be from 0 to 100 meters"
+
+// All the ground that's within `radius` of the outline, or inside it. The outline ends where it
+// began, so a barrier's runs out and back, and a post's has no length.
+pub type Obstacle {
+  pub readonly name: Text,
+  pub readonly outline: List<Point>,
+  pub readonly radius: Radius,
+} where outline.size >= 2
+
+pub data CrossedOutline { near: Point }
+
+pub fn Obstacle.new(name: Str, points: [Point], radius: Radius) -> Obstacle {
+  require points.size >= 1
+
+  obstacle = Obstacle { name, outline: points + [points[0]], radius }
+  if find_crossing(obstacle.pieces()) is some(near) { fail CrossedOutline { near } }
+  if obstacle.find_twist() is some(near) { fail CrossedOutline { near } }
+  obstacle
+}
+
+pub fn Obstacle.pieces(self) -> List<Segment> { segments(@outline) }
+
+// Whether the target is inside the outline. This leaves out the radius.
+pub fn Obstacle.encloses(self, target: Point) -> Bool { @turns_round(target) != 0 }
+
+// How many times the outline goes clockwise round the target.
+fn Obstacle.turns_round(self, target: Point) -> Int {
+  var turns = 0
+  for i in 1..@outline.size {
+    turns += southward_crossings(@outline[i - 1], @outline[i], target)
+  }
+
+  turns
+}
+
+// An outline can pass through itself at a corner, where no two pieces cross. Then it goes round
+// some ground twice, or round different parts in opposite ways, which one that only touches itself
+// never does. So this looks at the ground on both sides of each stretch.
+fn Obstacle.find_twist(self) -> Point? {
+  var least = 0, most = 0
+  for stretch in @pieces().flat_map(piece => @stretches_of(piece)) {
+    aside = (stretch.vector().perpendicular().normalize() else continue) * 1e-5
+    for at in [stretch.at(0.5) + aside, stretch.at(0.5) - aside] {
+      turns = @turns_round(at)
+      (least, most) = (min(least, turns), max(most, turns))
+      if most - least > 1 { return stretch.from }
+    }
+  }
+
+  none
+}
+
+// Splits a piece at each corner of the outline that's on it.
+fn Obstacle.stretches_of(self, piece: Segment) -> List<Segment> {
+  corners = @outline.filter(corner => piece.distance_to(corner) <= 1e-6)
+  segments(corners.sorted_by(corner => (corner - piece.from).length_squared()))
+}
