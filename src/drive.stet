@@ -2,6 +2,7 @@
 import ./geometry { Point, Pose, is_same_spot }
 import ./middle { Middle, stations_in }
 import ./motion { Run }
+import ./obstacle { Obstacle }
 import ./road { Road }
 import ./train { Train }
 
@@ -17,6 +18,11 @@ pub fn Course.new(take train: Train, left: [Point], right: [Point]) -> Course {
   road = Road.new(left, right, train.reach() + max(longest, train.nose()) + 1.0)
   middle = Middle.new(road)
   Course { train, road, middle }
+}
+
+// The middle and the start stay as they are.
+pub fn Course.with_obstacles(self, take obstacles: List<Obstacle>) -> Course {
+  Course { ..self, road: @road.with_obstacles(obstacles) }
 }
 
 // A run, with how it was steered out of each step, and the station of each unit's axle at each

@@ -2,6 +2,7 @@
 part proofs/footprint
 
 import ./geometry { Heading, Point, Pose, is_same_spot, point }
+import ./obstacle { Obstacle, Radius }
 import ./road { Road }
 import ./train { Unit }
 
@@ -80,6 +81,26 @@ pub spec fn Footprint.covers_none(self, a: Point, b: Point) -> Bool {
 pub spec fn Footprint.covers(self, x: F64, y: F64) -> Bool {
   @rear <= x <= @front and -@half_width <= y <= @half_width
 }
+
+// Its center isn't inside the outline, and all of it is more than the radius from all of that.
+pub spec fn Footprint.is_off(self, obstacle: Obstacle) -> Bool {
+  outline = obstacle.outline
+  not obstacle.encloses(@center()) and every i in 1..outline.size {
+    @is_farther(@pose.to_local(outline[i - 1]), @pose.to_local(outline[i]), obstacle.radius)
+  }
+}
+
+// All that it covers is more than `radius` from each point between `a` and `b`, which are in its
+// pose's frame.
+spec fn Footprint.is_farther(self, a: Point, b: Point, radius: F64) -> Bool {
+  every t: F64, x: F64, y: F64 {
+    if 0.0 <= t <= 1.0 and @covers(x, y) {
+      is_longer(a.x + (b.x - a.x) * t - x, a.y + (b.y - a.y) * t - y, radius)
+    }
+  }
+}
+
+spec fn is_longer(x: F64, y: F64, length: F64) -> Bool { x * x + y * y > length * length }
 
 // No spot on the ground is under both, as seen from one of them.
 pub spec fn Footprint.is_apart_from(self, other: Footprint) -> Bool {
@@ -175,6 +196,41 @@ fn Footprint.is_beyond(self, a: Point, b: Point, axis: Point) -> Bool {
   }
 
   true
+}
+
+pub fn Footprint.hits(self, obstacle: Obstacle) -> Bool {
+  claim result or @is_off(obstacle)
+
+  outline = obstacle.outline
+  for i in 1..outline.size {
+    if not @keeps_off(@pose.to_local(outline[i - 1]), @pose.to_local(outline[i]), obstacle.radius) {
+      return true
+    }
+  }
+
+  obstacle.encloses(@center())
+}
+
+// The shortest line from a rectangle to a segment is square to the segment, or runs to one of its
+// ends. `a` and `b` are in the pose's frame.
+fn Footprint.keeps_off(self, a: Point, b: Point, radius: Radius) -> Bool {
+  require a.x.abs() <= 1e8, a.y.abs() <= 1e8, b.x.abs() <= 1e8, b.y.abs() <= 1e8
+  claim if result { @is_farther(a, b, radius) }
+
+  across = (b - a).perpendicular()
+  for direction in [a - @nearest_to(a), b - @nearest_to(b), across, -across] {
+    if Heading.of(direction) is some(axis) and @has_room(a, b, axis, radius) { return true }
+  }
+
+  false
+}
+
+fn Footprint.has_room(self, a: Point, b: Point, axis: Heading, radius: Radius) -> Bool {
+  require a.x.abs() <= 1e8, a.y.abs() <= 1e8, b.x.abs() <= 1e8, b.y.abs() <= 1e8
+  claim if result { @is_farther(a, b, radius) }
+
+  limit = @extent_along(axis.vector()) + radius
+  a.dot(axis.vector()) > limit + least_gap and b.dot(axis.vector()) > limit + least_gap
 }
 
 // If both ends of a segment are beyond a line, so is every point between them.

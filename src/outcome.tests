@@ -81,6 +81,7 @@ fn check_against_model(course: Course, outcome: Outcome) {
         expect match first.fault {
           :crosses(:left) => left < 2e-5
           :crosses(:right) => right < 2e-5
+          :hits_obstacle(_) => false
           :jackknifes => is_folded
           :is_off_road => not is_on_road(road, unit, poses[index])
           :hits(other) => ahead[other] < 2e-5

@@ -1,14 +1,17 @@
-// Puts an outcome into words. Units are numbered from 1, and steps from 0, which is the start.
+// Puts an outcome into words. Units and obstacles are numbered from 1, and steps from 0, which is
+// the start.
 import printf
 import ./clearance { Pinch }
+import ./drive { Course }
 import ./outcome { Outcome }
 import ./plan { Plan, place }
+import ./road { Road }
 import ./train { Train }
 import ./verdict { Offense }
 
 pub fn report(plan: Plan, outcome: Outcome, findings: [Text]) -> Text {
   train = plan.course.train
-  var lines: List<Text> = [plan.title, "{status(outcome)}: {reason(outcome)}"]
+  var lines: List<Text> = [plan.title, "{status(outcome)}: {reason(plan.course, outcome)}"]
   lines.extend(findings)
   lines.push("Least clearance of each unit:")
   for spot in outcome.survey.tightest_by_unit {
@@ -24,11 +27,12 @@ pub fn status(outcome: Outcome) -> Str {
   if outcome.verdict is :clear { "CLEAR" } else { "NOT CLEAR" }
 }
 
-pub fn reason(outcome: Outcome) -> Text {
-  run = outcome.drive.run
+pub fn reason(course: Course, outcome: Outcome) -> Text {
+  last = outcome.drive.run.steps.size - 1
+  misses = if course.road.obstacles.is_empty() { "" } else { " and misses every obstacle" }
   match outcome.verdict {
-    :clear => "every unit stays inside the edges from step 0 to step {run.steps.size - 1}."
-    :not_clear(first) => "{offense(run.train, first)} at step {first.step}."
+    :clear => "every unit stays inside the edges{misses} from step 0 to step {last}."
+    :not_clear(first) => "{offense(course, first)} at step {first.step}."
   }
 }
 
@@ -41,18 +45,17 @@ pub fn findings(plan: Plan, outcome: Outcome, middle: Outcome?) -> List<Text> {
   }
 
   if middle is some(unadjusted) and unadjusted.drive.curvatures != outcome.drive.curvatures {
-    lines.push(without_swing(unadjusted))
+    lines.push(without_swing(plan.course, unadjusted))
   }
 
   lines
 }
 
-fn without_swing(middle: Outcome) -> Text {
-  train = middle.drive.run.train
+fn without_swing(course: Course, middle: Outcome) -> Text {
   spot = middle.survey.tightest()
   trouble = match middle.verdict {
-    :not_clear(first) if spot.pinch.gap > 0.0 => offense(train, first)
-    else => "{label(train, spot.unit)} gets {distance_from_edge(spot.pinch)}"
+    :not_clear(first) if spot.pinch.gap > 0.0 => offense(course, first)
+    else => "{label(course.train, spot.unit)} gets {distance_from_edge(spot.pinch)}"
   }
 
   "Without adjusting: steered down the middle, {trouble}."
@@ -80,16 +83,17 @@ fn tightest_turn(outcome: Outcome) -> Text {
   "Tightest turn: {radius}, where the leader's limit is {meters(limit)}."
 }
 
-fn offense(train: Train, first: Offense) -> Text {
+fn offense(course: Course, first: Offense) -> Text {
   fault: Text = match first.fault {
     :crosses(side) => "crosses the {side.name} edge"
     :is_off_road => "is off the road"
+    :hits_obstacle(hit) => "hits {obstacle_label(course.road, hit)}"
     :jackknifes => "jackknifes"
-    :hits(ahead) => "hits {label(train, ahead)}"
+    :hits(ahead) => "hits {label(course.train, ahead)}"
     :stops_short => "still isn't past the exit"
   }
 
-  "{label(train, first.unit)} {fault}"
+  "{label(course.train, first.unit)} {fault}"
 }
 
 fn distance_from_edge(pinch: Pinch) -> Text {
@@ -97,5 +101,9 @@ fn distance_from_edge(pinch: Pinch) -> Text {
 }
 
 fn label(train: Train, unit: Int) -> Text { "unit {unit + 1} ({train.units[unit].name})" }
+
+fn obstacle_label(road: Road, obstacle: Int) -> Text {
+  "obstacle {obstacle + 1} ({road.obstacles[obstacle].name})"
+}
 
 pub fn meters(length: F64) -> Text { "{length.to_fixed(2)} m" }

@@ -1,7 +1,6 @@
-import ./drive { Course }
 import ./geometry { point }
 import ./outcome { assess }
-import ./samples { line, tractor_and_wagons }
+import ./samples { line, post, tractor_and_wagons }
 import ./study { study_plan }
 import ./verdict { Fault }
 
@@ -32,13 +31,16 @@ test "the reason names the offender, counted from 1, with its own fault and step
     (Fault.crosses(:left), "crosses the left edge"),
     (Fault.crosses(:right), "crosses the right edge"),
     (Fault.is_off_road, "is off the road"),
+    (Fault.hits_obstacle(0), "hits obstacle 1 (post)"),
     (Fault.jackknifes, "jackknifes"),
     (Fault.hits(0), "hits unit 1 (tractor)"),
     (Fault.stops_short, "still isn't past the exit"),
   )
 
-  outcome = Outcome { ..swerve().1, verdict: :not_clear(Offense { step: 37, unit: 1, fault }) }
-  expect reason(outcome) == "unit 2 (wagon) {words} at step 37."
+  (plan, swerved) = swerve()
+  course = plan.course.with_obstacles([post(10.0, 0.0)])
+  outcome = Outcome { ..swerved, verdict: :not_clear(Offense { step: 37, unit: 1, fault }) }
+  expect reason(course, outcome) == "unit 2 (wagon) {words} at step 37."
 }
 
 // The clearance goes up by millimeters, and the margin is the whole centimeter below or above it.

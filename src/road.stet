@@ -3,6 +3,7 @@
 part proofs/road
 
 import ./geometry { Heading, Point, Pose, Segment, segments }
+import ./obstacle { Obstacle }
 
 pub table Side | sign: F64 {
   left         | 1.0
@@ -19,6 +20,7 @@ pub type Road {
   pub readonly entry: Gate,
   pub readonly exit: Gate,
   pub readonly run_out: F64,
+  pub readonly obstacles: List<Obstacle> = [],
 } where left.size >= 4, right.size >= 4
 
 pub type BadRoad = wrong_way_round | crosses(Point) | crosses_past_an_end(Point)
@@ -49,6 +51,11 @@ pub fn Road.new(left: [Point], right: [Point], run_out: F64) -> Road {
   }
 
   fail BadRoad.crosses_past_an_end(collision)
+}
+
+// The same road, with just these obstacles.
+pub fn Road.with_obstacles(self, take obstacles: List<Obstacle>) -> Road {
+  Road { ..self, obstacles }
 }
 
 // Carries the road on past its ends, the way that the `guide` edge runs there, or with no guide,

@@ -3,6 +3,7 @@ import random
 import ./drive { Course }
 import ./geometry { Heading, Point, Pose, point, segments }
 import ./motion { Run }
+import ./obstacle { Obstacle }
 import ./road { Road }
 import ./train { Train, Unit }
 
@@ -13,6 +14,10 @@ pub fn between(edit rng: random.Rng, low: F64, high: F64) -> F64 {
 }
 
 pub fn direction(angle: F64) -> Point { point(angle.cos(), angle.sin()) }
+
+pub fn post(x: F64, y: F64, radius: F64 = 0.0) -> Obstacle {
+  Obstacle("post", [point(x, y)], radius)
+}
 
 // The same edge, with each piece drawn in several parts.
 pub fn divided(edge: [Point], parts: Int) -> List<Point> {

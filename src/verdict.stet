@@ -2,11 +2,18 @@
 import ./footprint { body, spine }
 import ./geometry { Point, Pose, point }
 import ./motion { Run }
+import ./obstacle { Obstacle }
 import ./road { Road, Side }
 import ./train { Train, Unit }
 
-// A unit `hits` one that's ahead of it in the train.
-pub type Fault = crosses(Side) | is_off_road | jackknifes | hits(Int) | stops_short
+// A unit `hits` one that's ahead of it in the train. Obstacles count from 0 too.
+pub type Fault =
+  | crosses(Side)
+  | is_off_road
+  | hits_obstacle(Int)
+  | jackknifes
+  | hits(Int)
+  | stops_short
 
 // `unit` counts from 0, which is the leader.
 pub data Offense { step: Int, unit: Int, fault: Fault }
@@ -16,6 +23,7 @@ pub type Verdict = clear | not_clear(Offense)
 pub fn judge(run: Run, road: Road) -> Verdict {
   claim if result is :clear { stays_inside(run, road) and gets_through(run, road) }
   claim if result is :clear { never_jackknifes(run) and never_hits(run) }
+  claim if result is :clear { misses_obstacles(run, road.obstacles) }
 
   // It's clear unless something offends, and otherwise nothing offends before what's named.
   claim match result {
@@ -58,6 +66,24 @@ spec fn is_inside(unit: Unit, pose: Pose, road: Road) -> Bool {
   body(unit, pose).is_inside(road)
     and spine(unit, pose).is_clear_of(road.left)
     and spine(unit, pose).is_clear_of(road.right)
+}
+
+// No unit, drawbar or hitch ever touches an obstacle.
+pub spec fn misses_obstacles(run: Run, obstacles: [Obstacle]) -> Bool {
+  every step in 0..run.steps.size {
+    every unit in 0..run.train.units.size {
+      is_off_first(run.train.units[unit], run.steps[step][unit], obstacles, obstacles.size)
+    }
+  }
+}
+
+// A unit touches none of the first `count` obstacles.
+spec fn is_off_first(unit: Unit, pose: Pose, obstacles: [Obstacle], count: Int) -> Bool {
+  require 0 <= count <= obstacles.size
+
+  every i in 0..count {
+    body(unit, pose).is_off(obstacles[i]) and spine(unit, pose).is_off(obstacles[i])
+  }
 }
 
 pub spec fn gets_through(run: Run, road: Road) -> Bool {
@@ -122,6 +148,11 @@ spec fn is_guilty(run: Run, road: Road, step: Int, index: Int, fault: Fault) -> 
       body(unit, pose).touches(edge) or spine(unit, pose).touches(edge)
     }
     :is_off_road => not road.contains(body(unit, pose).center())
+    :hits_obstacle(hit) => 0 <= hit < road.obstacles.size
+      and (body(unit, pose).hits(road.obstacles[hit])
+        or spine(unit, pose).hits(road.obstacles[hit]))
+      and is_off_first(unit, pose, road.obstacles, hit)
+      and is_inside(unit, pose, road)
     :jackknifes => is_jackknifed(run, step, index)
     :hits(ahead) => 0 <= ahead < index
       and run.train.are_apart(ahead, index)
@@ -151,6 +182,16 @@ fn fault_at(run: Run, road: Road, step: Int, index: Int) -> Fault? {
     is_out(run.train.units[index], run.steps[step][index], road)
   }
 
+  // An obstacle comes before any fault but an edge's.
+  claim if result is none | some(:jackknifes | :hits(_) | :stops_short) {
+    is_off_first(
+      run.train.units[index],
+      run.steps[step][index],
+      road.obstacles,
+      road.obstacles.size,
+    )
+  }
+
   claim if result is none { not is_jackknifed(run, step, index) }
   claim if result is none { misses_first(run.train, run.steps[step], index, index) }
   claim if result is some(fault) { is_guilty(run, road, step, index, fault) }
@@ -160,6 +201,7 @@ fn fault_at(run: Run, road: Road, step: Int, index: Int) -> Fault? {
   if touches(unit, pose, road.left) { return :crosses(:left) }
   if touches(unit, pose, road.right) { return :crosses(:right) }
   if not road.contains(body(unit, pose).center()) { return :is_off_road }
+  if first_obstacle(unit, pose, road.obstacles) is some(hit) { return :hits_obstacle(hit) }
   if index > 0 and fold(run.steps[step], index) > unit.max_fold { return :jackknifes }
   if first_hit(run.train, run.steps[step], index) is some(ahead) { return :hits(ahead) }
   if step == run.steps.size - 1 and not has_left(unit, pose, road) { return :stops_short }
@@ -168,6 +210,14 @@ fn fault_at(run: Run, road: Road, step: Int, index: Int) -> Fault? {
 
 fn touches(unit: Unit, pose: Pose, edge: [Point]) -> Bool {
   body(unit, pose).touches(edge) or spine(unit, pose).touches(edge)
+}
+
+fn first_obstacle(unit: Unit, pose: Pose, obstacles: [Obstacle]) -> Int? {
+  for i, obstacle in obstacles {
+    if body(unit, pose).hits(obstacle) or spine(unit, pose).hits(obstacle) { return i }
+  }
+
+  none
 }
 
 // The unit nearest the front that this one hits.

@@ -1,5 +1,5 @@
 import ./geometry { point }
-import ./samples { line, steady_run, straight_road, tractor_and_wagons, turn_round_a_fence }
+import ./samples { line, post, steady_run, straight_road, tractor_and_wagons, turn_round_a_fence }
 
 // The train's nose starts at x = 0 and its tail at x = -14.5.
 fn drive_straight(train: Train, steps: Int = 350) -> Run {
@@ -91,4 +91,54 @@ test "a unit that hits two at once is said to hit the one nearer the front" {
   outline = body(wagon, run.steps[1][2])
   expect outline.meets(body(leader, run.steps[1][0])) and outline.meets(body(rack, run.steps[1][1]))
   expect judge(run, straight_road(100.0)) == offense(1, 2, :hits(0))
+}
+
+fn road_with(obstacles: List<Obstacle>) -> Road { straight_road(6.0).with_obstacles(obstacles) }
+
+test "a twentieth of a millimeter from an obstacle is clear, and touching it isn't" {
+  run = drive_straight(tractor_and_wagons())
+  expect judge(run, road_with([post(10.05, 1.50005, 0.5)])) == :clear
+  expect judge(run, road_with([post(10.05, 1.5, 0.5)])) == offense(101, 0, :hits_obstacle(0))
+}
+
+// The tractor's front left corner ends 0.5 m from the post's center, at (35, 1).
+test "a post is round at a unit's corner" {
+  run = drive_straight(tractor_and_wagons())
+  expect judge(run, road_with([post(35.3, 1.4, 0.499)])) == :clear
+  expect judge(run, road_with([post(35.3, 1.4, 0.501)])) == offense(350, 0, :hits_obstacle(0))
+}
+
+test "a unit hits an obstacle that's under it, round it, across it, or on its hitch or drawbar" {
+  (unit, corners): (Int, List<(Int, Int)>) = each(
+    (1, [(-7, 0)]),
+    (0, [(-50, -9), (50, -9), (0, 50)]),
+    (1, [(-7, -9), (-7, 9)]),
+    (1, [(-5, 0)]),
+  )
+
+  expect judge(
+    drive_straight(tractor_and_wagons()),
+    road_with([Obstacle("it", line(corners), 0.0)]),
+  ) == offense(0, unit, :hits_obstacle(0))
+  expect judge(drive_straight(tractor_and_wagons()), road_with([post(-4.2, 0.0)]))
+    == offense(0, 0, :hits_obstacle(0))
+}
+
+test "the lowest obstacle that's touched is named, after an edge and before a jackknife or a hit" {
+  posts: List<Obstacle> = [post(9.0, 9.0), post(-3.0, 0.0), post(-1.0, 0.0)]
+  run = drive_straight(tractor_and_wagons())
+  expect judge(run, road_with(posts)) == offense(0, 0, :hits_obstacle(1))
+  expect judge(run, straight_road(2.0).with_obstacles(posts)) == offense(0, 0, :crosses(:left))
+  expect judge(steady_run(run.train, -3.0, 9.0, 0.0, 1), road_with([post(-3.0, 9.0)]))
+    == offense(0, 0, :is_off_road)
+
+  // The post is where a corner of the wagon gets to, just as it offends.
+  var train = tractor_and_wagons()
+  if each(true, false) { train.units[1].max_fold = 30.0 } else { train.units[1].drawbar = -0.3 }
+  turn = steady_run(train, 0.0, 0.0, 0.2, 100)
+  :not_clear(first) = judge(turn, straight_road(100.0)) else panic("it isn't clear")
+  corner = body(train.units[1], turn.steps[first.step][1]).corners()[3]
+  expect first.unit == 1 and first.fault is :jackknifes | :hits(0)
+  expect judge(turn, straight_road(100.0).with_obstacles([post(corner.x, corner.y)]))
+    == offense(first.step, 1, :hits_obstacle(0))
 }

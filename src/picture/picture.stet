@@ -77,7 +77,7 @@ fn heading(plan: Plan, outcome: Outcome) -> Html {
     <text class="title" y="38">{plan.title}</text>
     <rect class="{badge}" y="52" width="110" height="26" rx="13"/>
     <text class="status" x="55" y="70">{status(outcome)}</text>
-    <text class="reason" x="120" y="71">{reason(outcome)}</text>
+    <text class="reason" x="120" y="71">{reason(plan.course, outcome)}</text>
     """
 }
 
