@@ -343,3 +343,40 @@ test "a cut is as deep over a fence with a point every 0.25 m as over a plain on
       unit 2 (stage trailer): 2.13 m over the left edge at step 574
     """)
 }
+
+// A tractor and one wagon. `rest` has the plan's other fields.
+fn tractor_and_wagon(title: Str, rest: Str, obstacles: Str) -> Text {
+  """
+    \{
+      "title": "{title}", "turn_radius": 4.2, {rest}, "obstacles": [{obstacles}],
+      "units": [
+        \{"name": "tractor", "look": "tractor", "length": 3.8, "width": 2, "axle": 2.9, "hitch": 0.2},
+        \{"name": "wagon", "look": "wagon", "length": 4.5, "width": 2.2, "axle": 2.9, "drawbar": 1.3}
+      ]
+    }
+    """
+}
+
+const wide_lane = `"left_edge": [[0, 8], [50, 8]], "right_edge": [[0, 0], [50, 0]]`
+
+test "an outline that crosses itself is refused, by its place in the list" with scenarios {
+  obstacles = `
+    {"name": "post", "points": [[10, 7]], "radius": 0.1},
+    {"name": "stall", "points": [[20, 6], [24, 8], [24, 6], [20, 8]]}
+    `
+
+  with_plan(tractor_and_wagon("Crossed outline", wide_lane, obstacles), () => {
+    expect run_command("plan.json") == CommandResult {
+      exit_code: 2,
+      stderr: "hairpin: plan.json: \"obstacles[1]\": its outline crosses itself near (22.0, 7.0)\n",
+    }
+  })
+}
+
+test "an empty list of obstacles changes neither the report nor the picture" with scenarios {
+  empty = lane.replace(`"margin"`, `"obstacles": [], "margin"`)
+  scenarios.run(main, autostart: false, files: [("plan.json", lane), ("empty.json", empty)], () => {
+    expect run_command("empty.json empty.svg") == run_command("plan.json plan.svg")
+    expect read_file("empty.svg") is some(svg) and read_file("plan.svg") == svg
+  })
+}

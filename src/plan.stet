@@ -4,6 +4,7 @@ import ./drive { Course }
 import ./edge { Corner, trace_edge }
 import ./geometry { Point, point }
 import ./middle { DeadEnd }
+import ./obstacle { Obstacle, Radius }
 import ./road { BadRoad }
 import ./train { Train, TurnRadius, Unit, least_tow }
 
@@ -19,7 +20,14 @@ data PlanFile is Json {
   units: Units,
   left_edge: Edge,
   right_edge: Edge,
+  obstacles: List<GivenObstacle> = [],
 }
+
+data GivenObstacle { name: Name, points: Places, radius: Radius = 0.0 }
+
+type Name = Text where not it.is_blank(), "can't be blank"
+type Places = List<Place> where it.size >= 1, "must have at least one point"
+type Place = List<Coordinate> where it.size == 2, "must be [x, y]"
 
 type Margin = F64 where 0.0 <= it <= 100.0, "must be from 0 to 100 meters"
 type Units = List<Unit> where it.size >= 1, "must have a leader"
@@ -44,10 +52,18 @@ pub fn read_plan(source: [u8]) -> Plan {
       )
   }
 
+  // It has each of the file's obstacles, in order.
+  claim if succeeds {
+    decode(source) returns file
+      and result.course.road.obstacles.size == file.obstacles.size
+      and every i, given in file.obstacles { is_as_given(result.course.road.obstacles[i], given) }
+  }
+
   file = decode(source)
   train = read_train(file.units, file.turn_radius)
   left = read_edge("left_edge", file.left_edge)
   right = read_edge("right_edge", file.right_edge)
+  obstacles = read_obstacles(file.obstacles)
   course = Course.new(train, left, right) catch e {
     fail BadPlan {
       message: match e {
@@ -57,7 +73,7 @@ pub fn read_plan(source: [u8]) -> Plan {
     }
   }
 
-  Plan { title: file.title, margin: file.margin, course }
+  Plan { title: file.title, margin: file.margin, course: course.with_obstacles(obstacles) }
 }
 
 fn decode(source: [u8]) -> PlanFile {
@@ -88,6 +104,35 @@ fn read_edge(name: Str, edge: Edge) -> List<Point> {
   trace_edge(corners) catch e {
     fail BadPlan { message: "\"{name}[{e.index}]\": {e.mistake.message}" }
   }
+}
+
+fn read_obstacles(listed: [GivenObstacle]) -> List<Obstacle> {
+  claim if succeeds {
+    result.size == listed.size and every i, given in listed { is_as_given(result[i], given) }
+  }
+
+  var obstacles = List<Obstacle>()
+  for i, given in listed {
+    points = given.points.map(at => point(at[0], at[1]))
+    obstacle = Obstacle.new(given.name, points, given.radius) catch e {
+      fail BadPlan {
+        message: "\"obstacles[{i}]\": its outline crosses itself near {place(e.near)}",
+      }
+    }
+
+    obstacles.push(obstacle)
+  }
+
+  obstacles
+}
+
+// The outline goes through the given points, and back to the first.
+spec fn is_as_given(obstacle: Obstacle, given: GivenObstacle) -> Bool {
+  obstacle.name == given.name
+    and obstacle.radius == given.radius
+    and obstacle.outline.size == given.points.size + 1
+    and identical(obstacle.outline[given.points.size], obstacle.outline[0])
+    and every i, at in given.points { identical(obstacle.outline[i], point(at[0], at[1])) }
 }
 
 fn explain(problem: BadRoad) -> Text {

@@ -6,7 +6,11 @@ const valid = """
       \{"name": "cart", "length": 3, "width": 1.4, "axle": 1.5, "drawbar": 1}
     ],
     "left_edge": [[0, 3], [10, 3, 2], [10, 9]],
-    "right_edge": [[0, 0], [13, 0], [13, 9]]
+    "right_edge": [[0, 0], [13, 0], [13, 9]],
+    "obstacles": [
+      \{"name": "oak", "points": [[5, 4]], "radius": 0.5},
+      \{"name": "stall", "points": [[1, 5], [4, 5], [4, 7], [1, 7]]}
+    ]
   }
   """
 
@@ -48,6 +52,27 @@ test "a mistake in an edge is named" {
     .starts_with("the edges leave no way through near (4.")
   expect complaint("[[0, 0], [13, 0], [13, 9]]", "[[13, 9], [13, 0], [0, 0]]")
     .starts_with("both edges must")
+}
+
+test "an obstacle needs no radius" {
+  [oak, stall] = read_plan(valid).course.road.obstacles else panic("there are two")
+  expect oak.name == "oak" and oak.radius == 0.5 and oak.outline[0] == point(5.0, 4.0)
+  expect stall.radius == 0.0 and stall.encloses(point(2.0, 6.0))
+}
+
+test "a mistake in an obstacle is named" {
+  expect complaint(`"name": "stall", `, "") == `"obstacles[1].name": is needed`
+  expect complaint("stall", each("", " ")) == `"obstacles[1].name": can't be blank`
+  expect complaint(`"points": [[5, 4]], `, "") == `"obstacles[0].points": is needed`
+  expect complaint("[[5, 4]]", "[]") == `"obstacles[0].points": must have at least one point`
+  expect complaint("[4, 7]", each("[4]", "[4, 7, 1]")) == `"obstacles[1].points[2]": must be [x, y]`
+  expect complaint("[4, 7]", "[4, -10001]")
+    == `"obstacles[1].points[2][1]": must be from -10,000 to 10,000 meters`
+  expect complaint("0.5", each("-0.1", "100.1"))
+    == `"obstacles[0].radius": must be from 0 to 100 meters`
+  expect complaint("0.5", each("1e999", "null", `"1"`)).starts_with(`"obstacles[0].radius"`)
+  expect complaint("[4, 5], [4, 7]", "[4, 7], [4, 5]")
+    == `"obstacles[1]": its outline crosses itself near (2.5, 6.0)`
 }
 
 test "a damaged plan is read or refused, and never panics" (position: u16, new_byte: u8?) {
