@@ -1,7 +1,7 @@
 // Measures how much room each unit has. The verdict doesn't depend on these figures.
 import ./escape { escape }
-import ./footprint { Footprint, body, spine }
-import ./geometry { Point, Pose, Segment, point, segments }
+import ./footprint { Approach, Footprint, body, spine }
+import ./geometry { Point, Pose, Segment, segments }
 import ./motion { Run }
 import ./road { Road, Side }
 import ./train { Unit }
@@ -99,36 +99,6 @@ fn Edges.nearest_to(self, target: Point) -> Pinch {
 }
 
 fn pinch_with(footprint: Footprint, side: Side, piece: Segment) -> Pinch {
-  pose = footprint.pose
-  local = Segment { from: pose.to_local(piece.from), to: pose.to_local(piece.to) }
-
-  // They overlap unless this is positive.
-  var separation = -F64.infinity()
-  for axis in [
-    point(1.0, 0.0),
-    point(0.0, 1.0),
-    local.vector().perpendicular().normalize() else point(1.0, 0.0),
-  ] {
-    ahead = footprint.gap_along(axis, local.from, local.to)
-    separation = max(separation, max(ahead, footprint.gap_along(-axis, local.from, local.to)))
-  }
-
-  // If they don't, the nearest two points include an end of the piece or a corner of the unit.
-  var gap = F64.infinity(), nearest = local.from
-  for corner in footprint.local_corners() {
-    if local.distance_to(corner) < gap {
-      gap = local.distance_to(corner)
-      nearest = local.nearest_to(corner)
-    }
-  }
-
-  for end in [local.from, local.to] {
-    distance = (end - footprint.nearest_to(end)).length()
-    if distance < gap {
-      gap = distance
-      nearest = end
-    }
-  }
-
-  Pinch { gap: if separation > 0.0 { gap } else { 0.0 }, side, on_edge: pose.to_ground(nearest) }
+  Approach { gap, on_piece } = footprint.approach(piece.seen_from(footprint.pose))
+  Pinch { gap, side, on_edge: footprint.pose.to_ground(on_piece) }
 }

@@ -1,7 +1,7 @@
 import math { pi, tau }
 import random
 import ./edge { Corner, trace_edge }
-import ./geometry { Heading, Pose }
+import ./geometry { Heading, Pose, point }
 import ./model { center, distance_to, gap_to, is_within, moved, moves_onto }
 import ./samples {
   between, direction, divided, hairpin, line, steady_run, straight_road, tractor_and_wagons,

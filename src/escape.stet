@@ -19,8 +19,7 @@ pub fn escape(parts: [Footprint], road: Road, side: Side, beyond: [Segment]) -> 
   pose = parts[0].pose
   edge = road.edge(side).map(at => pose.to_local(at))
   pieces = segments(edge)
-  in_the_way = pieces
-    + beyond.map(piece => Segment { from: pose.to_local(piece.from), to: pose.to_local(piece.to) })
+  in_the_way = pieces + beyond.map(piece => piece.seen_from(pose))
 
   blockers = find_blockers(parts, in_the_way)
   all = parts.flat_map(part => corner_slides(part, pieces, side) + post_slides(part, edge))

@@ -1,7 +1,7 @@
 // The ground that a unit covers, and whether that's on the road.
 part proofs/footprint
 
-import ./geometry { Heading, Point, Pose, is_same_spot, point }
+import ./geometry { Heading, Point, Pose, Segment, is_same_spot, point }
 import ./obstacle { Obstacle, Radius }
 import ./road { Road }
 import ./train { Unit }
@@ -247,6 +247,42 @@ proof fn stays_within(footprint: Footprint, axis: Point, x: F64, y: F64) {
   claim if footprint.covers(x, y) {
     x * axis.x + y * axis.y <= footprint.extent_along(axis) + 1e-9
   }
+}
+
+// The point of a piece that's nearest to a footprint. `gap` is 0 if they overlap, however far.
+pub data Approach { gap: F64, on_piece: Point }
+
+// The piece and the result are in the pose's frame.
+pub fn Footprint.approach(self, piece: Segment) -> Approach {
+  // They overlap unless this is positive.
+  var separation = -F64.infinity()
+  for axis in [
+    point(1.0, 0.0),
+    point(0.0, 1.0),
+    piece.vector().perpendicular().normalize() else point(1.0, 0.0),
+  ] {
+    ahead = @gap_along(axis, piece.from, piece.to)
+    separation = max(separation, max(ahead, @gap_along(-axis, piece.from, piece.to)))
+  }
+
+  // If they don't, the nearest two points include an end of the piece or a corner of the unit.
+  var gap = F64.infinity(), nearest = piece.from
+  for corner in @local_corners() {
+    if piece.distance_to(corner) < gap {
+      gap = piece.distance_to(corner)
+      nearest = piece.nearest_to(corner)
+    }
+  }
+
+  for end in [piece.from, piece.to] {
+    distance = (end - @nearest_to(end)).length()
+    if distance < gap {
+      gap = distance
+      nearest = end
+    }
+  }
+
+  Approach { gap: if separation > 0.0 { gap } else { 0.0 }, on_piece: nearest }
 }
 
 // How far beyond the rectangle the segment begins, in the direction of `axis`.

@@ -154,6 +154,10 @@ pub fn segments(points: [Point]) -> List<Segment> {
 
 pub fn Segment.vector(self) -> Point { @to - @from }
 
+pub fn Segment.seen_from(self, pose: Pose) -> Segment {
+  Segment { from: pose.to_local(@from), to: pose.to_local(@to) }
+}
+
 // The point that's this share of the way along.
 pub fn Segment.at(self, share: F64) -> Point { @from.mix(@to, share) }
 

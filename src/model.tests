@@ -2,6 +2,7 @@
 // sides of each unit, and calls none of the program's geometry.
 import math { pi }
 import ./geometry { Point, Pose, point }
+import ./obstacle { Obstacle }
 import ./road { Road }
 import ./train { Unit }
 
@@ -32,6 +33,22 @@ pub fn gap_to(edge: [Point], unit: Unit, pose: Pose) -> F64 {
   }
 
   least
+}
+
+// The distance from an obstacle to a unit, its drawbar or its hitch. It's 0 if they meet.
+pub fn gap_to_obstacle(obstacle: Obstacle, unit: Unit, pose: Pose) -> F64 {
+  if is_within(obstacle.outline, center(unit, pose)) { return 0.0 }
+  max(gap_to(obstacle.outline, unit, pose) - obstacle.radius, 0.0)
+}
+
+// It's 0 on the obstacle's rim.
+pub fn rim_distance(obstacle: Obstacle, target: Point) -> F64 {
+  var least = F64.infinity()
+  for i in 1..obstacle.outline.size {
+    least = min(least, distance_to(obstacle.outline[i - 1], obstacle.outline[i], target))
+  }
+
+  least - obstacle.radius
 }
 
 // The distance between two bodies, given their corners. It's 0 if they meet.
@@ -106,6 +123,7 @@ fn is_between(a: Point, b: Point, c: Point, d: Point) -> Bool {
 }
 
 pub fn distance_to(a: Point, b: Point, target: Point) -> F64 {
+  if a == b { return (a - target).length() }
   share = ((target - a).dot(b - a) / (b - a).length_squared()).clamp(0.0, 1.0)
   (a.mix(b, share) - target).length()
 }

@@ -24,6 +24,12 @@ pub fn Obstacle.new(name: Str, points: [Point], radius: Radius) -> Obstacle {
 
 pub fn Obstacle.pieces(self) -> List<Segment> { segments(@outline) }
 
+// The outline, in the order that has its inside on the left.
+pub fn Obstacle.counterclockwise(self) -> List<Point> {
+  twice_area = @pieces().sum(piece => (piece.from - @outline[0]).cross(piece.vector()))
+  if twice_area < 0.0 { @outline.reversed() } else { @outline }
+}
+
 // Whether the target is inside the outline. This leaves out the radius.
 pub fn Obstacle.encloses(self, target: Point) -> Bool { @turns_round(target) != 0 }
 

@@ -1,4 +1,5 @@
 // Roads and trains that several modules' tests share.
+import math { tau }
 import random
 import ./drive { Course }
 import ./geometry { Heading, Point, Pose, point, segments }
@@ -17,6 +18,31 @@ pub fn direction(angle: F64) -> Point { point(angle.cos(), angle.sin()) }
 
 pub fn post(x: F64, y: F64, radius: F64 = 0.0) -> Obstacle {
   Obstacle("post", [point(x, y)], radius)
+}
+
+pub fn on_grid(value: F64, grid: F64) -> F64 { (value / grid).round() * grid }
+
+// A post, a barrier or a ragged outline that goes either way round, within `size` of `center`.
+pub fn random_obstacle(
+  edit rng: random.Rng,
+  center: Point,
+  size: F64,
+  grid: F64 = 1e-6,
+) -> Obstacle {
+  loop {
+    count = [1, 2, 3, 4, 7, 12, 20][rng.below(7)]
+    start = between(edit rng, 0.0, tau)
+    turn = if rng.below(2) == 0 { tau } else { -tau }
+    points = List.filled_by(count, i => {
+      at = center + direction(start + turn * F64(i) / F64(count)) * between(edit rng, 0.0, size)
+      at.map(value => on_grid(value, grid))
+    })
+
+    radius = if rng.below(2) == 0 { 0.0 } else { on_grid(between(edit rng, 0.0, size / 4.0), grid) }
+
+    // Moving its points onto the grid may cross the outline.
+    return Obstacle("obstacle", points, radius) catch _ { continue }
+  }
 }
 
 // The same edge, with each piece drawn in several parts.
