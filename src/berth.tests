@@ -2,7 +2,7 @@ import math { tau }
 import random
 import ./footprint { body, spine }
 import ./geometry { Heading }
-import ./model { gap_to_obstacle, moves_onto, rim_distance }
+import ./model { gap_to_obstacle, rim_distance }
 import ./samples { between, direction, line, on_grid, post, random_obstacle }
 import ./train { Unit }
 
@@ -76,12 +76,11 @@ test "a unit is over an obstacle by the shortest move that frees it, to the plac
     return
   }
 
-  // After such a move, another millimeter frees it.
   expect expected < 2e-5
-  expect moves_onto(place, -gap, unit, pose).any(move => any i in 0..720 {
-    nudged = move + direction(tau * F64(i) / 720.0) * 0.001
-    gap_to_obstacle(obstacle, unit, model.moved(pose, nudged)) > 0.0
-  })
+  move = shortest_free_move([body(unit, pose), spine(unit, pose)], obstacle)
+  freed = model.moved(pose, move.rotate(pose.heading.vector()))
+  expect move.length().is_near(-gap, 1e-4) and gap_to_obstacle(obstacle, unit, freed) > 0.0
+  expect gap_to_obstacle(post(place.x, place.y), unit, freed) < 1e-4
 
   for share in [0.2, 0.4, 0.6, 0.8, 0.9, 0.97, 0.999] {
     for i in 0..90 {
