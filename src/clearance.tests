@@ -3,8 +3,9 @@ import random
 import ./edge { Corner, trace_edge }
 import ./geometry { Heading, Pose, point }
 import ./model { center, distance_to, gap_to, is_within, moved, moves_onto }
+import ./obstacle { Obstacle }
 import ./samples {
-  between, direction, divided, hairpin, line, steady_run, straight_road, tractor_and_wagons,
+  between, direction, divided, hairpin, line, post, steady_run, straight_road, tractor_and_wagons,
 }
 import ./train { Train, Unit }
 import ./verdict { judge }
@@ -16,8 +17,8 @@ test "the tightest spot is where the widest unit passes a post" {
     Road.new(line([(0, 3), (9, 3), (10, 2), (11, 3), (20, 3)]), line([(0, -3), (20, -3)]), 20.0)
   found = survey(steady_run(train, -3.0, 0.0, 0.0, 350), road)
   spot = found.tightest()
-  expect spot.unit == 1 and spot.pinch.side == :left and spot.pinch.gap.is_near(0.8, 1e-9)
-  expect (spot.pinch.on_edge - point(10.0, 2.0)).length() < 1e-9 and 155 <= spot.step <= 195
+  expect spot.unit == 1 and spot.pinch.bound == :edge(:left) and spot.pinch.gap.is_near(0.8, 1e-9)
+  expect (spot.pinch.place - point(10.0, 2.0)).length() < 1e-9 and 155 <= spot.step <= 195
   expect found.tightest_by_unit[2].pinch.gap.is_near(1.0, 1e-9)
   expect found.gap_by_step[0].is_near(1.8, 1e-9)
 }
@@ -26,13 +27,13 @@ test "a unit that's over an edge, or right off the road, has a negative gap" {
   y = each(-1.5, -2.25, -3.5, -9.0)
   pinch =
     survey(steady_run(tractor_and_wagons(), 10.0, y, 0.0, 0), straight_road(6.0)).tightest().pinch
-  expect pinch.side == :right and pinch.gap.is_near(2.0 + y, 1e-9)
+  expect pinch.bound == :edge(:right) and pinch.gap.is_near(2.0 + y, 1e-9)
 }
 
 test "a unit that lies across a fence has a negative gap, though its corners are all on the road" {
   course = hairpin(tractor_and_wagons(), 0, 6)
   pinch = survey(steady_run(course.train, 15.0, -0.75, 0.0, 0), course.road).tightest().pinch
-  expect pinch.side == :left and pinch.gap.is_near(-0.25, 1e-9)
+  expect pinch.bound == :edge(:left) and pinch.gap.is_near(-0.25, 1e-9)
 }
 
 test "the first step with no gap is the one that the verdict names" {
@@ -66,8 +67,8 @@ test "a unit that's over both edges is measured from each alone, with its drawba
   cart = Unit { name: "cart", length: 4.0, width: 1.0, axle: 2.0, drawbar: 1.0, hitch: 2.0 }
   (y, side, depth) = each((0.0, Side.right, 2.0), (0.75, Side.left, 1.75))
   pinch = pinch_at(straight_road(4.0), cart, facing_north(10.0, y))
-  expect pinch.side == side and pinch.gap.is_near(-depth, 1e-9)
-  expect (pinch.on_edge - point(10.0, 2.0 * side.sign)).length() < 1e-9
+  expect pinch.bound == :edge(side) and pinch.gap.is_near(-depth, 1e-9)
+  expect (pinch.place - point(10.0, 2.0 * side.sign)).length() < 1e-9
 }
 
 // The trailer runs from y = -6 to y = 8, and the outer edge has only 12 m between its two
@@ -78,7 +79,7 @@ test "a trailer that fits nowhere across a turn is over by as far as a corner is
   road = Road.new(line([(0, 0), (20, 0), (0, 0)]), outside, 20.0)
   trailer = Unit { name: "trailer", length: 14.0, width: 2.0, axle: 7.0 }
   pinch = pinch_at(road, trailer, facing_north(25.0, 1.0))
-  expect pinch.side == :right and pinch.gap.is_near(-2.0, 1e-9) and pinch.on_edge.y == 6.0
+  expect pinch.bound == :edge(:right) and pinch.gap.is_near(-2.0, 1e-9) and pinch.place.y == 6.0
 }
 
 // The exit points at the approach, and its right side would pass through the cart.
@@ -159,14 +160,15 @@ test "a unit is over an edge by the shortest move that frees it, to the place th
 ) {
   var rng = random.new(seed)
   scene = random_scene(edit rng)
-  Pinch { gap, side, on_edge } = pinch_at(scene.road, scene.unit, scene.pose)
+  Pinch { gap, bound, place } = pinch_at(scene.road, scene.unit, scene.pose)
+  :edge(side) = bound else panic("there are no obstacles")
   expect (gap > 0.0) == Side.all.all(each => scene.is_freed(each, point(0.0, 0.0)))
   if gap > 0.0 { return }
 
   // After such a move, another millimeter frees it.
   expect segments(scene.road.edge(side))
-    .any(piece => distance_to(piece.from, piece.to, on_edge) < 1e-9)
-  expect moves_onto(on_edge, -gap, scene.unit, scene.pose).any(move => {
+    .any(piece => distance_to(piece.from, piece.to, place) < 1e-9)
+  expect moves_onto(place, -gap, scene.unit, scene.pose).any(move => {
     any i in 0..720 {
       scene.is_freed(side, move + direction(tau * F64(i) / 720.0) * 0.001)
     }
@@ -189,4 +191,30 @@ test "extra points along an edge's straight pieces don't change a unit's gap" (s
 
   gap = pinch_at(Road.new(left, right, road.run_out), unit, pose).gap
   expect gap.is_near(pinch_at(road, unit, pose).gap, 0.001)
+}
+
+// The train is 2 m from each edge.
+fn survey_with(obstacles: List<Obstacle>, train: Train = tractor_and_wagons()) -> Survey {
+  survey(steady_run(train, -3.0, 0.0, 0.0, 350), straight_road(6.0).with_obstacles(obstacles))
+}
+
+// The later post is a hair nearer, as rounding might make it.
+test "in a tie, an edge is named, then the lower obstacle, and then the unit nearer the front" {
+  with_edge = survey_with([post(-2.0, 3.1 - 1e-9, 0.1)])
+  expect (with_edge.tightest_by_unit + [with_edge.tightest()]).all(
+    spot => spot.pinch.bound is :edge(_)
+  )
+
+  var train = tractor_and_wagons()
+  train.units[2].width += 1e-9
+  found = survey_with([post(15.05, 1.7, 0.2), post(5.05, -1.6 + 1e-9, 0.1)], train)
+  expect found.tightest_by_unit.all(spot => spot.pinch.bound == :obstacle(0))
+  expect found.tightest_by_obstacle.map(spot => (spot.unit, spot.step)) == [(0, 151), (0, 51)]
+  expect found.tightest() is Spot { unit: 0, step: 151, .. }
+}
+
+test "an obstacle that's far off the road is measured too, and changes nothing else" {
+  found = survey_with([post(10.05, 9000.0, 100.0)])
+  expect found.tightest_by_obstacle[0].pinch.gap.is_near(8899.0, 1e-4)
+  expect Survey { ..found, tightest_by_obstacle: [] } == survey_with([])
 }

@@ -1,5 +1,5 @@
 // Something that stands in the way: a post, a straight barrier or a filled outline.
-import ./geometry { Point, Segment, find_crossing, segments, southward_crossings }
+import ./geometry { Point, Segment, find_crossing, point, segments, southward_crossings }
 
 pub type Radius = F64 where 0.0 <= it <= 100.0, "must be from 0 to 100 meters"
 
@@ -23,6 +23,20 @@ pub fn Obstacle.new(name: Str, points: [Point], radius: Radius) -> Obstacle {
 }
 
 pub fn Obstacle.pieces(self) -> List<Segment> { segments(@outline) }
+
+// An upright rectangle that holds all of an obstacle.
+pub data Bounds { low: Point, high: Point }
+
+pub fn Obstacle.bounds(self) -> Bounds {
+  var low = @outline[0], high = @outline[0]
+  for at in @outline { (low, high) = (low.min(at), high.max(at)) }
+  rim = point(@radius, @radius)
+  Bounds { low: low - rim, high: high + rim }
+}
+
+pub fn Bounds.distance_to(self, target: Point) -> F64 {
+  (target.max(@low).min(@high) - target).length()
+}
 
 // The outline, in the order that has its inside on the left.
 pub fn Obstacle.counterclockwise(self) -> List<Point> {

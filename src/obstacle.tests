@@ -1,4 +1,3 @@
-import ./geometry { point }
 import ./samples { line }
 
 // The same outline, from each of its corners, either way round, and with or without its first point

@@ -40,7 +40,7 @@ pub fn Outcome.gap(self) -> F64 {
     every spot in @survey.tightest_by_unit { result <= spot.pinch.gap }
   }
 
-  @survey.tightest().pinch.gap
+  @survey.least_gap()
 }
 
 // It's clear, with the margin to spare. They're compared to the centimeter, as they're reported.

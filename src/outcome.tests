@@ -1,8 +1,10 @@
 import random
+import ./clearance { Spot }
 import ./geometry { Pose, point }
-import ./model { corners, degrees_between, gap_between, gap_to, is_on_road }
+import ./model { corners, degrees_between, gap_between, gap_to, gap_to_obstacle, is_on_road }
 import ./motion { Run }
-import ./samples { between, direction, line, tractor_and_wagons }
+import ./road { Road }
+import ./samples { between, direction, line, random_obstacle, tractor_and_wagons }
 import ./train { Train, Unit }
 
 // Drawbars and hitches may stick out, or be under the body.
@@ -68,6 +70,7 @@ fn check_against_model(course: Course, outcome: Outcome) {
   units = course.train.units
   steps = outcome.drive.run.steps
   var least_by_unit = List.filled(units.size, F64.infinity())
+  var least_by_obstacle = List.filled(road.obstacles.size, F64.infinity())
   for step, poses in steps {
     var least = F64.infinity()
     for index, unit in units {
@@ -76,29 +79,34 @@ fn check_against_model(course: Course, outcome: Outcome) {
       is_inside = left > 0.0 and right > 0.0 and is_on_road(road, unit, poses[index])
       is_folded = index > 0 and degrees_between(poses[index], poses[index - 1]) > unit.max_fold
       ahead = gaps_ahead(outcome.drive.run, step, index)
+      beside = road.obstacles.map(obstacle => gap_to_obstacle(obstacle, unit, poses[index]))
+      is_free = is_inside and beside.all(gap => gap > 0.0)
       if outcome.verdict is :not_clear(first) and (first.step, first.unit) == (step, index) {
         // A gap of a hundredth of a millimeter or so counts as touching.
         expect match first.fault {
           :crosses(:left) => left < 2e-5
           :crosses(:right) => right < 2e-5
-          :hits_obstacle(_) => false
-          :jackknifes => is_folded
+          :hits_obstacle(hit) =>
+            beside[hit] < 2e-5 and beside[..hit].all(gap => gap > 0.0) and is_inside
+          :jackknifes => is_folded and is_free
           :is_off_road => not is_on_road(road, unit, poses[index])
           :hits(other) => ahead[other] < 2e-5
             and ahead[..other].all(gap => gap > 0.0)
-            and is_inside
+            and is_free
             and not is_folded
           :stops_short => step == steps.size - 1 and not is_through(course, unit, poses[index])
         }
 
-        if first.fault is :crosses(_) { expect outcome.gap() < 1e-4 }
+        if first.fault is :crosses(_) | :hits_obstacle(_) { expect outcome.gap() < 1e-4 }
         return
       }
 
-      expect is_inside and not is_folded
+      expect is_free and not is_folded
       expect ahead.all(gap => gap > 0.0)
-      least = min(least, min(left, right))
-      least_by_unit[index] = min(least_by_unit[index], min(left, right))
+      nearest = min(min(left, right), beside.min() else F64.infinity())
+      least = min(least, nearest)
+      least_by_unit[index] = min(least_by_unit[index], nearest)
+      for i, gap in beside { least_by_obstacle[i] = min(least_by_obstacle[i], gap) }
     }
 
     expect outcome.survey.gap_by_step[step].is_near(least, 1e-9)
@@ -106,10 +114,25 @@ fn check_against_model(course: Course, outcome: Outcome) {
 
   expect outcome.verdict == :clear
   for index, spot in outcome.survey.tightest_by_unit {
-    edge = if spot.pinch.side == :left { road.left } else { road.right }
     expect spot.unit == index and spot.pinch.gap.is_near(least_by_unit[index], 1e-4)
-    expect spot.pinch.gap.is_near(gap_to(edge, units[index], steps[spot.step][index]), 1e-9)
+    expect spot.pinch.gap.is_near(gap_at(road, outcome.drive.run, spot), 1e-9)
     expect is_through(course, units[index], steps[steps.size - 1][index])
+  }
+
+  for i, least in least_by_obstacle {
+    spot = outcome.survey.tightest_by_obstacle[i]
+    expect spot.pinch.bound == :obstacle(i) and spot.pinch.gap.is_near(least, 1e-4)
+    expect spot.pinch.gap.is_near(gap_at(road, outcome.drive.run, spot), 1e-9)
+  }
+}
+
+// The model's gap for the unit, the step and the edge or obstacle that a spot names.
+fn gap_at(road: Road, run: Run, spot: Spot) -> F64 {
+  (unit, pose) = (run.train.units[spot.unit], run.steps[spot.step][spot.unit])
+  match spot.pinch.bound {
+    :edge(:left) => gap_to(road.left, unit, pose)
+    :edge(:right) => gap_to(road.right, unit, pose)
+    :obstacle(i) => gap_to_obstacle(road.obstacles[i], unit, pose)
   }
 }
 
@@ -126,6 +149,18 @@ fn is_through(course: Course, unit: Unit, pose: Pose) -> Bool {
 test "the verdict and the clearances agree with a plain model" (seed: u64) {
   var rng = random.new(seed)
   course = random_course(edit rng)
+  check_against_model(course, assess(course, random_drive(edit rng, course)))
+}
+
+test "and they do among obstacles" (seed: u64) {
+  var rng = random.new(seed)
+  bare = random_course(edit rng)
+  course = bare.with_obstacles(List.filled_by(1 + rng.below(3), _ => {
+    mark = bare.middle.marks[rng.below(bare.middle.marks.size)]
+    center = mark.at + direction(between(edit rng, 0.0, 6.3)) * between(edit rng, 0.0, 8.0)
+    random_obstacle(edit rng, center, between(edit rng, 0.1, 3.0))
+  }))
+
   check_against_model(course, assess(course, random_drive(edit rng, course)))
 }
 

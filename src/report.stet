@@ -1,7 +1,7 @@
 // Puts an outcome into words. Units and obstacles are numbered from 1, and steps from 0, which is
 // the start.
 import printf
-import ./clearance { Pinch }
+import ./clearance { Pinch, Spot }
 import ./drive { Course }
 import ./outcome { Outcome }
 import ./plan { Plan, place }
@@ -10,12 +10,21 @@ import ./train { Train }
 import ./verdict { Offense }
 
 pub fn report(plan: Plan, outcome: Outcome, findings: [Text]) -> Text {
-  train = plan.course.train
-  var lines: List<Text> = [plan.title, "{status(outcome)}: {reason(plan.course, outcome)}"]
+  course = plan.course
+  var lines: List<Text> = [plan.title, "{status(outcome)}: {reason(course, outcome)}"]
   lines.extend(findings)
   lines.push("Least clearance of each unit:")
   for spot in outcome.survey.tightest_by_unit {
-    lines.push("  {label(train, spot.unit)}: {distance_from_edge(spot.pinch)} at step {spot.step}")
+    lines.push(
+      "  {label(course.train, spot.unit)}: {distance_from(course.road, spot.pinch)} at step {spot.step}"
+    )
+  }
+
+  if not course.road.obstacles.is_empty() { lines.push("Least clearance of each obstacle:") }
+  for i, spot in outcome.survey.tightest_by_obstacle {
+    lines.push(
+      "  {obstacle_label(course.road, i)}: {distance_from_unit(course.train, spot)} at step {spot.step}"
+    )
   }
 
   lines.map(line => "{printf.replace_control_chars(line.replace("\n", " "))}\n").join("")
@@ -39,7 +48,11 @@ pub fn reason(course: Course, outcome: Outcome) -> Text {
 // The lines that the report and the picture share. `middle` is the outcome that was adjusted, if
 // any.
 pub fn findings(plan: Plan, outcome: Outcome, middle: Outcome?) -> List<Text> {
-  var lines: List<Text> = [tightest_spot(outcome), swing(outcome), tightest_turn(outcome)]
+  var lines: List<Text> = [
+    tightest_spot(plan.course, outcome),
+    swing(outcome),
+    tightest_turn(outcome),
+  ]
   if outcome.verdict is :clear and not outcome.has_margin(plan.margin) {
     lines.push("Margin: this is less clearance than the {meters(plan.margin)} that was asked for.")
   }
@@ -55,16 +68,16 @@ fn without_swing(course: Course, middle: Outcome) -> Text {
   spot = middle.survey.tightest()
   trouble = match middle.verdict {
     :not_clear(first) if spot.pinch.gap > 0.0 => offense(course, first)
-    else => "{label(course.train, spot.unit)} gets {distance_from_edge(spot.pinch)}"
+    else => "{label(course.train, spot.unit)} gets {distance_from(course.road, spot.pinch)}"
   }
 
   "Without adjusting: steered down the middle, {trouble}."
 }
 
-fn tightest_spot(outcome: Outcome) -> Text {
+fn tightest_spot(course: Course, outcome: Outcome) -> Text {
   spot = outcome.survey.tightest()
-  unit = label(outcome.drive.run.train, spot.unit)
-  "Tightest spot: {unit} is {distance_from_edge(spot.pinch)} at step {spot.step}, near {place(spot.pinch.on_edge)}."
+  unit = label(course.train, spot.unit)
+  "Tightest spot: {unit} is {distance_from(course.road, spot.pinch)} at step {spot.step}, near {place(spot.pinch.place)}."
 }
 
 fn swing(outcome: Outcome) -> Text {
@@ -96,8 +109,18 @@ fn offense(course: Course, first: Offense) -> Text {
   "{label(course.train, first.unit)} {fault}"
 }
 
-fn distance_from_edge(pinch: Pinch) -> Text {
-  "{meters(pinch.gap.abs())} {if pinch.gap > 0.0 { "from" } else { "over" }} the {pinch.side.name} edge"
+fn distance_from(road: Road, pinch: Pinch) -> Text {
+  bound = match pinch.bound {
+    :edge(side) => "the {side.name} edge"
+    :obstacle(index) => obstacle_label(road, index)
+  }
+
+  "{meters(pinch.gap.abs())} {if pinch.gap > 0.0 { "from" } else { "over" }} {bound}"
+}
+
+fn distance_from_unit(train: Train, spot: Spot) -> Text {
+  gap = spot.pinch.gap
+  "{meters(gap.abs())} {if gap > 0.0 { "from" } else { "under" }} {label(train, spot.unit)}"
 }
 
 fn label(train: Train, unit: Int) -> Text { "unit {unit + 1} ({train.units[unit].name})" }

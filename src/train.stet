@@ -47,6 +47,9 @@ pub fn Unit.pin(self) -> F64 {
 // How far the body's farthest corner is from the axle.
 pub fn Unit.radius(self) -> F64 { max(@front(), -@rear()).hypot(@width / 2.0) }
 
+// No part of it is farther than this from the axle, with its drawbar and hitch.
+pub fn Unit.reach(self) -> F64 { max(@radius(), max(@eye(), -@pin())) }
+
 // The least distance from a trailer's eye back to its axle. One with less couldn't be dragged.
 pub const least_tow = 0.1
 

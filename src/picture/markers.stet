@@ -1,10 +1,12 @@
 // Points out the tightest spot, the widest swing and the first offense on the map.
 import markup
+import /src/clearance { Spot }
 import /src/footprint { body }
 import /src/geometry { Point, Pose, point }
 import /src/motion { Run }
 import /src/outcome { Outcome }
 import /src/report { meters }
+import /src/road { Side }
 import ./view { View, map_width, number }
 
 const label_height = 22.0
@@ -19,7 +21,7 @@ data Callout { text: Text, tone: Tone, at: Point, toward: Point }
 // The ground that has to be in view. A leader that's lost the road may go far, so this leaves out
 // where a swing ends.
 pub fn marked_ground(outcome: Outcome) -> List<Point> {
-  var places: List<Point> = [outcome.survey.tightest().pinch.on_edge]
+  var places: List<Point> = [outcome.survey.tightest().pinch.place]
   if outcome.swings.first() is some(swing) { places.push(swing.from) }
   if outcome.verdict is :not_clear(first) {
     places.push(outcome.drive.run.steps[first.step][first.unit].at)
@@ -48,9 +50,9 @@ fn ghost(view: View, run: Run, step: Int, unit: Int, tone: Tone) -> Html {
 pub fn markers(view: View, outcome: Outcome) -> List<Html> {
   run = outcome.drive.run
   spot = outcome.survey.tightest()
-  on_edge = view.to_page(spot.pinch.on_edge)
+  place = view.to_page(spot.pinch.place)
   var shapes: List<Html> = [
-    "<circle class=\"ring spot\" cx=\"{number(on_edge.x)}\" cy=\"{number(on_edge.y)}\" r=\"10\"/>\n",
+    "<circle class=\"ring spot\" cx=\"{number(place.x)}\" cy=\"{number(place.y)}\" r=\"10\"/>\n",
   ]
 
   gap = spot.pinch.gap
@@ -58,8 +60,8 @@ pub fn markers(view: View, outcome: Outcome) -> List<Html> {
     Callout {
       text: "tightest: {meters(gap.abs())} {if gap > 0.0 { "to spare" } else { "over" }}",
       tone: :spot,
-      at: on_edge,
-      toward: page_left(run.steps[spot.step][spot.unit]) * spot.pinch.side.sign,
+      at: place,
+      toward: page_left(run.steps[spot.step][spot.unit]) * side_of(run, spot).sign,
     },
   ]
 
@@ -89,6 +91,12 @@ pub fn markers(view: View, outcome: Outcome) -> List<Html> {
   for i, callout in callouts { shapes.push(pointer(callout, centers[i])) }
   for i, callout in callouts { shapes.push(label(callout, centers[i])) }
   shapes
+}
+
+// The side of the unit that its tight spot is on.
+fn side_of(run: Run, spot: Spot) -> Side {
+  if spot.pinch.bound is :edge(side) { return side }
+  if run.steps[spot.step][spot.unit].to_local(spot.pinch.place).y > 0.0 { :left } else { :right }
 }
 
 // The direction on the page that's to a unit's left.
