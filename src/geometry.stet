@@ -170,6 +170,12 @@ pub fn Segment.nearest_to(self, target: Point) -> Point {
 
 pub fn Segment.distance_to(self, target: Point) -> F64 { (target - @nearest_to(target)).length() }
 
+pub fn Segment.gap_to(self, other: Segment) -> F64 {
+  if crosses(self, other) { return 0.0 }
+  to_its_ends = min(@distance_to(other.from), @distance_to(other.to))
+  min(to_its_ends, min(other.distance_to(@from), other.distance_to(@to)))
+}
+
 // How far the target is to the left of the segment's line. It's negative on the right.
 pub fn Segment.offset_of(self, target: Point) -> F64 {
   @vector().normalize_or_zero().cross(target - @from)

@@ -47,6 +47,18 @@ pub fn Obstacle.counterclockwise(self) -> List<Point> {
 // Whether the target is inside the outline. This leaves out the radius.
 pub fn Obstacle.encloses(self, target: Point) -> Bool { @turns_round(target) != 0 }
 
+// The obstacle's point that's nearest to the target, which is the target itself if that's on it.
+pub fn Obstacle.nearest_to(self, target: Point) -> Point {
+  if @encloses(target) { return target }
+  piece = @pieces().min_by(each => each.distance_to(target)) else panic("it has a piece")
+  outward = target - piece.nearest_to(target)
+  if outward.length() <= @radius {
+    target
+  } else {
+    target - outward + outward * (@radius / outward.length())
+  }
+}
+
 // How many times the outline goes clockwise round the target.
 fn Obstacle.turns_round(self, target: Point) -> Int {
   var turns = 0

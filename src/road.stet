@@ -126,6 +126,13 @@ pub fn Road.outline(self) -> List<Point> { @left + @right.reversed() + [@left[0]
 
 pub fn Road.contains(self, target: Point) -> Bool { @layers_at(target) == 1 }
 
+pub fn Road.is_touched_by(self, obstacle: Obstacle) -> Bool {
+  sides = segments(@outline())
+  @contains(obstacle.outline[0]) or obstacle.encloses(@left[0]) or obstacle.pieces().any(piece => {
+    sides.any(side => piece.gap_to(side) <= obstacle.radius + 1e-6)
+  })
+}
+
 // How many stretches of road lie on the target. The outline runs clockwise, so a ray from the
 // target crosses it southward once more than northward for each.
 fn Road.layers_at(self, target: Point) -> Int {

@@ -49,7 +49,7 @@ def place_units(group, frame, origin, axis, found):
 
 
 def read_map(plan):
-    """Returns each unit's axle and heading in each frame, and the points of each class's shapes."""
+    """Returns each unit's axle and heading in each frame, each class's shapes, and the page's projection."""
     ground = next(xml.parse("out.svg").getroot().iterfind(f".//{SVG}svg"))
     train = next(g for g in ground.findall(SVG + "g") if g.find(SVG + "animateTransform") is not None)
     # The leader starts in the middle of the road, with its nose at the entry.
@@ -78,7 +78,7 @@ def read_map(plan):
         values = numbers(shape.get("points") or f"{shape.get('cx')} {shape.get('cy')}")
         if values:
             shapes[name].append([to_ground(complex(x, y)) for x, y in zip(values[::2], values[1::2])])
-    return frames, shapes
+    return frames, shapes, to_ground
 
 
 def corners(unit, axle, heading, inset=0):
@@ -146,18 +146,28 @@ def gap(plan, unit, axle, heading):
     return least
 
 
-def check(plan, options, is_clear):
+def run(plan, options, is_clear):
     with open("plan.json", "w") as file:
         json.dump(plan, file)
     command = [os.environ["PROGRAM"], *options, "plan.json", "out.svg"]
     done = subprocess.run(command, capture_output=True, text=True)
     assert done.returncode == (0 if is_clear else 1), done
-    frames, shapes = read_map(plan)
+    return done
 
+
+def count_steps(frames):
     steps = [0]
     for before, after in zip(frames, frames[1:]):
+        steps.append(steps[-1] + round(abs(after[0][0] - before[0][0]) / 0.1))
+    return steps
+
+
+def check(plan, options, is_clear):
+    done = run(plan, options, is_clear)
+    frames, shapes, _ = read_map(plan)
+    steps = count_steps(frames)
+    for before, after in zip(frames, frames[1:]):
         moved = abs(after[0][0] - before[0][0])
-        steps.append(steps[-1] + round(moved / 0.1))
         assert abs(after[0][1] - before[0][1]) <= moved / plan["turn_radius"] + 1e-4, "turns too tight"
         for (was, old), (now, new) in zip(before, after):
             assert abs(((now - was) / (old + new)).imag) < 0.002, "an axle slides sideways"
@@ -182,6 +192,46 @@ def check(plan, options, is_clear):
         assert gaps[frame][unit - 1] < 0
 
 
+def check_obstacles():
+    """Each is drawn to scale and named, and the map takes in just those that are on the road."""
+    obstacles = [
+        dict(name="oak & ash", points=[[10, -3]], radius=1.2),
+        dict(name="gate", points=[[24, 3], [40, 3]], radius=0.1),
+        dict(name="stall", points=[[5, 12], [9, 12], [9, 19], [7, 15], [5, 19]]),
+        dict(name="pond", points=[[15, -20]], radius=14),
+        dict(name="mill", points=[[300, 0]], radius=5),
+    ]
+    plan = dict(hairpin(6.5, 1), obstacles=obstacles)
+    done = run(plan, ["--middle"], is_clear=False)
+    frames, shapes, to_ground = read_map(plan)
+    check_marks(frames, shapes, count_steps(frames), done.stdout)
+    ground = next(xml.parse("out.svg").getroot().iterfind(f".//{SVG}svg"))
+    meters = abs(to_ground(1) - to_ground(0))
+    top_left, bottom_right = to_ground(0), to_ground(complex(960, float(ground.get("height"))))
+
+    names = ground.findall(f"{SVG}text[@class='name']")
+    assert [name.text for name in names] == [f"{i + 1} {each['name']}" for i, each in enumerate(obstacles)]
+    for given, shape, name in zip(obstacles, ground.find(".//*[@id='obstacles']"), names, strict=True):
+        points, radius = [complex(*at) for at in given["points"]], given.get("radius", 0)
+        values = numbers(shape.get("points") or f"{shape.get('cx')} {shape.get('cy')}")
+        for x, y, at in zip(values[::2], values[1::2], points, strict=True):
+            assert abs(to_ground(complex(x, y)) - at) < 0.01, "an obstacle is misplaced"
+        pixels = float(shape.get("r") or float(shape.get("stroke-width")) / 2)
+        assert abs(pixels - max(radius / meters, 1)) < 0.1, "an obstacle isn't to scale"
+        label = to_ground(complex(float(name.get("x")), float(name.get("y"))))
+        assert abs(label - sum(points) / len(points)) < 5.1, "a name is astray"
+        assert (given["name"] != "mill") == all(
+            top_left.real + radius < at.real < bottom_right.real - radius
+            and bottom_right.imag + radius < at.imag < top_left.imag - radius
+            for at in points
+        ), "the map takes in the wrong obstacles"
+
+    assert ground.find(".//*[@id='on-obstacle']")[0].get("href") == "#obstacles"
+    assert ground.find("*[@mask='url(#on-obstacle)'][@class='trespass']").get("href") == "#swept"
+    assert "m over obstacle" in done.stdout.splitlines()[2], done.stdout
+
+
+check_obstacles()
 for side in (1, -1):
     check(hairpin(6.5, side), ["--middle"], is_clear=False)
     check(hairpin(6.5, side), [], is_clear=True)

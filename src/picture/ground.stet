@@ -5,6 +5,7 @@ import /src/geometry { point }
 import /src/motion { Run }
 import /src/road { Road, Side }
 import ./figure { track_offset, unit_color }
+import ./obstacles { obstacle_shapes }
 import ./sweep { drawn_poses, swept_polygons, track }
 import ./view { View }
 
@@ -23,7 +24,7 @@ pub fn ground(view: View, course: Course, run: Run) -> Html {
     <use href="#road" class="road"/>
     <use href="#swept" class="swept" clip-path="url(#on-road)"/>
     <polyline class="middle" points="{view.points(middle)}"/>
-    {wheel_tracks(view, run)}
+    {obstacle_shapes(view, course.road.obstacles)}{wheel_tracks(view, run)}
     <polyline class="line" points="{view.points(drawn_poses(run, 0).map(pose => pose.at))}"/>
     {edges(view, course.road)}
     """

@@ -5,11 +5,19 @@ import ./view { View, map_width, number }
 const legend: Html = embed "legend.html"
 const longest_bar = 160.0
 
-pub fn key(view: View) -> Html {
+// A second row, for a plan that has obstacles.
+const obstacle_legend: Html = embed "obstacle_legend.html"
+
+pub fn key_height(has_obstacles: Bool) -> F64 {
+  if has_obstacles { 48.0 } else { 26.0 }
+}
+
+pub fn key(view: View, has_obstacles: Bool) -> Html {
+  second_row: Html = if has_obstacles { obstacle_legend } else { "" }
   length = round_length(longest_bar / view.scale)
   left = map_width - 1.0 - length * view.scale
   """
-    {legend}<path class="axis" d="M{number(left)} -9v9H{map_width - 1.0}v-9"/>
+    {legend}{second_row}<path class="axis" d="M{number(left)} -9v9H{map_width - 1.0}v-9"/>
     <text class="small end" x="{number(left - 8.0)}">{length} m</text>
     """
 }

@@ -4,13 +4,14 @@ import /src/clearance { Spot }
 import /src/footprint { body }
 import /src/geometry { Point, Pose, point }
 import /src/motion { Run }
+import /src/obstacle { Obstacle }
 import /src/outcome { Outcome }
 import /src/report { meters }
 import /src/road { Side }
-import ./view { View, map_width, number }
+import ./obstacles { obstacle_names }
+import ./view { Patch, View, letter_width, number }
 
 const label_height = 22.0
-const letter_width = 7.8
 
 // `tone` sets a marker's color, as a class in the style sheet.
 type Tone = spot | swing | offense
@@ -47,7 +48,7 @@ fn ghost(view: View, run: Run, step: Int, unit: Int, tone: Tone) -> Html {
   "<polygon class=\"ghost {tone}\" points=\"{view.points(corners)}\"/>\n"
 }
 
-pub fn markers(view: View, outcome: Outcome) -> List<Html> {
+pub fn markers(view: View, outcome: Outcome, obstacles: [Obstacle]) -> List<Html> {
   run = outcome.drive.run
   spot = outcome.survey.tightest()
   place = view.to_page(spot.pinch.place)
@@ -89,6 +90,12 @@ pub fn markers(view: View, outcome: Outcome) -> List<Html> {
 
   centers = place_labels(view, callouts)
   for i, callout in callouts { shapes.push(pointer(callout, centers[i])) }
+  var marked: List<Patch> = [Patch { center: place, half_size: point(10.0, 10.0) }]
+  for i, callout in callouts {
+    marked.push(Patch { center: centers[i], half_size: callout.half_size() })
+  }
+
+  shapes.append(obstacle_names(view, obstacles, marked))
   for i, callout in callouts { shapes.push(label(callout, centers[i])) }
   shapes
 }
@@ -112,14 +119,6 @@ fn Callout.half_size(self) -> Point {
   point(F64(@text.size) * letter_width / 2.0 + 8.0, label_height / 2.0)
 }
 
-// A rectangle on the page.
-data Patch { center: Point, half_size: Point }
-
-fn Patch.overlaps(self, other: Patch) -> Bool {
-  apart = (@center - other.center).abs() - @half_size - other.half_size
-  apart.x < 2.0 and apart.y < 2.0
-}
-
 // The center of each label. One is kept on the map, and moved up or down to miss the places that
 // are marked and the labels before it.
 fn place_labels(view: View, callouts: [Callout]) -> List<Point> {
@@ -128,7 +127,7 @@ fn place_labels(view: View, callouts: [Callout]) -> List<Point> {
   for callout in callouts {
     half_size = callout.half_size()
     wanted = callout.at + callout.toward * 72.0 + callout.toward.times(half_size)
-    center = wanted.max(half_size + 4.0).min(point(map_width, view.height) - half_size - 4.0)
+    center = view.fit(wanted, half_size)
     toward_middle = F64(4.0).copysign(view.height / 2.0 - center.y)
     var patch = Patch { center, half_size }
     while taken.any(other => patch.overlaps(other)) { patch.center.y += toward_middle }

@@ -7,8 +7,9 @@ import /src/road { Side }
 import ./animation { Timeline, moving_train }
 import ./chart { chart, chart_height }
 import ./ground { ground }
-import ./key { key }
+import ./key { key, key_height }
 import ./markers { ghosts, marked_ground, markers }
+import ./obstacles { obstacles_on_road }
 import ./view { View, map_width }
 
 const style: Html = embed "style.html"
@@ -25,14 +26,15 @@ pub fn picture(plan: Plan, outcome: Outcome, findings: [Text]) -> Text {
 
   claim before ghosts(_, shown) { identical(shown, outcome) }
   claim before moving_train(_, run, _) { identical(run, outcome.drive.run) }
-  claim before markers(_, shown) { identical(shown, outcome) }
+  claim before markers(_, shown, _) { identical(shown, outcome) }
   claim before chart(gaps, _) { identical(gaps, outcome.survey.gap_by_step) }
   claim before text_lines(lines, _) { lines == findings }
 
+  obstacles = plan.course.road.obstacles
   view = frame(plan, outcome)
   timeline = Timeline.new(view, outcome.drive.run, outcome.survey.tightest().step)
   key_top = map_top + view.height + 24.0
-  chart_top = key_top + 26.0
+  chart_top = key_top + key_height(not obstacles.is_empty())
   findings_top = chart_top + chart_height + 24.0
   width = map_width + 2.0 * page_margin
   height = findings_top + F64(findings.size) * line_height
@@ -48,9 +50,9 @@ pub fn picture(plan: Plan, outcome: Outcome, findings: [Text]) -> Text {
     {ground(view, plan.course, outcome.drive.run)}
     {ghosts(view, outcome)}
     {moving_train(view, outcome.drive.run, timeline)}
-    {markers(view, outcome)}
+    {markers(view, outcome, obstacles)}
     </svg>
-    <g transform="translate(0 {key_top})">{key(view)}</g>
+    <g transform="translate(0 {key_top})">{key(view, not obstacles.is_empty())}</g>
     <g transform="translate(0 {chart_top})">{chart(outcome.survey.gap_by_step, timeline)}</g>
     {text_lines(findings, findings_top)}
     </g>
@@ -68,7 +70,7 @@ fn frame(plan: Plan, outcome: Outcome) -> View {
     copy edge[1..edge.size - 1]
   })
 
-  View.around(drawn + marked_ground(outcome))
+  View.around(drawn + obstacles_on_road(plan.course.road) + marked_ground(outcome))
 }
 
 fn heading(plan: Plan, outcome: Outcome) -> Html {

@@ -6,6 +6,9 @@ pub const map_width = 960.0
 const least_height = 280.0
 const most_height = 680.0
 
+// About how wide each letter of a label is.
+pub const letter_width = 7.8
+
 // `scale` is in pixels per meter, and `center` is the ground at the middle of the map.
 pub data View { center: Point, scale: F64, height: F64 }
 
@@ -26,6 +29,23 @@ pub fn View.around(points: [Point]) -> View {
 pub fn View.to_page(self, ground: Point) -> Point {
   offset = (ground - @center) * @scale
   point(map_width / 2.0 + offset.x, @height / 2.0 - offset.y)
+}
+
+// A rectangle on the page.
+pub data Patch { center: Point, half_size: Point }
+
+pub fn Patch.overlaps(self, other: Patch) -> Bool {
+  apart = (@center - other.center).abs() - @half_size - other.half_size
+  apart.x < 2.0 and apart.y < 2.0
+}
+
+pub fn View.shows(self, page: Point) -> Bool {
+  0.0 <= page.x <= map_width and 0.0 <= page.y <= @height
+}
+
+// The nearest center for a patch of this size that keeps it on the map.
+pub fn View.fit(self, center: Point, half_size: Point) -> Point {
+  center.max(half_size + 4.0).min(point(map_width, @height) - half_size - 4.0)
 }
 
 // The value of a polyline's or a polygon's `points`.
