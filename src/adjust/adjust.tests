@@ -1,6 +1,7 @@
 import /src/geometry { point }
+import /src/obstacle { Obstacle }
 import /src/road { Side }
-import /src/samples { hairpin, line, tractor_and_wagons }
+import /src/samples { hairpin, line, post, tractor_and_wagons }
 import /src/train { Train, Unit }
 import /src/verdict { Offense }
 
@@ -109,4 +110,19 @@ test "a long trailer gets round a fence that's drawn post by post" {
   course = Course.new(Train { units: [cab, trailer], turn_radius: 6.1 }, fence, outside)
   (_, adjusted) = both(course, 0.5)
   expect adjusted.verdict == :clear and adjusted.gap() >= 0.5
+}
+
+// It runs east along y = 0.
+fn lane(half_width: Int, obstacles: List<Obstacle>) -> Course {
+  left = line([(0, half_width), (40, half_width)])
+  Course.new(tractor_and_wagons(), left, left.map(at => point(at.x, -at.y)))
+    .with_obstacles(obstacles)
+}
+
+test "the leader gives a post its margin, and no more" {
+  set_time_limit(120s)
+  side = each(Side.all)
+  (middle, adjusted) = both(lane(4, [post(20.0, 0.8 * side.sign, 0.2)]), 0.3)
+  expect middle.verdict != :clear and adjusted.has_margin(0.3)
+  expect adjusted.swings[0].side != side and 0.7 <= adjusted.widest_swing() < 0.85
 }

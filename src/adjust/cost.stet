@@ -1,11 +1,12 @@
 // What the search thinks of a drive. Its cost is a sum of squares: a little for steering and for
-// leaving the middle, and a lot for coming near an edge, a jackknife or a hit.
+// leaving the middle, and a lot for coming near an edge, an obstacle, a jackknife or a hit.
 import /src/drive { Course, Drive }
 import /src/geometry { Point, Pose, Segment, point }
 import /src/road { Side }
-import /src/train { Train }
+import /src/train { Train, Unit }
 import ./bumpers { Bumper, bumpers }
 import ./contacts { Contact, Wall }
+import ./hazards { Hazard }
 import ./regulator { CostToGo }
 import ./state { angle_index, gradient }
 
@@ -35,11 +36,18 @@ pub data Springs { soft: Spring, hard: Spring }
 fn Springs.stiffest(self) -> F64 { max(@soft.stiffness, @hard.stiffness) }
 
 // A swing that's wider than `easy_swing` costs much more, so that a long, shallow one is preferred.
-pub type Cost { walls: List<Wall>, bumpers: List<Bumper>, springs: Springs, easy_swing: F64 }
+pub type Cost {
+  walls: List<Wall>,
+  hazards: List<Hazard>,
+  bumpers: List<Bumper>,
+  springs: Springs,
+  easy_swing: F64,
+}
 
 pub fn Cost.new(course: Course, springs: Springs, easy_swing: F64 = F64.infinity()) -> Cost {
   walls = Side.all.map(side => Wall.new(course.road, side))
-  Cost { walls, bumpers: bumpers(course.train), springs, easy_swing }
+  hazards = course.road.obstacles.map(obstacle => Hazard(obstacle))
+  Cost { walls, hazards, bumpers: bumpers(course.train), springs, easy_swing }
 }
 
 // A value that costs its square. It grows as the part of the unit that's at `at` moves along
@@ -96,6 +104,7 @@ fn Cost.strains(self, course: Course, drive: Drive, step: Int) -> List<Strain> {
       })
     }
 
+    if not @hazards.is_empty() { @add_hazards(edit strains, unit, index, poses[index]) }
     if index > 0 and @fold_strain(poses, index, unit.max_fold) is some(strain) {
       strains.push(strain)
     }
@@ -109,6 +118,17 @@ fn Cost.strains(self, course: Course, drive: Drive, step: Int) -> List<Strain> {
   }
 
   strains
+}
+
+fn Cost.add_hazards(self, edit strains: List<Strain>, unit: Unit, index: Int, pose: Pose) {
+  range = unit.reach() + max(@springs.soft.gap, @springs.hard.gap)
+  for hazard in @hazards {
+    if not hazard.is_within(range, pose) { continue }
+    contact = hazard.contact(unit, pose)
+    for spring in [@springs.soft, @springs.hard] {
+      if contact.gap < spring.gap { strains.push(spring.strain(index, contact)) }
+    }
+  }
 }
 
 fn is_inside_of_turn(poses: [Pose], unit: Int, side: Side) -> Bool {
