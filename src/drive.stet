@@ -41,11 +41,9 @@ pub spec fn Course.is_course_of(self, run: Run) -> Bool {
 pub fn Course.drive(self, steer: fn(Int, [Pose]) -> F64?) -> Drive {
   claim @is_course_of(result.run)
 
-  var run = Run.start(@train, @road.entry.middle.moved_back(@train.nose()))
+  var run = @start()
   var curvatures = List<F64>()
-  var stations: List<List<Int>> = [
-    run.latest().map(pose => @middle.nearest_station(pose.at, 0, @middle.entry_station)),
-  ]
+  var stations: List<List<Int>> = [@first_stations(run.latest())]
 
   // A leader that can't make the turn may never come back, so it only gets so many steps.
   finish = @finish_station()
@@ -62,8 +60,16 @@ pub fn Course.drive(self, steer: fn(Int, [Pose]) -> F64?) -> Drive {
   Drive { run, curvatures, stations }
 }
 
+pub fn Course.start(self) -> Run {
+  Run.start(@train, @road.entry.middle.moved_back(@train.nose()))
+}
+
+pub fn Course.first_stations(self, poses: [Pose]) -> List<Int> {
+  poses.map(pose => @middle.nearest_station(pose.at, 0, @middle.entry_station))
+}
+
 // Once the leader is here, its tail is past the exit, with two steps to spare.
-fn Course.finish_station(self) -> Int {
+pub fn Course.finish_station(self) -> Int {
   reach = @train.reach()
   beyond = @middle.marks[@middle.exit_station..]
   found = beyond.find_where(mark => @road.exit.middle.to_local(mark.at).x >= reach)
@@ -83,7 +89,7 @@ fn Course.curvature_for_middle(self, leader: Pose, station: Int) -> F64 {
 
 // No unit goes back along the road, or overtakes the one ahead. A leader that cuts a corner can
 // pass many stations in one step, and the wider the road, the more.
-fn Course.next_stations(self, poses: [Pose], before: [Int]) -> List<Int> {
+pub fn Course.next_stations(self, poses: [Pose], before: [Int]) -> List<Int> {
   var last = before[0] + stations_in(2.0 + 2.0 * @middle.marks[before[0]].half_width)
   var stations = List<Int>()
   for i, pose in poses {

@@ -279,7 +279,7 @@ test "nor can a semitrailer hit its cab" with scenarios {
     """)
 }
 
-// A tractor and three wagons, in a lane that's 3.2 m wide.
+// A tractor and three wagons.
 fn hay_ride(title: Str, left: Str, right: Str) -> Text {
   wagon = `"look": "wagon", "length": 4.5, "width": 2.2, "axle": 2.9, "drawbar": 1.3`
   """
@@ -521,4 +521,57 @@ test "a line that has its margin from an obstacle isn't adjusted" with scenarios
   with_plan(tractor_and_wagon("Room enough", wide_lane, obstacles), () => {
     expect run_command("plan.json") == CommandResult { stdout: expected }
   })
+}
+
+// The adjusted line is clear and has the margin. `check_swing` gets the report's line on the swing.
+fn expect_margin(plan: Str, check_swing: fn(Str) -> Bool) {
+  with_plan(plan, () => {
+    outcome = run_command("plan.json")
+    lines = outcome.stdout.lines()
+    expect outcome.exit_code == 0 and lines[1].starts_with("CLEAR")
+    expect not outcome.stdout.contains("Margin") and check_swing(lines[3])
+  })
+}
+
+test "the leader steers round a bollard, even one that's right on the middle" with scenarios {
+  set_time_limit(120s)
+  at = each("[25.04, 4.32]", "[25, 4]")
+  bollard = `{"name": "bollard", "radius": 0.12, "points": [` + at + "]}"
+  expect_margin(tractor_and_wagon("Bollard", wide_lane, bollard), swing => {
+    at == "[25, 4]" or swing.words().get(6) == "right"
+  })
+}
+
+fn among(obstacles: Str, plan: Str) -> Text {
+  plan.replace(`"units"`, "\"obstacles\": [{obstacles}], \"units\"")
+}
+
+test "it goes round the far side of an island if a van blocks the near one" with scenarios {
+  set_time_limit(120s)
+  obstacles = `
+    {"name": "island", "points": [[25, 5], [45, 5]], "radius": 0.6},
+    {"name": "van", "points": [[38, 0], [43, 0], [43, 2.4], [38, 2.4]]}
+    `
+
+  plan = among(obstacles, hay_ride("Island", "[[0, 9], [70, 9]]", "[[0, 0], [70, 0]]"))
+  expect_margin(plan, swing => swing.words().get(6) == "left")
+}
+
+test "it weaves between parked cars" with scenarios {
+  set_time_limit(120s)
+  obstacles = `
+    {"name": "first car", "points": [[20, 0], [24.5, 0], [24.5, 2.2], [20, 2.2]]},
+    {"name": "second car", "points": [[36, 3.8], [40.5, 3.8], [40.5, 6], [36, 6]]},
+    {"name": "third car", "points": [[52, 0], [56.5, 0], [56.5, 2.2], [52, 2.2]]}
+    `
+
+  plan = among(obstacles, hay_ride("Cars", "[[0, 6], [80, 6]]", "[[0, 0], [80, 0]]"))
+  expect_margin(plan, swing => swing.contains("left") and swing.contains("right"))
+}
+
+test "it takes a corner that has a tree in it" with scenarios {
+  set_time_limit(120s)
+  corner = hay_ride("Tree", "[[0, 10], [30, 10], [30, 40]]", "[[0, 0], [40, 0], [40, 40]]")
+  tree = `{"name": "tree", "points": [[33, 7]], "radius": 0.5}`
+  expect_margin(among(tree, corner), swing => swing.starts_with("Swing: the leader goes"))
 }

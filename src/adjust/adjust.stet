@@ -4,6 +4,7 @@
 import /src/drive { Course }
 import /src/outcome { Outcome, assess, is_judged }
 import ./cost { Cost, Spring, Springs }
+import ./scout { scout }
 import ./settle { settle }
 
 // A spring always gives a little, so the search aims this far past the margin.
@@ -11,7 +12,12 @@ const overshoot = 0.02
 
 // The soft spring is stiffened in stages, which lets the line make its large moves while that's
 // easy.
-const soft_stiffnesses = [3.0, 10.0]
+const firm_stiffness = 10.0
+const soft_stiffnesses = [3.0, firm_stiffness]
+
+// The scout's spring is this stiff for each meter that the road gives it to swing, so that no way
+// round an obstacle costs as much as going through.
+const scout_stiffness = 8.0
 
 // The gap that the leader keeps for itself on a route that isn't clear.
 const leader_room = 0.05
@@ -28,9 +34,29 @@ pub fn adjust(course: Course, margin: F64, first: Outcome) -> Outcome {
   claim is_judged(result, course)
 
   if first.has_margin(margin) { return first }
-  roomy = gain_clearance(course, margin, first)
+  roomy = if course.road.obstacles.is_empty() {
+    gain_clearance(course, margin, first)
+  } else {
+    steer_round_obstacles(course, margin, first)
+  }
+
   if roomy.verdict is not :clear { return keep_leader_inside(course, roomy, first) }
   if roomy.has_margin(margin) { narrow_swing(course, margin, roomy) } else { roomy }
+}
+
+fn steer_round_obstacles(course: Course, margin: F64, first: Outcome) -> Outcome {
+  proved require is_judged(first, course)
+  claim is_no_worse(result, first)
+  claim is_judged(result, course)
+
+  aim = margin + overshoot
+  room = course.middle.marks.map(mark => mark.half_width).max() else panic("a middle has marks")
+  scouted = scout(course, Cost.new(course, soft_springs(aim, scout_stiffness * room)))
+  rough = assess(course, scouted else return first)
+  springs = soft_springs(aim, firm_stiffness).times(firmness(course, rough))
+  smooth = assess(course, settle(course, Cost.new(course, springs), rough.drive))
+  candidate = gain_clearance(course, margin, smooth)
+  if is_better(candidate, first) { candidate } else { first }
 }
 
 fn gain_clearance(course: Course, margin: F64, first: Outcome) -> Outcome {
@@ -50,7 +76,7 @@ fn gain_clearance(course: Course, margin: F64, first: Outcome) -> Outcome {
       hard_springs(aim, gap, reach)
     }
 
-    drive = settle(course, Cost.new(course, springs), drive)
+    drive = settle(course, Cost.new(course, springs.times(firmness(course, first))), drive)
     candidate = assess(course, drive)
 
     // The hard spring keeps its reach for as long as that pays, and then narrows.
@@ -102,10 +128,10 @@ fn keep_leader_inside(course: Course, roomiest: Outcome, first: Outcome) -> Outc
   if roomiest.leader_gap() > 0.0 { return roomiest }
   var drive = roomiest.drive
   for stiffness in [100.0, 1000.0] {
-    soft = Spring { gap: leader_room, stiffness: soft_stiffnesses[soft_stiffnesses.size - 1] }
-
+    soft = Spring { gap: leader_room, stiffness: firm_stiffness }
     hard = Spring { gap: leader_room, stiffness, allows_cutting: true }
-    drive = settle(course, Cost.new(course, Springs { soft, hard }), drive)
+    springs = Springs { soft, hard }.times(firmness(course, roomiest))
+    drive = settle(course, Cost.new(course, springs), drive)
   }
 
   candidate = assess(course, drive)
@@ -128,6 +154,13 @@ fn is_better(candidate: Outcome, best: Outcome) -> Bool {
   if is_clear == (best.verdict is :clear) { candidate.gap() > best.gap() } else { is_clear }
 }
 
+// The wider a line swings, the harder the middle pulls it back. An edge only pushes harder as it's
+// crossed, but a post could be pulled right through the train, so then all springs are made
+// stiffer.
+fn firmness(course: Course, outcome: Outcome) -> F64 {
+  if course.road.obstacles.is_empty() { 1.0 } else { 3.0 * max(outcome.widest_swing(), 1.0) }
+}
+
 fn soft_springs(aim: F64, stiffness: F64) -> Springs {
   Springs { soft: Spring { gap: aim, stiffness }, hard: Spring { gap: aim, stiffness: 0.0 } }
 }
@@ -135,7 +168,7 @@ fn soft_springs(aim: F64, stiffness: F64) -> Springs {
 // `gap` is the tightest so far. The shorter the hard spring's reach, the stiffer it has to be to
 // outweigh the soft one, and the costs of steering and swinging, which count as another half meter.
 fn hard_springs(aim: F64, gap: F64, reach: F64) -> Springs {
-  soft = Spring { gap: aim, stiffness: soft_stiffnesses[soft_stiffnesses.size - 1] }
+  soft = Spring { gap: aim, stiffness: firm_stiffness }
   stiffness = 4.0 * soft.stiffness * (max(aim - gap, 0.0) + 0.5) / reach
   Springs { soft, hard: Spring { gap: min(gap + reach, aim), stiffness } }
 }

@@ -1,4 +1,4 @@
-import /src/geometry { point }
+import /src/geometry { Point, point }
 import /src/obstacle { Obstacle }
 import /src/road { Side }
 import /src/samples { hairpin, line, post, tractor_and_wagons }
@@ -125,4 +125,12 @@ test "the leader gives a post its margin, and no more" {
   (middle, adjusted) = both(lane(4, [post(20.0, 0.8 * side.sign, 0.2)]), 0.3)
   expect middle.verdict != :clear and adjusted.has_margin(0.3)
   expect adjusted.swings[0].side != side and 0.7 <= adjusted.widest_swing() < 0.85
+}
+
+test "it isn't lured into a pocket, or pulled back through a thin barrier" {
+  set_time_limit(120s)
+  pocket = line([(22, -3), (28, -3), (28, 5), (22, 5), (22, 4), (27, 4), (27, -2), (22, -2)])
+  (points, side): (List<Point>, Side) = each((pocket, :right), (line([(25, -12), (25, 7)]), :left))
+  (_, adjusted) = both(lane(12, [Obstacle("fence", points, 0.0)]), 0.3)
+  expect adjusted.has_margin(0.3) and adjusted.swings[0].side == side
 }

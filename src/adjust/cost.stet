@@ -33,6 +33,13 @@ pub data Spring { gap: F64, stiffness: F64, allows_cutting: Bool = false }
 // them open at the expense of the others.
 pub data Springs { soft: Spring, hard: Spring }
 
+pub fn Springs.times(self, factor: F64) -> Springs {
+  Springs {
+    soft: Spring { ..@soft, stiffness: @soft.stiffness * factor },
+    hard: Spring { ..@hard, stiffness: @hard.stiffness * factor },
+  }
+}
+
 fn Springs.stiffest(self) -> F64 { max(@soft.stiffness, @hard.stiffness) }
 
 // A swing that's wider than `easy_swing` costs much more, so that a long, shallow one is preferred.
@@ -66,14 +73,21 @@ pub fn Cost.total(self, course: Course, drive: Drive) -> F64 {
   var total = 0.0
   for step, curvature in drive.curvatures {
     total += steering_weight(course.train) * curvature * curvature
-    for strain in @strains(course, drive, step + 1) { total += strain.value * strain.value }
+    for strain in @strains(course, drive.run.steps[step + 1], drive.stations[step + 1]) {
+      total += strain.value * strain.value
+    }
   }
 
   total
 }
 
+// What one step's poses cost, apart from the steering.
+pub fn Cost.of_step(self, course: Course, poses: [Pose], stations: [Int]) -> F64 {
+  @strains(course, poses, stations).sum(strain => strain.value * strain.value)
+}
+
 pub fn Cost.add_step(self, edit to_go: CostToGo, course: Course, drive: Drive, step: Int) {
-  for strain in @strains(course, drive, step) {
+  for strain in @strains(course, drive.run.steps[step], drive.stations[step]) {
     var rates =
       gradient(course.train, drive.run.steps[step], strain.unit, strain.at, strain.direction)
     if strain.unit > 0 {
@@ -90,9 +104,7 @@ pub fn Cost.add_step(self, edit to_go: CostToGo, course: Course, drive: Drive, s
   }
 }
 
-fn Cost.strains(self, course: Course, drive: Drive, step: Int) -> List<Strain> {
-  poses = drive.run.steps[step]
-  stations = drive.stations[step]
+fn Cost.strains(self, course: Course, poses: [Pose], stations: [Int]) -> List<Strain> {
   var strains: List<Strain> = [@swing_strain(course.middle.tangent(stations[0]), poses[0].at)]
   for index, unit in course.train.units {
     for wall in @walls {
