@@ -25,6 +25,12 @@ pub fn assess(course: Course, take drive: Drive) -> Outcome {
   }
 }
 
+pub fn down_the_middle(course: Course) -> Outcome {
+  claim is_judged(result, course) and identical(result.drive, course.drive_down_the_middle())
+
+  assess(course, course.drive_down_the_middle())
+}
+
 // The outcome is that of a run on this course, and has that run's own verdict, clearances and
 // swings.
 pub spec fn is_judged(outcome: Outcome, course: Course) -> Bool {

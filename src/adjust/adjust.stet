@@ -2,7 +2,7 @@
 // driven and judged like any other, so a mistake here can cost clearance but can't make a false
 // verdict.
 import /src/drive { Course }
-import /src/outcome { Outcome, assess, is_judged }
+import /src/outcome { Outcome, assess, down_the_middle, is_judged }
 import ./cost { Cost, Spring, Springs }
 import ./scout { scout }
 import ./settle { settle }
@@ -32,13 +32,45 @@ pub fn adjust(course: Course, margin: F64, first: Outcome) -> Outcome {
   proved require is_judged(first, course)
   claim is_no_worse(result, first)
   claim is_judged(result, course)
+  claim if course.road.obstacles.is_empty() {
+    identical(result, fit_to_edges(course, margin, first))
+  }
+
+  claim if not course.road.obstacles.is_empty() and heedless(course, margin).verdict is :clear {
+    result.verdict is :clear
+  }
+
+  if course.road.obstacles.is_empty() { return fit_to_edges(course, margin, first) }
+  if first.has_margin(margin) { return first }
+  plain = heedless(course, margin)
+  best = better_of(plain, first)
+  is_unhindered = plain.survey.tightest_by_obstacle.all(spot => spot.pinch.gap > margin + overshoot)
+  if is_unhindered or plain.has_margin(margin) { return best }
+  finish(course, margin, steer_round_obstacles(course, margin, best), first)
+}
+
+fn fit_to_edges(course: Course, margin: F64, first: Outcome) -> Outcome {
+  proved require is_judged(first, course)
+  claim is_no_worse(result, first)
+  claim is_judged(result, course)
 
   if first.has_margin(margin) { return first }
-  roomy = if course.road.obstacles.is_empty() {
-    gain_clearance(course, margin, first)
-  } else {
-    steer_round_obstacles(course, margin, first)
-  }
+  finish(course, margin, gain_clearance(course, margin, first), first)
+}
+
+// The line that the plan would get if it had no obstacles, judged with them.
+pub fn heedless(course: Course, margin: F64) -> Outcome {
+  claim is_judged(result, course)
+
+  bare = course.with_obstacles([])
+  assess(course, fit_to_edges(bare, margin, down_the_middle(bare)).drive)
+}
+
+fn finish(course: Course, margin: F64, roomy: Outcome, first: Outcome) -> Outcome {
+  proved require is_judged(roomy, course)
+  claim if is_no_worse(roomy, first) and not first.has_margin(margin) { is_no_worse(result, first) }
+  claim if roomy.verdict is :clear { result.verdict is :clear }
+  claim is_judged(result, course)
 
   if roomy.verdict is not :clear { return keep_leader_inside(course, roomy, first) }
   if roomy.has_margin(margin) { narrow_swing(course, margin, roomy) } else { roomy }
@@ -55,8 +87,7 @@ fn steer_round_obstacles(course: Course, margin: F64, first: Outcome) -> Outcome
   rough = assess(course, scouted else return first)
   springs = soft_springs(aim, firm_stiffness).times(firmness(course, rough))
   smooth = assess(course, settle(course, Cost.new(course, springs), rough.drive))
-  candidate = gain_clearance(course, margin, smooth)
-  if is_better(candidate, first) { candidate } else { first }
+  better_of(gain_clearance(course, margin, smooth), first)
 }
 
 fn gain_clearance(course: Course, margin: F64, first: Outcome) -> Outcome {
@@ -147,6 +178,10 @@ pub spec fn is_no_worse(after: Outcome, before: Outcome) -> Bool {
   } else {
     after.verdict is :clear or not is_narrower
   }
+}
+
+fn better_of(candidate: Outcome, best: Outcome) -> Outcome {
+  if is_better(candidate, best) { candidate } else { best }
 }
 
 fn is_better(candidate: Outcome, best: Outcome) -> Bool {

@@ -1,3 +1,4 @@
+import /src/clearance { survey }
 import /src/geometry { Point, point }
 import /src/obstacle { Obstacle }
 import /src/road { Side }
@@ -133,4 +134,33 @@ test "it isn't lured into a pocket, or pulled back through a thin barrier" {
   (points, side): (List<Point>, Side) = each((pocket, :right), (line([(25, -12), (25, 7)]), :left))
   (_, adjusted) = both(lane(12, [Obstacle("fence", points, 0.0)]), 0.3)
   expect adjusted.has_margin(0.3) and adjusted.swings[0].side == side
+}
+
+test "an obstacle that leaves the margin doesn't change the line" {
+  set_time_limit(120s)
+  bare = hairpin(long_train(), 8, 7)
+  (_, without) = both(bare, 0.1)
+  (_, beside) = both(bare.with_obstacles([post(10.0, 4.0, 1.0), post(26.5, -6.5)]), 0.1)
+  expect without.verdict == :clear and beside.drive.curvatures == without.drive.curvatures
+}
+
+// The posts are a hair outside the ground that's swept, on both sides, so there's hardly another
+// way.
+test "a line that's clear without the obstacles, and misses them, keeps the route clear" {
+  set_time_limit(120s)
+  cart = Unit { name: "cart", length: 1.0, width: 1.0, axle: 0.0 }
+  bare = hairpin(Train { units: [cart], turn_radius: 4.0 }, 0, 5)
+  (middle, without) = both(bare, 0.3)
+  run = without.drive.run
+  var posts = List<Obstacle>()
+  for step in 100..run.steps.size - 100 by 25 {
+    for across in [-0.7, 0.7] {
+      at = run.steps[step][0].to_ground(point(0.0, across))
+      room = survey(run, bare.road.with_obstacles([post(at.x, at.y)])).tightest_by_obstacle[0]
+      posts.push(post(at.x, at.y, room.pinch.gap - 0.001))
+    }
+  }
+
+  (_, among) = both(bare.with_obstacles(posts), 0.3)
+  expect middle.verdict != :clear and without.verdict == :clear and among.verdict == :clear
 }
