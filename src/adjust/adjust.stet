@@ -1,7 +1,9 @@
 // Adjusts the leader's line to gain clearance. The search only proposes ways to steer. Each is
 // driven and judged like any other, so a mistake here can cost clearance but can't make a false
 // verdict.
+import /src/clearance { survey }
 import /src/drive { Course }
+import /src/obstacle { Obstacle }
 import /src/outcome { Outcome, assess, down_the_middle, is_judged }
 import ./cost { Cost, Spring, Springs }
 import ./scout { scout }
@@ -18,6 +20,11 @@ const soft_stiffnesses = [3.0, firm_stiffness]
 // The scout's spring is this stiff for each meter that the road gives it to swing, so that no way
 // round an obstacle costs as much as going through.
 const scout_stiffness = 8.0
+
+const most_plugs = 3
+
+// If the scout's choice is this far over something, it had no good one, and the road is blocked.
+const hopeless_depth = 0.3
 
 // The gap that the leader keeps for itself on a route that isn't clear.
 const leader_room = 0.05
@@ -76,18 +83,45 @@ fn finish(course: Course, margin: F64, roomy: Outcome, first: Outcome) -> Outcom
   if roomy.has_margin(margin) { narrow_swing(course, margin, roomy) } else { roomy }
 }
 
+// The scout is too coarse to tell a gap that just has the margin from one that just hasn't. So when
+// a line misses the margin, its tightest gap is plugged, and the scout looks for another way.
 fn steer_round_obstacles(course: Course, margin: F64, first: Outcome) -> Outcome {
   proved require is_judged(first, course)
   claim is_no_worse(result, first)
   claim is_judged(result, course)
 
-  aim = margin + overshoot
+  var best = first, plugs = List<Obstacle>()
+  while plugs.size <= most_plugs {
+    rough = rough_line(course, margin, plugs) else break
+    springs = soft_springs(margin + overshoot, firm_stiffness).times(firmness(course, rough))
+    smooth = assess(course, settle(course, Cost.new(course, springs), rough.drive))
+    candidate = gain_clearance(course, margin, smooth)
+    best = better_of(candidate, best)
+    if best.has_margin(margin) { return best }
+    if candidate.gap() < -hopeless_depth { break }
+    plugs.push(plug_for(candidate))
+  }
+
+  // In the tightest bends, the scout may do worse than the first line, or find none.
+  better_of(gain_clearance(course, margin, first), best)
+}
+
+// Returns none if there's no way round the plugs.
+fn rough_line(course: Course, margin: F64, plugs: [Obstacle]) -> Outcome? {
+  claim if result is some(rough) { is_judged(rough, course) }
+
   room = course.middle.marks.map(mark => mark.half_width).max() else panic("a middle has marks")
-  scouted = scout(course, Cost.new(course, soft_springs(aim, scout_stiffness * room)))
-  rough = assess(course, scouted else return first)
-  springs = soft_springs(aim, firm_stiffness).times(firmness(course, rough))
-  smooth = assess(course, settle(course, Cost.new(course, springs), rough.drive))
-  better_of(gain_clearance(course, margin, smooth), first)
+  springs = soft_springs(margin + overshoot, scout_stiffness * room)
+  drive = try scout(course, Cost.new(course.with_obstacles(course.road.obstacles + plugs), springs))
+  passing = survey(drive.run, course.road.with_obstacles(plugs)).tightest_by_obstacle
+  if passing.all(spot => spot.pinch.gap > 0.0) { assess(course, drive) } else { none }
+}
+
+// A post under the unit that's at the tightest spot, level with that.
+fn plug_for(outcome: Outcome) -> Obstacle {
+  spot = outcome.survey.tightest()
+  pose = outcome.drive.run.steps[spot.step][spot.unit]
+  Obstacle.post(pose.ahead(pose.to_local(spot.pinch.place).x))
 }
 
 fn gain_clearance(course: Course, margin: F64, first: Outcome) -> Outcome {

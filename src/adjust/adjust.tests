@@ -164,3 +164,18 @@ test "a line that's clear without the obstacles, and misses them, keeps the rout
   (_, among) = both(bare.with_obstacles(posts), 0.3)
   expect middle.verdict != :clear and without.verdict == :clear and among.verdict == :clear
 }
+
+// The train is 2 m wide, so it needs 2.6 m. The gap on the right of the post has 2.64 m.
+test "the farther side is taken if the nearer is a few centimeters short of the margin" {
+  set_time_limit(120s)
+  van = Obstacle("van", line([(25, 1), (28, 1), (28, 5), (25, 5)]), 0.0)
+  (_, adjusted) = both(lane(5, [post(25.0, -1.96, 0.4), van]), 0.3)
+  expect adjusted.has_margin(0.3) and adjusted.widest_swing() > 3.5
+}
+
+test "if neither side has the margin, the roomier is taken" {
+  set_time_limit(120s)
+  van = Obstacle("van", line([(25, 1), (28, 1), (28, 5), (25, 5)]), 0.0)
+  (_, adjusted) = both(lane(5, [post(25.0, -2.0, 0.6), van, post(25.0, 1.0, 0.2)]), 0.3)
+  expect adjusted.verdict == :clear and adjusted.gap().is_near(0.2, 0.02)
+}
