@@ -46,6 +46,10 @@
   isn't reached, the roomiest line that was found is used, and the report says so.
 - If no line is clear, the one that's shown keeps the leader inside and lets the tail cut the corner,
   where that's possible and better than steering down the middle.
+- If an obstacle blocks the road by more than 0.3 m, the line that's shown runs into it and misses all
+  else that it can. But if that's any deeper than steering down the middle, as it may be for a wall
+  right across the road, the middle is shown.
+- Obstacles don't change the line if it has its margin from them as it is.
 - A unit that's over both edges is reported for the one that takes the longer move. One that's right
   off the road is over the nearer edge.
 - If no move frees a unit from an edge, as when a trailer lies across a hairpin, the figure at that

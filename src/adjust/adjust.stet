@@ -5,7 +5,7 @@ import /src/clearance { survey }
 import /src/drive { Course }
 import /src/obstacle { Obstacle }
 import /src/outcome { Outcome, assess, down_the_middle, is_judged }
-import ./cost { Cost, Spring, Springs }
+import ./cost { Cost, Spring, Springs, blocking_depth }
 import ./scout { scout }
 import ./settle { settle }
 
@@ -22,9 +22,6 @@ const soft_stiffnesses = [3.0, firm_stiffness]
 const scout_stiffness = 8.0
 
 const most_plugs = 3
-
-// If the scout's choice is this far over something, it had no good one, and the road is blocked.
-const hopeless_depth = 0.3
 
 // The gap that the leader keeps for itself on a route that isn't clear.
 const leader_room = 0.05
@@ -50,10 +47,9 @@ pub fn adjust(course: Course, margin: F64, first: Outcome) -> Outcome {
   if course.road.obstacles.is_empty() { return fit_to_edges(course, margin, first) }
   if first.has_margin(margin) { return first }
   plain = heedless(course, margin)
-  best = better_of(plain, first)
   is_unhindered = plain.survey.tightest_by_obstacle.all(spot => spot.pinch.gap > margin + overshoot)
-  if is_unhindered or plain.has_margin(margin) { return best }
-  finish(course, margin, steer_round_obstacles(course, margin, best), first)
+  if is_unhindered or plain.has_margin(margin) { return better_of(plain, first) }
+  finish(course, margin, steer_round_obstacles(course, margin, plain, first), first)
 }
 
 fn fit_to_edges(course: Course, margin: F64, first: Outcome) -> Outcome {
@@ -85,25 +81,29 @@ fn finish(course: Course, margin: F64, roomy: Outcome, first: Outcome) -> Outcom
 
 // The scout is too coarse to tell a gap that just has the margin from one that just hasn't. So when
 // a line misses the margin, its tightest gap is plugged, and the scout looks for another way.
-fn steer_round_obstacles(course: Course, margin: F64, first: Outcome) -> Outcome {
-  proved require is_judged(first, course)
+fn steer_round_obstacles(course: Course, margin: F64, plain: Outcome, first: Outcome) -> Outcome {
+  proved require is_judged(plain, course), is_judged(first, course)
   claim is_no_worse(result, first)
+  claim if plain.verdict is :clear { result.verdict is :clear }
   claim is_judged(result, course)
 
-  var best = first, plugs = List<Obstacle>()
+  var best = better_of(plain, first), plugs = List<Obstacle>()
   while plugs.size <= most_plugs {
     rough = rough_line(course, margin, plugs) else break
     springs = soft_springs(margin + overshoot, firm_stiffness).times(firmness(course, rough))
     smooth = assess(course, settle(course, Cost.new(course, springs), rough.drive))
+
+    // On a blocked road, this line shows the trouble best, since it misses all that it can.
+    if is_blocked(smooth) and is_blocked(best) { return better_of(smooth, first) }
     candidate = gain_clearance(course, margin, smooth)
     best = better_of(candidate, best)
     if best.has_margin(margin) { return best }
-    if candidate.gap() < -hopeless_depth { break }
+    if candidate.gap() < -blocking_depth { break }
     plugs.push(plug_for(candidate))
   }
 
   // In the tightest bends, the scout may do worse than the first line, or find none.
-  better_of(gain_clearance(course, margin, first), best)
+  better_of(gain_clearance(course, margin, better_of(plain, first)), best)
 }
 
 // Returns none if there's no way round the plugs.
@@ -115,6 +115,11 @@ fn rough_line(course: Course, margin: F64, plugs: [Obstacle]) -> Outcome? {
   drive = try scout(course, Cost.new(course.with_obstacles(course.road.obstacles + plugs), springs))
   passing = survey(drive.run, course.road.with_obstacles(plugs)).tightest_by_obstacle
   if passing.all(spot => spot.pinch.gap > 0.0) { assess(course, drive) } else { none }
+}
+
+fn is_blocked(outcome: Outcome) -> Bool {
+  outcome.verdict is not :clear
+    and outcome.survey.tightest_by_obstacle.any(spot => spot.pinch.gap < -blocking_depth)
 }
 
 // A post under the unit that's at the tightest spot, level with that.

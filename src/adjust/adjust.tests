@@ -4,7 +4,7 @@ import /src/obstacle { Obstacle }
 import /src/road { Side }
 import /src/samples { hairpin, line, post, tractor_and_wagons }
 import /src/train { Train, Unit }
-import /src/verdict { Offense }
+import /src/verdict { Offense, judge }
 
 // The outcome down the middle, and the adjusted one.
 fn both(course: Course, margin: F64) -> (Outcome, Outcome) {
@@ -178,4 +178,23 @@ test "if neither side has the margin, the roomier is taken" {
   van = Obstacle("van", line([(25, 1), (28, 1), (28, 5), (25, 5)]), 0.0)
   (_, adjusted) = both(lane(5, [post(25.0, -2.0, 0.6), van, post(25.0, 1.0, 0.2)]), 0.3)
   expect adjusted.verdict == :clear and adjusted.gap().is_near(0.2, 0.02)
+}
+
+test "on a blocked road, the train misses what it can, and runs into the block and not over an edge" {
+  set_time_limit(120s)
+  lorry = Obstacle("lorry", line([(25, -2), (35, -2), (35, 2), (25, 2)]), 0.0)
+  (middle, adjusted) = both(lane(3, [post(10.0, 0.2, 0.1), lorry]), 0.3)
+  expect middle.verdict is :not_clear(Offense { fault: :hits_obstacle(0), .. })
+  expect adjusted.verdict is :not_clear(Offense { unit: 0, fault: :hits_obstacle(1), .. })
+  expect adjusted.survey.tightest_by_obstacle[0].pinch.gap >= 0.25
+  expect judge(adjusted.drive.run, lane(3, []).road) == :clear
+}
+
+test "where only the tail can't get round a post, the leader stays inside and the tail is named" {
+  set_time_limit(120s)
+  (middle, adjusted) = both(hairpin(long_train(), 8, 7).with_obstacles([post(20.0, 4.0, 4.5)]), 0.2)
+  expect adjusted.leader_gap() > 0.0 and adjusted.gap() > middle.gap()
+  expect adjusted.verdict is :not_clear(first)
+    and first.unit > 0
+    and first.fault == :hits_obstacle(0)
 }

@@ -25,8 +25,13 @@ const fold_scale = 5.0
 // since a larger one takes up much of the fold that a short drawbar allows, so it has to be stiff.
 const bump_scale = 20.0
 
+// An obstacle that a unit has to go this far over blocks the road. Any more depth only counts by
+// this share, or the line would give up its room everywhere else to lessen it.
+pub const blocking_depth = 0.3
+const deep_share = 0.05
+
 // A gap that's under `gap` costs the square of the shortfall times `stiffness`.
-// One that `allows_cutting` leaves out the edge on the inside of a trailer's turn.
+// One that `allows_cutting` leaves out what's on the inside of a trailer's turn.
 pub data Spring { gap: F64, stiffness: F64, allows_cutting: Bool = false }
 
 // `soft` asks for the plan's margin everywhere. `hard` only reaches the tightest spots, and pushes
@@ -116,7 +121,7 @@ fn Cost.strains(self, course: Course, poses: [Pose], stations: [Int]) -> List<St
       })
     }
 
-    if not @hazards.is_empty() { @add_hazards(edit strains, unit, index, poses[index]) }
+    if not @hazards.is_empty() { @add_hazards(edit strains, unit, index, poses) }
     if index > 0 and @fold_strain(poses, index, unit.max_fold) is some(strain) {
       strains.push(strain)
     }
@@ -132,15 +137,26 @@ fn Cost.strains(self, course: Course, poses: [Pose], stations: [Int]) -> List<St
   strains
 }
 
-fn Cost.add_hazards(self, edit strains: List<Strain>, unit: Unit, index: Int, pose: Pose) {
+fn Cost.add_hazards(self, edit strains: List<Strain>, unit: Unit, index: Int, poses: [Pose]) {
+  pose = poses[index]
   range = unit.reach() + max(@springs.soft.gap, @springs.hard.gap)
   for hazard in @hazards {
     if not hazard.is_within(range, pose) { continue }
     contact = hazard.contact(unit, pose)
-    for spring in [@springs.soft, @springs.hard] {
-      if contact.gap < spring.gap { strains.push(spring.strain(index, contact)) }
-    }
+    soft = @springs.soft
+    if contact.gap < soft.gap { strains.push(soft.strain(index, eased(contact))) }
+
+    hard = @springs.hard
+    side: Side = if pose.heading.vector().cross(contact.away) < 0.0 { :left } else { :right }
+    if hard.allows_cutting and is_inside_of_turn(poses, index, side) { continue }
+    if contact.gap < hard.gap { strains.push(hard.strain(index, contact)) }
   }
+}
+
+fn eased(contact: Contact) -> Contact {
+  if contact.gap > -blocking_depth { return contact }
+  gap = (contact.gap + blocking_depth) * deep_share - blocking_depth
+  Contact { ..contact, gap, away: contact.away * deep_share }
 }
 
 fn is_inside_of_turn(poses: [Pose], unit: Int, side: Side) -> Bool {
