@@ -20,17 +20,20 @@ expect_text() {
 
 examples=$(dirname "$0")/../examples
 
-for name in hayride dogsled; do
+for name in hayride dogsled market; do
   expect_exit 1 "$PROGRAM" --middle "$examples/$name.json"
   expect_exit 0 "$PROGRAM" "$examples/$name.json" "$name.svg"
   expect_text "$name.svg" '>CLEAR<'
 done
 
-# Both cut a rounded corner.
+# These two cut a rounded corner.
 expect_exit 1 "$PROGRAM" --middle "$examples/hayride.json"
 expect_text out 'Tightest spot: unit 4 (last wagon) is 1.44 m over the left edge'
 expect_exit 1 "$PROGRAM" --middle "$examples/dogsled.json"
 expect_text out 'Tightest spot: unit 5 (sled) is 1.57 m over the right edge'
+
+expect_exit 1 "$PROGRAM" --middle "$examples/market.json"
+expect_text out 'NOT CLEAR: unit 1 (tractor) hits obstacle 1 (island) at step 134.'
 
 expect_exit 1 "$PROGRAM" "$examples/semi.json"
 expect_text out 'NOT CLEAR: unit 2 (stage trailer) crosses the left edge at step '
