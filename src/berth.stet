@@ -64,11 +64,17 @@ fn shortest_free_move(parts: [Footprint], obstacle: Obstacle) -> Point {
     horizon = slides.get(i + 1)?.nearest().length_squared() else F64.infinity()
     while moves.peek() is some(shortest) and shortest.length_squared() <= horizon {
       move = moves.pop(is_shorter) else panic("it isn't empty")
+      if is_on_a_corner(parts[0], move, outline, obstacle.radius) { continue }
       if not parts.any(part => moved(part, move).hits(obstacle)) { return move }
     }
   }
 
   panic("a unit can always be moved right round an obstacle")
+}
+
+// A quick test, which rules out most of the moves along a ragged outline.
+fn is_on_a_corner(part: Footprint, move: Point, outline: [Point], radius: F64) -> Bool {
+  outline.any(at => (part.nearest_to(at - move) - (at - move)).length_squared() <= radius * radius)
 }
 
 fn is_shorter(a: Point, b: Point) -> Bool { a.length_squared() < b.length_squared() }
