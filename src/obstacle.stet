@@ -22,10 +22,6 @@ pub fn Obstacle.new(name: Str, points: [Point], radius: Radius) -> Obstacle {
   obstacle
 }
 
-pub fn Obstacle.post(at: Point) -> Obstacle {
-  Obstacle { name: "post", outline: [at, at], radius: 0.0 }
-}
-
 pub fn Obstacle.pieces(self) -> List<Segment> { segments(@outline) }
 
 // An upright rectangle that holds all of an obstacle.

@@ -1,12 +1,10 @@
 // Adjusts the leader's line to gain clearance. The search only proposes ways to steer. Each is
 // driven and judged like any other, so a mistake here can cost clearance but can't make a false
 // verdict.
-import /src/clearance { survey }
 import /src/drive { Course }
-import /src/obstacle { Obstacle }
 import /src/outcome { Outcome, assess, down_the_middle, is_judged }
 import ./cost { Cost, Spring, Springs, blocking_depth }
-import ./scout { scout }
+import ./scout { Plug, scout }
 import ./settle { settle }
 
 // A spring always gives a little, so the search aims this far past the margin.
@@ -21,6 +19,11 @@ const soft_stiffnesses = [3.0, firm_stiffness]
 // round an obstacle costs as much as going through.
 const scout_stiffness = 8.0
 
+// Among obstacles, the search first aims for this much of the margin, and at worst for the least.
+const first_target = 0.5
+const least_target = 0.05
+
+// How many other ways it tries, for each target.
 const most_plugs = 3
 
 // The gap that the leader keeps for itself on a route that isn't clear.
@@ -79,42 +82,62 @@ fn finish(course: Course, margin: F64, roomy: Outcome, first: Outcome) -> Outcom
   if roomy.has_margin(margin) { narrow_swing(course, margin, roomy) } else { roomy }
 }
 
-// The scout is too coarse to tell a gap that just has the margin from one that just hasn't. So when
-// a line misses the margin, its tightest gap is plugged, and the scout looks for another way.
+// Aiming for much more room than there is would push the train through a post, to center it between
+// the edges. So this doubles its target for as long as it reaches it.
 fn steer_round_obstacles(course: Course, margin: F64, plain: Outcome, first: Outcome) -> Outcome {
   proved require is_judged(plain, course), is_judged(first, course)
   claim is_no_worse(result, first)
   claim if plain.verdict is :clear { result.verdict is :clear }
   claim is_judged(result, course)
 
-  var best = better_of(plain, first), plugs = List<Obstacle>()
+  var target = min(first_target, margin)
+  var best = find_way(course, target, better_of(plain, first), first)
+
+  // Even so, running over one post may cost less than a long squeeze that's clear.
+  if best.verdict is not :clear and target > least_target {
+    squeezed = find_way(course, least_target, best, first)
+    if squeezed.verdict is :clear { (best, target) = (squeezed, least_target) }
+  }
+
+  while target < margin and best.has_margin(target) {
+    target = min(2.0 * target, margin)
+    best = find_way(course, target, best, first)
+  }
+
+  best
+}
+
+// The scout is too coarse to tell a gap that just has the margin from one that just hasn't. So when
+// a line misses the margin, its tightest gap is plugged, and the scout looks for another way.
+fn find_way(course: Course, margin: F64, so_far: Outcome, first: Outcome) -> Outcome {
+  proved require is_judged(so_far, course), is_judged(first, course), is_no_worse(so_far, first)
+  claim is_no_worse(result, first)
+  claim if so_far.verdict is :clear { result.verdict is :clear }
+  claim is_judged(result, course)
+
+  if so_far.has_margin(margin) { return so_far }
+  room = course.middle.marks.map(mark => mark.half_width).max() else panic("a middle has marks")
+  rough_cost = Cost.new(course, soft_springs(margin + overshoot, scout_stiffness * room))
+  var best = so_far, plugs = List<Plug>()
   while plugs.size <= most_plugs {
-    rough = rough_line(course, margin, plugs) else break
+    rough = assess(course, scout(course, rough_cost, plugs) else break)
     springs = soft_springs(margin + overshoot, firm_stiffness).times(firmness(course, rough))
     smooth = assess(course, settle(course, Cost.new(course, springs), rough.drive))
 
     // On a blocked road, this line shows the trouble best, since it misses all that it can.
     if is_blocked(smooth) and is_blocked(best) { return better_of(smooth, first) }
+    if is_blocked(smooth) and not plugs.is_empty() { break }
     candidate = gain_clearance(course, margin, smooth)
+    is_setback = not plugs.is_empty() and candidate.gap() < best.gap() - overshoot
     best = better_of(candidate, best)
     if best.has_margin(margin) { return best }
-    if candidate.gap() < -blocking_depth { break }
+    if is_setback or candidate.gap() < -blocking_depth { break }
     plugs.push(plug_for(candidate))
   }
 
-  // In the tightest bends, the scout may do worse than the first line, or find none.
-  better_of(gain_clearance(course, margin, better_of(plain, first)), best)
-}
-
-// Returns none if there's no way round the plugs.
-fn rough_line(course: Course, margin: F64, plugs: [Obstacle]) -> Outcome? {
-  claim if result is some(rough) { is_judged(rough, course) }
-
-  room = course.middle.marks.map(mark => mark.half_width).max() else panic("a middle has marks")
-  springs = soft_springs(margin + overshoot, scout_stiffness * room)
-  drive = try scout(course, Cost.new(course.with_obstacles(course.road.obstacles + plugs), springs))
-  passing = survey(drive.run, course.road.with_obstacles(plugs)).tightest_by_obstacle
-  if passing.all(spot => spot.pinch.gap > 0.0) { assess(course, drive) } else { none }
+  // In the tightest bends, the scout may do worse than the line so far, or find none.
+  if best.verdict is :clear and so_far.verdict is not :clear { return best }
+  better_of(gain_clearance(course, margin, so_far), best)
 }
 
 fn is_blocked(outcome: Outcome) -> Bool {
@@ -122,11 +145,12 @@ fn is_blocked(outcome: Outcome) -> Bool {
     and outcome.survey.tightest_by_obstacle.any(spot => spot.pinch.gap < -blocking_depth)
 }
 
-// A post under the unit that's at the tightest spot, level with that.
-fn plug_for(outcome: Outcome) -> Obstacle {
+// Fills the gap that a unit passes through at the tightest spot.
+fn plug_for(outcome: Outcome) -> Plug {
   spot = outcome.survey.tightest()
   pose = outcome.drive.run.steps[spot.step][spot.unit]
-  Obstacle.post(pose.ahead(pose.to_local(spot.pinch.place).x))
+  place = pose.to_local(spot.pinch.place)
+  Plug { at: pose.ahead(place.x), radius: place.y.abs() }
 }
 
 fn gain_clearance(course: Course, margin: F64, first: Outcome) -> Outcome {

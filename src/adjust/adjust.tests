@@ -198,3 +198,16 @@ test "where only the tail can't get round a post, the leader stays inside and th
     and first.unit > 0
     and first.fault == :hits_obstacle(0)
 }
+
+test "a margin that's far out of reach doesn't push the train through a post" {
+  set_time_limit(120s)
+  (_, adjusted) = both(lane(4, [post(20.0, 0.0, 0.2)]), 5.0)
+  expect adjusted.verdict == :clear and adjusted.gap().is_near(0.9, 0.03)
+}
+
+test "a long squeeze that's clear is preferred to a wide lane with a post in it" {
+  set_time_limit(120s)
+  island = Obstacle("island", [point(15.0, -0.6), point(38.0, -0.6)], 0.2)
+  (_, adjusted) = both(lane(3, [island, post(27.0, 1.3)]), 0.5)
+  expect adjusted.verdict == :clear and adjusted.gap().is_near(0.1, 0.02)
+}

@@ -5,7 +5,7 @@
 // from the cheapest drive so far. Of the drives that bring the leader to about the same place and
 // heading, only the cheapest is kept (a hybrid A* search, with no estimate of what's to come).
 import /src/drive { Course, Drive }
-import /src/geometry { Heading, Pose, point }
+import /src/geometry { Heading, Point, Pose, point }
 import /src/middle { stations_in }
 import /src/motion { next_poses, step_length }
 import ./cost { Cost, steering_weight }
@@ -55,16 +55,21 @@ data Trial { poses: List<Pose>, stations: List<Int>, cell: Cell, total: F64, leg
 
 fn is_cheaper(a: Trial, b: Trial) -> Bool { a.total < b.total }
 
-// Returns none if the leader can't stay on the road.
-pub fn scout(course: Course, cost: Cost) -> Drive? {
+// A circle that no axle may enter.
+pub data Plug { at: Point, radius: F64 }
+
+fn Plug.stops(self, poses: [Pose]) -> Bool { poses.any(pose => (pose.at - @at).length() < @radius) }
+
+// Returns none if the leader can't stay on the road, or the plugs leave no way.
+pub fn scout(course: Course, cost: Cost, plugs: [Plug]) -> Drive? {
   claim if result is some(drive) { course.is_course_of(drive.run) }
 
-  legs = try cheapest_legs(course, cost)
+  legs = try cheapest_legs(course, cost, plugs)
   curvatures = legs.flat_map(leg => List.filled(leg.steps, leg.curvature))
   course.drive((step, _) => curvatures.get(step))
 }
 
-fn cheapest_legs(course: Course, cost: Cost) -> List<Leg>? {
+fn cheapest_legs(course: Course, cost: Cost, plugs: [Plug]) -> List<Leg>? {
   grid = Grid.new(course.train.turn_radius)
   poses = course.start().steps[0]
   stations = course.first_stations(poses)
@@ -88,7 +93,7 @@ fn cheapest_legs(course: Course, cost: Cost) -> List<Leg>? {
       curvature = course.train.max_curvature() * F64(notch) / F64(notches)
       (leg, cell) = grid.aim(course, trial, Leg { before: kept.size - 1, curvature }) else continue
       to_beat = least_by_cell.get(cell) else F64.infinity()
-      next = trial.extended(course, cost, leg, cell, to_beat) else continue
+      next = trial.extended(course, cost, plugs, leg, cell, to_beat) else continue
       least_by_cell[cell] = next.total
       trials.push(next, is_cheaper)
     }
@@ -123,9 +128,17 @@ fn round_arc(pose: Pose, curvature: F64, length: F64) -> Pose {
   Pose { at: pose.to_ground(local), heading }
 }
 
-// Drives a leg, unless the total gets to `to_beat`. The cost is only sampled, but often enough that
-// the leader can't jump an obstacle.
-fn Trial.extended(self, course: Course, cost: Cost, leg: Leg, cell: Cell, to_beat: F64) -> Trial? {
+// Drives a leg, unless it meets a plug or the total gets to `to_beat`. The cost is only sampled,
+// but often enough that the leader can't jump an obstacle.
+fn Trial.extended(
+  self,
+  course: Course,
+  cost: Cost,
+  plugs: [Plug],
+  leg: Leg,
+  cell: Cell,
+  to_beat: F64,
+) -> Trial? {
   spacing = stations_in(course.train.units[0].length / 2.0)
   samples = leg.steps.ceil_div(spacing)
   var total = @total + F64(leg.steps) * steering_weight(course.train) * leg.curvature.powi(2)
@@ -134,6 +147,7 @@ fn Trial.extended(self, course: Course, cost: Cost, leg: Leg, cell: Cell, to_bea
   for sample in 0..samples {
     steps = leg.steps * (sample + 1) / samples - leg.steps * sample / samples
     for _ in 0..steps { poses = next_poses(course.train, poses, leg.curvature) }
+    if plugs.any(plug => plug.stops(poses)) { return none }
     stations = course.next_stations(poses, stations)
     total += F64(steps) * cost.of_step(course, poses, stations)
     if total >= to_beat { return none }
