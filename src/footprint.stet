@@ -230,15 +230,30 @@ fn Footprint.has_room(self, a: Point, b: Point, axis: Heading, radius: Radius) -
   claim if result { @is_farther(a, b, radius) }
 
   limit = @extent_along(axis.vector()) + radius
-  a.dot(axis.vector()) > limit + least_gap and b.dot(axis.vector()) > limit + least_gap
+  if not (a.dot(axis.vector()) > limit + least_gap and b.dot(axis.vector()) > limit + least_gap) {
+    return false
+  }
+
+  prove every t: F64, x: F64, y: F64 {
+    if 0.0 <= t <= 1.0 and @covers(x, y) {
+      is_longer(a.x + (b.x - a.x) * t - x, a.y + (b.y - a.y) * t - y, radius)
+    }
+  } by {
+    if 0.0 <= t <= 1.0 and @covers(x, y) {
+      stays_beyond(a, b, axis.vector(), limit, t)
+      stays_away(self, axis, radius, a.x + (b.x - a.x) * t, a.y + (b.y - a.y) * t, x, y)
+    }
+  }
+
+  true
 }
 
 // If both ends of a segment are beyond a line, so is every point between them.
 proof fn stays_beyond(a: Point, b: Point, axis: Point, extent: F64, t: F64) {
   require a.x.abs() <= 1e8, a.y.abs() <= 1e8, b.x.abs() <= 1e8, b.y.abs() <= 1e8
-  require axis.x.abs() <= 1.001, axis.y.abs() <= 1.001, extent.abs() <= 400.0, 0.0 <= t <= 1.0
+  require axis.x.abs() <= 1.001, axis.y.abs() <= 1.001, extent.abs() <= 500.0, 0.0 <= t <= 1.0
   require a.dot(axis) > extent + least_gap, b.dot(axis) > extent + least_gap
-  claim (a.x + (b.x - a.x) * t) * axis.x + (a.y + (b.y - a.y) * t) * axis.y > extent + 1e-9
+  claim (a.x + (b.x - a.x) * t) * axis.x + (a.y + (b.y - a.y) * t) * axis.y > extent + 8e-6
 }
 
 // No point of a footprint is beyond its extent.

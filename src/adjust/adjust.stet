@@ -73,8 +73,9 @@ pub fn heedless(course: Course, margin: F64) -> Outcome {
 }
 
 fn finish(course: Course, margin: F64, roomy: Outcome, first: Outcome) -> Outcome {
-  proved require is_judged(roomy, course)
-  claim if is_no_worse(roomy, first) and not first.has_margin(margin) { is_no_worse(result, first) }
+  proved require is_judged(roomy, course), is_no_worse(roomy, first)
+  proved require first.has_margin(margin) returns _, not first.has_margin(margin)
+  claim is_no_worse(result, first)
   claim if roomy.verdict is :clear { result.verdict is :clear }
   claim is_judged(result, course)
 
@@ -118,7 +119,7 @@ fn find_way(course: Course, margin: F64, so_far: Outcome, first: Outcome) -> Out
   if so_far.has_margin(margin) { return so_far }
   room = course.middle.marks.map(mark => mark.half_width).max() else panic("a middle has marks")
   rough_cost = Cost.new(course, soft_springs(margin + overshoot, scout_stiffness * room))
-  var best = so_far, plugs = List<Plug>()
+  var best = copy so_far, plugs = List<Plug>()
   while plugs.size <= most_plugs {
     rough = assess(course, scout(course, rough_cost, plugs) else break)
     springs = soft_springs(margin + overshoot, firm_stiffness).times(firmness(course, rough))
@@ -159,7 +160,7 @@ fn gain_clearance(course: Course, margin: F64, first: Outcome) -> Outcome {
   claim is_judged(result, course)
 
   aim = margin + overshoot
-  var best = first, drive = best.drive, gap = best.gap(), reach = 0.0
+  var best = copy first, drive = best.drive, gap = best.gap(), reach = 0.0
   for round in 0..most_rounds {
     if best.has_margin(margin) { break }
     is_soft = round < soft_stiffnesses.size

@@ -1,4 +1,5 @@
-// The algebra behind the claims about two footprints in footprint.stet.
+// The algebra behind the claims about two footprints, or a footprint and an obstacle, in
+// footprint.stet.
 part of footprint
 
 proof fn stays_off(footprint: Footprint, other: Footprint, x: F64, y: F64) {
@@ -53,4 +54,46 @@ spec fn is_along(value: F64, start: F64, axis: Point, x: F64, y: F64) -> Bool {
     and start.abs() <= 5e7
     and value.abs() <= 5e7
     and (value - start - (x * axis.x + y * axis.y)).abs() <= 3e-7
+}
+
+// A point that's more than `radius` beyond a footprint's extent is that far from its point (x, y).
+proof fn stays_away(
+  footprint: Footprint,
+  axis: Heading,
+  radius: Radius,
+  far_x: F64,
+  far_y: F64,
+  x: F64,
+  y: F64,
+) {
+  require footprint.covers(x, y), far_x.abs() <= 3.1e8, far_y.abs() <= 3.1e8
+  require far_x * axis.x + far_y * axis.y > footprint.extent_along(axis.vector()) + radius + 8e-6
+  claim is_longer(far_x - x, far_y - y, radius)
+
+  stays_within(footprint, axis.vector(), x, y)
+  (dx, dy) = (far_x - x, far_y - y)
+  if dx.abs() > 101.0 or dy.abs() > 101.0 {
+    is_very_long(dx, dy, radius)
+  } else {
+    prove dx * axis.x + dy * axis.y > radius + 4e-6
+    outruns_its_shadow(dx, dy, axis, radius)
+  }
+}
+
+proof fn is_very_long(x: F64, y: F64, radius: Radius) {
+  require x.abs() <= 4e8, y.abs() <= 4e8, x.abs() > 101.0 or y.abs() > 101.0
+  claim is_longer(x, y, radius)
+
+  prove x * x + y * y >= 10100.0 and radius * radius <= 10001.0
+}
+
+// A vector is at least as long as its part along an axis.
+proof fn outruns_its_shadow(x: F64, y: F64, axis: Heading, radius: Radius) {
+  require x.abs() <= 101.0, y.abs() <= 101.0, x * axis.x + y * axis.y > radius + 4e-6
+  claim is_longer(x, y, radius)
+
+  // The vector less that part has a square, which can't be negative.
+  shadow = radius + 4e-6
+  (rest_x, rest_y) = (x - shadow * axis.x, y - shadow * axis.y)
+  prove rest_x * rest_x + rest_y * rest_y >= 0.0
 }
