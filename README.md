@@ -1,8 +1,8 @@
 # Trailers Around the Hairpin
 
 Drives a leader and its trailers round a bend, finds how wide the leader must swing, and says whether
-every unit stays inside the edges. It can save an animated SVG with the wheel tracks, the swept
-ground and the tightest spot, which plays in a browser.
+every unit stays inside the edges and misses any obstacles. It can save an animated SVG with the
+wheel tracks, the swept ground and the tightest spot, which plays in a browser.
 
     stet release -o out/hairpin
     out/hairpin examples/hayride.json hayride.svg
@@ -18,10 +18,12 @@ That prints this, and then the least clearance of each unit:
 
 Leave out the picture's name for just the report. With `--middle`, the line isn't adjusted. The exit
 code is 0 if the route is clear, 1 if it isn't, 2 for a mistake in the command or the plan, and 3 if
-output was lost. examples/ also has a dog team, and a truck that doesn't fit.
+output was lost. examples/ also has a dog team, a truck that doesn't fit, and a market with obstacles.
 
 A bend takes a second or two. The time grows with the road and faster with the train, so 21 units on
-a kilometer of switchbacks take about two minutes. Edges with thousands of points slow it too.
+a kilometer of switchbacks take about two minutes. Edges with thousands of points slow it too. A few
+obstacles add little, or some seconds if the margin can't be had, and more in a wide yard. 500 posts
+take about 20 seconds, and a ragged outline of 1,000 corners that stands on the middle about 40.
 
 ## The plan
 Lengths are in meters. x runs east and y runs north.
@@ -51,6 +53,7 @@ Lengths are in meters. x runs east and y runs north.
 | `max_fold` | How many degrees a trailer can turn against the unit ahead before it jackknifes. It's 90 if left out |
 | `look` | Optionally `tractor`, `truck`, `trailer`, `wagon`, `dogs` or `sled`. It only changes the drawing |
 | `left_edge`, `right_edge` | Each edge's corners in the order of travel, as `[x, y]`, or as `[x, y, radius]` to round one off. No number may be beyond ±10,000 |
+| `obstacles` | Optionally, what stands in the way, each as `{"name": "oak", "points": [[33, 7]], "radius": 0.5}` |
 
 Enter a wagon whose front axle steers as two units: a short one for that axle, and then the body.
 
@@ -66,8 +69,8 @@ than that. So draw the first and last meter the way that the road really goes on
 Two bodies that are more than 1 mm apart when the train is straight must never touch, whether or not
 they're neighbors. If they do, the rear one *hits* the other, and the route isn't clear. Other pairs,
 such as a semitrailer and its cab, are held by `max_fold` alone. Drawbars and hitches don't count
-here, and clearances and the margin only concern the edges. Adjusting steers to avoid a hit, as it
-does a jackknife.
+here, and clearances and the margin only concern the edges and obstacles. Adjusting steers to avoid a
+hit, as it does a jackknife.
 
 How far a unit is *over* an edge is the shortest distance that it would have to be moved, with its
 drawbar and hitch and without turning, to stand clear of that whole edge on the road's side. Either
@@ -75,13 +78,22 @@ side of a fence will do. The place that's named is where it would then rest agai
 it's jammed between two stretches of one edge, the figure is the distance to where there's room for
 it. If there's none, the figure is how far its farthest corner is from the road.
 
+An obstacle is all the ground within `radius` of its `points`. The radius is from 0 to 100, and 0 if
+left out. One point is a post, two are a straight barrier, and three or more are a filled outline,
+which may be concave but can't cross itself. Obstacles are numbered from 1, and may overlap each other
+or an edge, or be off the road. A unit *hits* one if its body, drawbar or hitch touches it. It's *over*
+one by the shortest move, without turning and in any direction, that frees it from that one alone. The
+report ends with each obstacle's least clearance. Adjusting chooses the side to pass each one on, while
+the middle of the road and `--middle` take no notice of them.
+
 NOT CLEAR means that the search found no clear line, which doesn't prove that there's none.
 
 ## What's proved
 These hold whenever the command gives an answer. That it never crashes isn't proved.
 
 - The run that's judged has the plan's own units and turn radius, and the road has the plan's edges,
-  once their corners are rounded. Decoding the JSON and rounding the corners are only tested.
+  once their corners are rounded, and the plan's obstacles, in order. Decoding the JSON, rounding the
+  corners and refusing an outline that crosses itself are only tested.
 - The train starts straight and in the middle, with the leader's nose at or behind the entry, which is
   at or before the start of both edges. That no trailer starts past the entry is only tested.
 - At every step, each trailer's eye is on the pin of the unit ahead, to a micrometer, and no trailer's
@@ -95,13 +107,19 @@ These hold whenever the command gives an answer. That it never crashes isn't pro
   tested.
 - Nor is it called clear if, at any step, a spot of ground is under two bodies that have to keep
   apart. Working out which pairs those are, from their gap when straight, is only tested.
+- Nor is it called clear if, at any step, any point of a unit, drawbar or hitch is within an obstacle's
+  radius of its post, barrier or outline, or a unit's center tests as inside an outline. That test, which
+  catches a unit that's wholly inside, is only tested.
 - Otherwise the verdict has the first step and unit to fail one of those checks, and a check that it
   fails. For a hit, it touches no unit that it has to keep apart from and that's nearer the front than
-  the one that's named. That a unit which fails the check for an edge or a hit really touches it, and
-  which fault is named if there are several, are only tested.
+  the one that's named. For an obstacle, it touches no edge and no obstacle with a lower number, and a
+  unit that's said to jackknife or hit a unit touches no obstacle. That a unit which fails the check for
+  an edge, an obstacle or a hit really touches it, and the order of the other faults, are only tested.
 - Adjusting never spoils a route that's clear down the middle, and never lowers the clearance that's
   measured for the whole train, except to make a route clear. Each run's clearances are measured on that
   run. The measuring itself, and steering down the middle, are only tested.
+- If the line that's found with the obstacles left out is judged clear with them in place, the adjusted
+  route is clear. That obstacles which a line misses don't change its verdict is only tested.
 - The report, the picture and the exit code all come from one run, with that run's own verdict,
   clearances, swings and findings. Once there's a verdict and the output is written, the exit code is 0
   for a clear route and 1 for any other. Putting those into words and shapes is only tested.
@@ -110,20 +128,24 @@ These hold whenever the command gives an answer. That it never crashes isn't pro
 
 ## What else is tested
 - Verdicts and clearances are compared with a plain model (src/model.tests), on random trains and
-  roads, hits included. The swings only have examples.
+  roads, hits and obstacles included. The swings only have examples.
 - For random units on smooth, ragged and fenced turns, a move as long as the depth that's reported
   frees the unit at the place that's named, and no shorter one that's tried does. Extra points along
   the edges change the depth by less than a millimeter.
+- For random posts, barriers and outlines, the move that's reported frees the unit at the place that's
+  named, and no shorter one that's tried does.
 - Trailers' paths are compared with the exact circle and tractrix.
 - The search finds a good line on several bends, and steers out of jackknifes and hits. On random hairpins, it never takes a train that's
   inside the edges to be over one.
+- It steers round posts, islands and cars, takes the farther side where the nearer is blocked or lacks
+  the margin, and isn't lured into a pocket. It may miss a way that has only a few centimeters to spare.
 - On random roads with uneven ends, the middle is unbroken and as far from one edge as from the other.
 - Plans that make no road are refused, and random turns round a fence are accepted. On edges whose
   ends wander at random, the road carries on the way that their first and last meters run.
 - The report says that the margin is missed just when its own figures show that.
 - test/picture.py replays the saved animation, and holds it, the tracks, the swept ground and the
   markers for the tightest spot and the first offense to the plan and the report, with geometry of its
-  own.
+  own. It does the same for the obstacles, their names and the swept ground on them.
 
 The ranges that keep rounding small, such as every axle being within 10,000 km of the origin, are checked
 as the program runs.
