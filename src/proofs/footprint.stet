@@ -83,8 +83,6 @@ proof fn stays_away(
 proof fn is_very_long(x: F64, y: F64, radius: Radius) {
   require x.abs() <= 4e8, y.abs() <= 4e8, x.abs() > 101.0 or y.abs() > 101.0
   claim is_longer(x, y, radius)
-
-  prove x * x + y * y >= 10100.0 and radius * radius <= 10001.0
 }
 
 // A vector is at least as long as its part along an axis.
