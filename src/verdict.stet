@@ -213,6 +213,13 @@ fn touches(unit: Unit, pose: Pose, edge: [Point]) -> Bool {
 }
 
 fn first_obstacle(unit: Unit, pose: Pose, obstacles: [Obstacle]) -> Int? {
+  claim match result {
+    none => is_off_first(unit, pose, obstacles, obstacles.size)
+    some(hit) => 0 <= hit < obstacles.size
+      and (body(unit, pose).hits(obstacles[hit]) or spine(unit, pose).hits(obstacles[hit]))
+      and is_off_first(unit, pose, obstacles, hit)
+  }
+
   for i, obstacle in obstacles {
     if body(unit, pose).hits(obstacle) or spine(unit, pose).hits(obstacle) { return i }
   }
