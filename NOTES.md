@@ -1,10 +1,12 @@
 # Notes
 
 ## Open questions about the spec
-- **Does the tie rule reach across steps and units?** The ticket says that in a tie an edge comes
-  first, and then the lower number. That's taken to hold for the whole run, so a unit that's as near
-  to obstacle 2 at step 100 as to obstacle 1 at step 300 is reported for obstacle 1. The alternative
-  is to name the earlier step, as is done between the two edges.
+- **May an obstacle's own margin make the tightest spot tighter than it is down the middle?** The
+  ticket aims for just the plan's margin from the edges, but doesn't name rule 5, so that rule is
+  kept where they clash. Say the plan's margin is 0.3 m, and the middle has 0.8 m from a crowd and
+  0.9 m from the kerb opposite. The crowd then gets 0.9 m and the kerb 0.8 m, and the report says that
+  the crowd's 1.2 m is missed. If both have 0.9 m, the line stays in the middle. The alternative is to
+  go as near to the kerb as the plan's margin, which would give the crowd all of its own.
 
 ## Rules that must always hold
 1. A hitch never stretches or comes apart.
@@ -19,6 +21,10 @@
 8. On a clear route, no two bodies that are apart when the train is straight touch at any step.
 9. For the same run, extra points along a straight piece of edge don't change how far a unit is over it.
 10. If my plan is clear without its obstacles, on a line that misses them all, it's clear with them.
+11. On a clear route, an obstacle gets its own "Margin" line just when it has less than its own
+    margin, and that's more than the plan's.
+12. A plan with no obstacle margin above the plan's gets the same report and picture as it would with
+    those margins left out.
 
 ## Other rules
 - A route on which a trailer jackknifes isn't clear. Any gap from the edges and obstacles is, and
@@ -33,23 +39,31 @@
 - An obstacle's name can't be blank. Its outline may repeat a point, touch itself or have no area,
   but is refused if it passes through itself, even at a corner, or goes round twice.
 - Clearances that are the same to a tenth of a millimeter are a tie. An edge is then named before an
-  obstacle, and a lower number before a higher. For one obstacle, it's then the unit nearer the
-  front, and that unit's first such step.
+  obstacle, and a lower number before a higher, across all steps and units. For one obstacle, it's
+  then the unit nearer the front, and that unit's first such step.
 - The middle of the road is the line that's as far from one edge as from the other. It takes no
   notice of obstacles, and nor do the start and `--middle`. A swing of less than 0.1 m isn't reported,
-  and if steering down the middle has the margin, the line isn't adjusted.
+  and if steering down the middle has the plan's margin and each obstacle's own, the line isn't
+  adjusted.
 - The train starts midway between the edges' starts, even if the road narrows to one side just after
   them. The middle then runs from there to join that line.
 - Steering down the middle looks ahead by 1 m plus 0.6 of the turn radius, so a leader with a large
   radius cuts corners even with `--middle`.
 - Clearance is held to the margin to the nearest centimeter, as both are reported. If the margin
   isn't reached, the roomiest line that was found is used, and the report says so.
+- An obstacle's own margin is compared with the plan's to the centimeter too, so 0.304 is no more
+  than 0.3.
+- An obstacle's own margin comes last. To gain it, adjusting gives up neither a clear route nor the
+  plan's margin, nor any of the least clearance if that's short of the plan's margin, and it keeps
+  the least clearance that the middle has if that's clear. All of these are held to the centimeter.
+- If obstacles can't all have their own margins, they share the room that there is.
+- If no line is clear, obstacles' own margins don't change the one that's shown.
 - If no line is clear, the one that's shown keeps the leader inside and lets the tail cut the corner,
   where that's possible and better than steering down the middle.
 - If an obstacle blocks the road by more than 0.3 m, the line that's shown runs into it and misses all
   else that it can. But if that's any deeper than steering down the middle, as it may be for a wall
   right across the road, the middle is shown.
-- Obstacles don't change the line if it has its margin from them as it is.
+- Obstacles don't change the line if it has the plan's margin and their own from them as it is.
 - A unit that's over both edges is reported for the one that takes the longer move. One that's right
   off the road is over the nearer edge.
 - If no move frees a unit from an edge, as when a trailer lies across a hairpin, the figure at that
