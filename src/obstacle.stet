@@ -2,24 +2,32 @@
 import ./geometry { Point, Segment, find_crossing, point, segments, southward_crossings }
 
 pub type Radius = F64 where 0.0 <= it <= 100.0, "must be from 0 to 100 meters"
+pub type Margin = F64 where 0.0 <= it <= 100.0, "must be from 0 to 100 meters"
 
 // All the ground that's within `radius` of the outline, or inside it. The outline ends where it
-// began, so a barrier's runs out and back, and a post's has no length.
+// began, so a barrier's runs out and back, and a post's has no length. `margin` is the
+// clearance that it asks for, which only counts if it's more than the plan's.
 pub type Obstacle {
   pub readonly name: Text,
   pub readonly outline: List<Point>,
   pub readonly radius: Radius,
+  pub readonly margin: Margin,
 } where outline.size >= 2
 
 pub data CrossedOutline { near: Point }
 
-pub fn Obstacle.new(name: Str, points: [Point], radius: Radius) -> Obstacle {
+pub fn Obstacle.new(name: Str, points: [Point], radius: Radius, margin: Margin = 0.0) -> Obstacle {
   require points.size >= 1
 
-  obstacle = Obstacle { name, outline: points + [points[0]], radius }
+  obstacle = Obstacle { name, outline: points + [points[0]], radius, margin }
   if find_crossing(obstacle.pieces()) is some(near) { fail CrossedOutline { near } }
   if obstacle.find_twist() is some(near) { fail CrossedOutline { near } }
   obstacle
+}
+
+// Margins are compared to the centimeter, as they're reported.
+pub fn Obstacle.asks_more_than(self, margin: F64) -> Bool {
+  @margin.round_to(2) > margin.round_to(2)
 }
 
 pub fn Obstacle.pieces(self) -> List<Segment> { segments(@outline) }

@@ -2,6 +2,7 @@
 import ./clearance { Survey, survey }
 import ./drive { Course, Drive }
 import ./geometry { Point }
+import ./obstacle { Obstacle }
 import ./road { Side }
 import ./verdict { Verdict, judge }
 
@@ -49,9 +50,28 @@ pub fn Outcome.gap(self) -> F64 {
   @survey.least_gap()
 }
 
-// It's clear, with the margin to spare. They're compared to the centimeter, as they're reported.
+// It's clear, with the margin to spare.
 pub fn Outcome.has_margin(self, margin: F64) -> Bool {
-  @verdict is :clear and @gap() >= margin.round_to(2) - 0.005
+  @verdict is :clear and reaches(@gap(), margin)
+}
+
+// They're compared to the centimeter, as they're reported.
+fn reaches(gap: F64, margin: F64) -> Bool { gap >= margin.round_to(2) - 0.005 }
+
+pub fn Outcome.gap_from(self, obstacle: Int) -> F64 {
+  @survey.tightest_by_obstacle[obstacle].pinch.gap
+}
+
+// The obstacles that ask for more than the plan's `margin` and don't get it, in order.
+pub fn Outcome.missed_margins(self, obstacles: [Obstacle], margin: F64) -> List<Int> {
+  var missed = List<Int>()
+  for i, obstacle in obstacles {
+    if obstacle.asks_more_than(margin) and not reaches(@gap_from(i), obstacle.margin) {
+      missed.push(i)
+    }
+  }
+
+  missed
 }
 
 pub fn Outcome.leader_gap(self) -> F64 { @survey.tightest_by_unit[0].pinch.gap }

@@ -4,7 +4,7 @@ import ./drive { Course }
 import ./edge { Corner, trace_edge }
 import ./geometry { Point, point }
 import ./middle { DeadEnd }
-import ./obstacle { Obstacle, Radius }
+import ./obstacle { Margin, Obstacle, Radius }
 import ./road { BadRoad }
 import ./train { Train, TurnRadius, Unit, least_tow }
 
@@ -23,13 +23,12 @@ data PlanFile is Json {
   obstacles: List<GivenObstacle> = [],
 }
 
-data GivenObstacle { name: Name, points: Places, radius: Radius = 0.0 }
+data GivenObstacle { name: Name, points: Places, radius: Radius = 0.0, margin: Margin = 0.0 }
 
 type Name = Text where not it.is_blank(), "can't be blank"
 type Places = List<Place> where it.size >= 1, "must have at least one point"
 type Place = List<Coordinate> where it.size == 2, "must be [x, y]"
 
-type Margin = F64 where 0.0 <= it <= 100.0, "must be from 0 to 100 meters"
 type Units = List<Unit> where it.size >= 1, "must have a leader"
 type Edge = List<EdgePoint> where it.size >= 2, "must have at least two points"
 
@@ -114,7 +113,7 @@ fn read_obstacles(listed: [GivenObstacle]) -> List<Obstacle> {
   var obstacles = List<Obstacle>()
   for i, given in listed {
     points = given.points.map(at => point(at[0], at[1]))
-    obstacle = Obstacle.new(given.name, points, given.radius) catch e {
+    obstacle = Obstacle.new(given.name, points, given.radius, given.margin) catch e {
       fail BadPlan {
         message: "\"obstacles[{i}]\": its outline crosses itself near {place(e.near)}",
       }
@@ -130,6 +129,7 @@ fn read_obstacles(listed: [GivenObstacle]) -> List<Obstacle> {
 spec fn is_as_given(obstacle: Obstacle, given: GivenObstacle) -> Bool {
   obstacle.name == given.name
     and obstacle.radius == given.radius
+    and obstacle.margin == given.margin
     and obstacle.outline.size == given.points.size + 1
     and identical(obstacle.outline[given.points.size], obstacle.outline[0])
     and every i, at in given.points { identical(obstacle.outline[i], point(at[0], at[1])) }

@@ -75,6 +75,20 @@ test "a mistake in an obstacle is named" {
     == `"obstacles[1]": its outline crosses itself near (2.5, 6.0)`
 }
 
+test "an obstacle may have its own margin, from 0 to 100" {
+  margin = each(0.0, 1.2, 100.0)
+  plan = read_plan(valid.replace("0.5", "0.5, \"margin\": {margin}"))
+  expect plan.course.road.obstacles.map(obstacle => obstacle.margin) == [margin, 0.0]
+  expect plan.margin == 0.5
+}
+
+test "any other margin is refused" {
+  expect complaint("0.5", `0.5, "margin": ` + each("-0.001", "100.001"))
+    == `"obstacles[0].margin": must be from 0 to 100 meters`
+  expect complaint("0.5", `0.5, "margin": ` + each("1e999", "null", "true", `"1"`, "[1]"))
+    .starts_with(`"obstacles[0].margin"`)
+}
+
 test "a damaged plan is read or refused, and never panics" (position: u16, new_byte: u8?) {
   var source = copy valid.bytes
   index = Int(position) % source.size

@@ -57,11 +57,22 @@ pub fn findings(plan: Plan, outcome: Outcome, middle: Outcome?) -> List<Text> {
     lines.push("Margin: this is less clearance than the {meters(plan.margin)} that was asked for.")
   }
 
+  if outcome.verdict is :clear {
+    missed = outcome.missed_margins(plan.course.road.obstacles, plan.margin)
+    lines.extend(missed.map(obstacle => missed_margin(plan.course.road, outcome, obstacle)))
+  }
+
   if middle is some(unadjusted) and unadjusted.drive.curvatures != outcome.drive.curvatures {
     lines.push(without_swing(plan.course, unadjusted))
   }
 
   lines
+}
+
+fn missed_margin(road: Road, outcome: Outcome, obstacle: Int) -> Text {
+  has = meters(outcome.gap_from(obstacle))
+  asked = meters(road.obstacles[obstacle].margin.round_to(2))
+  "Margin: {obstacle_label(road, obstacle)} has {has}, where {asked} was asked for."
 }
 
 fn without_swing(course: Course, middle: Outcome) -> Text {

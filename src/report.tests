@@ -54,3 +54,21 @@ test "the margin is said to be missed just when the report's own figures show it
   shown = lines[0].words().get(6)?.to_float() else panic("it has the clearance")
   expect lines.any(finding => finding.starts_with("Margin")) == (shown < margin)
 }
+
+// The lengths are in millimeters, and lie on both sides of where they'd round up.
+test "an obstacle gets a line just when it lacks its own margin, and that's more than the plan's" {
+  room = each(594, 596, 604, 606)
+  own = each(0, 594, 596, 604, 606, 614, 616, 1500)
+  planned = each(300, 596, 606, 614, 700)
+  [gap, own_margin, margin] =
+    [room, own, planned].map(mm => F64(mm) / 1000.0) else panic("there are three")
+  course = Course.new(tractor_and_wagons(), line([(0, 5), (1, 5)]), line([(0, -5), (1, -5)]))
+    .with_obstacles([post(0.0, 9.0), post(0.0, 1.0 + gap, margin: own_margin)])
+  lines = study_plan(Plan { title: "Lane", margin, course }, true).findings[3..]
+  [has_cm, own_cm, plan_cm] =
+    [room, own, planned].map(mm => (mm + 5) / 10) else panic("there are three")
+  expect lines.any(finding => finding.starts_with("Margin: this")) == (has_cm < plan_cm)
+  expect lines.any(finding => finding.starts_with("Margin: obstacle 2 (post) has 0.{has_cm} m"))
+    == (has_cm < own_cm and own_cm > plan_cm)
+  expect not lines.any(finding => finding.contains("obstacle 1"))
+}

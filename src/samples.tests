@@ -16,8 +16,8 @@ pub fn between(edit rng: random.Rng, low: F64, high: F64) -> F64 {
 
 pub fn direction(angle: F64) -> Point { point(angle.cos(), angle.sin()) }
 
-pub fn post(x: F64, y: F64, radius: F64 = 0.0) -> Obstacle {
-  Obstacle("post", [point(x, y)], radius)
+pub fn post(x: F64, y: F64, radius: F64 = 0.0, margin: F64 = 0.0) -> Obstacle {
+  Obstacle("post", [point(x, y)], radius, margin)
 }
 
 pub fn on_grid(value: F64, grid: F64) -> F64 { (value / grid).round() * grid }
