@@ -54,9 +54,10 @@
 - An obstacle's own margin is compared with the plan's to the centimeter too, so 0.304 is no more
   than 0.3.
 - An obstacle's own margin comes last. To gain it, adjusting gives up neither a clear route nor the
-  plan's margin, nor any of the least clearance if that's short of the plan's margin, and it keeps
-  the least clearance that the middle has if that's clear. All of these are held to the centimeter.
-- If obstacles can't all have their own margins, they share the room that there is.
+  plan's margin, and if the middle is clear, it keeps the middle's least clearance, to the centimeter.
+  Where the plan's margin is missed anyway, the tightest spot may lose up to a twentieth of its room.
+- If obstacles can't all have their own margins, they share the room that there is, and a wider
+  margin gives way more than a narrower one.
 - If no line is clear, obstacles' own margins don't change the one that's shown.
 - If no line is clear, the one that's shown keeps the leader inside and lets the tail cut the corner,
   where that's possible and better than steering down the middle.

@@ -748,3 +748,44 @@ test "a margin that's no more than the plan's changes neither the report nor the
     expect read_file("a.svg") is some(svg) and read_file("b.svg") == svg
   })
 }
+
+test "the leader swings away from a crowd, though the middle has the plan's margin" with scenarios {
+  set_time_limit(120s)
+  expect_margin(crowded_lane("Past the crowd", crowd), swing => {
+    swing.words().get(6) == "left"
+      and swing.words().get(4)?.to_float() is some(width)
+      and width < 1.2
+  })
+}
+
+const market: Str = embed "../examples/market.json"
+
+test "the oak and the stalls in the market get their own margins" with scenarios {
+  set_time_limit(120s)
+  plan =
+    market.replace(`"oak",`, `"oak", "margin": 0.8,`).replace(`"stalls",`, `"stalls", "margin": 1,`)
+  expect plan.count(`"margin"`) == 3
+  expect_margin(plan, swing => swing.starts_with("Swing: the leader goes"))
+}
+
+test "a stall's own margin sends the train round its other side" with scenarios {
+  set_time_limit(120s)
+  (margin, side) = each((`, "margin": 1.5`, "left"), ("", "right"))
+  stall = `{"name": "stall", "points": [[30, 5.2], [36, 5.2]], "radius": 0.3` + margin + "}"
+  van = `{"name": "van", "points": [[29, 0], [37, 0], [37, 1.6], [29, 1.6]]}`
+  plan = among("{stall}, {van}", hay_ride("Stall", "[[0, 10], [70, 10]]", "[[0, 0], [70, 0]]"))
+  expect_margin(plan, swing => swing.words().get(6) == side)
+}
+
+test "a margin that adjusting can't reach is reported before what it gained" with scenarios {
+  set_time_limit(120s)
+  with_plan(crowded_lane("Big crowd", crowd.replace("1.2", "5")), () => {
+    lines = run_command("plan.json").stdout.lines()
+    expect lines[4].starts_with("Tightest turn") and lines[6].starts_with("Without adjusting")
+    has = lines[lines.size - 1].words().get(3) else panic("it has the crowd's clearance")
+    expect lines[5] == "Margin: obstacle 1 (crowd) has {has} m, where 5.00 m was asked for."
+
+    // The wagon keeps the middle's 0.5 m from the left edge, which leaves 2.9 m at most.
+    expect has.to_float() is some(gap) and 2.88 <= gap <= 2.9
+  })
+}

@@ -1,5 +1,7 @@
 // Chooses the run that's shown, and words the findings about it.
-import ./adjust/adjust { adjust, heedless, is_no_worse }
+import ./adjust/adjust {
+  adjust, give_room, has_own_margins, heedless, is_no_worse, keeps_aims, keeps_clearance,
+}
 import ./outcome { Outcome, down_the_middle, is_judged }
 import ./plan { Plan }
 import ./report { findings }
@@ -9,6 +11,16 @@ pub data Study { outcome: Outcome, findings: List<Text> }
 pub fn study_plan(plan: Plan, keeps_to_middle: Bool) -> Study {
   claim is_judged(result.outcome, plan.course)
   claim is_no_worse(result.outcome, down_the_middle(plan.course))
+    or (has_own_margins(plan.course, plan.margin)
+      and keeps_clearance(result.outcome, down_the_middle(plan.course)))
+
+  // Obstacles' own margins come after the plan's, and change nothing unless they're more than it.
+  claim if not keeps_to_middle {
+    plain = adjust(plan.course, plan.margin, down_the_middle(plan.course))
+    keeps_aims(result.outcome, plain, plan.margin)
+      and (has_own_margins(plan.course, plan.margin) or identical(result.outcome, plain))
+  }
+
   claim if not keeps_to_middle and not plan.course.road.obstacles.is_empty() {
     if heedless(plan.course, plan.margin).verdict is :clear { result.outcome.verdict is :clear }
   }
@@ -21,6 +33,11 @@ pub fn study_plan(plan: Plan, keeps_to_middle: Bool) -> Study {
   )
 
   middle = down_the_middle(plan.course)
-  outcome = if keeps_to_middle { middle } else { adjust(plan.course, plan.margin, middle) }
+  outcome = if keeps_to_middle {
+    middle
+  } else {
+    give_room(plan.course, plan.margin, adjust(plan.course, plan.margin, middle), middle)
+  }
+
   Study { findings: findings(plan, outcome, if keeps_to_middle { none } else { middle }), outcome }
 }

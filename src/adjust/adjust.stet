@@ -1,9 +1,13 @@
 // Adjusts the leader's line to gain clearance. The search only proposes ways to steer. Each is
 // driven and judged like any other, so a mistake here can cost clearance but can't make a false
 // verdict.
+part room
+
+import /src/clearance { Spot }
 import /src/drive { Course }
+import /src/middle { stations_in }
 import /src/outcome { Outcome, assess, down_the_middle, is_judged }
-import ./cost { Cost, Spring, Springs, blocking_depth }
+import ./cost { Cost, Room, Spring, Springs, blocking_depth }
 import ./scout { Plug, scout }
 import ./settle { settle }
 
@@ -14,6 +18,9 @@ const overshoot = 0.02
 // easy.
 const firm_stiffness = 10.0
 const soft_stiffnesses = [3.0, firm_stiffness]
+
+// While a swing is narrowed, these are tried in turn to hold the margin.
+const narrowing_stiffnesses = [100.0, 400.0, 1600.0]
 
 // The scout's spring is this stiff for each meter that the road gives it to swing, so that no way
 // round an obstacle costs as much as going through.
@@ -117,7 +124,7 @@ fn find_way(course: Course, margin: F64, so_far: Outcome, first: Outcome) -> Out
   claim is_judged(result, course)
 
   if so_far.has_margin(margin) { return so_far }
-  room = course.middle.marks.map(mark => mark.half_width).max() else panic("a middle has marks")
+  room = widest_half(course)
   rough_cost = Cost.new(course, soft_springs(margin + overshoot, scout_stiffness * room))
   var best = copy so_far, plugs = List<Plug>()
   while plugs.size <= most_plugs {
@@ -133,7 +140,7 @@ fn find_way(course: Course, margin: F64, so_far: Outcome, first: Outcome) -> Out
     best = better_of(candidate, best)
     if best.has_margin(margin) { return best }
     if is_setback or candidate.gap() < -blocking_depth { break }
-    plugs.push(plug_for(candidate))
+    plugs.push(plug_for(candidate, candidate.survey.tightest()))
   }
 
   // In the tightest bends, the scout may do worse than the line so far, or find none.
@@ -141,14 +148,17 @@ fn find_way(course: Course, margin: F64, so_far: Outcome, first: Outcome) -> Out
   better_of(gain_clearance(course, margin, so_far), best)
 }
 
+fn widest_half(course: Course) -> F64 {
+  course.middle.marks.map(mark => mark.half_width).max() else panic("a middle has marks")
+}
+
 fn is_blocked(outcome: Outcome) -> Bool {
   outcome.verdict is not :clear
     and outcome.survey.tightest_by_obstacle.any(spot => spot.pinch.gap < -blocking_depth)
 }
 
-// Fills the gap that a unit passes through at the tightest spot.
-fn plug_for(outcome: Outcome) -> Plug {
-  spot = outcome.survey.tightest()
+// Fills the gap that a unit passes through at a spot.
+fn plug_for(outcome: Outcome, spot: Spot) -> Plug {
   pose = outcome.drive.run.steps[spot.step][spot.unit]
   place = pose.to_local(spot.pinch.place)
   Plug { at: pose.ahead(place.x), radius: place.y.abs() }
@@ -198,7 +208,7 @@ fn narrow_swing(course: Course, margin: F64, first: Outcome) -> Outcome {
 
   var best = first, drive = best.drive
   easy_swing = max(first.widest_swing() / 2.0, overshoot)
-  for stiffness in [100.0, 400.0, 1600.0] {
+  for stiffness in narrowing_stiffnesses {
     springs = soft_springs(margin + overshoot, stiffness)
     drive = settle(course, Cost.new(course, springs, easy_swing), drive)
     candidate = assess(course, drive)

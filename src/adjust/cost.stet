@@ -47,6 +47,10 @@ pub fn Springs.times(self, factor: F64) -> Springs {
 
 fn Springs.stiffest(self) -> F64 { max(@soft.stiffness, @hard.stiffness) }
 
+// For a line that makes room for obstacles' own margins. The soft spring's gap goes by the leader's
+// station, and each obstacle that asks for more has a spring of its own, after its number.
+pub data Room { gap_by_station: List<F64>, own_springs: List<(Int, Spring)> }
+
 // A swing that's wider than `easy_swing` costs much more, so that a long, shallow one is preferred.
 pub type Cost {
   walls: List<Wall>,
@@ -54,6 +58,7 @@ pub type Cost {
   bumpers: List<Bumper>,
   springs: Springs,
   easy_swing: F64,
+  room: Room? = none,
 }
 
 pub fn Cost.new(course: Course, springs: Springs, easy_swing: F64 = F64.infinity()) -> Cost {
@@ -61,6 +66,8 @@ pub fn Cost.new(course: Course, springs: Springs, easy_swing: F64 = F64.infinity
   hazards = course.road.obstacles.map(obstacle => Hazard(obstacle))
   Cost { walls, hazards, bumpers: bumpers(course.train), springs, easy_swing }
 }
+
+pub fn Cost.with_room(take self, take room: Room) -> Cost { Cost { ..self, room } }
 
 // A value that costs its square. It grows as the part of the unit that's at `at` moves along
 // `direction`, and by `by_fold` for each radian that the unit turns against the one ahead. If
@@ -111,17 +118,23 @@ pub fn Cost.add_step(self, edit to_go: CostToGo, course: Course, drive: Drive, s
 
 fn Cost.strains(self, course: Course, poses: [Pose], stations: [Int]) -> List<Strain> {
   var strains: List<Strain> = [@swing_strain(course.middle.tangent(stations[0]), poses[0].at)]
+  var springs = @springs
+  if @room is some(room) { springs.soft.gap = room.gap_by_station[stations[0]] }
   for index, unit in course.train.units {
     for wall in @walls {
       wall.for_each_contact(course.middle, unit, poses[index], stations[index], contact => {
-        for spring in [@springs.soft, @springs.hard] {
+        for spring in [springs.soft, springs.hard] {
           if spring.allows_cutting and is_inside_of_turn(poses, index, wall.side) { continue }
           if contact.gap < spring.gap { strains.push(spring.strain(index, contact)) }
         }
       })
     }
 
-    if not @hazards.is_empty() { @add_hazards(edit strains, unit, index, poses) }
+    if not @hazards.is_empty() { @add_hazards(edit strains, springs, unit, index, poses) }
+    if @room is some(room) {
+      @add_own_margins(edit strains, room, unit, index, poses[index])
+    }
+
     if index > 0 and @fold_strain(poses, index, unit.max_fold) is some(strain) {
       strains.push(strain)
     }
@@ -137,19 +150,42 @@ fn Cost.strains(self, course: Course, poses: [Pose], stations: [Int]) -> List<St
   strains
 }
 
-fn Cost.add_hazards(self, edit strains: List<Strain>, unit: Unit, index: Int, poses: [Pose]) {
+fn Cost.add_hazards(
+  self,
+  edit strains: List<Strain>,
+  springs: Springs,
+  unit: Unit,
+  index: Int,
+  poses: [Pose],
+) {
   pose = poses[index]
-  range = unit.reach() + max(@springs.soft.gap, @springs.hard.gap)
+  range = unit.reach() + max(springs.soft.gap, springs.hard.gap)
   for hazard in @hazards {
     if not hazard.is_within(range, pose) { continue }
     contact = hazard.contact(unit, pose)
-    soft = @springs.soft
+    soft = springs.soft
     if contact.gap < soft.gap { strains.push(soft.strain(index, eased(contact))) }
 
-    hard = @springs.hard
+    hard = springs.hard
     side: Side = if pose.heading.vector().cross(contact.away) < 0.0 { :left } else { :right }
     if hard.allows_cutting and is_inside_of_turn(poses, index, side) { continue }
     if contact.gap < hard.gap { strains.push(hard.strain(index, contact)) }
+  }
+}
+
+fn Cost.add_own_margins(
+  self,
+  edit strains: List<Strain>,
+  room: Room,
+  unit: Unit,
+  index: Int,
+  pose: Pose,
+) {
+  reach = unit.reach()
+  for (i, spring) in room.own_springs {
+    if not @hazards[i].is_within(reach + spring.gap, pose) { continue }
+    contact = @hazards[i].contact(unit, pose)
+    if contact.gap < spring.gap { strains.push(spring.strain(index, contact)) }
   }
 }
 

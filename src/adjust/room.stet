@@ -1,0 +1,191 @@
+// Gives obstacles their own margins, out of the room that a clear line has to spare.
+part of adjust
+
+// A line that's short of the plan's margin can't be changed without losing a little at its tightest
+// spot. It has to keep this share.
+const kept_share = 0.95
+
+// The first round asks each obstacle for up to this much more room than it has.
+const first_reach = 1.0
+
+// The spring that holds the plan's margin is this much stiffer than an obstacle's own.
+const holding_stiffness = 8.0
+
+// A tight spot is taken to last this far each way, since another line may come to it sooner or
+// later.
+const spot_length = 1.0
+
+// An obstacle that misses its margin by a hair counts as missing this share of it.
+const least_shortfall = 0.1
+
+// What a line has to keep while it makes room: the least clearance that the plan's margin calls
+// for, and that of the middle. The search holds it to `gap_by_station`.
+data Terms { margin: F64, plain_gap: F64, middle_gap: F64, gap_by_station: List<F64> }
+
+// `plain` is the line that's been adjusted for the plan's margin, and `first` is the middle.
+pub fn give_room(course: Course, margin: F64, plain: Outcome, first: Outcome) -> Outcome {
+  proved require is_judged(plain, course)
+  claim is_judged(result, course)
+  claim keeps_aims(result, plain, margin)
+  claim identical(result, plain) or keeps_clearance(result, first)
+  claim if not has_own_margins(course, margin) { identical(result, plain) }
+
+  if plain.verdict is not :clear or plain.missed_margins(course.road.obstacles, margin).is_empty() {
+    return plain
+  }
+
+  terms = Terms.new(course, margin, plain, first)
+  roomy = terms.try_other_ways(course, terms.press(course, plain, plain))
+  has_gained = terms.shortfall(course, roomy) < terms.shortfall(course, plain)
+  if has_gained { terms.narrow(course, roomy) } else { plain }
+}
+
+pub spec fn has_own_margins(course: Course, margin: F64) -> Bool {
+  any obstacle in course.road.obstacles { obstacle.margin.round_to(2) > margin.round_to(2) }
+}
+
+// Making room costs neither a clear route nor the plan's margin.
+pub spec fn keeps_aims(after: Outcome, plain: Outcome, margin: F64) -> Bool {
+  (after.verdict is :clear) == (plain.verdict is :clear)
+    and (after.has_margin(margin) or not plain.has_margin(margin))
+}
+
+// It's clear, and if the other is too, it has that one's least clearance to the centimeter.
+pub spec fn keeps_clearance(after: Outcome, before: Outcome) -> Bool {
+  after.verdict is :clear
+    and (before.verdict is not :clear or after.gap() >= before.gap().round_to(2) - 0.005)
+}
+
+fn Terms.new(course: Course, margin: F64, plain: Outcome, first: Outcome) -> Terms {
+  middle_gap = if first.verdict is :clear { first.gap() } else { 0.0 }
+  Terms {
+    margin,
+    plain_gap: if plain.has_margin(margin) { margin } else { kept_share * plain.gap() },
+    middle_gap,
+    gap_by_station: gaps_to_hold(course, margin, plain, middle_gap),
+  }
+}
+
+// That's the plan's margin, or what the line has where it's short of that. Asking for more would
+// have it swerve just to get through a tight spot sooner.
+fn gaps_to_hold(course: Course, margin: F64, plain: Outcome, middle_gap: F64) -> List<F64> {
+  var gaps = List.filled(course.middle.marks.size, margin)
+  spread = stations_in(spot_length)
+  for step, gap in plain.survey.gap_by_step {
+    station = plain.drive.stations[step][0]
+    for near in max(station - spread, 0)..min(station + spread + 1, gaps.size) {
+      gaps[near] = min(gaps[near], gap)
+    }
+  }
+
+  // A line that's held to no gap at all would touch.
+  gaps.map(gap => max(max(gap, middle_gap).round_to(2), 0.01))
+}
+
+fn Terms.are_kept_by(self, outcome: Outcome) -> Bool {
+  outcome.has_margin(@plain_gap) and outcome.has_margin(@middle_gap)
+}
+
+// It goes by the share of each margin that's missed, so a huge one doesn't outweigh all the others,
+// and by whole centimeters, so the line isn't changed for a gain that the report wouldn't show.
+fn Terms.shortfall(self, course: Course, outcome: Outcome) -> F64 {
+  obstacles = course.road.obstacles
+  outcome.missed_margins(obstacles, @margin).sum(i => {
+    (least_shortfall + 1.0 - outcome.gap_from(i).round_to(2) / obstacles[i].margin).powi(2)
+  })
+}
+
+// Asks each obstacle for its own margin, or for `reach` more than it has in `from` if that's less.
+// So a margin that's far out of reach can't push the train over an edge.
+fn Terms.cost(
+  self,
+  course: Course,
+  from: Outcome,
+  reach: F64,
+  stiffness: F64,
+  easy_swing: F64 = F64.infinity(),
+) -> Cost {
+  var own_springs = List<(Int, Spring)>()
+  for i, obstacle in course.road.obstacles {
+    if not obstacle.asks_more_than(@margin) { continue }
+    gap = min(obstacle.margin + overshoot, max(from.gap_from(i), @middle_gap) + reach)
+
+    // A wide margin gives way to a narrow one, but still has to outweigh the pull of the middle.
+    own_springs.push((i, Spring { gap, stiffness: stiffness / obstacle.margin.clamp(1.0, 3.0) }))
+  }
+
+  Cost.new(course, soft_springs(@margin, holding_stiffness * stiffness), easy_swing)
+    .with_room(Room { gap_by_station: @gap_by_station, own_springs })
+}
+
+// Pushes the line `start` away from the obstacles, and returns it if it comes to beat `so_far`.
+fn Terms.press(self, course: Course, start: Outcome, so_far: Outcome) -> Outcome {
+  proved require is_judged(start, course), is_judged(so_far, course)
+  claim is_judged(result, course)
+  claim identical(result, so_far) or @are_kept_by(result)
+
+  var best = copy so_far, latest = copy start, reach = first_reach
+  for _ in 0..most_rounds {
+    if @shortfall(course, best) == 0.0 or reach < least_reach { break }
+
+    // The springs push as hard at any reach.
+    stiffness = firm_stiffness * firmness(course, latest) * (first_reach / reach).sqrt()
+    cost = @cost(course, latest, reach, stiffness)
+    candidate = assess(course, settle(course, cost, latest.drive))
+    if @are_kept_by(candidate) and @shortfall(course, candidate) < @shortfall(course, best) {
+      best = candidate
+    }
+
+    // They keep their reach for as long as that pays, and then narrow.
+    has_paid = latest.missed_margins(course.road.obstacles, @margin)
+      .any(i => { candidate.gap_from(i) - latest.gap_from(i) >= reach / 2.0 })
+
+    if not has_paid { reach /= 3.0 }
+    latest = candidate
+  }
+
+  best
+}
+
+// The other side of an obstacle may have more room. As in `find_way`, a gap that falls short is
+// plugged, and the scout looks again.
+fn Terms.try_other_ways(self, course: Course, so_far: Outcome) -> Outcome {
+  proved require is_judged(so_far, course)
+  claim is_judged(result, course)
+  claim identical(result, so_far) or @are_kept_by(result)
+
+  room = widest_half(course)
+  rough_cost = @cost(course, so_far, room, scout_stiffness * room)
+  var best = copy so_far, plugs = List<Plug>()
+  while plugs.size <= most_plugs and @shortfall(course, best) > 0.0 {
+    rough = assess(course, scout(course, rough_cost, plugs) else break)
+    if is_blocked(rough) { break }
+    before = @shortfall(course, best)
+    best = @press(course, rough, best)
+    if not plugs.is_empty() and @shortfall(course, best) > 0.99 * before { break }
+    missed = best.missed_margins(course.road.obstacles, @margin)
+    nearest = missed.min_by(i => best.gap_from(i)) else break
+    plugs.push(plug_for(best, best.survey.tightest_by_obstacle[nearest]))
+  }
+
+  best
+}
+
+// As `narrow_swing` does, while each obstacle keeps the room that it's been given.
+fn Terms.narrow(self, course: Course, roomy: Outcome) -> Outcome {
+  proved require is_judged(roomy, course)
+  claim is_judged(result, course)
+  claim identical(result, roomy) or @are_kept_by(result)
+
+  var drive = roomy.drive
+  easy_swing = max(roomy.widest_swing() / 2.0, overshoot)
+  for stiffness in narrowing_stiffnesses {
+    drive = settle(course, @cost(course, roomy, overshoot, stiffness, easy_swing), drive)
+    candidate = assess(course, drive)
+    if @are_kept_by(candidate) and @shortfall(course, candidate) <= @shortfall(course, roomy) {
+      return if candidate.widest_swing() < roomy.widest_swing() { candidate } else { roomy }
+    }
+  }
+
+  roomy
+}
