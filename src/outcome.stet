@@ -64,6 +64,15 @@ pub fn Outcome.gap_from(self, obstacle: Int) -> F64 {
 
 // The obstacles that ask for more than the plan's `margin` and don't get it, in order.
 pub fn Outcome.missed_margins(self, obstacles: [Obstacle], margin: F64) -> List<Int> {
+  require obstacles.size == @survey.tightest_by_obstacle.size
+  claim every i in result { 0 <= i < obstacles.size }
+  claim every k in 1..result.size { result[k - 1] < result[k] }
+  claim every i, obstacle in obstacles {
+    asked = obstacle.margin.round_to(2)
+    has_it = @survey.tightest_by_obstacle[i].pinch.gap >= asked - 0.005
+    result.has(i) == (asked > margin.round_to(2) and not has_it)
+  }
+
   var missed = List<Int>()
   for i, obstacle in obstacles {
     if obstacle.asks_more_than(margin) and not reaches(@gap_from(i), obstacle.margin) {

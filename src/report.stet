@@ -48,6 +48,20 @@ pub fn reason(course: Course, outcome: Outcome) -> Text {
 // The lines that the report and the picture share. `middle` is the outcome that was adjusted, if
 // any.
 pub fn findings(plan: Plan, outcome: Outcome, middle: Outcome?) -> List<Text> {
+  // A clear route has a line for each obstacle that misses its own margin, and for no other.
+  claim before missed_margin(road, shown, obstacle) {
+    identical(road, plan.course.road)
+      and identical(shown, outcome)
+      and outcome.verdict is :clear
+      and outcome.missed_margins(road.obstacles, plan.margin).has(obstacle)
+  }
+
+  claim if outcome.verdict is :clear {
+    every obstacle in outcome.missed_margins(plan.course.road.obstacles, plan.margin) {
+      result.has(missed_margin(plan.course.road, outcome, obstacle))
+    }
+  }
+
   var lines: List<Text> = [
     tightest_spot(plan.course, outcome),
     swing(outcome),
