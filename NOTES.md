@@ -56,8 +56,8 @@
 - An obstacle's own margin comes last. To gain it, adjusting gives up neither a clear route nor the
   plan's margin, and if the middle is clear, it keeps the middle's least clearance, to the centimeter.
   Where the plan's margin is missed anyway, the tightest spot may lose up to a twentieth of its room.
-- If obstacles can't all have their own margins, they share the room that there is, and a wider
-  margin gives way more than a narrower one.
+- If obstacles can't all have their own margins, they share the room that there is. One that's
+  farther off, or asks for more, gives way to the others.
 - If no line is clear, obstacles' own margins don't change the one that's shown.
 - If no line is clear, the one that's shown keeps the leader inside and lets the tail cut the corner,
   where that's possible and better than steering down the middle.

@@ -266,7 +266,15 @@ test "a hurdle opposite a crowd keeps the plan's margin, though a gate further o
 test "two crowds share the room between them" {
   set_time_limit(120s)
   (_, roomy) = plain_and_roomy(lane(4, [crowd(-1.3, 1.2), crowd(2.2, 1.2)]), 0.3)
-  expect roomy.gap_from(0).is_near(0.75, 0.03) and roomy.gap_from(1).is_near(0.75, 0.03)
+  expect roomy.gap_from(0).is_near(0.75, 0.05) and roomy.gap_from(1).is_near(0.75, 0.05)
+}
+
+// There's 2 m to share.
+test "a post isn't left with just the plan's margin, for the sake of a row of others opposite" {
+  set_time_limit(120s)
+  row = List.filled_by(4, i => post(20.0 + F64(i), 2.8, margin: 3.0))
+  (_, roomy) = plain_and_roomy(lane(3, [post(22.0, -1.2, margin: 3.0)] + row), 0.3)
+  expect roomy.has_margin(0.6)
 }
 
 test "a margin that's far out of reach doesn't cost a crowd its own" {

@@ -15,8 +15,8 @@ const holding_stiffness = 8.0
 // later.
 const spot_length = 1.0
 
-// An obstacle that misses its margin by a hair counts as missing this share of it.
-const least_shortfall = 0.1
+// An obstacle that misses its margin by a hair adds this much to a line's shortfall.
+const least_shortfall = 0.02
 
 // What a line has to keep while it makes room: the least clearance that the plan's margin calls
 // for, and that of the middle. The search holds it to `gap_by_station`.
@@ -86,12 +86,13 @@ fn Terms.are_kept_by(self, outcome: Outcome) -> Bool {
   outcome.has_margin(@plain_gap) and outcome.has_margin(@middle_gap)
 }
 
-// It goes by the share of each margin that's missed, so a huge one doesn't outweigh all the others,
-// and by whole centimeters, so the line isn't changed for a gain that the report wouldn't show.
+// Room counts for more where there's less of it, so one obstacle isn't crowded for the sake of a
+// row of others, or of a huge margin. It's in whole centimeters, so the line isn't changed for a
+// gain that the report wouldn't show.
 fn Terms.shortfall(self, course: Course, outcome: Outcome) -> F64 {
   obstacles = course.road.obstacles
   outcome.missed_margins(obstacles, @margin).sum(i => {
-    (least_shortfall + 1.0 - outcome.gap_from(i).round_to(2) / obstacles[i].margin).powi(2)
+    least_shortfall + 1.0 / max(outcome.gap_from(i).round_to(2), 0.005) - 1.0 / obstacles[i].margin
   })
 }
 
@@ -108,10 +109,13 @@ fn Terms.cost(
   var own_springs = List<(Int, Spring)>()
   for i, obstacle in course.road.obstacles {
     if not obstacle.asks_more_than(@margin) { continue }
-    gap = min(obstacle.margin + overshoot, max(from.gap_from(i), @middle_gap) + reach)
+    has = max(from.gap_from(i), @middle_gap)
+    gap = min(obstacle.margin + overshoot, has + reach)
 
-    // A wide margin gives way to a narrow one, but still has to outweigh the pull of the middle.
-    own_springs.push((i, Spring { gap, stiffness: stiffness / obstacle.margin.clamp(1.0, 3.0) }))
+    // One that's farther off or asks for more gives way to the others. None may overcome the spring
+    // that holds the plan's margin, or be overcome by the pull of the middle.
+    give = (has * obstacle.margin.sqrt()).clamp(0.5, 3.0)
+    own_springs.push((i, Spring { gap, stiffness: stiffness / give }))
   }
 
   Cost.new(course, soft_springs(@margin, holding_stiffness * stiffness), easy_swing)
@@ -136,11 +140,15 @@ fn Terms.press(self, course: Course, start: Outcome, so_far: Outcome) -> Outcome
       best = candidate
     }
 
-    // They keep their reach for as long as that pays, and then narrow.
-    has_paid = latest.missed_margins(course.road.obstacles, @margin)
+    // They keep their reach for as long as that pays, and then narrow. One obstacle's gain doesn't
+    // pay if another loses as much, or the line would go back and forth between them.
+    has_gained = latest.missed_margins(course.road.obstacles, @margin)
       .any(i => { candidate.gap_from(i) - latest.gap_from(i) >= reach / 2.0 })
 
-    if not has_paid { reach /= 3.0 }
+    if not has_gained or @shortfall(course, candidate) >= @shortfall(course, latest) {
+      reach /= 3.0
+    }
+
     latest = candidate
   }
 
