@@ -24,6 +24,8 @@ A bend takes a second or two. The time grows with the road and faster with the t
 a kilometer of switchbacks take about two minutes. Edges with thousands of points slow it too. A few
 obstacles add little, or some seconds if the margin can't be had, and more in a wide yard. 500 posts
 take about 20 seconds, and a ragged outline of 1,000 corners that stands on the middle about 40.
+Obstacles' own margins add a second or so, or up to ten if they can't be had. 500 posts that all miss
+theirs take three or four minutes.
 
 ## The plan
 Lengths are in meters. x runs east and y runs north.
@@ -53,7 +55,7 @@ Lengths are in meters. x runs east and y runs north.
 | `max_fold` | How many degrees a trailer can turn against the unit ahead before it jackknifes. It's 90 if left out |
 | `look` | Optionally `tractor`, `truck`, `trailer`, `wagon`, `dogs` or `sled`. It only changes the drawing |
 | `left_edge`, `right_edge` | Each edge's corners in the order of travel, as `[x, y]`, or as `[x, y, radius]` to round one off. No number may be beyond ±10,000 |
-| `obstacles` | Optionally, what stands in the way, each as `{"name": "oak", "points": [[33, 7]], "radius": 0.5}` |
+| `obstacles` | Optionally, what stands in the way, each as `{"name": "oak", "points": [[33, 7]], "radius": 0.5}`, and perhaps with its own `margin` |
 
 Enter a wagon whose front axle steers as two units: a short one for that axle, and then the body.
 
@@ -86,14 +88,24 @@ one by the shortest move, without turning and in any direction, that frees it fr
 report ends with each obstacle's least clearance. Adjusting chooses the side to pass each one on, while
 the middle of the road and `--middle` take no notice of them.
 
+An obstacle may have its own `margin`, from 0 to 100, which counts if it's more than the plan's, to the
+centimeter. Adjusting then aims to keep every unit, drawbar and hitch that far from it, and still aims
+for the plan's margin from everything else. It only uses room that's spare: it won't give up a clear
+route or the plan's margin, or make the tightest spot tighter than it is on a clear route down the
+middle. So in a lane that's as tight on the kerb's side as on the crowd's, the line stays in the middle.
+Clearances are still the true distances. On a clear route, with or without `--middle`, the report and
+the picture have a line for each obstacle whose own margin is missed:
+
+    Margin: obstacle 1 (crowd) has 0.50 m, where 1.20 m was asked for.
+
 NOT CLEAR means that the search found no clear line, which doesn't prove that there's none.
 
 ## What's proved
 These hold whenever the command gives an answer. That it never crashes isn't proved.
 
 - The run that's judged has the plan's own units and turn radius, and the road has the plan's edges,
-  once their corners are rounded, and the plan's obstacles, in order. Decoding the JSON, rounding the
-  corners and refusing an outline that crosses itself are only tested.
+  once their corners are rounded, and the plan's obstacles with their margins, in order. Decoding the
+  JSON, rounding the corners and refusing an outline that crosses itself are only tested.
 - The train starts straight and in the middle, with the leader's nose at or behind the entry, which is
   at or before the start of both edges. That no trailer starts past the entry is only tested.
 - At every step, each trailer's eye is on the pin of the unit ahead, to a micrometer, and no trailer's
@@ -116,8 +128,15 @@ These hold whenever the command gives an answer. That it never crashes isn't pro
   unit that's said to jackknife or hit a unit touches no obstacle. That a unit which fails the check for
   an edge, an obstacle or a hit really touches it, and the order of the other faults, are only tested.
 - Adjusting never spoils a route that's clear down the middle, and never lowers the clearance that's
-  measured for the whole train, except to make a route clear. Each run's clearances are measured on that
-  run. The measuring itself, and steering down the middle, are only tested.
+  measured for the whole train, except to make a route clear. If an obstacle's margin is more than the
+  plan's, that's held to the centimeter, and otherwise exactly. Each run's clearances are measured on
+  that run. The measuring itself, and steering down the middle, are only tested.
+- Making room for obstacles' own margins never costs the line a clear route or the plan's margin, and
+  leaves it as it is if none of them is more than the plan's. That it gains any room, and that nothing
+  else in the report or the picture depends on such a smaller margin, are only tested.
+- An obstacle's "Margin" line is made just when the route is clear, its margin is more than the plan's,
+  and the clearance that's measured from it is less than that margin, each to the centimeter. Every such
+  line is among the findings. Its words and its place among them are only tested.
 - If the line that's found with the obstacles left out is judged clear with them in place, the adjusted
   route is clear. That obstacles which a line misses don't change its verdict is only tested.
 - The report, the picture and the exit code all come from one run, with that run's own verdict,
@@ -139,6 +158,9 @@ These hold whenever the command gives an answer. That it never crashes isn't pro
   inside the edges to be over one.
 - It steers round posts, islands and cars, takes the farther side where the nearer is blocked or lacks
   the margin, and isn't lured into a pocket. It may miss a way that has only a few centimeters to spare.
+- It gives a crowd its own margin or all the room that's spare, goes round the other side for it, and
+  shares the room between obstacles that can't all have theirs. It may fall a few centimeters short of
+  a margin that only just fits.
 - On random roads with uneven ends, the middle is unbroken and as far from one edge as from the other.
 - Plans that make no road are refused, and random turns round a fence are accepted. On edges whose
   ends wander at random, the road carries on the way that their first and last meters run.
