@@ -101,49 +101,63 @@ the picture have a line for each obstacle whose own margin is missed:
 NOT CLEAR means that the search found no clear line, which doesn't prove that there's none.
 
 ## What's proved
-These hold whenever the command gives an answer. That it never crashes isn't proved.
+These hold whenever the command gives an answer. Four gaps apply to all of them:
 
-- The run that's judged has the plan's own units and turn radius, and the road has the plan's edges,
-  once their corners are rounded, and the plan's obstacles with their margins, in order. Decoding the
-  JSON, rounding the corners and refusing an outline that crosses itself are only tested.
-- The train starts straight and in the middle, with the leader's nose at or behind the entry, which is
-  at or before the start of both edges. That no trailer starts past the entry is only tested.
-- At every step, each trailer's eye is on the pin of the unit ahead, to a micrometer, and no trailer's
-  axle slides sideways.
-- At every step, the leader moves 0.1 m the way that it points, and turns no more than it would on its
-  tightest circle. Its track bends no tighter than that circle either, to 5 micrometers a step.
-- A route is called clear only if, at every step, no point of either edge is on or under any unit,
-  drawbar or hitch, as laid out from the plan's measurements, each unit's center tests as on the road,
-  and no trailer is past its `max_fold`. Every corner of every unit also ends up past the exit, which is
-  at or beyond the end of both edges. The test for being on the road, and measuring a fold, are only
+- It isn't proved that the command never crashes, or that it accepts every good plan. REVIEWS.md has
+  the known bugs.
+- Nothing is checked between one step and the next, when a swinging corner can clip a post unseen. So
+  leave a margin of 0.1 m at least, and more for a long unit that turns almost on the spot.
+- Measuring a clearance, a swing or a trailer's fold is only tested. The rules use those figures as
+  they're measured.
+- The report's words and figures, and the picture's shapes, are only tested.
+
+**The plan**
+- The run uses your units, turn radius, edges, obstacles and margins. Reading the JSON, rounding the
+  corners, carrying the road on past its ends and refusing an outline that crosses itself are only
   tested.
-- Nor is it called clear if, at any step, a spot of ground is under two bodies that have to keep
-  apart. Working out which pairs those are, from their gap when straight, is only tested.
-- Nor is it called clear if, at any step, any point of a unit, drawbar or hitch is within an obstacle's
-  radius of its post, barrier or outline, or a unit's center tests as inside an outline. That test, which
-  catches a unit that's wholly inside, is only tested.
-- Otherwise the verdict has the first step and unit to fail one of those checks, and a check that it
-  fails. For a hit, it touches no unit that it has to keep apart from and that's nearer the front than
-  the one that's named. For an obstacle, it touches no edge and no obstacle with a lower number, and a
-  unit that's said to jackknife or hit a unit touches no obstacle. That a unit which fails the check for
-  an edge, an obstacle or a hit really touches it, and the order of the other faults, are only tested.
-- Adjusting never spoils a route that's clear down the middle, and never lowers the clearance that's
-  measured for the whole train, except to make a route clear. If an obstacle's margin is more than the
-  plan's, that's held to the centimeter, and otherwise exactly. Each run's clearances are measured on
-  that run. The measuring itself, and steering down the middle, are only tested.
-- Making room for obstacles' own margins never costs the line a clear route or the plan's margin, and
-  leaves it as it is if none of them is more than the plan's. That it gains any room, and that nothing
-  else in the report or the picture depends on such a smaller margin, are only tested.
-- An obstacle's "Margin" line is made just when the route is clear, its margin is more than the plan's,
-  and the clearance that's measured from it is less than that margin, each to the centimeter. Every such
-  line is among the findings. Its words and its place among them are only tested.
-- If the line that's found with the obstacles left out is judged clear with them in place, the adjusted
-  route is clear. That obstacles which a line misses don't change its verdict is only tested.
-- The report, the picture and the exit code all come from one run, with that run's own verdict,
-  clearances, swings and findings. Once there's a verdict and the output is written, the exit code is 0
-  for a clear route and 1 for any other. Putting those into words and shapes is only tested.
-- The only file that's written is the picture, after a check that it isn't the file that the plan was
-  read from. Another program could still swap the two between the check and the save.
+
+**The train**
+- It starts straight and midway across the road, with the leader's nose at or before the start of both
+  edges. That no trailer starts past there is only tested.
+- No hitch stretches by more than a micrometer, and no trailer's axle slides sideways.
+- At every step, the leader moves 0.1 m the way that it points. It never turns tighter than its limit,
+  to 5 micrometers a step.
+
+**The verdict**
+- On a clear route, no unit, drawbar or hitch touches an edge, and every unit ends up past the end of
+  both edges. Catching a unit that's wholly off the road is only tested.
+- On a clear route, no unit, drawbar or hitch comes within an obstacle's radius of its post, barrier or
+  outline. Catching a unit that's wholly inside an outline is only tested.
+- On a clear route, no trailer folds past its `max_fold`, and no two bodies touch that have to keep
+  apart. Working out which pairs those are is only tested.
+- Any other verdict has the first step and unit to fail one of those checks, and a check that it fails.
+  That such a unit really touches something, and isn't a false alarm, is only tested.
+- If that unit has several faults, an edge is named before an obstacle, and an obstacle before a
+  jackknife or a hit on a unit. Of several obstacles or units, the lowest number is named. The rest of
+  the order is only tested.
+
+**Adjusting**
+
+That it gains any room at all, and that steering down the middle follows the middle, are only tested.
+- A route that's clear down the middle stays clear.
+- The tightest spot is never tighter than it is down the middle, except to make a route clear. If an
+  obstacle's margin is more than the plan's, that holds only to the centimeter.
+- A line is first found with the obstacles left out. If it's clear with them in place, the adjusted
+  route is clear. That it's the very line you'd get by deleting them, and that obstacles which it misses
+  don't change its verdict, are only tested.
+- Making room for obstacles' own margins keeps a clear line clear, and a line that has the plan's margin
+  *everywhere* keeps that too. If it misses the plan's margin anywhere, as at a narrow gate, it can lose
+  it in other places as well (bug 2 in REVIEWS.md).
+- No such room is made unless an obstacle's margin is more than the plan's. That a smaller one changes
+  nothing else is only tested.
+
+**The report and the picture**
+- An obstacle gets a "Margin" line just when the route is clear, its margin is more than the plan's, and
+  its clearance is less than its margin, each to the centimeter.
+- The report, the picture and the exit code all come from one run. Once the output is written, the exit
+  code is 0 for a clear route and 1 for any other.
+- The only file that's written is the picture, after a check that it isn't your plan. Another program
+  could still swap the two between the check and the save.
 
 ## What else is tested
 - Verdicts and clearances are compared with a plain model (src/model.tests), on random trains and
@@ -171,6 +185,3 @@ These hold whenever the command gives an answer. That it never crashes isn't pro
 
 The ranges that keep rounding small, such as every axle being within 10,000 km of the origin, are checked
 as the program runs.
-
-Nothing is checked between one step and the next, when a swinging corner can clip a post unseen. So
-leave a margin of 0.1 m at least, and more for a long unit that turns almost on the spot.
