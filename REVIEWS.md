@@ -37,7 +37,8 @@ Where a plan below has no `units`, give it those of examples/hayride.json.
   "only uses room that's spare". NOTES.md allows a loss only at the tightest spot, which is the gate,
   54 m on. Without the crowd's margin, the post has 0.50 m.
 - Did: the crowd gets 0.70 m and the post **0.19 m**. Only the list at the end of the report shows it,
-  since the plan's "Margin" line is there for the gate anyway.
+  since the plan's "Margin" line is there for the gate anyway. The leader also swings 2.16 m and goes
+  to full lock, where a shift of 0.2 m would do.
 - In 36 of 60 runs with a gate, and a barrier opposite a crowd, the barrier lost the plan's margin. At
   worst it went from 0.50 to 0.10 m, with the gate 4 m before it.
 
