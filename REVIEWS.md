@@ -103,3 +103,99 @@ README.md or NOTES.md names each of these.
 - A 10 km lane, a 100 m wide yard, and crowds along both sides of 500 m, which took 35 s at most.
 - Markup and control characters in names, a plan cut short, a picture given as the plan, and saving
   over the plan by its name, by both kinds of link, and through /dev/stdin.
+
+## 2027-01-08, again, at b96ede2
+This one looked at plans without obstacles, and at the picture. It found four more bugs, which are
+numbered on from those above. Three call a route NOT CLEAR that has ample room. README.md warns that
+the search may miss a line, but in each of these the program finds one itself, on a tighter road or
+with another margin. None makes a false CLEAR.
+
+### Bugs, worst first
+Where a plan below has no `units`, give it those of examples/hayride.json.
+
+**5. A train jackknifes when it turns round in an empty yard that's 80 m square.**
+
+```json
+{"turn_radius": 4.2, "margin": 0.3,
+ "left_edge": [[0, 0], [30, 0], [0, 0]],
+ "right_edge": [[0, -5], [30, -5], [30, -40], [110, -40], [110, 40], [30, 40], [30, 5], [0, 5]]}
+```
+
+- Right: CLEAR. Shrink the yard to 60 m (±30 for ±40, and 90 for 110), and it's CLEAR by 0.96 m, on a
+  line that fits this yard too. Even a 20 m yard is CLEAR. In a separate simulation, a loop with a
+  radius of 15 m has 1.38 m to spare, and folds no trailer more than 26 degrees.
+- Did: "NOT CLEAR: unit 3 (second wagon) jackknifes at step 840". The line isn't adjusted, and the
+  tractor turns at full lock, over 30 m from any wall. Margins of 0.5 and 1 do the same.
+- So does the truck of examples/semi.json here, with its default margin, and a car with a caravan.
+
+**6. A long train is NOT CLEAR round a fence, though it's CLEAR with 2 m less room.**
+
+Repeat the cart, so that there are 12.
+
+```json
+{"turn_radius": 2, "margin": 0.3,
+ "units": [{"name": "tug", "length": 2, "width": 1.1, "axle": 1.5, "hitch": 0.1},
+  {"name": "cart", "length": 2, "width": 1.2, "axle": 1.5, "drawbar": 0.9, "hitch": 0.1}],
+ "left_edge": [[0, 0], [30, 0], [0, 0]], "right_edge": [[0, -7], [40, -7], [40, 7], [0, 7]]}
+```
+
+- Right: CLEAR, with the margin, as it is with the end wall at x = 38 or 42. In a separate simulation,
+  a half circle with a radius of 5.8 m has 0.48 m to spare.
+- Did: "NOT CLEAR: unit 6 (cart) crosses the left edge at step 567", and a cart goes 1.47 m over it,
+  while the tug keeps within 0.19 m of the middle. It's also NOT CLEAR with the wall at 39 or 41, and
+  with margins of 0.1, 0.5 and 1.
+
+**7. Asking for a wide margin loses the way through a field gate.**
+
+```json
+{"turn_radius": 4.2, "margin": 10,
+ "left_edge": [[0, 40], [60, 40], [60, 4], [60, 40], [120, 40]], "right_edge": [[0, 0], [120, 0]]}
+```
+
+- Right: CLEAR by about 0.9 m, with a "Margin" line, as it is with a margin of 1, 2, 3 or 5. NOTES.md
+  says that the margin "is only what adjusting aims for", and a large one is the only way to ask for
+  all the room there is. Unlike bug 4, this needs no obstacles.
+- Did: "NOT CLEAR: unit 2 (first wagon) crosses the left edge at step 723", and a wagon goes 2.27 m over.
+- With the units and turn radius of examples/semi.json, the truck drives loop after loop near the start,
+  jackknifes at step 1667, and never reaches the gate. Its swing is given as 43.35 m. With a margin of
+  5, it's CLEAR by 0.72 m.
+- Smaller margins lose room too. A lone van (5 by 2 m, axle 4, turn radius 4) gets 0.99 m with a margin
+  of 2, but 0.24 m with 3, and 0.12 m with 5.
+
+**8. The picture cuts off long lines, and can then show the wrong step.**
+
+In examples/market.json, name the leader "Massey Ferguson tractor", and add the obstacle
+`{"name": "crowd barrier outside the town hall", "points": [[35, 0], [35, 9]]}`.
+
+- Right: the picture's verdict ends "at step 354.", as the report's does.
+- Did: it runs off the right of the page, and in Chromium reads "at step 3". Just where it's cut depends
+  on the font. The label on the map is right. Longer names cut off the findings too, and a title of 86
+  characters lost its last words.
+
+### For the owner to decide
+README.md or NOTES.md names the first two.
+
+- **The picture can replace another plan.** In a folder with two plans, `hairpin *.json` overwrites the
+  second with the first one's picture, and exits 0 with no warning. Only the plan that's read is guarded.
+- **Leaving out `drawbar` and `hitch` turns off the check for hits.** Take a tractor and a wagon (each 4
+  by 2 m, axle 3, turn radius 3, margin 0.3) between [[0,5],[20,5],[20,25]] and [[0,0],[25,0],[25,25]].
+  With a drawbar of 0.1 m, the wagon hits the tractor. With none, which is the default, their bodies
+  pass through each other and it's CLEAR. The report doesn't say that the pair wasn't checked.
+- **A lane that ends at a T-junction is refused for the wrong reason.** The edges [[0,6],[40,6],[40,12]]
+  and [[0,0],[40,0],[40,-6]] get "both edges must be listed in the order of travel, with left_edge on
+  the driver's left", which they are. Change [40,12] to [40.01,12], and the plan is accepted.
+
+### What was tried
+- 1,200 random roads with no obstacles, with uneven widths, fences and slits, half of them with random
+  trains. Of the 931 that were accepted, none crashed or took over 9 s. Each of the 227 that were NOT
+  CLEAR was run again with margins from 0.1 to 1, and 19 became CLEAR, which led to bug 7.
+- On the 704 that were CLEAR, the widest swing was measured again from the picture. All agreed to 0.4 m
+  but one, whose line loops, with a margin of 100.
+- 378 straight lanes with a bay or a field at one side, which were all CLEAR, and 168 turning yards.
+- 107 turns round a fence, each built round a known line with 0.35 m to spare, for ten trains. Three
+  failed (bug 6), and the rest had their margin.
+- Side streets, funnels, a slalom, ragged edges, edges of unequal length, and a road 0.5 m long.
+- Pictures, by eye, of a wagon with a steered front axle, a leader whose axle is at its front, one that
+  turns almost on the spot, and 13 units on switchbacks.
+- A plan with a byte order mark, a repeated key or bad UTF-8, and two plans in one file. Saving to
+  /dev/stdout, a folder, a missing folder and a dangling link, and printing to a full disk.
