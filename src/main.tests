@@ -1,5 +1,5 @@
 // These tests run the real main on a simulated machine.
-import server/scenarios { CommandResult, read_file, run_command }
+import server/scenarios { CommandResult, read_file, run_command, write_file }
 
 // A straight lane that's 3 m wide.
 const lane = """
@@ -83,6 +83,19 @@ test "the picture never replaces the plan" with scenarios {
     expect run_command("plan.json ./plan.json")
       == CommandResult { exit_code: 2, stderr: "hairpin: the picture would overwrite the plan\n" }
     expect read_file("plan.json") == lane
+  })
+}
+
+test "nor another plan, as `hairpin *.json` would have it" with scenarios {
+  sunday = lane.replace("Farm lane", "Sunday's route")
+  with_plan(lane, () => {
+    write_file("sunday.json", sunday)
+    expect run_command("plan.json sunday.json") == CommandResult {
+      exit_code: 2,
+      stderr: "hairpin: sunday.json: the picture would overwrite a file that isn't a picture\n",
+    }
+
+    expect read_file("sunday.json") == sunday and read_file("plan.json") == lane
   })
 }
 
