@@ -88,6 +88,11 @@ fn save(svg: Str, target: Path, plan: Path) {
     out is some(path) and io.is_same_file(plan, path) returned false
   }
 
+  // A picture never replaces a file that has anything but a picture in it.
+  claim before io.save_or_print(out, _) {
+    out is some(path) and (is_stream(path) or was_seen_to_be_spare(path))
+  }
+
   claim never uses files except [files.read, io.save_or_print]
 
   is_plan = io.is_same_file(plan, target) catch e { fail Failure.lost_output("{e}") }
@@ -98,6 +103,25 @@ fn save(svg: Str, target: Path, plan: Path) {
   io.save_or_print(target, add => add(svg)) catch e {
     fail Failure.lost_output("the picture wasn't saved: {e}")
   }
+}
+
+// The latest look at the path found no file there, an empty one, or one that begins with `<svg`.
+spec fn was_seen_to_be_spare(path: Path) -> Bool {
+  last io.stat(seen) returned found and seen == path and match found {
+    none => true
+    some(stat) => stat.kind != :file
+      or stat.size == 0
+      or (last io.File.read_exact(file, at, _) returned some(start)
+        and file.name == path.display()
+        and at == 0
+        and start == "<svg".bytes)
+  }
+}
+
+// These are added to and never replaced, even if the shell has sent them to a file.
+fn is_stream(path: Path) -> Bool {
+  path.display() is "/dev/stdout" | "/dev/fd/1" | "/proc/self/fd/1"
+    or path.display() is "/dev/stderr" | "/dev/fd/2" | "/proc/self/fd/2"
 }
 
 fn complain(exit_code: u8, message: Str) -> u8 {

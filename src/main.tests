@@ -1,5 +1,5 @@
 // These tests run the real main on a simulated machine.
-import server/scenarios { CommandResult, read_file, run_command, write_file }
+import server/scenarios { CommandResult, read_file, read_file_bytes, run_command, write_file }
 
 // A straight lane that's 3 m wide.
 const lane = """
@@ -96,6 +96,25 @@ test "nor another plan, as `hairpin *.json` would have it" with scenarios {
     }
 
     expect read_file("sunday.json") == sunday and read_file("plan.json") == lane
+  })
+}
+
+test "a file is replaced just if it's empty or begins as a picture does, whatever its name" (
+  rest: List<u8>,
+) with scenarios {
+  set_time_limit(120s)
+  name = each("route.svg", "notes")
+  had = concat([each("", "<sv", "<svg", "<SVG", " <svg", "<?xml?><svg"), rest])
+  with_plan(lane, () => {
+    write_file(name, had)
+    outcome = run_command("plan.json {name}")
+    if had.is_empty() or had.starts_with("<svg") {
+      expect outcome == run_command("plan.json new.svg") and outcome.exit_code == 0
+      expect read_file(name) == read_file("new.svg")
+    } else {
+      expect outcome.exit_code == 2 and outcome.stdout == "" and read_file_bytes(name) == had
+      expect outcome.stderr.contains(name) and outcome.stderr.contains("overwrite")
+    }
   })
 }
 
