@@ -17,7 +17,7 @@
    obstacles included.
 5. Adjusting the leader's line never makes things worse than steering down the middle.
 6. The picture shows the same run that the report judges.
-7. My plan is never overwritten by its picture.
+7. A picture never replaces a file that has anything but a picture in it, such as my plan or another.
 8. On a clear route, no two bodies that are apart when the train is straight touch at any step.
 9. For the same run, extra points along a straight piece of edge don't change how far a unit is over it.
 10. If my plan is clear without its obstacles, on a line that misses them all, it's clear with them.
@@ -83,5 +83,7 @@
 - The map takes in the whole of each obstacle that touches the road, which includes the straights past
   its ends. Any other is seen only as far as it's in view.
 - The animation pauses at the tightest spot, and a viewer that can't animate shows the train there.
-- The picture is saved whether or not the route is clear, and replaces any file of that name but the
-  plan.
+- The picture is saved whether or not the route is clear. A file that isn't empty and can't be read
+  isn't replaced.
+- /dev/stdout and /dev/stderr are added to, even if the shell has sent them to a file with other things
+  in it. A link of your own to either counts as that file.

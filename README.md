@@ -20,6 +20,10 @@ Leave out the picture's name for just the report. With `--middle`, the line isn'
 code is 0 if the route is clear, 1 if it isn't, 2 for a mistake in the command or the plan, and 3 if
 output was lost. examples/ also has a dog team, a truck that doesn't fit, and a market with obstacles.
 
+The picture replaces an existing file only if that's empty or begins with `<svg`, whatever its name. A
+link counts as the file that it leads to. Any other file is left as it is, with no report and an exit
+code of 2. New files, devices and pipes, such as /dev/stdout, are simply written.
+
 A bend takes a second or two. The time grows with the road and faster with the train, so 21 units on
 a kilometer of switchbacks take about two minutes. Edges with thousands of points slow it too. A few
 obstacles add little, or some seconds if the margin can't be had, and more in a wide yard. 500 posts
@@ -156,8 +160,10 @@ That it gains any room at all, and that steering down the middle follows the mid
   its clearance is less than its margin, each to the centimeter.
 - The report, the picture and the exit code all come from one run. Once the output is written, the exit
   code is 0 for a clear route and 1 for any other.
-- The only file that's written is the picture, after a check that it isn't your plan. Another program
-  could still swap the two between the check and the save.
+- The only file that's written is the picture, after a check that it isn't your plan, and that any file
+  of that name is empty or begins with `<svg`. Another program could still change the file between the
+  check and the save. That standard output and standard error are added to, and so need no such check,
+  is only tested.
 
 ## What else is tested
 - Verdicts and clearances are compared with a plain model (src/model.tests), on random trains and

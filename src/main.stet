@@ -97,12 +97,26 @@ fn save(svg: Str, target: Path, plan: Path) {
 
   is_plan = io.is_same_file(plan, target) catch e { fail Failure.lost_output("{e}") }
   if is_plan {
-    fail Failure.bad_input("the picture would overwrite the plan")
+    fail Failure.bad_input("{target}: the picture would overwrite the plan")
+  }
+
+  is_allowed = may_replace(target) catch e {
+    fail Failure.bad_input("the picture would overwrite a file that can't be read: {e}")
+  }
+
+  if not is_allowed {
+    fail Failure.bad_input("{target}: the picture would overwrite a file that isn't a picture")
   }
 
   io.save_or_print(target, add => add(svg)) catch e {
     fail Failure.lost_output("the picture wasn't saved: {e}")
   }
+}
+
+fn may_replace(path: Path) -> Bool {
+  if is_stream(path) { return true }
+  stat = io.stat(path) else return true
+  stat.kind != :file or stat.size == 0 or io.open(path).read_exact(0, 4) == "<svg".bytes
 }
 
 // The latest look at the path found no file there, an empty one, or one that begins with `<svg`.

@@ -80,8 +80,11 @@ test "the picture is saved, and carries the report's verdict" with scenarios {
 
 test "the picture never replaces the plan" with scenarios {
   with_plan(lane, () => {
-    expect run_command("plan.json ./plan.json")
-      == CommandResult { exit_code: 2, stderr: "hairpin: the picture would overwrite the plan\n" }
+    expect run_command("plan.json ./plan.json") == CommandResult {
+      exit_code: 2,
+      stderr: "hairpin: ./plan.json: the picture would overwrite the plan\n",
+    }
+
     expect read_file("plan.json") == lane
   })
 }

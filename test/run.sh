@@ -48,6 +48,33 @@ expect_exit 2 "$PROGRAM" --middle /dev/stdin plan.json < plan.json
 expect_text err 'the picture would overwrite the plan'
 cmp "$examples/semi.json" plan.json
 
+# A link counts as the file that it leads to.
+echo 'Put the <svg> picture on the poster.' | tee notes.txt > notes.copy
+ln -s notes.txt notes.svg
+expect_exit 2 "$PROGRAM" --middle plan.json notes.svg
+expect_text err 'notes.svg: the picture would overwrite'
+cmp notes.copy notes.txt
+ln -s hayride.svg latest
+expect_exit 1 "$PROGRAM" --middle plan.json latest
+expect_text hayride.svg '>NOT CLEAR<'
+ln -s new.svg dangling
+expect_exit 1 "$PROGRAM" --middle plan.json dangling
+cmp hayride.svg new.svg
+
+# Devices and pipes aren't replaced, and nor is a file that a standard stream is added to.
+expect_exit 1 "$PROGRAM" --middle plan.json /dev/null
+mkfifo pipe
+timeout 60 cat pipe > piped &
+expect_exit 1 "$PROGRAM" --middle plan.json pipe
+wait
+cmp new.svg piped
+for stream in /dev/stdout /dev/fd/1 /proc/self/fd/1 /dev/stderr /dev/fd/2 /proc/self/fd/2; do
+  cp notes.txt log
+  "$PROGRAM" --middle plan.json $stream >> log 2>&1 || [ $? = 1 ]
+  expect_text log 'on the poster'
+  expect_text log '>NOT CLEAR<'
+done
+
 expect_exit 2 "$PROGRAM" missing
 expect_text err 'no such file or folder'
 
