@@ -611,6 +611,21 @@ test "it takes a corner that has a tree in it" with scenarios {
   expect_margin(among(tree, corner), swing => swing.starts_with("Swing: the leader goes"))
 }
 
+test "a kart with a wide turn gets round a post, whatever the lane's length" with scenarios {
+  set_time_limit(120s)
+  length = each(25, 26, 29)
+  plan = """
+    \{
+      "turn_radius": 8, "margin": 0.3,
+      "units": [\{"name": "kart", "length": 1.8, "width": 0.8, "axle": 1.4}],
+      "left_edge": [[0, 6], [{length}, 6]], "right_edge": [[0, 0], [{length}, 0]],
+      "obstacles": [\{"name": "post", "points": [[10, 3]], "radius": 0.2}]
+    }
+    """
+
+  expect_margin(plan, swing => swing.starts_with("Swing: the leader goes 0.9"))
+}
+
 // The wide lane, with a margin of 0.3 m.
 fn crowded_lane(title: Str, obstacles: Str) -> Text {
   tractor_and_wagon(title, `"margin": 0.3, ` + wide_lane, obstacles)
