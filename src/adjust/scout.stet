@@ -25,15 +25,19 @@ const most_angle = 1.5
 
 // The sizes of a cell: along the road in steps or stations, across it in meters, and in radians. A
 // notch turns the leader by about one cell in a leg, and that takes it across by about one.
-data Grid { leg: Int, width: F64, angle: F64 }
+data Grid { leg: Int, width: F64, angle: F64, finish: Int }
 
-fn Grid.new(turn_radius: F64) -> Grid {
+fn Grid.new(course: Course) -> Grid {
+  turn_radius = course.train.turn_radius
   width = min(widest_cell, turn_radius / 12.0)
   length = (F64(notches) * turn_radius * width).sqrt()
-  Grid { leg: stations_in(length), width, angle: width / length }
+  Grid { leg: stations_in(length), width, angle: width / length, finish: course.finish_station() }
 }
 
 type Cell = (Int, Int, Int)
+
+// All the drives that get to the finish share this one.
+const last_cell: Cell = (-1, 0, 0)
 
 // Returns none if the leader has lost the road.
 fn Grid.cell(self, course: Course, leader: Pose, station: Int) -> Cell? {
@@ -41,6 +45,7 @@ fn Grid.cell(self, course: Course, leader: Pose, station: Int) -> Cell? {
   along = leader.heading.to_local(middle.vector())
   angle = along.y.atan2(along.x)
   if angle.abs() > most_angle { return none }
+  if station >= @finish { return last_cell }
   across = even_cells * (middle.offset_of(leader.at) / (even_cells * @width)).asinh()
   (station / @leg, whole(across), whole(angle / @angle))
 }
@@ -70,7 +75,7 @@ pub fn scout(course: Course, cost: Cost, plugs: [Plug]) -> Drive? {
 }
 
 fn cheapest_legs(course: Course, cost: Cost, plugs: [Plug]) -> List<Leg>? {
-  grid = Grid.new(course.train.turn_radius)
+  grid = Grid.new(course)
   poses = course.start().steps[0]
   stations = course.first_stations(poses)
   first_cell = try grid.cell(course, poses[0], stations[0])
@@ -82,11 +87,10 @@ fn cheapest_legs(course: Course, cost: Cost, plugs: [Plug]) -> List<Leg>? {
     leg: Leg { before: none, curvature: 0.0 },
   }
 
-  finish = course.finish_station()
   var trials = Heap.of([start], is_cheaper), kept = List<Leg>(), least_by_cell = Map<Cell, F64>()
   while trials.pop(is_cheaper) is some(trial) {
     if trial.total > (least_by_cell.get(trial.cell) else 0.0) { continue }
-    if trial.stations[0] >= finish { return trace_back(kept, trial.leg) }
+    if trial.cell == last_cell { return trace_back(kept, trial.leg) }
     if not course.road.contains(trial.poses[0].at) { continue }
     kept.push(trial.leg)
     for notch in -notches..=notches {
@@ -107,11 +111,15 @@ fn cheapest_legs(course: Course, cost: Cost, plugs: [Plug]) -> List<Leg>? {
 fn Grid.aim(self, course: Course, from: Trial, take leg: Leg) -> (Leg, Cell)? {
   var leader = from.poses[0], station = from.stations[0]
   loop {
-    leg.steps += @leg
-    leader = round_arc(leader, leg.curvature, F64(@leg) * step_length)
+    // The station can't keep up with a longer stride, and the finish may come partway through a
+    // leg.
+    stride =
+      min(@leg - leg.steps % @leg, stations_in(2.0 + course.middle.marks[station].half_width))
+    leg.steps += stride
+    leader = round_arc(leader, leg.curvature, F64(stride) * step_length)
     station = course.next_stations([leader], [station])[0]
     cell = try @cell(course, leader, station)
-    if cell != from.cell { return (leg, cell) }
+    if cell == last_cell or (cell != from.cell and leg.steps % @leg == 0) { return (leg, cell) }
   }
 }
 
