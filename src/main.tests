@@ -626,6 +626,14 @@ test "a kart with a wide turn gets round a post, whatever the lane's length" wit
   expect_margin(plan, swing => swing.starts_with("Swing: the leader goes 0.9"))
 }
 
+test "the hay ride turns round in a big empty yard" with scenarios {
+  set_time_limit(120s)
+  yard = "[[0, -5], [30, -5], [30, -40], [110, -40], [110, 40], [30, 40], [30, 5], [0, 5]]"
+  expect_margin(hay_ride("Yard", "[[0, 0], [30, 0], [0, 0]]", yard), swing => {
+    swing.starts_with("Swing: the leader goes")
+  })
+}
+
 // The wide lane, with a margin of 0.3 m.
 fn crowded_lane(title: Str, obstacles: Str) -> Text {
   tractor_and_wagon(title, `"margin": 0.3, ` + wide_lane, obstacles)
