@@ -70,6 +70,23 @@ fn random_hairpin(edit rng: random.Rng) -> Course {
   Course.new(train, outside.map(at => point(at.x, -at.y)), inside.map(at => point(at.x, -at.y)))
 }
 
+// Two lanes that share a fence open into a yard, where the train turns round to either side. Each
+// wall beside the mouth may lean either way.
+fn random_yard(edit rng: random.Rng) -> Course {
+  far = 15.0 + between(edit rng, 20.0, 200.0)
+  [below, above] = [-1.0, 1.0].map(sign => {
+    lane = sign * between(edit rng, 4.0, 10.0)
+    wall = sign * between(edit rng, 15.0, 100.0)
+    corner = point(between(edit rng, 10.0, 25.0), wall)
+    [point(0.0, lane), point(15.0, lane), corner, point(far, wall)]
+  }) else panic("there are two")
+
+  fence = line([(0, 0), (15, 0), (0, 0)])
+  outside = below[..] + above.reversed()
+  if rng.below(2) == 0 { return Course.new(tractor_and_wagons(), fence, outside) }
+  Course.new(tractor_and_wagons(), outside.map(at => point(at.x, -at.y)), fence)
+}
+
 fn least_gap(course: Course, unit: Unit, pose: Pose, station: Int) -> F64 {
   var least = F64.infinity()
   for side in Side.all {
@@ -85,7 +102,7 @@ fn least_gap(course: Course, unit: Unit, pose: Pose, station: Int) -> F64 {
 // The search would steer away from such a contact, and so from the lines that are clear.
 test "a train that's driven inside the edges is never taken to be over one" (seed: u64) {
   var rng = random.new(seed)
-  course = random_hairpin(edit rng)
+  course = if each(true, false) { random_hairpin(edit rng) } else { random_yard(edit rng) }
   drive = course.drive_down_the_middle()
   clear_steps = match judge(drive.run, course.road) {
     :clear => drive.run.steps.size
