@@ -107,7 +107,8 @@ fn Wall.tip_contact(self, tip: Point, first: Int, last: Int) -> Contact? {
 }
 
 // The contact between a unit's flank and the post that comes nearest to it. A post still counts
-// once it's passed right through the unit.
+// once it's passed right through the unit. But one that points at the whole unit hasn't, whichever
+// side it's on, as when a train turns round in the yard beyond it.
 fn Wall.post_contact(self, footprint: Footprint, pieces: [Piece]) -> Contact? {
   // Past either end of the unit, the gap grows this fast, so that the search meets no jump there.
   fade = 3.0
@@ -118,6 +119,12 @@ fn Wall.post_contact(self, footprint: Footprint, pieces: [Piece]) -> Contact? {
     post = piece.post else continue
     if post.dot(inward) < -0.5 { continue }
     local = footprint.pose.to_local(piece.segment.from)
+    is_across = local.y * @side.sign < -footprint.half_width
+    if is_across
+        and footprint.corners().all(corner => (corner - piece.segment.from).dot(post) > 0.0) {
+      continue
+    }
+
     beyond = local.x - footprint.nearest_to(local).x
     gap = local.y * @side.sign - footprint.half_width + fade * beyond.abs()
     if gap < (nearest?.gap else F64.infinity()) {

@@ -1,0 +1,38 @@
+#!/usr/bin/env python3
+# Runs the built program, $PROGRAM, on families of plans that are too many for the tests in src/.
+import json
+import os
+import subprocess
+from pathlib import Path
+
+
+def train_of(example):
+    plan = json.loads((Path(__file__).parent.parent / "examples" / example).read_text())
+    return dict(units=plan["units"], turn_radius=plan["turn_radius"])
+
+
+hay_ride, semi = train_of("hayride.json"), train_of("semi.json")
+
+
+def clear_report(train, **rest):
+    Path("plan.json").write_text(json.dumps(dict(train, **rest)))
+    done = subprocess.run([os.environ["PROGRAM"], "plan.json"], capture_output=True, text=True)
+    assert done.returncode == 0, (rest, done)
+    return done.stdout
+
+
+def expect_margin(train, **rest):
+    report = clear_report(train, **rest)
+    assert "Margin" not in report, (rest, report)
+
+
+kart = dict(turn_radius=8, units=[dict(name="kart", length=1.8, width=0.8, axle=1.4)])
+for length in range(20, 81):
+    lane = dict(left_edge=[[0, 6], [length, 6]], right_edge=[[0, 0], [length, 0]])
+    expect_margin(kart, margin=0.3, obstacles=[dict(name="post", points=[[10, 3]], radius=0.2)], **lane)
+
+for size in [60, 70, 80, 100, 200]:
+    half = [[0, 5], [30, 5], [30, size / 2], [30 + size, size / 2]]
+    yard = dict(left_edge=[[0, 0], [30, 0], [0, 0]], right_edge=[[x, -y] for x, y in half] + half[::-1])
+    expect_margin(hay_ride, margin=0.3, **yard)
+    expect_margin(semi, **yard)
