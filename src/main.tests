@@ -634,6 +634,18 @@ test "the hay ride turns round in a big empty yard" with scenarios {
   })
 }
 
+test "a wide margin doesn't lose the way through a field gate" with scenarios {
+  set_time_limit(120s)
+  hedge = "[[0, 40], [60, 40], [60, 4], [60, 40], [120, 40]]"
+  plan = hay_ride("Field", hedge, "[[0, 0], [120, 0]]").replace(`"margin": 0.3`, `"margin": 10`)
+  with_plan(plan, () => {
+    outcome = run_command("plan.json")
+    lines = outcome.stdout.lines()
+    expect outcome.exit_code == 0 and (lines[2].contains(" is 0.9") or lines[2].contains(" is 0.8"))
+    expect lines[5] == "Margin: this is less clearance than the 10.00 m that was asked for."
+  })
+}
+
 // The wide lane, with a margin of 0.3 m.
 fn crowded_lane(title: Str, obstacles: Str) -> Text {
   tractor_and_wagon(title, `"margin": 0.3, ` + wide_lane, obstacles)
