@@ -11,12 +11,14 @@ import ./train { Train, TurnRadius, Unit, least_tow }
 // `margin` is the clearance that the leader swings out to gain.
 pub data Plan { title: Text, margin: F64, course: Course }
 
+pub const default_margin = 0.5
+
 pub data BadPlan { message: Text }
 
 data PlanFile is Json {
   title: Text = "Trailers around the hairpin",
   turn_radius: TurnRadius,
-  margin: Margin = 0.5,
+  margin: Margin = default_margin,
   units: Units,
   left_edge: Edge,
   right_edge: Edge,

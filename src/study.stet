@@ -3,7 +3,7 @@ import ./adjust/adjust {
   adjust, give_room, has_own_margins, heedless, is_no_worse, keeps_aims, keeps_clearance,
 }
 import ./outcome { Outcome, down_the_middle, is_judged }
-import ./plan { Plan }
+import ./plan { Plan, default_margin }
 import ./report { findings }
 
 pub data Study { outcome: Outcome, findings: List<Text> }
@@ -40,4 +40,12 @@ pub fn study_plan(plan: Plan, keeps_to_middle: Bool) -> Study {
   }
 
   Study { findings: findings(plan, outcome, if keeps_to_middle { none } else { middle }), outcome }
+}
+
+// A route that's clear with the default margin is clear with any other.
+pub proof fn any_margin_keeps_route(plan: Plan, keeps_to_middle: Bool) {
+  spec usual = Plan { ..plan, margin: default_margin }
+  claim if study_plan(usual, keeps_to_middle).outcome.verdict is :clear {
+    study_plan(plan, keeps_to_middle).outcome.verdict is :clear
+  }
 }

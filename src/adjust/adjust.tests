@@ -1,8 +1,9 @@
+import random
 import /src/clearance { survey }
 import /src/geometry { Point, point }
 import /src/obstacle { Obstacle }
 import /src/road { Side }
-import /src/samples { hairpin, line, post, tractor_and_wagons }
+import /src/samples { between, hairpin, line, post, tractor_and_wagons }
 import /src/train { Train, Unit }
 import /src/verdict { Offense, judge }
 
@@ -111,6 +112,20 @@ test "a long trailer gets round a fence that's drawn post by post" {
   course = Course.new(Train { units: [cab, trailer], turn_radius: 6.1 }, fence, outside)
   (_, adjusted) = both(course, 0.5)
   expect adjusted.verdict == :clear and adjusted.gap() >= 0.5
+}
+
+// A hedge crosses the field, and leaves a gate beside the right edge. The van is 2 m wide.
+test "a wide margin gets all the room that a gate has" (seed: u64) {
+  set_time_limit(120s)
+  var rng = random.new(seed)
+  (field, room) = (between(edit rng, 12.0, 30.0), between(edit rng, 0.2, 1.5))
+  hedge = [point(20.0, field), point(20.0, 2.0 + 2.0 * room), point(20.0, field)]
+  left = [point(0.0, field)] + hedge[..] + [point(40.0, field)]
+  van = Unit { name: "van", length: 5.0, width: 2.0, axle: 4.0 }
+  course = Course.new(Train { units: [van], turn_radius: 4.0 }, left, line([(0, 0), (40, 0)]))
+  (middle, adjusted) = both(course, 2.0 * F64(50.0).pow(rng.float()))
+  expect adjusted.has_margin(room - 0.05)
+  expect F64(adjusted.drive.run.steps.size) < 1.1 * F64(middle.drive.run.steps.size)
 }
 
 // It runs east along y = 0.
