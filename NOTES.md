@@ -25,6 +25,7 @@
     margin, and that's more than the plan's.
 12. A plan with no obstacle margin above the plan's gets the same report and picture as it would with
     those margins left out.
+13. A route that's clear with the default margin is clear with any other.
 
 ## Other rules
 - A route on which a trailer jackknifes isn't clear. Any gap from the edges and obstacles is, and

@@ -51,7 +51,7 @@ Lengths are in meters. x runs east and y runs north.
 | Field | Meaning |
 |-|-|
 | `turn_radius` | The leader's tightest turn, as the radius that the middle of its axle follows |
-| `margin` | The clearance to swing out for. It's 0.5 if left out |
+| `margin` | The clearance to swing out for. It's 0.5 if left out. A wide one, up to 100, asks for all the room there is |
 | `units` | The leader, and then each trailer. A unit is a rectangle, with a `length` and a `width` from 0.2 to 100 |
 | `axle` | How far behind the unit's front its fixed (rear) axle is. For runners or dogs, use their middle |
 | `drawbar` | How far ahead of a trailer's front it's hitched. It's negative for a semitrailer's kingpin, and 0 if left out |
@@ -144,6 +144,7 @@ These hold whenever the command gives an answer. Four gaps apply to all of them:
 
 That it gains any room at all, and that steering down the middle follows the middle, are only tested.
 - A route that's clear down the middle stays clear.
+- A route that's clear with the default margin is clear with any other.
 - The tightest spot is never tighter than it is down the middle, except to make a route clear. If an
   obstacle's margin is more than the plan's, that holds only to the centimeter.
 - A line is first found with the obstacles left out. If it's clear with them in place, the adjusted
@@ -174,8 +175,10 @@ That it gains any room at all, and that steering down the middle follows the mid
 - For random posts, barriers and outlines, the move that's reported frees the unit at the place that's
   named, and no shorter one that's tried does.
 - Trailers' paths are compared with the exact circle and tractrix.
-- The search finds a good line on several bends, and steers out of jackknifes and hits. On random hairpins, it never takes a train that's
-  inside the edges to be over one.
+- The search finds a good line on several bends, steers out of jackknifes and hits, and turns round in
+  yards of up to 200 m. On random hairpins and yards, it never takes a train that's inside the edges to
+  be over one.
+- With a wide margin, it gets all the room that a random field gate has, to 5 cm, and makes no loop.
 - It steers round posts, islands and cars, takes the farther side where the nearer is blocked or lacks
   the margin, and isn't lured into a pocket. It may miss a way that has only a few centimeters to spare.
 - It gives a crowd its own margin or all the room that's spare, goes round the other side for it, and

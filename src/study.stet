@@ -44,8 +44,8 @@ pub fn study_plan(plan: Plan, keeps_to_middle: Bool) -> Study {
 
 // A route that's clear with the default margin is clear with any other.
 pub proof fn any_margin_keeps_route(plan: Plan, keeps_to_middle: Bool) {
-  spec usual = Plan { ..plan, margin: default_margin }
-  claim if study_plan(usual, keeps_to_middle).outcome.verdict is :clear {
-    study_plan(plan, keeps_to_middle).outcome.verdict is :clear
+  claim if study_plan(Plan { ..plan, margin: default_margin }, keeps_to_middle) returns usual
+      and study_plan(plan, keeps_to_middle) returns other {
+    other.outcome.verdict is :clear or usual.outcome.verdict is not :clear
   }
 }

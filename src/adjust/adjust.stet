@@ -1,12 +1,13 @@
 // Adjusts the leader's line to gain clearance. The search only proposes ways to steer. Each is
 // driven and judged like any other, so a mistake here can cost clearance but can't make a false
 // verdict.
-part room
+part room, widen
 
 import /src/clearance { Spot }
 import /src/drive { Course }
 import /src/middle { stations_in }
 import /src/outcome { Outcome, assess, down_the_middle, is_judged }
+import /src/plan { default_margin }
 import ./cost { Cost, Room, Spring, Springs, blocking_depth }
 import ./scout { Plug, scout }
 import ./settle { settle }
@@ -26,8 +27,8 @@ const narrowing_stiffnesses = [100.0, 400.0, 1600.0]
 // round an obstacle costs as much as going through.
 const scout_stiffness = 8.0
 
-// Among obstacles, the search first aims for this much of the margin, and at worst for the least.
-const first_target = 0.5
+// The search first aims for this much of the margin, and among obstacles, at worst for the least.
+const first_target = default_margin
 const least_target = 0.05
 
 // How many other ways it tries, for each target.
@@ -46,29 +47,51 @@ pub fn adjust(course: Course, margin: F64, first: Outcome) -> Outcome {
   proved require is_judged(first, course)
   claim is_no_worse(result, first)
   claim is_judged(result, course)
-  claim if course.road.obstacles.is_empty() {
-    identical(result, fit_to_edges(course, margin, first))
+  claim if search(course, default_margin, first) returns usual and usual.verdict is :clear {
+    result.verdict is :clear
   }
 
   claim if not course.road.obstacles.is_empty() and heedless(course, margin).verdict is :clear {
     result.verdict is :clear
   }
 
-  if course.road.obstacles.is_empty() { return fit_to_edges(course, margin, first) }
+  found = search(course, margin, first)
+  if found.verdict is :clear or margin == default_margin { return found }
+
+  // Without obstacles, the search for a wider margin began as the default's does.
+  if margin > default_margin and course.road.obstacles.is_empty() { return found }
+
+  // The search may miss a line for one margin that it finds for another.
+  usual = search(course, default_margin, first)
+  if usual.verdict is not :clear { return found }
+  finish(course, margin, widen(course, margin, default_margin, usual, first), first)
+}
+
+fn search(course: Course, margin: F64, first: Outcome) -> Outcome {
+  proved require is_judged(first, course)
+  claim is_no_worse(result, first)
+  claim is_judged(result, course)
+  claim if not course.road.obstacles.is_empty() and heedless(course, margin).verdict is :clear {
+    result.verdict is :clear
+  }
+
+  claim if course.road.obstacles.is_empty() and not first.has_margin(margin) {
+    line = gain_clearance(course, min(first_target, margin), first)
+    (result.verdict is :clear)
+      == (line.verdict is :clear or keep_leader_inside(course, line, first).verdict is :clear)
+  }
+
   if first.has_margin(margin) { return first }
+  if course.road.obstacles.is_empty() {
+    target = min(first_target, margin)
+    roomy = widen(course, margin, target, gain_clearance(course, target, first), first)
+    return finish(course, margin, roomy, first)
+  }
+
   plain = heedless(course, margin)
   is_unhindered = plain.survey.tightest_by_obstacle.all(spot => spot.pinch.gap > margin + overshoot)
   if is_unhindered or plain.has_margin(margin) { return better_of(plain, first) }
   finish(course, margin, steer_round_obstacles(course, margin, plain, first), first)
-}
-
-fn fit_to_edges(course: Course, margin: F64, first: Outcome) -> Outcome {
-  proved require is_judged(first, course)
-  claim is_no_worse(result, first)
-  claim is_judged(result, course)
-
-  if first.has_margin(margin) { return first }
-  finish(course, margin, gain_clearance(course, margin, first), first)
 }
 
 // The line that the plan would get if it had no obstacles, judged with them.
@@ -76,7 +99,7 @@ pub fn heedless(course: Course, margin: F64) -> Outcome {
   claim is_judged(result, course)
 
   bare = course.with_obstacles([])
-  assess(course, fit_to_edges(bare, margin, down_the_middle(bare)).drive)
+  assess(course, adjust(bare, margin, down_the_middle(bare)).drive)
 }
 
 fn finish(course: Course, margin: F64, roomy: Outcome, first: Outcome) -> Outcome {
@@ -84,14 +107,16 @@ fn finish(course: Course, margin: F64, roomy: Outcome, first: Outcome) -> Outcom
   proved require first.has_margin(margin) returns _, not first.has_margin(margin)
   claim is_no_worse(result, first)
   claim if roomy.verdict is :clear { result.verdict is :clear }
+  claim if roomy.verdict is not :clear {
+    identical(result, keep_leader_inside(course, roomy, first))
+  }
+
   claim is_judged(result, course)
 
   if roomy.verdict is not :clear { return keep_leader_inside(course, roomy, first) }
   if roomy.has_margin(margin) { narrow_swing(course, margin, roomy) } else { roomy }
 }
 
-// Aiming for much more room than there is would push the train through a post, to center it between
-// the edges. So this doubles its target for as long as it reaches it.
 fn steer_round_obstacles(course: Course, margin: F64, plain: Outcome, first: Outcome) -> Outcome {
   proved require is_judged(plain, course), is_judged(first, course)
   claim is_no_worse(result, first)
@@ -107,12 +132,7 @@ fn steer_round_obstacles(course: Course, margin: F64, plain: Outcome, first: Out
     if squeezed.verdict is :clear { (best, target) = (squeezed, least_target) }
   }
 
-  while target < margin and best.has_margin(target) {
-    target = min(2.0 * target, margin)
-    best = find_way(course, target, best, first)
-  }
-
-  best
+  widen(course, margin, target, best, first)
 }
 
 // The scout is too coarse to tell a gap that just has the margin from one that just hasn't. So when
