@@ -52,6 +52,8 @@
   radius cuts corners even with `--middle`.
 - Clearance is held to the margin to the nearest centimeter, as both are reported. If the margin
   isn't reached, the roomiest line that was found is used, and the report says so.
+- Where a wide margin is missed, the rest of the road still gets what it can of it, so long as the
+  tightest spot keeps its room to the centimeter.
 - An obstacle's own margin is compared with the plan's to the centimeter too, so 0.304 is no more
   than 0.3.
 - An obstacle's own margin comes last. To gain it, adjusting gives up neither a clear route nor the

@@ -4,7 +4,7 @@
 part room, widen
 
 import /src/clearance { Spot }
-import /src/drive { Course }
+import /src/drive { Course, Drive }
 import /src/middle { stations_in }
 import /src/outcome { Outcome, assess, down_the_middle, is_judged }
 import /src/plan { default_margin }

@@ -227,6 +227,17 @@ test "a long squeeze that's clear is preferred to a wide lane with a post in it"
   expect adjusted.verdict == :clear and adjusted.gap().is_near(0.1, 0.02)
 }
 
+// The gate has 0.2 m to spare, and is off the middle.
+test "a wide margin that's missed at a gate is still kept from a post further on" {
+  set_time_limit(120s)
+  hurdles = [(-0.9, -4.0), (1.5, 4.0)].map(((near, far)) => {
+    Obstacle("hurdle", [point(8.0, near), point(8.0, far)], 0.0)
+  })
+
+  (_, adjusted) = both(lane(4, [post(38.0, 1.2)] + hurdles), 1.0)
+  expect adjusted.has_margin(0.19) and adjusted.gap_from(0) >= 0.95
+}
+
 // The line for the plan's margin alone, and the one that makes room for obstacles' own.
 fn plain_and_roomy(course: Course, margin: F64) -> (Outcome, Outcome) {
   (middle, plain) = both(course, margin)

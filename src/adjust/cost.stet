@@ -47,7 +47,7 @@ pub fn Springs.times(self, factor: F64) -> Springs {
 
 fn Springs.stiffest(self) -> F64 { max(@soft.stiffness, @hard.stiffness) }
 
-// For a line that makes room for obstacles' own margins. The soft spring's gap goes by the leader's
+// For a line that aims for more room in some places. The soft spring's gap goes by the leader's
 // station, and each obstacle that asks for more has a spring of its own, after its number.
 pub data Room { gap_by_station: List<F64>, own_springs: List<(Int, Spring)> }
 

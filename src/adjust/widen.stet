@@ -3,6 +3,12 @@
 // one.
 part of adjust
 
+// A soft spring gives, so a place that has this share of its target has room for more.
+const nearly = 0.7
+
+// The spring that holds the tightest spot is slack at first, so that the rest of the line can move.
+const holding_stages = [firm_stiffness, 100.0, 1000.0]
+
 // `so_far` is the best line for a margin of `tried`. This doubles that for as long as it's reached.
 fn widen(course: Course, margin: F64, tried: F64, so_far: Outcome, first: Outcome) -> Outcome {
   proved require is_judged(so_far, course), is_judged(first, course), is_no_worse(so_far, first)
@@ -20,5 +26,90 @@ fn widen(course: Course, margin: F64, tried: F64, so_far: Outcome, first: Outcom
     }
   }
 
+  if target < margin and best.verdict is :clear {
+    spread(course, margin, target, best, first)
+  } else {
+    best
+  }
+}
+
+// Missing a target at one tight spot is no reason to stop there everywhere. So this goes on
+// doubling it along the rest of the road, while a hard spring holds the tightest spot as it is.
+fn spread(course: Course, margin: F64, missed: F64, tight: Outcome, first: Outcome) -> Outcome {
+  proved require is_judged(tight, course), is_no_worse(tight, first), tight.verdict is :clear
+  claim is_no_worse(result, first) and result.verdict is :clear
+  claim is_judged(result, course)
+
+  var best = copy tight, target = missed
+  var gap_by_station = List.filled(course.middle.marks.size, missed + overshoot)
+  while target < margin {
+    least = max(nearly * target, tight.gap() + overshoot)
+    is_roomy = roomy_stations(course, best, least)
+    target = min(2.0 * target, margin)
+    for station, has_room in is_roomy {
+      if has_room { gap_by_station[station] = target + overshoot }
+    }
+
+    // Asking for more where there's none would only drown out the rest of the cost.
+    for step, gap in best.survey.gap_by_step {
+      station = best.drive.stations[step][0]
+      if not is_roomy[station] { gap_by_station[station] = min(gap_by_station[station], gap) }
+    }
+
+    if has_gap_at(best, is_roomy, target) { continue }
+    candidate = assess(course, settle_holding(course, tight, gap_by_station, best.drive))
+    is_held = candidate.has_margin(tight.gap()) and has_gap_at(candidate, is_roomy, least)
+    if not is_held or (first.verdict is :clear and candidate.gap() < first.gap()) { break }
+    best = candidate
+  }
+
   best
+}
+
+// Aims for a gap that goes by the leader's station, and holds the least gap that `tight` has.
+fn settle_holding(
+  course: Course,
+  tight: Outcome,
+  gap_by_station: [F64],
+  take start: Drive,
+) -> Drive {
+  claim if course.is_course_of((old start).run) { course.is_course_of(result.run) }
+
+  var drive = start
+  soft = Spring { gap: tight.gap(), stiffness: firm_stiffness }
+  for stiffness in holding_stages {
+    springs = Springs { soft, hard: Spring { gap: tight.gap() + least_reach, stiffness } }
+    cost = Cost.new(course, springs.times(firmness(course, tight)))
+    drive = settle(
+      course,
+      cost.with_room(Room { gap_by_station: copy gap_by_station, own_springs: [] }),
+      drive,
+    )
+  }
+
+  drive
+}
+
+fn has_gap_at(outcome: Outcome, is_chosen: [Bool], least: F64) -> Bool {
+  for step, gap in outcome.survey.gap_by_step {
+    if gap < least and is_chosen[outcome.drive.stations[step][0]] { return false }
+  }
+
+  true
+}
+
+// For each of the leader's stations, whether the line has this gap there and for a turn's radius
+// each way.
+fn roomy_stations(course: Course, outcome: Outcome, least: F64) -> List<Bool> {
+  var is_roomy = List.filled(course.middle.marks.size, true), done = 0
+  approach = stations_in(course.train.turn_radius)
+  for step, gap in outcome.survey.gap_by_step {
+    if gap >= least { continue }
+    station = outcome.drive.stations[step][0]
+    end = min(station + approach + 1, is_roomy.size)
+    for near in max(station - approach, done)..end { is_roomy[near] = false }
+    done = end
+  }
+
+  is_roomy
 }
