@@ -859,3 +859,26 @@ test "a margin that adjusting can't reach is reported before what it gained" wit
     expect has.to_float() is some(gap) and 2.88 <= gap <= 2.9
   })
 }
+
+test "a crowd doesn't take the plan's margin from a post, though a gate lacks it" with scenarios {
+  set_time_limit(300s)
+  obstacles = [
+    `{"name": "crowd", "points": [[40, 2.4], [52, 2.4]], "margin": 1.2}`,
+    `{"name": "post", "points": [[46, 5.6]]}`,
+    `{"name": "right gate", "points": [[100, 0], [100, 2.85]]}`,
+    `{"name": "left gate", "points": [[100, 8], [100, 5.15]]}`,
+  ]
+
+  lane_8m = hay_ride("Crowd and gate", "[[0, 8], [110, 8]]", "[[0, 0], [110, 0]]")
+  with_plan(among(obstacles.join(", "), lane_8m), () => {
+    outcome = run_command("plan.json")
+    gaps = outcome.stdout.lines().last_items(4).map(line => {
+      line.cut(':').1?.words().first()?.to_float() else panic("it has a clearance")
+    })
+
+    expect outcome.exit_code == 0
+      and gaps[0] >= 0.5
+      and gaps[1] >= 0.3
+      and gaps[2..] == [0.05, 0.05]
+  })
+}
