@@ -56,7 +56,7 @@ pub fn Outcome.has_margin(self, margin: F64) -> Bool {
 }
 
 // They're compared to the centimeter, as they're reported.
-fn reaches(gap: F64, margin: F64) -> Bool { gap >= margin.round_to(2) - 0.005 }
+pub fn reaches(gap: F64, margin: F64) -> Bool { gap >= margin.round_to(2) - 0.005 }
 
 pub fn Outcome.gap_from(self, obstacle: Int) -> F64 {
   @survey.tightest_by_obstacle[obstacle].pinch.gap

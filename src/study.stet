@@ -5,6 +5,7 @@ import ./adjust/adjust {
 import ./outcome { Outcome, down_the_middle, is_judged }
 import ./plan { Plan, default_margin }
 import ./report { findings }
+import ./stretches { keeps_margin }
 
 pub data Study { outcome: Outcome, findings: List<Text> }
 
@@ -19,6 +20,8 @@ pub fn study_plan(plan: Plan, keeps_to_middle: Bool) -> Study {
     plain = adjust(plan.course, plan.margin, down_the_middle(plan.course))
     keeps_aims(result.outcome, plain, plan.margin)
       and (has_own_margins(plan.course, plan.margin) or identical(result.outcome, plain))
+      and (identical(result.outcome, plain)
+        or keeps_margin(result.outcome, plain, plan.course.road, plan.margin))
   }
 
   claim if not keeps_to_middle and not plan.course.road.obstacles.is_empty() {

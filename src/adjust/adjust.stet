@@ -8,6 +8,7 @@ import /src/drive { Course, Drive }
 import /src/middle { stations_in }
 import /src/outcome { Outcome, assess, down_the_middle, is_judged }
 import /src/plan { default_margin }
+import /src/stretches { keeps_margin }
 import ./cost { Cost, Room, Spring, Springs, blocking_depth }
 import ./scout { Plug, scout }
 import ./settle { settle }

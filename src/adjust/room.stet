@@ -27,6 +27,7 @@ pub fn give_room(course: Course, margin: F64, plain: Outcome, first: Outcome) ->
   proved require is_judged(plain, course)
   claim is_judged(result, course)
   claim keeps_aims(result, plain, margin)
+  claim identical(result, plain) or keeps_margin(result, plain, course.road, margin)
   claim identical(result, plain) or keeps_clearance(result, first)
   claim if not has_own_margins(course, margin) { identical(result, plain) }
 

@@ -1,0 +1,114 @@
+// Measures a line's clearance place by place, from each short stretch of the edges and of the
+// obstacles' rims. So a tight spot doesn't hide what's beside it, or on the other side of a fence.
+import math { tau }
+import ./footprint { Footprint, body, spine }
+import ./geometry { Segment, point, segments }
+import ./obstacle { Obstacle }
+import ./outcome { Outcome, reaches }
+import ./road { Road }
+
+// No stretch is longer than this.
+pub const stretch_length = 0.1
+
+// How far a stretch may stray from the round rim that it stands for.
+const tolerance = 1e-4
+
+// `gap` is the least clearance on the segment's left, which is its open side.
+pub data Stretch { segment: Segment, gap: F64 }
+
+// Every line on a road has the same stretches, in the same order. A gap that's more than `limit` is
+// given as that.
+pub fn stretches(outcome: Outcome, road: Road, limit: F64) -> List<Stretch> {
+  run = outcome.drive.run
+  var parts = List<Footprint>()
+  for step, gap in outcome.survey.gap_by_step {
+    if gap >= limit { continue }
+    for i, unit in run.train.units {
+      parts.extend([body(unit, run.steps[step][i]), spine(unit, run.steps[step][i])])
+    }
+  }
+
+  edges = segments(road.left.reversed()) + segments(road.right)
+  var found = edges.flat_map(piece => divide(piece, parts, limit))
+  for obstacle in road.obstacles {
+    bounds = obstacle.bounds()
+    near = parts.filter(part => bounds.distance_to(part.center()) < radius(part) + limit)
+    found.append(rim(obstacle).flat_map(piece => divide(piece, near, limit)))
+  }
+
+  found
+}
+
+// A piece beside each of the outline's, and a circle round each of its corners, all clockwise.
+fn rim(obstacle: Obstacle) -> List<Segment> {
+  outline = obstacle.counterclockwise().reversed()
+  if obstacle.radius == 0.0 { return segments(outline) }
+  var pieces = segments(outline).filter_map(piece => {
+    shift = (try piece.vector().perpendicular().normalize()) * obstacle.radius
+    Segment { from: piece.from + shift, to: piece.to + shift }
+  })
+
+  count = whole((tau * (obstacle.radius / (8.0 * tolerance)).sqrt()).ceil()) + 2
+  for corner in outline[1..] {
+    pieces.append(segments(List.filled_by(count + 1, i => {
+      angle = -tau * F64(i) / F64(count)
+      corner + point(angle.cos(), angle.sin()) * obstacle.radius
+    })))
+  }
+
+  pieces
+}
+
+fn divide(piece: Segment, parts: [Footprint], limit: F64) -> List<Stretch> {
+  count = max(whole((piece.vector().length() / stretch_length).ceil()), 1)
+  var found = List.filled_by(count, i => Stretch {
+    segment: Segment { from: piece.at(F64(i) / F64(count)), to: piece.at(F64(i + 1) / F64(count)) },
+    gap: limit,
+  })
+
+  for part in parts {
+    range = radius(part) + limit
+    foot = piece.nearest_to(part.center())
+    if (foot - part.center()).length_squared() > range * range { continue }
+
+    // Stretches that are farther along the piece than this are out of range.
+    along = (foot - piece.from).length()
+    each_length = max(piece.vector().length() / F64(count), tolerance)
+    first = max(whole(((along - range) / each_length).floor()), 0)
+    end = min(whole(((along + range) / each_length).ceil()), count)
+    for edit stretch in found[first..end] { stretch.pass(part) }
+  }
+
+  found
+}
+
+fn Stretch.pass(edit self, part: Footprint) {
+  local = @segment.seen_from(part.pose)
+  if (part.nearest_to(local.from) - local.from).length() > @gap + stretch_length { return }
+  approach = part.approach(local)
+  is_on_open_side = local.vector().cross(part.nearest_to(approach.on_piece) - local.from) >= -1e-9
+  if is_on_open_side { @gap = min(@gap, approach.gap) }
+}
+
+// How far its corners are from its center.
+fn radius(part: Footprint) -> F64 {
+  point((part.front - part.rear) / 2.0, part.half_width).length()
+}
+
+fn whole(value: F64) -> Int { value.to_int() else panic("a plan's distances are finite") }
+
+// Wherever `plain` has the margin, from an obstacle or from a stretch, so has `after`.
+pub fn keeps_margin(after: Outcome, plain: Outcome, road: Road, margin: F64) -> Bool {
+  for i in 0..road.obstacles.size {
+    if reaches(plain.gap_from(i), margin) and not reaches(after.gap_from(i), margin) {
+      return false
+    }
+  }
+
+  had = stretches(plain, road, margin.round_to(2))
+  for i, has in stretches(after, road, margin.round_to(2)) {
+    if reaches(had[i].gap, margin) and not reaches(has.gap, margin) { return false }
+  }
+
+  true
+}
