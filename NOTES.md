@@ -26,6 +26,8 @@
 12. A plan with no obstacle margin above the plan's gets the same report and picture as it would with
     those margins left out.
 13. A route that's clear with the default margin is clear with any other.
+14. Wherever the line would have the plan's margin without obstacles' own margins, it still has it with
+    them, to the centimeter.
 
 ## Other rules
 - A route on which a trailer jackknifes isn't clear. Any gap from the edges and obstacles is, and
@@ -59,6 +61,8 @@
 - An obstacle's own margin comes last. To gain it, adjusting gives up neither a clear route nor the
   plan's margin, and if the middle is clear, it keeps the middle's least clearance, to the centimeter.
   Where the plan's margin is missed anyway, the tightest spot may lose up to a twentieth of its room.
+- "Wherever" in rule 14 is each obstacle, and each 10 cm of an edge or of an obstacle's rim. The two
+  sides of a fence or a barrier count separately.
 - If obstacles can't all have their own margins, they share the room that there is. One that's
   farther off, or asks for more, gives way to the others.
 - If no line is clear, obstacles' own margins don't change the one that's shown.

@@ -151,8 +151,9 @@ That it gains any room at all, and that steering down the middle follows the mid
   route is clear. That it's the very line you'd get by deleting them, and that obstacles which it misses
   don't change its verdict, are only tested.
 - Making room for obstacles' own margins keeps a clear line clear, and a line that has the plan's margin
-  *everywhere* keeps that too. If it misses the plan's margin anywhere, as at a narrow gate, it can lose
-  it in other places as well (bug 2 in REVIEWS.md).
+  everywhere keeps it. A line that makes room is only used after a check that it has the plan's margin
+  from each obstacle, and each 10 cm of edge or rim, that the line before it had it from. That check
+  itself is only tested.
 - No such room is made unless an obstacle's margin is more than the plan's. That a smaller one changes
   nothing else is only tested.
 

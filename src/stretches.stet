@@ -105,10 +105,16 @@ pub fn keeps_margin(after: Outcome, plain: Outcome, road: Road, margin: F64) -> 
     }
   }
 
+  lost_stretches(after, plain, road, margin).is_empty()
+}
+
+// The stretches that `plain` has the margin from, and `after` doesn't.
+pub fn lost_stretches(after: Outcome, plain: Outcome, road: Road, margin: F64) -> List<Segment> {
   had = stretches(plain, road, margin.round_to(2))
+  var lost = List<Segment>()
   for i, has in stretches(after, road, margin.round_to(2)) {
-    if reaches(had[i].gap, margin) and not reaches(has.gap, margin) { return false }
+    if reaches(had[i].gap, margin) and not reaches(has.gap, margin) { lost.push(has.segment) }
   }
 
-  true
+  lost
 }

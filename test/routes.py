@@ -58,3 +58,17 @@ clear_report(
         dict(name="pole", points=[[35, 6.5]], radius=0.1),
     ],
 )
+
+
+def obstacle_gaps(report):
+    return [float(gap) for gap in re.findall(r"^  obstacle .*: (\S+) m from", report, re.MULTILINE)]
+
+
+# The line misses the margin in the hairpin, which mustn't stop it making room for a crowd before that.
+report = clear_report(
+    hay_ride,
+    left_edge=[[-40, 3], [-5, 3], [0, 0], [30, 0, 4], [30, 8.5, 4], [4, 14]],
+    right_edge=[[-40, -5.5], [37, -5.5, 9], [37, 12.6, 9], [5.1, 19.4]],
+    obstacles=[dict(name="crowd", points=[[-30, -3.2], [-20, -3.2]], margin=1.6)],
+)
+assert "Margin: this" in report and obstacle_gaps(report)[0] >= 1.6, report

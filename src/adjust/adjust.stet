@@ -8,8 +8,9 @@ import /src/drive { Course, Drive }
 import /src/middle { stations_in }
 import /src/outcome { Outcome, assess, down_the_middle, is_judged }
 import /src/plan { default_margin }
-import /src/stretches { keeps_margin }
+import /src/stretches { keeps_margin, lost_stretches }
 import ./cost { Cost, Room, Spring, Springs, blocking_depth }
+import ./hazards { Hazard }
 import ./scout { Plug, scout }
 import ./settle { settle }
 

@@ -48,8 +48,8 @@ pub fn Springs.times(self, factor: F64) -> Springs {
 fn Springs.stiffest(self) -> F64 { max(@soft.stiffness, @hard.stiffness) }
 
 // For a line that aims for more room in some places. The soft spring's gap goes by the leader's
-// station, and each obstacle that asks for more has a spring of its own, after its number.
-pub data Room { gap_by_station: List<F64>, own_springs: List<(Int, Spring)> }
+// station, and some obstacles and stretches have springs of their own.
+pub data Room { gap_by_station: List<F64>, own_springs: List<(Hazard, Spring)> }
 
 // A swing that's wider than `easy_swing` costs much more, so that a long, shallow one is preferred.
 pub type Cost {
@@ -132,7 +132,7 @@ fn Cost.strains(self, course: Course, poses: [Pose], stations: [Int]) -> List<St
 
     if not @hazards.is_empty() { @add_hazards(edit strains, springs, unit, index, poses) }
     if @room is some(room) {
-      @add_own_margins(edit strains, room, unit, index, poses[index])
+      room.add_own_springs(edit strains, unit, index, poses[index])
     }
 
     if index > 0 and @fold_strain(poses, index, unit.max_fold) is some(strain) {
@@ -173,18 +173,11 @@ fn Cost.add_hazards(
   }
 }
 
-fn Cost.add_own_margins(
-  self,
-  edit strains: List<Strain>,
-  room: Room,
-  unit: Unit,
-  index: Int,
-  pose: Pose,
-) {
+fn Room.add_own_springs(self, edit strains: List<Strain>, unit: Unit, index: Int, pose: Pose) {
   reach = unit.reach()
-  for (i, spring) in room.own_springs {
-    if not @hazards[i].is_within(reach + spring.gap, pose) { continue }
-    contact = @hazards[i].contact(unit, pose)
+  for (hazard, spring) in @own_springs {
+    if not hazard.is_within(reach + spring.gap, pose) { continue }
+    contact = hazard.contact(unit, pose)
     if contact.gap < spring.gap { strains.push(spring.strain(index, contact)) }
   }
 }

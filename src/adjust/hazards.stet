@@ -12,6 +12,12 @@ pub fn Hazard.new(obstacle: Obstacle) -> Hazard {
   Hazard { obstacle, pieces: obstacle.pieces(), bounds: obstacle.bounds() }
 }
 
+pub fn Hazard.along(stretch: Segment) -> Hazard {
+  Hazard(Obstacle("stretch", [stretch.from, stretch.to], 0.0) catch _ {
+    panic("it can't cross itself")
+  })
+}
+
 pub fn Hazard.is_within(self, distance: F64, pose: Pose) -> Bool {
   @bounds.distance_to(pose.at) < distance
 }

@@ -20,7 +20,13 @@ const least_shortfall = 0.02
 
 // What a line has to keep while it makes room: the least clearance that the plan's margin calls
 // for, and that of the middle. The search holds it to `gap_by_station`.
-data Terms { margin: F64, plain_gap: F64, middle_gap: F64, gap_by_station: List<F64> }
+data Terms {
+  margin: F64,
+  plain: Outcome,
+  plain_gap: F64,
+  middle_gap: F64,
+  gap_by_station: List<F64>,
+}
 
 // `plain` is the line that's been adjusted for the plan's margin, and `first` is the middle.
 pub fn give_room(course: Course, margin: F64, plain: Outcome, first: Outcome) -> Outcome {
@@ -61,6 +67,7 @@ fn Terms.new(course: Course, margin: F64, plain: Outcome, first: Outcome) -> Ter
   middle_gap = if first.verdict is :clear { first.gap() } else { 0.0 }
   Terms {
     margin,
+    plain,
     plain_gap: if plain.has_margin(margin) { margin } else { kept_share * plain.gap() },
     middle_gap,
     gap_by_station: gaps_to_hold(course, margin, plain, middle_gap),
@@ -83,8 +90,18 @@ fn gaps_to_hold(course: Course, margin: F64, plain: Outcome, middle_gap: F64) ->
   gaps.map(gap => max(max(gap, middle_gap).round_to(2), 0.01))
 }
 
-fn Terms.are_kept_by(self, outcome: Outcome) -> Bool {
-  outcome.has_margin(@plain_gap) and outcome.has_margin(@middle_gap)
+fn Terms.are_kept_by(self, course: Course, outcome: Outcome) -> Bool {
+  outcome.has_margin(@plain_gap)
+    and outcome.has_margin(@middle_gap)
+    and keeps_margin(outcome, @plain, course.road, @margin)
+}
+
+// `gap_by_station` lets the whole train come as near as it does at a tight spot. So each stretch
+// that a line loses the margin from is guarded by a spring of its own, and by another if it's lost
+// again.
+fn Terms.guards_for(self, course: Course, outcome: Outcome) -> List<Hazard> {
+  if outcome.verdict is not :clear { return [] }
+  lost_stretches(outcome, @plain, course.road, @margin).map(stretch => Hazard.along(stretch))
 }
 
 // Room counts for more where there's less of it, so one obstacle isn't crowded for the sake of a
@@ -105,9 +122,15 @@ fn Terms.cost(
   from: Outcome,
   reach: F64,
   stiffness: F64,
+  guards: [Hazard] = [],
   easy_swing: F64 = F64.infinity(),
 ) -> Cost {
-  var own_springs = List<(Int, Spring)>()
+  holding = Spring {
+    gap: @margin.round_to(2) + least_reach,
+    stiffness: holding_stiffness * stiffness,
+  }
+
+  var own_springs = guards.map(guard => (guard, holding))
   for i, obstacle in course.road.obstacles {
     if not obstacle.asks_more_than(@margin) { continue }
     has = max(from.gap_from(i), @middle_gap)
@@ -116,10 +139,10 @@ fn Terms.cost(
     // One that's farther off or asks for more gives way to the others. None may overcome the spring
     // that holds the plan's margin, or be overcome by the pull of the middle.
     give = (has * obstacle.margin.sqrt()).clamp(0.5, 3.0)
-    own_springs.push((i, Spring { gap, stiffness: stiffness / give }))
+    own_springs.push((Hazard(obstacle), Spring { gap, stiffness: stiffness / give }))
   }
 
-  Cost.new(course, soft_springs(@margin, holding_stiffness * stiffness), easy_swing)
+  Cost.new(course, soft_springs(@margin, holding.stiffness), easy_swing)
     .with_room(Room { gap_by_station: @gap_by_station, own_springs })
 }
 
@@ -127,17 +150,18 @@ fn Terms.cost(
 fn Terms.press(self, course: Course, start: Outcome, so_far: Outcome) -> Outcome {
   proved require is_judged(start, course), is_judged(so_far, course)
   claim is_judged(result, course)
-  claim identical(result, so_far) or @are_kept_by(result)
+  claim identical(result, so_far) or @are_kept_by(course, result)
 
-  var best = copy so_far, latest = copy start, reach = first_reach
+  var best = copy so_far, latest = copy start, reach = first_reach, guards = List<Hazard>()
   for _ in 0..most_rounds {
     if @shortfall(course, best) == 0.0 or reach < least_reach { break }
 
     // The springs push as hard at any reach.
     stiffness = firm_stiffness * firmness(course, latest) * (first_reach / reach).sqrt()
-    cost = @cost(course, latest, reach, stiffness)
+    cost = @cost(course, latest, reach, stiffness, guards)
     candidate = assess(course, settle(course, cost, latest.drive))
-    if @are_kept_by(candidate) and @shortfall(course, candidate) < @shortfall(course, best) {
+    if @shortfall(course, candidate) < @shortfall(course, best)
+        and @are_kept_by(course, candidate) {
       best = candidate
     }
 
@@ -150,6 +174,7 @@ fn Terms.press(self, course: Course, start: Outcome, so_far: Outcome) -> Outcome
       reach /= 3.0
     }
 
+    guards.append(@guards_for(course, candidate))
     latest = candidate
   }
 
@@ -161,7 +186,7 @@ fn Terms.press(self, course: Course, start: Outcome, so_far: Outcome) -> Outcome
 fn Terms.try_other_ways(self, course: Course, so_far: Outcome) -> Outcome {
   proved require is_judged(so_far, course)
   claim is_judged(result, course)
-  claim identical(result, so_far) or @are_kept_by(result)
+  claim identical(result, so_far) or @are_kept_by(course, result)
 
   room = widest_half(course)
   rough_cost = @cost(course, so_far, room, scout_stiffness * room)
@@ -184,16 +209,19 @@ fn Terms.try_other_ways(self, course: Course, so_far: Outcome) -> Outcome {
 fn Terms.narrow(self, course: Course, roomy: Outcome) -> Outcome {
   proved require is_judged(roomy, course)
   claim is_judged(result, course)
-  claim identical(result, roomy) or @are_kept_by(result)
+  claim identical(result, roomy) or @are_kept_by(course, result)
 
-  var drive = roomy.drive
+  var drive = roomy.drive, guards = List<Hazard>()
   easy_swing = max(roomy.widest_swing() / 2.0, overshoot)
   for stiffness in narrowing_stiffnesses {
-    drive = settle(course, @cost(course, roomy, overshoot, stiffness, easy_swing), drive)
+    drive = settle(course, @cost(course, roomy, overshoot, stiffness, guards, easy_swing), drive)
     candidate = assess(course, drive)
-    if @are_kept_by(candidate) and @shortfall(course, candidate) <= @shortfall(course, roomy) {
+    if @shortfall(course, candidate) <= @shortfall(course, roomy)
+        and @are_kept_by(course, candidate) {
       return if candidate.widest_swing() < roomy.widest_swing() { candidate } else { roomy }
     }
+
+    guards.append(@guards_for(course, candidate))
   }
 
   roomy
