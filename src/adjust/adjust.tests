@@ -268,6 +268,14 @@ test "a crowd gets its own margin, or else all the room that the far edge can sp
   expect roomy.missed_margins([crowd(0.0, own)], 0.3).is_empty() == (expected >= own)
 }
 
+// The middle has 0.604 m from the crowd, which the report shows as 0.60.
+test "making room doesn't take even a millimeter from the middle's tightest spot" {
+  set_time_limit(120s)
+  course = lane(3, [crowd(-1.604, 100.0)])
+  (_, roomy) = plain_and_roomy(course, 0.3)
+  expect roomy.gap() >= down_the_middle(course).gap() and roomy.gap_from(0) >= 1.97
+}
+
 test "the line stays in the middle if any room for a crowd would make the tightest spot tighter" {
   set_time_limit(120s)
   (middle, roomy) = plain_and_roomy(lane(2, [crowd(-2.0, 1.2)]), 0.3)
