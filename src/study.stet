@@ -1,7 +1,5 @@
 // Chooses the run that's shown, and words the findings about it.
-import ./adjust/adjust {
-  adjust, give_room, has_own_margins, heedless, is_no_worse, keeps_aims, keeps_clearance,
-}
+import ./adjust/adjust { adjust, give_room, has_own_margins, heedless, is_no_worse, keeps_aims }
 import ./outcome { Outcome, down_the_middle, is_judged }
 import ./plan { Plan, default_margin }
 import ./report { findings }
@@ -12,8 +10,6 @@ pub data Study { outcome: Outcome, findings: List<Text> }
 pub fn study_plan(plan: Plan, keeps_to_middle: Bool) -> Study {
   claim is_judged(result.outcome, plan.course)
   claim is_no_worse(result.outcome, down_the_middle(plan.course))
-    or (has_own_margins(plan.course, plan.margin)
-      and keeps_clearance(result.outcome, down_the_middle(plan.course)))
 
   // Obstacles' own margins come after the plan's, and change nothing unless they're more than it.
   claim if not keeps_to_middle {

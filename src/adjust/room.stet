@@ -34,7 +34,7 @@ pub fn give_room(course: Course, margin: F64, plain: Outcome, first: Outcome) ->
   claim is_judged(result, course)
   claim keeps_aims(result, plain, margin)
   claim identical(result, plain) or keeps_margin(result, plain, course.road, margin)
-  claim identical(result, plain) or keeps_clearance(result, first)
+  claim identical(result, plain) or is_no_worse(result, first)
   claim if not has_own_margins(course, margin) { identical(result, plain) }
 
   if plain.verdict is not :clear or plain.missed_margins(course.road.obstacles, margin).is_empty() {
@@ -55,12 +55,6 @@ pub spec fn has_own_margins(course: Course, margin: F64) -> Bool {
 pub spec fn keeps_aims(after: Outcome, plain: Outcome, margin: F64) -> Bool {
   (after.verdict is :clear) == (plain.verdict is :clear)
     and (after.has_margin(margin) or not plain.has_margin(margin))
-}
-
-// It's clear, and if the other is too, it has that one's least clearance to the centimeter.
-pub spec fn keeps_clearance(after: Outcome, before: Outcome) -> Bool {
-  after.verdict is :clear
-    and (before.verdict is not :clear or after.gap() >= before.gap().round_to(2) - 0.005)
 }
 
 fn Terms.new(course: Course, margin: F64, plain: Outcome, first: Outcome) -> Terms {
