@@ -1,12 +1,7 @@
 # Notes
 
 ## Open questions about the spec
-- **May an obstacle's own margin make the tightest spot tighter than it is down the middle?** The
-  ticket aims for just the plan's margin from the edges, but doesn't name rule 5, so that rule is
-  kept where they clash. Say the plan's margin is 0.3 m, and the middle has 0.8 m from a crowd and
-  0.9 m from the kerb opposite. The crowd then gets 0.9 m and the kerb 0.8 m, and the report says that
-  the crowd's 1.2 m is missed. If both have 0.9 m, the line stays in the middle. The alternative is to
-  go as near to the kerb as the plan's margin, which would give the crowd all of its own.
+None.
 
 ## Rules that must always hold
 1. A hitch never stretches or comes apart.
@@ -15,7 +10,9 @@
    through the bend, and no unit, drawbar or hitch touches an obstacle at any step.
 4. If a route isn't clear, the first unit and step that offend are the ones named, hits and
    obstacles included.
-5. Adjusting the leader's line never makes things worse than steering down the middle.
+5. Adjusting the leader's line never makes things worse than steering down the middle. It never leaves
+   the tightest spot any tighter, except to make a route clear, and this comes before an obstacle's
+   own margin.
 6. The picture shows the same run that the report judges.
 7. A picture never replaces a file that has anything but a picture in it, such as my plan or another.
 8. On a clear route, no two bodies that are apart when the train is straight touch at any step.
@@ -59,7 +56,8 @@
 - An obstacle's own margin is compared with the plan's to the centimeter too, so 0.304 is no more
   than 0.3.
 - An obstacle's own margin comes last. To gain it, adjusting gives up neither a clear route nor the
-  plan's margin, and if the middle is clear, it keeps the middle's least clearance, to the centimeter.
+  plan's margin, and if the middle is clear, it keeps the middle's least clearance exactly. So if that's
+  at a gate or in a lane that the middle is centered in, the line usually stays in the middle throughout.
   Where the plan's margin is missed anyway, the tightest spot may lose up to a twentieth of its room.
 - "Wherever" in rule 14 is each obstacle, and each 10 cm of an edge or of an obstacle's rim. The two
   sides of a fence or a barrier count separately.

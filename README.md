@@ -95,8 +95,9 @@ the middle of the road and `--middle` take no notice of them.
 An obstacle may have its own `margin`, from 0 to 100, which counts if it's more than the plan's, to the
 centimeter. Adjusting then aims to keep every unit, drawbar and hitch that far from it, and still aims
 for the plan's margin from everything else. It only uses room that's spare: it won't give up a clear
-route or the plan's margin, or make the tightest spot tighter than it is on a clear route down the
-middle. So in a lane that's as tight on the kerb's side as on the crowd's, the line stays in the middle.
+route, or the plan's margin in any place that has it, or make the tightest spot any tighter than it is
+on a clear route down the middle. So in a lane that's as tight on the kerb's side as on the crowd's, the
+line stays in the middle, as it usually does if the tightest spot is a gate that's centered on the middle.
 Clearances are still the true distances. On a clear route, with or without `--middle`, the report and
 the picture have a line for each obstacle whose own margin is missed:
 
@@ -145,8 +146,7 @@ These hold whenever the command gives an answer. Four gaps apply to all of them:
 That it gains any room at all, and that steering down the middle follows the middle, are only tested.
 - A route that's clear down the middle stays clear.
 - A route that's clear with the default margin is clear with any other.
-- The tightest spot is never tighter than it is down the middle, except to make a route clear. If an
-  obstacle's margin is more than the plan's, that holds only to the centimeter.
+- The tightest spot is never tighter than it is down the middle, except to make a route clear.
 - A line is first found with the obstacles left out. If it's clear with them in place, the adjusted
   route is clear. That it's the very line you'd get by deleting them, and that obstacles which it misses
   don't change its verdict, are only tested.

@@ -882,3 +882,28 @@ test "a crowd doesn't take the plan's margin from a post, though a gate lacks it
       and gaps[2..] == [0.05, 0.05]
   })
 }
+
+test "in an even lane, the line stays in the middle and the crowd's margin is missed"
+    with scenarios {
+  set_time_limit(120s)
+  rest = `"margin": 0.3, "left_edge": [[0, 4], [50, 4]], "right_edge": [[0, 0], [50, 0]]`
+  on_kerb = `{"name": "crowd", "points": [[20.03, 0], [32, 0]], "margin": 1.2}`
+  expected = """
+    A crowd along an even lane
+    CLEAR: every unit stays inside the edges and misses every obstacle from step 0 to step 616.
+    Tightest spot: unit 2 (wagon) is 0.90 m from the left edge at step 0, near (-5.3, 4.0).
+    Swing: none, as the leader keeps to the middle.
+    Tightest turn: none, where the leader's limit is 4.20 m.
+    Margin: obstacle 1 (crowd) has 0.90 m, where 1.20 m was asked for.
+    Least clearance of each unit:
+      unit 1 (tractor): 1.00 m from the left edge at step 0
+      unit 2 (wagon): 0.90 m from the left edge at step 0
+    Least clearance of each obstacle:
+      obstacle 1 (crowd): 0.90 m from unit 2 (wagon) at step 254
+
+    """
+
+  with_plan(tractor_and_wagon("A crowd along an even lane", rest, on_kerb), () => {
+    expect run_command("plan.json") == CommandResult { stdout: expected }
+  })
+}

@@ -230,11 +230,7 @@ test "a long squeeze that's clear is preferred to a wide lane with a post in it"
 // The gate has 0.2 m to spare, and is off the middle.
 test "a wide margin that's missed at a gate is still kept from a post further on" {
   set_time_limit(120s)
-  hurdles = [(-0.9, -4.0), (1.5, 4.0)].map(((near, far)) => {
-    Obstacle("hurdle", [point(8.0, near), point(8.0, far)], 0.0)
-  })
-
-  (_, adjusted) = both(lane(4, [post(38.0, 1.2)] + hurdles), 1.0)
+  (_, adjusted) = both(lane(4, [post(38.0, 1.2)] + gate(8.0, 0.2, left: 0.3)), 1.0)
   expect adjusted.has_margin(0.19) and adjusted.gap_from(0) >= 0.95
 }
 
@@ -249,10 +245,10 @@ fn crowd(y: F64, margin: F64) -> Obstacle {
   Obstacle("crowd", [point(18.0, y), point(26.0, y)], 0.0, margin)
 }
 
-// Two hurdles across a lane, with `room` to each side of a train that's on the middle.
-fn gate(x: F64, room: F64) -> List<Obstacle> {
+// Two hurdles across a lane, with `room` to each side of a train that's `left` of the middle.
+fn gate(x: F64, room: F64, left: F64 = 0.0) -> List<Obstacle> {
   Side.all.map(side => {
-    Obstacle("hurdle", [point(x, (1.0 + room) * side.sign), point(x, 9.0 * side.sign)], 0.0)
+    Obstacle("hurdle", [point(x, left + (1.0 + room) * side.sign), point(x, 9.0 * side.sign)], 0.0)
   })
 }
 
@@ -261,7 +257,9 @@ fn gate(x: F64, room: F64) -> List<Obstacle> {
 test "a crowd gets its own margin, or else all the room that the far edge can spare" {
   set_time_limit(120s)
   (middle_gap, own) = (each(-0.2, 0.1, 0.6, 1.5), each(1.2, 1.7, 100.0))
-  (_, roomy) = plain_and_roomy(lane(3, [crowd(-1.0 - middle_gap, own)]), 0.3)
+  course = lane(3, [crowd(-1.0 - middle_gap, own)])
+  (_, roomy) = plain_and_roomy(course, 0.3)
+  expect roomy.gap() >= down_the_middle(course).gap()
   held = max(0.3, middle_gap)
   expected = max(min(own, middle_gap + 2.0 - held), middle_gap)
   expect roomy.has_margin(held) and roomy.gap_from(0).is_near(expected, 0.025)
@@ -282,19 +280,29 @@ test "the line stays in the middle if any room for a crowd would make the tighte
   expect middle.gap() == 1.0 and roomy.drive.curvatures == middle.drive.curvatures
 }
 
+// The gate is off the middle, so the middle's least clearance leaves some to spare there.
 test "a gate further on doesn't cost a crowd its margin, whether or not it has the plan's" {
   set_time_limit(120s)
   room = each(0.1, 0.4)
-  (_, roomy) = plain_and_roomy(lane(4, [crowd(-1.6, 1.2)] + gate(39.0, room)), 0.3)
-  expect roomy.has_margin(room) and roomy.gap_from(0) >= 1.195 and roomy.widest_swing() < 0.8
+  (_, roomy) = plain_and_roomy(lane(4, [crowd(-1.6, 1.2)] + gate(39.0, room, left: 0.05)), 0.3)
+  expect roomy.has_margin(min(room, 0.35))
+    and roomy.gap_from(0) >= 1.195
+    and roomy.widest_swing() < 0.8
 }
 
 test "a hurdle opposite a crowd keeps the plan's margin, though a gate further on lacks it" {
   set_time_limit(120s)
-  obstacles = [crowd(-1.6, 1.2)] + gate(22.0, 0.4)[..1] + gate(39.0, 0.1)
+  obstacles = [crowd(-1.6, 1.2)] + gate(22.0, 0.4)[..1] + gate(39.0, 0.1, left: 0.05)
   (_, roomy) = plain_and_roomy(lane(4, obstacles), 0.3)
   expect roomy.has_margin(0.1) and roomy.gap_from(1) >= 0.295
   expect roomy.gap_from(0).is_near(0.7, 0.02)
+}
+
+test "a gate that's centered on the middle keeps all of its room, whatever that costs a crowd" {
+  set_time_limit(120s)
+  course = lane(4, [crowd(-1.6, 1.2)] + gate(39.0, each(0.1, 0.4)))
+  (_, roomy) = plain_and_roomy(course, 0.3)
+  expect roomy.gap() >= down_the_middle(course).gap() and roomy.gap_from(0) >= 0.595
 }
 
 test "two crowds share the room between them" {

@@ -80,13 +80,14 @@ fn gaps_to_hold(course: Course, margin: F64, plain: Outcome, middle_gap: F64) ->
     }
   }
 
-  // A line that's held to no gap at all would touch.
-  gaps.map(gap => max(max(gap, middle_gap).round_to(2), 0.01))
+  // The spring gives a little, and the middle's gap has to be kept exactly. A line that's held to
+  // no gap at all would touch.
+  gaps.map(gap => max(max(gap.round_to(2), middle_gap + least_reach), 0.01))
 }
 
 fn Terms.are_kept_by(self, course: Course, outcome: Outcome) -> Bool {
   outcome.has_margin(@plain_gap)
-    and outcome.has_margin(@middle_gap)
+    and outcome.gap() >= @middle_gap
     and keeps_margin(outcome, @plain, course.road, @margin)
 }
 
