@@ -53,7 +53,7 @@ pub fn trace_edge(corners: [Corner]) -> List<Point> {
 }
 
 // The points of an arc, with both of its ends. A positive `turn`, in radians, is to the left.
-fn arc(start: Point, heading: Heading, radius: F64, turn: F64) -> List<Point> {
+pub fn arc(start: Point, heading: Heading, radius: F64, turn: F64) -> List<Point> {
   if radius * turn.abs() < tolerance { return [start] }
   center = start + heading.vector().perpendicular() * radius.copysign(turn)
   widest_angle = (8.0 * tolerance / radius).sqrt()

@@ -1,17 +1,15 @@
 // Measures a line's clearance place by place, from each short stretch of the edges and of the
 // obstacles' rims. So a tight spot doesn't hide what's beside it, or on the other side of a fence.
-import math { tau }
+import math { pi, tau }
+import ./edge { arc }
 import ./footprint { Footprint, body, spine }
-import ./geometry { Segment, point, segments }
+import ./geometry { Heading, Segment, point, segments }
 import ./obstacle { Obstacle }
 import ./outcome { Outcome, reaches }
 import ./road { Road }
 
 // No stretch is longer than this.
 pub const stretch_length = 0.1
-
-// How far a stretch may stray from the round rim that it stands for.
-const tolerance = 1e-4
 
 // `gap` is the least clearance on the segment's left, which is its open side.
 pub data Stretch { segment: Segment, gap: F64 }
@@ -39,21 +37,26 @@ pub fn stretches(outcome: Outcome, road: Road, limit: F64) -> List<Stretch> {
   found
 }
 
-// A piece beside each of the outline's, and a circle round each of its corners, all clockwise.
+// A piece beside each of the outline's, and an arc round each corner that juts out, all clockwise.
 fn rim(obstacle: Obstacle) -> List<Segment> {
-  outline = obstacle.counterclockwise().reversed()
-  if obstacle.radius == 0.0 { return segments(outline) }
-  var pieces = segments(outline).filter_map(piece => {
-    shift = (try piece.vector().perpendicular().normalize()) * obstacle.radius
-    Segment { from: piece.from + shift, to: piece.to + shift }
-  })
+  outline = segments(obstacle.counterclockwise().reversed())
+  if obstacle.radius == 0.0 { return outline }
+  sides = outline.filter_map(piece => (piece, try Heading.of(piece.vector())))
+  if sides.is_empty() {
+    top = outline[0].from + point(0.0, obstacle.radius)
+    return segments(arc(top, Heading.east(), obstacle.radius, -tau))
+  }
 
-  count = whole((tau * (obstacle.radius / (8.0 * tolerance)).sqrt()).ceil()) + 2
-  for corner in outline[1..] {
-    pieces.append(segments(List.filled_by(count + 1, i => {
-      angle = -tau * F64(i) / F64(count)
-      corner + point(angle.cos(), angle.sin()) * obstacle.radius
-    })))
+  var pieces = List<Segment>()
+  for i, (piece, heading) in sides {
+    shift = heading.vector().perpendicular() * obstacle.radius
+    pieces.push(Segment { from: piece.from + shift, to: piece.to + shift })
+
+    // An outline that turns straight back juts out, whichever way rounding says it turns.
+    turn = heading.angle_to(sides[(i + 1) % sides.size].1)
+    if turn < 0.0 or turn > pi - 1e-6 {
+      pieces.append(segments(arc(piece.to + shift, heading, obstacle.radius, -turn.abs())))
+    }
   }
 
   pieces
@@ -66,6 +69,7 @@ fn divide(piece: Segment, parts: [Footprint], limit: F64) -> List<Stretch> {
     gap: limit,
   })
 
+  each_length = max(piece.vector().length() / F64(count), stretch_length / 2.0)
   for part in parts {
     range = radius(part) + limit
     foot = piece.nearest_to(part.center())
@@ -73,7 +77,6 @@ fn divide(piece: Segment, parts: [Footprint], limit: F64) -> List<Stretch> {
 
     // Stretches that are farther along the piece than this are out of range.
     along = (foot - piece.from).length()
-    each_length = max(piece.vector().length() / F64(count), tolerance)
     first = max(whole(((along - range) / each_length).floor()), 0)
     end = min(whole(((along + range) / each_length).ceil()), count)
     for edit stretch in found[first..end] { stretch.pass(part) }

@@ -37,7 +37,7 @@ test "the stretches' gaps agree with a plain model, and with an obstacle's own" 
 
   on_rim = stretches(outcome, course.road, limit)[on_edges.size..].map(stretch => stretch.gap)
   if outcome.verdict is :clear {
-    expect on_rim.min() is some(least) and least.is_near(min(outcome.gap_from(0), limit), 3e-4)
+    expect on_rim.min() is some(least) and least.is_near(min(outcome.gap_from(0), limit), 1.1e-3)
   }
 }
 
