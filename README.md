@@ -29,7 +29,8 @@ a kilometer of switchbacks take about two minutes. Edges with thousands of point
 obstacles add little, or some seconds if the margin can't be had, and more in a wide yard. 500 posts
 take about 20 seconds, and a ragged outline of 1,000 corners that stands on the middle about 40.
 Obstacles' own margins add a second or so, or up to ten if they can't be had. 500 posts that all miss
-theirs take three or four minutes.
+theirs take three or four minutes. A route that isn't clear may take twice as long with a margin other
+than the default, since the default is then tried too.
 
 ## The plan
 Lengths are in meters. x runs east and y runs north.
@@ -151,9 +152,9 @@ That it gains any room at all, and that steering down the middle follows the mid
   route is clear. That it's the very line you'd get by deleting them, and that obstacles which it misses
   don't change its verdict, are only tested.
 - Making room for obstacles' own margins keeps a clear line clear, and a line that has the plan's margin
-  everywhere keeps it. A line that makes room is only used after a check that it has the plan's margin
-  from each obstacle, and each 10 cm of edge or rim, that the line before it had it from. That check
-  itself is only tested.
+  everywhere keeps it. Otherwise the new line is checked on every run, and only used if it keeps that
+  margin from each obstacle, and each 10 cm of edge or rim, where the old one had it. The check itself
+  is only tested.
 - No such room is made unless an obstacle's margin is more than the plan's. That a smaller one changes
   nothing else is only tested.
 
@@ -180,11 +181,16 @@ That it gains any room at all, and that steering down the middle follows the mid
   yards of up to 200 m. On random hairpins and yards, it never takes a train that's inside the edges to
   be over one.
 - With a wide margin, it gets all the room that a random field gate has, to 5 cm, and makes no loop.
-- It steers round posts, islands and cars, takes the farther side where the nearer is blocked or lacks
-  the margin, and isn't lured into a pocket. It may miss a way that has only a few centimeters to spare.
+- The search that chooses a side for each obstacle gets to the end of random open lanes, with turn radii
+  from 0.2 to 10,000 m.
+- Adjusting steers round posts, islands and cars, takes the farther side where the nearer is blocked or
+  lacks the margin, and isn't lured into a pocket. It may miss a way that has only a few centimeters to
+  spare.
 - It gives a crowd its own margin or all the room that's spare, goes round the other side for it, and
   shares the room between obstacles that can't all have theirs. It may fall a few centimeters short of
   a margin that only just fits.
+- The clearance from each 10 cm of edge is compared with the plain model, and those from a random
+  obstacle's rim with its own least clearance.
 - On random roads with uneven ends, the middle is unbroken and as far from one edge as from the other.
 - Plans that make no road are refused, and random turns round a fence are accepted. On edges whose
   ends wander at random, the road carries on the way that their first and last meters run.

@@ -1,4 +1,6 @@
 # Reviews
+Bugs 3, 6 and 8 are still open. Bugs 1, 2, 5 and 7 are fixed, and the picture no longer replaces another
+plan. Bug 4's plan is now CLEAR, though by only 0.03 m.
 
 ## 2027-01-08, at 8d7022a
 Four bugs, all in plans with obstacles. None of them makes a false CLEAR.

@@ -77,6 +77,7 @@ fn search(course: Course, margin: F64, first: Outcome) -> Outcome {
     result.verdict is :clear
   }
 
+  // Without obstacles, the margin only affects the verdict through the first target.
   claim if course.road.obstacles.is_empty() and not first.has_margin(margin) {
     line = gain_clearance(course, min(first_target, margin), first)
     (result.verdict is :clear)

@@ -19,7 +19,8 @@ const spot_length = 1.0
 const least_shortfall = 0.02
 
 // What a line has to keep while it makes room: the least clearance that the plan's margin calls
-// for, and that of the middle. The search holds it to `gap_by_station`.
+// for, that of the middle, and the margin wherever `plain` has it. The search holds it to
+// `gap_by_station`.
 data Terms {
   margin: F64,
   plain: Outcome,
