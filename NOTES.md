@@ -1,30 +1,30 @@
 # Notes
 
-## Open questions about the spec
-None.
-
 ## Rules that must always hold
 1. A hitch never stretches or comes apart.
 2. The leader never turns tighter than its limit.
-3. A route is marked clear only if every unit stays inside the edges at every step, all the way
-   through the bend, and no unit, drawbar or hitch touches an obstacle at any step.
+3. A route is marked clear only if, at every step and all the way through the bend, every unit stays
+   inside the edges, no unit, drawbar or hitch touches an obstacle, and no two bodies touch that are
+   apart when the train is straight.
 4. If a route isn't clear, the first unit and step that offend are the ones named, hits and
    obstacles included.
-5. Adjusting the leader's line never makes things worse than steering down the middle. It never leaves
-   the tightest spot any tighter, except to make a route clear, and this comes before an obstacle's
-   own margin.
-6. The picture shows the same run that the report judges.
-7. A picture never replaces a file that has anything but a picture in it, such as my plan or another.
-8. On a clear route, no two bodies that are apart when the train is straight touch at any step.
-9. For the same run, extra points along a straight piece of edge don't change how far a unit is over it.
-10. If my plan is clear without its obstacles, on a line that misses them all, it's clear with them.
-11. On a clear route, an obstacle gets its own "Margin" line just when it has less than its own
-    margin, and that's more than the plan's.
-12. A plan with no obstacle margin above the plan's gets the same report and picture as it would with
-    those margins left out.
-13. A route that's clear with the default margin is clear with any other.
-14. Wherever the line would have the plan's margin without obstacles' own margins, it still has it with
-    them, to the centimeter.
+5. Adjusting the leader's line never makes things worse.
+   - A route that's clear down the middle stays clear. The tightest spot is never any tighter than it
+     is down the middle, by however little, except to make a route clear.
+   - An obstacle's own margin comes after that, and never costs a clear route. Wherever the line would
+     have the plan's margin without obstacles' own, it still has it with them, to the centimeter. That
+     goes for each obstacle, and each 10 cm of an edge or of an obstacle's rim, with the two sides of a
+     fence or a barrier counted separately. Where the plan's margin is missed anyway, the tightest spot
+     may lose up to a twentieth of its room.
+6. A route that's clear with the default margin is clear with any other.
+7. If a plan is clear without its obstacles, on a line that misses them all, it's clear with them.
+8. On a clear route, an obstacle gets its own "Margin" line just when it has less than its own
+   margin, and that's more than the plan's.
+9. A plan with no obstacle margin above the plan's gets the same report and picture as it would with
+   those margins left out.
+10. For the same run, extra points along a straight piece of edge don't change how far a unit is over it.
+11. The picture shows the same run that the report judges.
+12. A picture never replaces a file that has anything but a picture in it, such as a plan.
 
 ## Other rules
 - A route on which a trailer jackknifes isn't clear. Any gap from the edges and obstacles is, and
@@ -32,10 +32,8 @@ None.
 - Touching an edge counts as crossing it, and so does a drawbar or a hitch that's over one.
 - Units are numbered from 1, which is the leader, and steps from 0, which is the start. If two units
   first offend at the same step, the one nearer the front is named.
-- A hit is the offense of the unit that's later in the train. If it hits several, the one nearest the
-  front is named.
 - Of one unit's faults at one step, the first of these is said: it crosses an edge, is off the road,
-  hits an obstacle (the lowest number, if it touches several), jackknifes, or hits a unit.
+  hits an obstacle, jackknifes, or hits a unit.
 - An obstacle's name can't be blank. Its outline may repeat a point, touch itself or have no area,
   but is refused if it passes through itself, even at a corner, or goes round twice.
 - Clearances that are the same to a tenth of a millimeter are a tie. An edge is then named before an
@@ -53,14 +51,6 @@ None.
   isn't reached, the roomiest line that was found is used, and the report says so.
 - Where a wide margin is missed, the rest of the road still gets what it can of it, so long as the
   tightest spot keeps its room to the centimeter.
-- An obstacle's own margin is compared with the plan's to the centimeter too, so 0.304 is no more
-  than 0.3.
-- An obstacle's own margin comes last. To gain it, adjusting gives up neither a clear route nor the
-  plan's margin, and if the middle is clear, it keeps the middle's least clearance exactly. So if that's
-  at a gate or in a lane that the middle is centered in, the line usually stays in the middle throughout.
-  Where the plan's margin is missed anyway, the tightest spot may lose up to a twentieth of its room.
-- "Wherever" in rule 14 is each obstacle, and each 10 cm of an edge or of an obstacle's rim. The two
-  sides of a fence or a barrier count separately.
 - If obstacles can't all have their own margins, they share the room that there is. One that's
   farther off, or asks for more, gives way to the others.
 - If no line is clear, obstacles' own margins don't change the one that's shown.
@@ -72,9 +62,8 @@ None.
 - Obstacles don't change the line if it has the plan's margin and their own from them as it is.
 - A unit that's over both edges is reported for the one that takes the longer move. One that's right
   off the road is over the nearer edge.
-- If no move frees a unit from an edge, as when a trailer lies across a hairpin, the figure at that
-  step is how far its farthest corner is from the road, and the place is the nearest point of the edge
-  to that corner.
+- If no move frees a unit from an edge, as when a trailer lies across a hairpin, the place that's named
+  is the nearest point of the edge to the corner that's farthest from the road.
 - An edge may run out and back along one line, as round the end of a fence.
 - Past each end, the road carries on midway between the two edges' directions there. If it would then
   run into itself, as beside a fence, it follows one edge's direction at both ends. An edge whose end

@@ -106,11 +106,20 @@ the picture have a line for each obstacle whose own margin is missed:
 
 NOT CLEAR means that the search found no clear line, which doesn't prove that there's none.
 
+## Known limits
+- The search can miss a line that has ample room, as it does for a tug with 12 carts round a fence.
+- A narrow gate that's off the middle can leave another obstacle short of the plan's margin, though
+  there's room for it.
+- A lone leader with a very tight turn may drive a loop before a post that has its own margin, and the
+  swing that's reported is then wrong.
+- Long names can run off the picture, and cut a step's number short. The report is right.
+- A lane that ends at a T-junction is refused, as if its edges were in the wrong order.
+- A blocked route can be slow. One with seven units among three obstacles took 83 seconds.
+
 ## What's proved
 These hold whenever the command gives an answer. Four gaps apply to all of them:
 
-- It isn't proved that the command never crashes, or that it accepts every good plan. REVIEWS.md has
-  the known bugs.
+- It isn't proved that the command never crashes, or that it accepts every good plan.
 - Nothing is checked between one step and the next, when a swinging corner can clip a post unseen. So
   leave a margin of 0.1 m at least, and more for a long unit that turns almost on the spot.
 - Measuring a clearance, a swing or a trailer's fold is only tested. The rules use those figures as
