@@ -1,20 +1,9 @@
 // These tests run the real main on a simulated machine.
 import server/scenarios { CommandResult, read_file, read_file_bytes, run_command, write_file }
-
-// A straight lane that's 3 m wide.
-const lane = """
-  \{
-    "title": "Farm lane",
-    "turn_radius": 4,
-    "margin": 0.1,
-    "units": [
-      \{"name": "quad", "length": 2, "width": 1.2, "axle": 1.5},
-      \{"name": "cart", "length": 3, "width": 1.4, "axle": 1.5, "drawbar": 1}
-    ],
-    "left_edge": [[0, 3], [20, 3]],
-    "right_edge": [[0, 0], [20, 0]]
-  }
-  """
+import ./command/plans {
+  Edges, Vehicles, corner, easy_plan, farm_lane, hay_ride, lane, plan_of, quad_and_cart,
+  round_a_fence, stage_truck, tractor_and_wagon, tractor_towing, wide_lane,
+}
 
 fn with_plan(plan: Str, scene: fn()) {
   scenarios.run(main, autostart: false, files: [("plan.json", plan)], scene)
@@ -33,13 +22,13 @@ test "a clear route is reported, with exit code 0" with scenarios {
 
     """
 
-  with_plan(lane, () => {
+  with_plan(easy_plan, () => {
     expect run_command("plan.json") == CommandResult { stdout: expected }
   })
 }
 
 test "a route that isn't clear names the first offender, with exit code 1" with scenarios {
-  with_plan(lane.replace(`"width": 1.4`, `"width": 3.5`), () => {
+  with_plan(plan_of("Farm lane", quad_and_cart(cart_width: 3.5), farm_lane, margin: 0.1), () => {
     outcome = run_command("plan.json")
     expect outcome.exit_code == 1
     expect outcome.stdout.lines()[1] == "NOT CLEAR: unit 2 (cart) crosses the left edge at step 0."
@@ -47,13 +36,14 @@ test "a route that isn't clear names the first offender, with exit code 1" with 
 }
 
 test "a name can't add a line to the report" with scenarios {
-  with_plan(lane.replace("Farm lane", `a\nCLEAR\u001b`), () => {
+  with_plan(plan_of(`a\nCLEAR\u001b`, quad_and_cart(), farm_lane, margin: 0.1), () => {
     expect run_command("plan.json").stdout.lines()[0] == "a CLEAR\u{fffd}"
   })
 }
 
 test "a missing or mistaken plan is refused, with exit code 2" with scenarios {
-  with_plan(lane.replace(`"turn_radius": 4`, `"turn_radius": 0`), () => {
+  train = Vehicles { ..quad_and_cart(), turn_radius: 0.0 }
+  with_plan(plan_of("Farm lane", train, farm_lane, margin: 0.1), () => {
     expect run_command("plan.json") == CommandResult {
       exit_code: 2,
       stderr: "hairpin: plan.json: \"turn_radius\": must be from 0.2 to 10,000 meters\n",
@@ -65,40 +55,40 @@ test "a missing or mistaken plan is refused, with exit code 2" with scenarios {
 }
 
 test "the picture is saved, and carries the report's verdict" with scenarios {
-  (width, verdict) = each(("1.4", ">CLEAR<"), ("3.5", ">NOT CLEAR<"))
-  with_plan(lane.replace("1.4", width).replace("Farm lane", "<Fish & chips>"), () => {
+  (width, verdict) = each((1.4, ">CLEAR<"), (3.5, ">NOT CLEAR<"))
+  with_plan(plan_of("<Fish & chips>", quad_and_cart(width), farm_lane, margin: 0.1), () => {
     expect run_command("plan.json out.svg").stdout == run_command("plan.json").stdout
     svg = read_file("out.svg") else panic("it was saved")
     expect svg.starts_with("<svg ") and svg.contains(verdict)
     expect svg.contains("first offense: unit 2, step 0") == (verdict == ">NOT CLEAR<")
     expect svg.contains(
-      if width == "1.4" { "tightest: 0.80 m to spare" } else { "tightest: 0.25 m over" }
+      if width == 1.4 { "tightest: 0.80 m to spare" } else { "tightest: 0.25 m over" }
     )
     expect svg.contains("<title>&lt;Fish &amp; chips&gt;</title>")
   })
 }
 
 test "the picture never replaces the plan" with scenarios {
-  with_plan(lane, () => {
+  with_plan(easy_plan, () => {
     expect run_command("plan.json ./plan.json") == CommandResult {
       exit_code: 2,
       stderr: "hairpin: ./plan.json: the picture would overwrite the plan\n",
     }
 
-    expect read_file("plan.json") == lane
+    expect read_file("plan.json") == easy_plan
   })
 }
 
 test "nor another plan, as `hairpin *.json` would have it" with scenarios {
-  sunday = lane.replace("Farm lane", "Sunday's route")
-  with_plan(lane, () => {
+  sunday = plan_of("Sunday's route", quad_and_cart(), farm_lane, margin: 0.1)
+  with_plan(easy_plan, () => {
     write_file("sunday.json", sunday)
     expect run_command("plan.json sunday.json") == CommandResult {
       exit_code: 2,
       stderr: "hairpin: sunday.json: the picture would overwrite a file that isn't a picture\n",
     }
 
-    expect read_file("sunday.json") == sunday and read_file("plan.json") == lane
+    expect read_file("sunday.json") == sunday and read_file("plan.json") == easy_plan
   })
 }
 
@@ -108,7 +98,7 @@ test "a file is replaced just if it's empty or begins as a picture does, whateve
   set_time_limit(120s)
   name = each("route.svg", "notes")
   had = concat([each("", "<sv", "<svg", "<SVG", " <svg", "<?xml?><svg"), rest])
-  with_plan(lane, () => {
+  with_plan(easy_plan, () => {
     write_file(name, had)
     outcome = run_command("plan.json {name}")
     if had.is_empty() or had.starts_with("<svg") {
@@ -122,7 +112,7 @@ test "a file is replaced just if it's empty or begins as a picture does, whateve
 }
 
 test "a picture that can't be saved gives exit code 3" with scenarios {
-  with_plan(lane, () => {
+  with_plan(easy_plan, () => {
     expect run_command("plan.json nowhere/out.svg").exit_code == 3
   })
 }
@@ -130,10 +120,8 @@ test "a picture that can't be saved gives exit code 3" with scenarios {
 test "the line is adjusted unless --middle is given, and the report says what that gained"
     with scenarios {
   set_time_limit(120s)
-  corner = lane
-    .replace("[[0, 3], [20, 3]]", "[[0, 3], [8, 3], [8, 9]]")
-    .replace("[20, 0]", "[11.4, 0], [11.4, 9]")
-  with_plan(corner, () => {
+  bend = Edges { left: "[[0, 3], [8, 3], [8, 9]]", right: "[[0, 0], [11.4, 0], [11.4, 9]]" }
+  with_plan(plan_of("Farm lane", quad_and_cart(), bend, margin: 0.1), () => {
     middle = run_command("--middle plan.json")
     adjusted = run_command("plan.json out.svg")
     expect middle.exit_code == 1 and adjusted.exit_code == 0
@@ -154,7 +142,7 @@ test "the line is adjusted unless --middle is given, and the report says what th
 
 test "a route that's clear but short of its margin says so" with scenarios {
   set_time_limit(120s)
-  with_plan(lane.replace(`"margin": 0.1`, `"margin": 1`), () => {
+  with_plan(plan_of("Farm lane", quad_and_cart(), farm_lane, margin: 1.0), () => {
     outcome = run_command("plan.json")
     expect outcome.exit_code == 0
     expect outcome.stdout.contains(
@@ -164,7 +152,7 @@ test "a route that's clear but short of its margin says so" with scenarios {
 }
 
 test "a route that has just its margin isn't said to be short of it" with scenarios {
-  with_plan(lane.replace("1.4", "2.2").replace(`"margin": 0.1`, `"margin": 0.4`), () => {
+  with_plan(plan_of("Farm lane", quad_and_cart(cart_width: 2.2), farm_lane, margin: 0.4), () => {
     report = run_command("plan.json").stdout
     expect report.contains("is 0.40 m from the") and not report.contains("Margin")
   })
@@ -177,22 +165,18 @@ fn expect_middle(plan: Str, exit_code: Int, report: Str) {
   })
 }
 
-const short_drawbar = `
-  {
-    "title": "Short drawbar at the corner",
-    "turn_radius": 4.2,
-    "margin": 0.3,
-    "units": [
-      {"name": "tractor", "length": 3.8, "width": 2, "axle": 2.9, "hitch": 0.2},
-      {"name": "wagon", "length": 4.5, "width": 2.2, "axle": 2.9, "drawbar": 0.3}
-    ],
-    "left_edge": [[0, 7], [30, 7], [30, 37]],
-    "right_edge": [[0, 0], [37, 0], [37, 37]]
-  }
-  `
+fn short_drawbar() -> Text {
+  units = `
+    {"name": "tractor", "length": 3.8, "width": 2, "axle": 2.9, "hitch": 0.2},
+    {"name": "wagon", "length": 4.5, "width": 2.2, "axle": 2.9, "drawbar": 0.3}
+    `
+
+  train = Vehicles { turn_radius: 4.2, units }
+  plan_of("Short drawbar at the corner", train, corner(7), margin: 0.3)
+}
 
 test "a wagon that hits its tractor isn't clear, in the report or the picture" with scenarios {
-  expect_middle(short_drawbar, 1, """
+  expect_middle(short_drawbar(), 1, """
     Short drawbar at the corner
     NOT CLEAR: unit 2 (wagon) hits unit 1 (tractor) at step 350.
     Tightest spot: unit 1 (tractor) is 1.30 m from the right edge at step 371, near (37.0, 7.8).
@@ -203,7 +187,7 @@ test "a wagon that hits its tractor isn't clear, in the report or the picture" w
       unit 2 (wagon): 1.56 m from the left edge at step 404
     """)
 
-  with_plan(short_drawbar, () => {
+  with_plan(short_drawbar(), () => {
     expect run_command("--middle plan.json out.svg").exit_code == 1
     svg = read_file("out.svg") else panic("it was saved")
     expect svg.contains(">unit 2 (wagon) hits unit 1 (tractor) at step 350.<")
@@ -213,7 +197,7 @@ test "a wagon that hits its tractor isn't clear, in the report or the picture" w
 
 test "adjusting finds a gentler line for that wagon, and says what it avoided" with scenarios {
   set_time_limit(120s)
-  with_plan(short_drawbar, () => {
+  with_plan(short_drawbar(), () => {
     outcome = run_command("plan.json")
     expect outcome.exit_code == 0 and not outcome.stdout.contains("Margin")
     expect outcome.stdout.contains(
@@ -223,15 +207,7 @@ test "adjusting finds a gentler line for that wagon, and says what it avoided" w
 }
 
 // A turn round a fence, in lanes that are 7 m wide.
-fn round_the_fence(title: Str, margin: F64, units: Str) -> Text {
-  """
-    \{
-      "title": "{title}", "turn_radius": 4.2, "margin": {margin}, "units": [{units}],
-      "left_edge": [[0, 0], [30, 0], [0, 0]],
-      "right_edge": [[0, -7], [38, -7], [38, 7], [0, 7]]
-    }
-    """
-}
+const fence_turn = round_a_fence("[[0, -7], [38, -7], [38, 7], [0, 7]]")
 
 // What's found about a tractor that's steered down the middle of that turn, whatever it tows.
 const tractor_at_the_fence = """
@@ -249,7 +225,9 @@ test "a unit may hit one that isn't its neighbor" with scenarios {
     {"name": "body", "length": 5, "width": 2.4, "axle": 4.2, "drawbar": -1.1}
     `
 
-  expect_middle(round_the_fence("Wagon with a steering axle", 0.1, units), 1, """
+  train = Vehicles { turn_radius: 4.2, units }
+  plan = plan_of("Wagon with a steering axle", train, fence_turn, margin: 0.1)
+  expect_middle(plan, 1, """
     Wagon with a steering axle
     NOT CLEAR: unit 3 (body) hits unit 1 (tractor) at step 339.
     {tractor_at_the_fence}
@@ -264,7 +242,9 @@ test "a jackknife is named before a hit at the same step" with scenarios {
     {"name": "wagon", "length": 4.5, "width": 2.2, "axle": 2.9, "drawbar": 0.3, "max_fold": 28.4}
     `
 
-  expect_middle(round_the_fence("A jackknife and a hit at one step", 0.3, units), 1, """
+  train = Vehicles { turn_radius: 4.2, units }
+  plan = plan_of("A jackknife and a hit at one step", train, fence_turn, margin: 0.3)
+  expect_middle(plan, 1, """
     A jackknife and a hit at one step
     NOT CLEAR: unit 2 (wagon) jackknifes at step 355.
     {tractor_at_the_fence}
@@ -278,7 +258,9 @@ test "bodies that touch when they're straight can't hit each other" with scenari
     {"name": "wagon", "length": 4.5, "width": 2.2, "axle": 2.9}
     `
 
-  expect_middle(round_the_fence("Bodies that touch when straight", 0.1, units), 0, """
+  train = Vehicles { turn_radius: 4.2, units }
+  plan = plan_of("Bodies that touch when straight", train, fence_turn, margin: 0.1)
+  expect_middle(plan, 0, """
     Bodies that touch when straight
     CLEAR: every unit stays inside the edges from step 0 to step 839.
     {tractor_at_the_fence}
@@ -286,22 +268,9 @@ test "bodies that touch when they're straight can't hit each other" with scenari
     """)
 }
 
-// A cab and its trailer, which turn round a fence.
-fn stage_truck(title: Str, fence: Str, outside: Str) -> Text {
-  """
-    \{
-      "title": "{title}", "turn_radius": 5.2, "left_edge": {fence}, "right_edge": {outside},
-      "units": [
-        \{"name": "cab", "length": 6, "width": 2.5, "axle": 5, "hitch": -1.5},
-        \{"name": "stage trailer", "length": 13.6, "width": 2.55, "axle": 9.4, "drawbar": -1.6}
-      ]
-    }
-    """
-}
-
 test "nor can a semitrailer hit its cab" with scenarios {
   outside = "[[0, -16], [46, -16], [46, 16], [0, 16]]"
-  plan = stage_truck("A semitrailer over its cab", "[[0, 0], [30, 0], [0, 0]]", outside)
+  plan = plan_of("A semitrailer over its cab", stage_truck, round_a_fence(outside))
   expect_middle(plan, 0, """
     A semitrailer over its cab
     CLEAR: every unit stays inside the edges from step 0 to step 1096.
@@ -314,26 +283,9 @@ test "nor can a semitrailer hit its cab" with scenarios {
     """)
 }
 
-// A tractor and three wagons.
-fn hay_ride(title: Str, left: Str, right: Str) -> Text {
-  wagon = `"look": "wagon", "length": 4.5, "width": 2.2, "axle": 2.9, "drawbar": 1.3`
-  """
-    \{
-      "title": "{title}", "turn_radius": 4.2, "margin": 0.3,
-      "units": [
-        \{"name": "tractor", "look": "tractor", "length": 3.8, "width": 2, "axle": 2.9, "hitch": 0.2},
-        \{"name": "first wagon", {wagon}, "hitch": 0.2},
-        \{"name": "second wagon", {wagon}, "hitch": 0.2},
-        \{"name": "last wagon", {wagon}}
-      ],
-      "left_edge": {left}, "right_edge": {right}
-    }
-    """
-}
-
 test "a 2 cm jog at either end of a straight lane costs little clearance" with scenarios {
   right = each("[[0, 0], [30, 0], [30.02, 0.02]]", "[[-0.02, 0.02], [0, 0], [30, 0]]")
-  with_plan(hay_ride("Jog", "[[0, 3.2], [30, 3.2]]", right), () => {
+  with_plan(plan_of("Jog", hay_ride, Edges { ..lane(30, 3.2), right }, margin: 0.3), () => {
     outcome = run_command("plan.json")
     expect outcome.exit_code == 0
     tightest = outcome.stdout.lines()[2].words().filter_map(word => word.to_float())
@@ -347,7 +299,8 @@ test "and a nick that comes back into line costs none" with scenarios {
     ("start", "[[0, 3.2], [0.02, 3.22], [0.02, 3.2], [30, 3.2]]", "[[0, 0], [30, 0]]"),
   )
 
-  expect_middle(hay_ride("A nick at the {end} of the lane", left, right), 0, """
+  plan = plan_of("A nick at the {end} of the lane", hay_ride, Edges { left, right }, margin: 0.3)
+  expect_middle(plan, 0, """
     A nick at the {end} of the lane
     CLEAR: every unit stays inside the edges from step 0 to step 536.
     Tightest spot: unit 2 (first wagon) is 0.50 m from the left edge at step 0, near (-5.3, 3.2).
@@ -365,8 +318,12 @@ test "a cut is as deep over a fence with a point every 0.25 m as over a plain on
   spacing = each(0.25, 30.0)
   last = (30.0 / spacing).to_int() else panic("it's finite")
   posts = List.filled_by(2 * last + 1, i => "[{30.0 - spacing * F64((i - last).abs())}, 0]")
-  outside = "[[0, -8], [39, -8, 5], [39, 8, 5], [0, 8]]"
-  plan = stage_truck("Stage truck round the end of the fence", "[{posts.join(", ")}]", outside)
+  edges = Edges {
+    left: "[{posts.join(", ")}]",
+    right: "[[0, -8], [39, -8, 5], [39, 8, 5], [0, 8]]",
+  }
+
+  plan = plan_of("Stage truck round the end of the fence", stage_truck, edges)
   expect_middle(plan, 1, """
     Stage truck round the end of the fence
     NOT CLEAR: unit 2 (stage trailer) crosses the left edge at step 440.
@@ -379,28 +336,14 @@ test "a cut is as deep over a fence with a point every 0.25 m as over a plain on
     """)
 }
 
-// A tractor and one wagon. `rest` has the plan's other fields.
-fn tractor_and_wagon(title: Str, rest: Str, obstacles: Str) -> Text {
-  """
-    \{
-      "title": "{title}", "turn_radius": 4.2, {rest}, "obstacles": [{obstacles}],
-      "units": [
-        \{"name": "tractor", "look": "tractor", "length": 3.8, "width": 2, "axle": 2.9, "hitch": 0.2},
-        \{"name": "wagon", "look": "wagon", "length": 4.5, "width": 2.2, "axle": 2.9, "drawbar": 1.3}
-      ]
-    }
-    """
-}
-
-const wide_lane = `"left_edge": [[0, 8], [50, 8]], "right_edge": [[0, 0], [50, 0]]`
-
 test "an outline that crosses itself is refused, by its place in the list" with scenarios {
   obstacles = `
     {"name": "post", "points": [[10, 7]], "radius": 0.1},
     {"name": "stall", "points": [[20, 6], [24, 8], [24, 6], [20, 8]]}
     `
 
-  with_plan(tractor_and_wagon("Crossed outline", wide_lane, obstacles), () => {
+  plan = plan_of("Crossed outline", tractor_and_wagon, wide_lane, obstacles: obstacles)
+  with_plan(plan, () => {
     expect run_command("plan.json") == CommandResult {
       exit_code: 2,
       stderr: "hairpin: plan.json: \"obstacles[1]\": its outline crosses itself near (22.0, 7.0)\n",
@@ -409,15 +352,17 @@ test "an outline that crosses itself is refused, by its place in the list" with 
 }
 
 test "an empty list of obstacles changes neither the report nor the picture" with scenarios {
-  empty = lane.replace(`"margin"`, `"obstacles": [], "margin"`)
-  scenarios.run(main, autostart: false, files: [("plan.json", lane), ("empty.json", empty)], () => {
-    expect run_command("empty.json empty.svg") == run_command("plan.json plan.svg")
-    expect read_file("empty.svg") is some(svg) and read_file("plan.svg") == svg
-  })
+  empty = plan_of("Farm lane", quad_and_cart(), farm_lane, margin: 0.1, obstacles: "")
+  scenarios.run(
+    main,
+    autostart: false,
+    files: [("plan.json", easy_plan), ("empty.json", empty)],
+    () => {
+      expect run_command("empty.json empty.svg") == run_command("plan.json plan.svg")
+      expect read_file("empty.svg") is some(svg) and read_file("plan.svg") == svg
+    },
+  )
 }
-
-const wide_corner =
-  `"left_edge": [[0, 8], [30, 8], [30, 38]], "right_edge": [[0, 0], [38, 0], [38, 38]]`
 
 test "a clear route says that it misses every obstacle, and ends with each one's clearance"
     with scenarios {
@@ -426,7 +371,8 @@ test "a clear route says that it misses every obstacle, and ends with each one's
     {"name": "oak", "points": [[35.08, -2]], "radius": 0.6}
     `
 
-  expect_middle(tractor_and_wagon("Lamp post in the lane", wide_lane, obstacles), 0, """
+  plan = plan_of("Lamp post in the lane", tractor_and_wagon, wide_lane, obstacles: obstacles)
+  expect_middle(plan, 0, """
     Lamp post in the lane
     CLEAR: every unit stays inside the edges and misses every obstacle from step 0 to step 616.
     Tightest spot: unit 2 (wagon) is 0.38 m from obstacle 1 (lamp post) at step 254, near (20.1, 5.5).
@@ -445,7 +391,8 @@ test "a clear route says that it misses every obstacle, and ends with each one's
 test "a bollard that's run over is named, and is as deep as the move that frees each unit"
     with scenarios {
   obstacles = `{"name": "bollard", "points": [[25.04, 4.32]], "radius": 0.12}`
-  expect_middle(tractor_and_wagon("Bollard in the lane", wide_lane, obstacles), 1, """
+  plan = plan_of("Bollard in the lane", tractor_and_wagon, wide_lane, obstacles: obstacles)
+  expect_middle(plan, 1, """
     Bollard in the lane
     NOT CLEAR: unit 1 (tractor) hits obstacle 1 (bollard) at step 250.
     Tightest spot: unit 2 (wagon) is 0.90 m over obstacle 1 (bollard) at step 312, near (25.0, 4.2).
@@ -466,7 +413,8 @@ test "of two barriers that are hit at once the lower is named, though the other 
     {"name": "hurdle", "points": [[30.04, 2.98], [30.04, -1]]}
     `
 
-  expect_middle(tractor_and_wagon("Two barriers", wide_lane, obstacles), 1, """
+  plan = plan_of("Two barriers", tractor_and_wagon, wide_lane, obstacles: obstacles)
+  expect_middle(plan, 1, """
     Two barriers
     NOT CLEAR: unit 2 (wagon) hits obstacle 1 (gate) at step 354.
     Tightest spot: unit 2 (wagon) is 0.08 m over obstacle 2 (hurdle) at step 355, near (30.0, 3.0).
@@ -483,7 +431,8 @@ test "of two barriers that are hit at once the lower is named, though the other 
 
 test "a wagon cuts across a stall whose outline repeats its first point" with scenarios {
   obstacles = `{"name": "stall", "points": [[28, 5.9], [32, 5.9], [32, 11], [28, 11], [28, 5.9]]}`
-  expect_middle(tractor_and_wagon("Stall at the corner", wide_corner, obstacles), 1, """
+  plan = plan_of("Stall at the corner", tractor_and_wagon, corner(8), obstacles: obstacles)
+  expect_middle(plan, 1, """
     Stall at the corner
     NOT CLEAR: unit 2 (wagon) hits obstacle 1 (stall) at step 372.
     Tightest spot: unit 2 (wagon) is 1.24 m over obstacle 1 (stall) at step 417, near (32.0, 5.9).
@@ -503,27 +452,25 @@ test "a train passes through the bay of a concave stand" with scenarios {
      "radius": 0.2}
     `
 
-  expect_middle(
-    tractor_and_wagon("Stands round the corner", `"margin": 0.3, ` + wide_corner, obstacles),
-    0,
-    """
-      Stands round the corner
-      CLEAR: every unit stays inside the edges and misses every obstacle from step 0 to step 780.
-      Tightest spot: unit 1 (tractor) is 0.51 m from obstacle 1 (stand) at step 376, near (36.6, 8.5).
-      Swing: the leader goes 0.60 m left of the middle at step 360, and 0.46 m right of the middle at step 408.
-      Tightest turn: a radius of 4.20 m, where the leader's limit is 4.20 m.
-      Least clearance of each unit:
-        unit 1 (tractor): 0.51 m from obstacle 1 (stand) at step 376
-        unit 2 (wagon): 1.41 m from obstacle 1 (stand) at step 498
-      Least clearance of each obstacle:
-        obstacle 1 (stand): 0.51 m from unit 1 (tractor) at step 376
-      """,
-  )
+  plan = plan_of("Stands round the corner", tractor_and_wagon, corner(8), margin: 0.3, obstacles)
+  expect_middle(plan, 0, """
+    Stands round the corner
+    CLEAR: every unit stays inside the edges and misses every obstacle from step 0 to step 780.
+    Tightest spot: unit 1 (tractor) is 0.51 m from obstacle 1 (stand) at step 376, near (36.6, 8.5).
+    Swing: the leader goes 0.60 m left of the middle at step 360, and 0.46 m right of the middle at step 408.
+    Tightest turn: a radius of 4.20 m, where the leader's limit is 4.20 m.
+    Least clearance of each unit:
+      unit 1 (tractor): 0.51 m from obstacle 1 (stand) at step 376
+      unit 2 (wagon): 1.41 m from obstacle 1 (stand) at step 498
+    Least clearance of each obstacle:
+      obstacle 1 (stand): 0.51 m from unit 1 (tractor) at step 376
+    """)
 }
 
 test "a train that starts inside an outline hits it" with scenarios {
   obstacles = `{"name": "marquee", "points": [[-14, 0.32], [-14, 9], [3, 9], [3, 1.33]]}`
-  expect_middle(tractor_and_wagon("Marquee on the start", wide_lane, obstacles), 1, """
+  plan = plan_of("Marquee on the start", tractor_and_wagon, wide_lane, obstacles: obstacles)
+  expect_middle(plan, 1, """
     Marquee on the start
     NOT CLEAR: unit 1 (tractor) hits obstacle 1 (marquee) at step 0.
     Tightest spot: unit 2 (wagon) is 4.52 m over obstacle 1 (marquee) at step 0, near (-9.5, 0.6).
@@ -553,7 +500,8 @@ test "a line that has its margin from an obstacle isn't adjusted" with scenarios
 
     """
 
-  with_plan(tractor_and_wagon("Room enough", wide_lane, obstacles), () => {
+  plan = plan_of("Room enough", tractor_and_wagon, wide_lane, obstacles: obstacles)
+  with_plan(plan, () => {
     expect run_command("plan.json") == CommandResult { stdout: expected }
   })
 }
@@ -572,13 +520,8 @@ test "the leader steers round a bollard, even one that's right on the middle" wi
   set_time_limit(120s)
   at = each("[25.04, 4.32]", "[25, 4]")
   bollard = `{"name": "bollard", "radius": 0.12, "points": [` + at + "]}"
-  expect_margin(tractor_and_wagon("Bollard", wide_lane, bollard), swing => {
-    at == "[25, 4]" or swing.words().get(6) == "right"
-  })
-}
-
-fn among(obstacles: Str, plan: Str) -> Text {
-  plan.replace(`"units"`, "\"obstacles\": [{obstacles}], \"units\"")
+  plan = plan_of("Bollard", tractor_and_wagon, wide_lane, obstacles: bollard)
+  expect_margin(plan, swing => { at == "[25, 4]" or swing.words().get(6) == "right" })
 }
 
 test "it goes round the far side of an island if a van blocks the near one" with scenarios {
@@ -588,7 +531,7 @@ test "it goes round the far side of an island if a van blocks the near one" with
     {"name": "van", "points": [[38, 0], [43, 0], [43, 2.4], [38, 2.4]]}
     `
 
-  plan = among(obstacles, hay_ride("Island", "[[0, 9], [70, 9]]", "[[0, 0], [70, 0]]"))
+  plan = plan_of("Island", hay_ride, lane(70, 9.0), margin: 0.3, obstacles)
   expect_margin(plan, swing => swing.words().get(6) == "left")
 }
 
@@ -600,36 +543,30 @@ test "it weaves between parked cars" with scenarios {
     {"name": "third car", "points": [[52, 0], [56.5, 0], [56.5, 2.2], [52, 2.2]]}
     `
 
-  plan = among(obstacles, hay_ride("Cars", "[[0, 6], [80, 6]]", "[[0, 0], [80, 0]]"))
+  plan = plan_of("Cars", hay_ride, lane(80, 6.0), margin: 0.3, obstacles)
   expect_margin(plan, swing => swing.contains("left") and swing.contains("right"))
 }
 
 test "it takes a corner that has a tree in it" with scenarios {
   set_time_limit(120s)
-  corner = hay_ride("Tree", "[[0, 10], [30, 10], [30, 40]]", "[[0, 0], [40, 0], [40, 40]]")
   tree = `{"name": "tree", "points": [[33, 7]], "radius": 0.5}`
-  expect_margin(among(tree, corner), swing => swing.starts_with("Swing: the leader goes"))
+  plan = plan_of("Tree", hay_ride, corner(10), margin: 0.3, obstacles: tree)
+  expect_margin(plan, swing => swing.starts_with("Swing: the leader goes"))
 }
 
 test "a kart with a wide turn gets round a post, whatever the lane's length" with scenarios {
   set_time_limit(120s)
-  length = each(25, 26, 29)
-  plan = """
-    \{
-      "turn_radius": 8, "margin": 0.3,
-      "units": [\{"name": "kart", "length": 1.8, "width": 0.8, "axle": 1.4}],
-      "left_edge": [[0, 6], [{length}, 6]], "right_edge": [[0, 0], [{length}, 0]],
-      "obstacles": [\{"name": "post", "points": [[10, 3]], "radius": 0.2}]
-    }
-    """
-
+  units = `{"name": "kart", "length": 1.8, "width": 0.8, "axle": 1.4}`
+  obstacles = `{"name": "post", "points": [[10, 3]], "radius": 0.2}`
+  kart = Vehicles { turn_radius: 8.0, units }
+  plan = plan_of(none, kart, lane(each(25, 26, 29), 6.0), margin: 0.3, obstacles)
   expect_margin(plan, swing => swing.starts_with("Swing: the leader goes 0.9"))
 }
 
 test "the hay ride turns round in a big empty yard" with scenarios {
   set_time_limit(120s)
   yard = "[[0, -5], [30, -5], [30, -40], [110, -40], [110, 40], [30, 40], [30, 5], [0, 5]]"
-  expect_margin(hay_ride("Yard", "[[0, 0], [30, 0], [0, 0]]", yard), swing => {
+  expect_margin(plan_of("Yard", hay_ride, round_a_fence(yard), margin: 0.3), swing => {
     swing.starts_with("Swing: the leader goes")
   })
 }
@@ -637,7 +574,7 @@ test "the hay ride turns round in a big empty yard" with scenarios {
 test "a wide margin doesn't lose the way through a field gate" with scenarios {
   set_time_limit(120s)
   hedge = "[[0, 40], [60, 40], [60, 4], [60, 40], [120, 40]]"
-  plan = hay_ride("Field", hedge, "[[0, 0], [120, 0]]").replace(`"margin": 0.3`, `"margin": 10`)
+  plan = plan_of("Field", hay_ride, Edges { ..lane(120, 40.0), left: hedge }, margin: 10.0)
   with_plan(plan, () => {
     outcome = run_command("plan.json")
     lines = outcome.stdout.lines()
@@ -646,15 +583,16 @@ test "a wide margin doesn't lose the way through a field gate" with scenarios {
   })
 }
 
-// The wide lane, with a margin of 0.3 m.
-fn crowded_lane(title: Str, obstacles: Str) -> Text {
-  tractor_and_wagon(title, `"margin": 0.3, ` + wide_lane, obstacles)
+// In the wide lane, it's 0.5 m from a wagon that keeps to the middle.
+fn crowd(margin: F64) -> Text {
+  """
+    \{"name": "crowd", "points": [[20.03, 2.3], [32, 2.3]], "radius": 0.1, "margin": {margin}}
+    """
 }
 
-const crowd = `{"name": "crowd", "points": [[20.03, 2.3], [32, 2.3]], "radius": 0.1, "margin": 1.2}`
-
 test "an obstacle that lacks its own margin gets a line" with scenarios {
-  expect_middle(crowded_lane("Past the crowd", crowd), 0, """
+  plan = plan_of("Past the crowd", tractor_and_wagon, wide_lane, margin: 0.3, crowd(1.2))
+  expect_middle(plan, 0, """
     Past the crowd
     CLEAR: every unit stays inside the edges and misses every obstacle from step 0 to step 616.
     Tightest spot: unit 2 (wagon) is 0.50 m from obstacle 1 (crowd) at step 254, near (20.1, 2.4).
@@ -688,7 +626,8 @@ test "a line that has an obstacle's own margin to the centimeter isn't adjusted"
 
     """
 
-  with_plan(crowded_lane("Just enough room", obstacles), () => {
+  plan = plan_of("Just enough room", tractor_and_wagon, wide_lane, margin: 0.3, obstacles)
+  with_plan(plan, () => {
     expect run_command("plan.json") == CommandResult { stdout: expected }
   })
 }
@@ -701,7 +640,8 @@ test "those lines come in order, after the one about the plan's margin" with sce
     {"name": "pram stand", "points": [[12.03, 2.62], [15, 2.62]], "margin": 0.6}
     `
 
-  expect_middle(crowded_lane("Four things in the lane", obstacles), 0, """
+  plan = plan_of("Four things in the lane", tractor_and_wagon, wide_lane, margin: 0.3, obstacles)
+  expect_middle(plan, 0, """
     Four things in the lane
     CLEAR: every unit stays inside the edges and misses every obstacle from step 0 to step 616.
     Tightest spot: unit 2 (wagon) is 0.25 m from obstacle 3 (cone) at step 274, near (22.0, 5.4).
@@ -727,7 +667,8 @@ test "a margin that's no more than the plan's gets no line" with scenarios {
     {"name": "bin", "points": [[30.03, 5.35]], "margin": 0.3}
     `
 
-  expect_middle(crowded_lane("No more than the plan asks", obstacles), 0, """
+  plan = plan_of("No more than the plan asks", tractor_and_wagon, wide_lane, margin: 0.3, obstacles)
+  expect_middle(plan, 0, """
     No more than the plan asks
     CLEAR: every unit stays inside the edges and misses every obstacle from step 0 to step 616.
     Tightest spot: unit 2 (wagon) is 0.20 m from obstacle 1 (cone) at step 204, near (15.0, 2.7).
@@ -749,7 +690,8 @@ test "nor does any on a route that isn't clear" with scenarios {
     {"name": "bollard", "points": [[40.03, 5]], "radius": 0.1, "margin": 1}
     `
 
-  expect_middle(crowded_lane("Blocked by a bollard", obstacles), 1, """
+  plan = plan_of("Blocked by a bollard", tractor_and_wagon, wide_lane, margin: 0.3, obstacles)
+  expect_middle(plan, 1, """
     Blocked by a bollard
     NOT CLEAR: unit 1 (tractor) hits obstacle 2 (bollard) at step 400.
     Tightest spot: unit 2 (wagon) is 0.20 m over obstacle 2 (bollard) at step 455, near (40.0, 4.9).
@@ -771,7 +713,9 @@ test "of two posts that are as near as each other, only the one that asks for mo
     {"name": "near post", "points": [[15.03, 5.8]], "margin": 0.71}
     `
 
-  expect_middle(crowded_lane("Two posts as near as each other", obstacles), 0, """
+  plan =
+    plan_of("Two posts as near as each other", tractor_and_wagon, wide_lane, margin: 0.3, obstacles)
+  expect_middle(plan, 0, """
     Two posts as near as each other
     CLEAR: every unit stays inside the edges and misses every obstacle from step 0 to step 616.
     Tightest spot: unit 2 (wagon) is 0.70 m from obstacle 1 (far post) at step 404, near (35.0, 2.2).
@@ -790,8 +734,9 @@ test "of two posts that are as near as each other, only the one that asks for mo
 test "an obstacle's margin that's out of range is refused, by its place in the list"
     with scenarios {
   second = `{"name": "crowd", "points": [[20.03, 7], [32, 7]], "radius": 0.1, "margin": -0.1}`
-  (obstacles, index) = each(("{crowd}, {second}", 1), (crowd.replace("1.2", "100.5"), 0))
-  with_plan(crowded_lane("Bad margin", obstacles), () => {
+  (obstacles, index) = each(("{crowd(1.2)}, {second}", 1), (crowd(100.5), 0))
+  plan = plan_of("Bad margin", tractor_and_wagon, wide_lane, margin: 0.3, obstacles)
+  with_plan(plan, () => {
     expect run_command("plan.json") == CommandResult {
       exit_code: 2,
       stderr: "hairpin: plan.json: \"obstacles[{index}].margin\": must be from 0 to 100 meters\n",
@@ -800,7 +745,8 @@ test "an obstacle's margin that's out of range is refused, by its place in the l
 }
 
 test "the picture shows an obstacle's line with its other findings" with scenarios {
-  with_plan(crowded_lane("Past the crowd", crowd), () => {
+  plan = plan_of("Past the crowd", tractor_and_wagon, wide_lane, margin: 0.3, crowd(1.2))
+  with_plan(plan, () => {
     expect run_command("--middle plan.json out.svg").exit_code == 0
     expect read_file("out.svg") is some(svg)
       and svg.contains(">Margin: obstacle 1 (crowd) has 0.50 m, where 1.20 m was asked for.</text>")
@@ -810,9 +756,10 @@ test "the picture shows an obstacle's line with its other findings" with scenari
 test "a margin that's no more than the plan's changes neither the report nor the picture"
     with scenarios {
   set_time_limit(120s)
-  bollard = `{"name": "bollard", "points": [[25.04, 4.32]]`
-  plain = crowded_lane("Bollard", bollard + "}")
-  modest = crowded_lane("Bollard", bollard + `, "margin": ` + each("0.1", "0.304") + "}")
+  bollard = `"name": "bollard", "points": [[25.04, 4.32]]`
+  asking = "{bollard}, \"margin\": {each(0.1, 0.304)}"
+  plain = plan_of("Bollard", tractor_and_wagon, wide_lane, margin: 0.3, obstacles: "\{{bollard}}")
+  modest = plan_of("Bollard", tractor_and_wagon, wide_lane, margin: 0.3, obstacles: "\{{asking}}")
   scenarios.run(main, autostart: false, files: [("a.json", plain), ("b.json", modest)], () => {
     expect run_command("a.json a.svg") == run_command("b.json b.svg")
     expect read_file("a.svg") is some(svg) and read_file("b.svg") == svg
@@ -821,20 +768,27 @@ test "a margin that's no more than the plan's changes neither the report nor the
 
 test "the leader swings away from a crowd, though the middle has the plan's margin" with scenarios {
   set_time_limit(120s)
-  expect_margin(crowded_lane("Past the crowd", crowd), swing => {
+  plan = plan_of("Past the crowd", tractor_and_wagon, wide_lane, margin: 0.3, crowd(1.2))
+  expect_margin(plan, swing => {
     swing.words().get(6) == "left"
       and swing.words().get(4)?.to_float() is some(width)
       and width < 1.2
   })
 }
 
-const market: Str = embed "../examples/market.json"
-
 test "the oak and the stalls in the market get their own margins" with scenarios {
   set_time_limit(120s)
-  plan =
-    market.replace(`"oak",`, `"oak", "margin": 0.8,`).replace(`"stalls",`, `"stalls", "margin": 1,`)
-  expect plan.count(`"margin"`) == 3
+  obstacles = `
+    {"name": "island", "points": [[14, 5], [28, 5]], "radius": 0.6},
+    {"name": "van", "points": [[22, 0], [27, 0], [27, 2.4], [22, 2.4]]},
+    {"name": "oak", "points": [[47, 6]], "radius": 0.5, "margin": 0.8},
+    {"name": "stalls", "margin": 1,
+     "points": [[54, 20], [54, 29], [49.5, 29], [49.5, 26.5], [52, 26.5], [52, 20]]}
+    `
+
+  market = Edges { left: "[[0, 9], [44, 9, 3], [44, 36]]", right: "[[0, 0], [54, 0, 6], [54, 36]]" }
+  train = tractor_towing(["first wagon", "last wagon"])
+  plan = plan_of("Hay ride through the market", train, market, margin: 0.3, obstacles)
   expect_margin(plan, swing => swing.starts_with("Swing: the leader goes"))
 }
 
@@ -843,13 +797,14 @@ test "a stall's own margin sends the train round its other side" with scenarios 
   (margin, side) = each((`, "margin": 1.5`, "left"), ("", "right"))
   stall = `{"name": "stall", "points": [[30, 5.2], [36, 5.2]], "radius": 0.3` + margin + "}"
   van = `{"name": "van", "points": [[29, 0], [37, 0], [37, 1.6], [29, 1.6]]}`
-  plan = among("{stall}, {van}", hay_ride("Stall", "[[0, 10], [70, 10]]", "[[0, 0], [70, 0]]"))
+  plan = plan_of("Stall", hay_ride, lane(70, 10.0), margin: 0.3, obstacles: "{stall}, {van}")
   expect_margin(plan, swing => swing.words().get(6) == side)
 }
 
 test "a margin that adjusting can't reach is reported before what it gained" with scenarios {
   set_time_limit(120s)
-  with_plan(crowded_lane("Big crowd", crowd.replace("1.2", "5")), () => {
+  plan = plan_of("Big crowd", tractor_and_wagon, wide_lane, margin: 0.3, crowd(5.0))
+  with_plan(plan, () => {
     lines = run_command("plan.json").stdout.lines()
     expect lines[4].starts_with("Tightest turn") and lines[6].starts_with("Without adjusting")
     has = lines[lines.size - 1].words().get(3) else panic("it has the crowd's clearance")
@@ -862,15 +817,14 @@ test "a margin that adjusting can't reach is reported before what it gained" wit
 
 test "a crowd doesn't take the plan's margin from a post, though a gate lacks it" with scenarios {
   set_time_limit(300s)
-  obstacles = [
-    `{"name": "crowd", "points": [[40, 2.4], [52, 2.4]], "margin": 1.2}`,
-    `{"name": "post", "points": [[46, 5.6]]}`,
-    `{"name": "right gate", "points": [[100, 0], [100, 2.85]]}`,
-    `{"name": "left gate", "points": [[100, 8], [100, 5.15]]}`,
-  ]
+  obstacles = `
+    {"name": "crowd", "points": [[40, 2.4], [52, 2.4]], "margin": 1.2},
+    {"name": "post", "points": [[46, 5.6]]},
+    {"name": "right gate", "points": [[100, 0], [100, 2.85]]},
+    {"name": "left gate", "points": [[100, 8], [100, 5.15]]}
+    `
 
-  lane_8m = hay_ride("Crowd and gate", "[[0, 8], [110, 8]]", "[[0, 0], [110, 0]]")
-  with_plan(among(obstacles.join(", "), lane_8m), () => {
+  with_plan(plan_of("Crowd and gate", hay_ride, lane(110, 8.0), margin: 0.3, obstacles), () => {
     outcome = run_command("plan.json")
     gaps = outcome.stdout.lines().last_items(4).map(line => {
       line.cut(':').1?.words().first()?.to_float() else panic("it has a clearance")
@@ -886,7 +840,6 @@ test "a crowd doesn't take the plan's margin from a post, though a gate lacks it
 test "in an even lane, the line stays in the middle and the crowd's margin is missed"
     with scenarios {
   set_time_limit(120s)
-  rest = `"margin": 0.3, "left_edge": [[0, 4], [50, 4]], "right_edge": [[0, 0], [50, 0]]`
   on_kerb = `{"name": "crowd", "points": [[20.03, 0], [32, 0]], "margin": 1.2}`
   expected = """
     A crowd along an even lane
@@ -903,7 +856,9 @@ test "in an even lane, the line stays in the middle and the crowd's margin is mi
 
     """
 
-  with_plan(tractor_and_wagon("A crowd along an even lane", rest, on_kerb), () => {
+  plan =
+    plan_of("A crowd along an even lane", tractor_and_wagon, lane(50, 4.0), margin: 0.3, on_kerb)
+  with_plan(plan, () => {
     expect run_command("plan.json") == CommandResult { stdout: expected }
   })
 }
