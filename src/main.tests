@@ -4,13 +4,21 @@ import ./command/plans {
   Edges, Vehicles, corner, easy_plan, farm_lane, hay_ride, lane, plan_of, quad_and_cart,
   round_a_fence, stage_truck, tractor_and_wagon, tractor_towing, wide_lane,
 }
+import ./command/reports { Report, read_report }
 
 fn with_plan(plan: Str, scene: fn()) {
   scenarios.run(main, autostart: false, files: [("plan.json", plan)], scene)
 }
 
+// Runs the command, expects this exit code, and reads what it printed.
+fn run_for_report(arguments: Str, exit_code: Int) -> Report {
+  outcome = run_command(arguments)
+  expect outcome.exit_code == exit_code
+  read_report(outcome.stdout)
+}
+
 test "a clear route is reported, with exit code 0" with scenarios {
-  expected = """
+  expect_adjusted(easy_plan, 0, """
     Farm lane
     CLEAR: every unit stays inside the edges from step 0 to step 264.
     Tightest spot: unit 2 (cart) is 0.80 m from the left edge at step 0, near (-3.0, 3.0).
@@ -19,25 +27,19 @@ test "a clear route is reported, with exit code 0" with scenarios {
     Least clearance of each unit:
       unit 1 (quad): 0.90 m from the left edge at step 0
       unit 2 (cart): 0.80 m from the left edge at step 0
-
-    """
-
-  with_plan(easy_plan, () => {
-    expect run_command("plan.json") == CommandResult { stdout: expected }
-  })
+    """)
 }
 
 test "a route that isn't clear names the first offender, with exit code 1" with scenarios {
   with_plan(plan_of("Farm lane", quad_and_cart(cart_width: 3.5), farm_lane, margin: 0.1), () => {
-    outcome = run_command("plan.json")
-    expect outcome.exit_code == 1
-    expect outcome.stdout.lines()[1] == "NOT CLEAR: unit 2 (cart) crosses the left edge at step 0."
+    report = run_for_report("plan.json", exit_code: 1)
+    expect report.verdict == "NOT CLEAR: unit 2 (cart) crosses the left edge at step 0."
   })
 }
 
 test "a name can't add a line to the report" with scenarios {
   with_plan(plan_of(`a\nCLEAR\u001b`, quad_and_cart(), farm_lane, margin: 0.1), () => {
-    expect run_command("plan.json").stdout.lines()[0] == "a CLEAR\u{fffd}"
+    expect run_for_report("plan.json", exit_code: 0).title == "a CLEAR\u{fffd}"
   })
 }
 
@@ -122,39 +124,33 @@ test "the line is adjusted unless --middle is given, and the report says what th
   set_time_limit(120s)
   bend = Edges { left: "[[0, 3], [8, 3], [8, 9]]", right: "[[0, 0], [11.4, 0], [11.4, 9]]" }
   with_plan(plan_of("Farm lane", quad_and_cart(), bend, margin: 0.1), () => {
-    middle = run_command("--middle plan.json")
-    adjusted = run_command("plan.json out.svg")
-    expect middle.exit_code == 1 and adjusted.exit_code == 0
-    expect middle.stdout.lines()[1].starts_with("NOT CLEAR: unit 2 (cart) crosses the left edge")
-    expect not middle.stdout.contains("Without adjusting")
-    expect adjusted.stdout.contains(
-      "Without adjusting: steered down the middle, unit 2 (cart) gets 0."
-    )
+    middle = run_for_report("--middle plan.json", exit_code: 1)
+    adjusted = run_for_report("plan.json out.svg", exit_code: 0)
+    expect middle.verdict.starts_with("NOT CLEAR: unit 2 (cart) crosses the left edge")
+    expect middle.without_adjusting is none
+    expect adjusted.without_adjusting is some(gain)
+      and gain.starts_with("Without adjusting: steered down the middle, unit 2 (cart) gets 0.")
 
     // The findings are the adjusted run's, and the picture has the same ones.
-    findings = adjusted.stdout.lines()[2..6]
     svg = read_file("out.svg") else panic("it was saved")
-    expect findings[0].contains(" m from the ")
-      and middle.stdout.lines()[2].contains(" m over the ")
-    expect findings.all(line => svg.contains(">{line.replace("'", "&#39;")}</text>"))
+    expect adjusted.tightest_spot.contains(" m from the ")
+    expect middle.tightest_spot.contains(" m over the ")
+    expect adjusted.findings().all(line => svg.contains(">{line.replace("'", "&#39;")}</text>"))
   })
 }
 
 test "a route that's clear but short of its margin says so" with scenarios {
   set_time_limit(120s)
   with_plan(plan_of("Farm lane", quad_and_cart(), farm_lane, margin: 1.0), () => {
-    outcome = run_command("plan.json")
-    expect outcome.exit_code == 0
-    expect outcome.stdout.contains(
-      "Margin: this is less clearance than the 1.00 m that was asked for."
-    )
+    report = run_for_report("plan.json", exit_code: 0)
+    expect report.margins == ["Margin: this is less clearance than the 1.00 m that was asked for."]
   })
 }
 
 test "a route that has just its margin isn't said to be short of it" with scenarios {
   with_plan(plan_of("Farm lane", quad_and_cart(cart_width: 2.2), farm_lane, margin: 0.4), () => {
-    report = run_command("plan.json").stdout
-    expect report.contains("is 0.40 m from the") and not report.contains("Margin")
+    report = run_for_report("plan.json", exit_code: 0)
+    expect report.tightest_spot.contains("is 0.40 m from the") and report.margins.is_empty()
   })
 }
 
@@ -162,6 +158,13 @@ test "a route that has just its margin isn't said to be short of it" with scenar
 fn expect_middle(plan: Str, exit_code: Int, report: Str) {
   with_plan(plan, () => {
     expect run_command("--middle plan.json") == CommandResult { exit_code, stdout: "{report}\n" }
+  })
+}
+
+// With adjusting, the plan gets just this report and exit code.
+fn expect_adjusted(plan: Str, exit_code: Int, report: Str) {
+  with_plan(plan, () => {
+    expect run_command("plan.json") == CommandResult { exit_code, stdout: "{report}\n" }
   })
 }
 
@@ -198,11 +201,10 @@ test "a wagon that hits its tractor isn't clear, in the report or the picture" w
 test "adjusting finds a gentler line for that wagon, and says what it avoided" with scenarios {
   set_time_limit(120s)
   with_plan(short_drawbar(), () => {
-    outcome = run_command("plan.json")
-    expect outcome.exit_code == 0 and not outcome.stdout.contains("Margin")
-    expect outcome.stdout.contains(
-      "Without adjusting: steered down the middle, unit 2 (wagon) hits unit 1 (tractor).\n"
-    )
+    report = run_for_report("plan.json", exit_code: 0)
+    expect report.margins.is_empty()
+    expect report.without_adjusting
+      == "Without adjusting: steered down the middle, unit 2 (wagon) hits unit 1 (tractor)."
   })
 }
 
@@ -286,10 +288,7 @@ test "nor can a semitrailer hit its cab" with scenarios {
 test "a 2 cm jog at either end of a straight lane costs little clearance" with scenarios {
   right = each("[[0, 0], [30, 0], [30.02, 0.02]]", "[[-0.02, 0.02], [0, 0], [30, 0]]")
   with_plan(plan_of("Jog", hay_ride, Edges { ..lane(30, 3.2), right }, margin: 0.3), () => {
-    outcome = run_command("plan.json")
-    expect outcome.exit_code == 0
-    tightest = outcome.stdout.lines()[2].words().filter_map(word => word.to_float())
-    expect 0.45 <= tightest[1] <= 0.5
+    expect 0.45 <= run_for_report("plan.json", exit_code: 0).gap() <= 0.5
   })
 }
 
@@ -486,7 +485,8 @@ test "a train that starts inside an outline hits it" with scenarios {
 
 test "a line that has its margin from an obstacle isn't adjusted" with scenarios {
   obstacles = `{"name": "island", "points": [[15.08, 6.6], [25, 6.6]], "radius": 0.7}`
-  expected = """
+  plan = plan_of("Room enough", tractor_and_wagon, wide_lane, obstacles: obstacles)
+  expect_adjusted(plan, 0, """
     Room enough
     CLEAR: every unit stays inside the edges and misses every obstacle from step 0 to step 616.
     Tightest spot: unit 2 (wagon) is 0.80 m from obstacle 1 (island) at step 204, near (15.1, 5.9).
@@ -497,22 +497,15 @@ test "a line that has its margin from an obstacle isn't adjusted" with scenarios
       unit 2 (wagon): 0.80 m from obstacle 1 (island) at step 204
     Least clearance of each obstacle:
       obstacle 1 (island): 0.80 m from unit 2 (wagon) at step 204
-
-    """
-
-  plan = plan_of("Room enough", tractor_and_wagon, wide_lane, obstacles: obstacles)
-  with_plan(plan, () => {
-    expect run_command("plan.json") == CommandResult { stdout: expected }
-  })
+    """)
 }
 
-// The adjusted line is clear and has the margin. `check_swing` gets the report's line on the swing.
-fn expect_margin(plan: Str, check_swing: fn(Str) -> Bool) {
+// The adjusted line is clear and has every margin, and `check` holds for its report.
+fn expect_margin(plan: Str, check: fn(Report) -> Bool) {
   with_plan(plan, () => {
-    outcome = run_command("plan.json")
-    lines = outcome.stdout.lines()
-    expect outcome.exit_code == 0 and lines[1].starts_with("CLEAR")
-    expect not outcome.stdout.contains("Margin") and check_swing(lines[3])
+    report = run_for_report("plan.json", exit_code: 0)
+    expect report.verdict.starts_with("CLEAR") and report.margins.is_empty()
+    expect check(report)
   })
 }
 
@@ -521,7 +514,7 @@ test "the leader steers round a bollard, even one that's right on the middle" wi
   at = each("[25.04, 4.32]", "[25, 4]")
   bollard = `{"name": "bollard", "radius": 0.12, "points": [` + at + "]}"
   plan = plan_of("Bollard", tractor_and_wagon, wide_lane, obstacles: bollard)
-  expect_margin(plan, swing => { at == "[25, 4]" or swing.words().get(6) == "right" })
+  expect_margin(plan, report => { at == "[25, 4]" or report.widest_swing().side == "right" })
 }
 
 test "it goes round the far side of an island if a van blocks the near one" with scenarios {
@@ -532,7 +525,7 @@ test "it goes round the far side of an island if a van blocks the near one" with
     `
 
   plan = plan_of("Island", hay_ride, lane(70, 9.0), margin: 0.3, obstacles)
-  expect_margin(plan, swing => swing.words().get(6) == "left")
+  expect_margin(plan, report => report.widest_swing().side == "left")
 }
 
 test "it weaves between parked cars" with scenarios {
@@ -544,14 +537,14 @@ test "it weaves between parked cars" with scenarios {
     `
 
   plan = plan_of("Cars", hay_ride, lane(80, 6.0), margin: 0.3, obstacles)
-  expect_margin(plan, swing => swing.contains("left") and swing.contains("right"))
+  expect_margin(plan, report => report.swing.contains("left") and report.swing.contains("right"))
 }
 
 test "it takes a corner that has a tree in it" with scenarios {
   set_time_limit(120s)
   tree = `{"name": "tree", "points": [[33, 7]], "radius": 0.5}`
   plan = plan_of("Tree", hay_ride, corner(10), margin: 0.3, obstacles: tree)
-  expect_margin(plan, swing => swing.starts_with("Swing: the leader goes"))
+  expect_margin(plan, report => report.swing.starts_with("Swing: the leader goes"))
 }
 
 test "a kart with a wide turn gets round a post, whatever the lane's length" with scenarios {
@@ -560,14 +553,14 @@ test "a kart with a wide turn gets round a post, whatever the lane's length" wit
   obstacles = `{"name": "post", "points": [[10, 3]], "radius": 0.2}`
   kart = Vehicles { turn_radius: 8.0, units }
   plan = plan_of(none, kart, lane(each(25, 26, 29), 6.0), margin: 0.3, obstacles)
-  expect_margin(plan, swing => swing.starts_with("Swing: the leader goes 0.9"))
+  expect_margin(plan, report => report.swing.starts_with("Swing: the leader goes 0.9"))
 }
 
 test "the hay ride turns round in a big empty yard" with scenarios {
   set_time_limit(120s)
   yard = "[[0, -5], [30, -5], [30, -40], [110, -40], [110, 40], [30, 40], [30, 5], [0, 5]]"
-  expect_margin(plan_of("Yard", hay_ride, round_a_fence(yard), margin: 0.3), swing => {
-    swing.starts_with("Swing: the leader goes")
+  expect_margin(plan_of("Yard", hay_ride, round_a_fence(yard), margin: 0.3), report => {
+    report.swing.starts_with("Swing: the leader goes")
   })
 }
 
@@ -576,10 +569,9 @@ test "a wide margin doesn't lose the way through a field gate" with scenarios {
   hedge = "[[0, 40], [60, 40], [60, 4], [60, 40], [120, 40]]"
   plan = plan_of("Field", hay_ride, Edges { ..lane(120, 40.0), left: hedge }, margin: 10.0)
   with_plan(plan, () => {
-    outcome = run_command("plan.json")
-    lines = outcome.stdout.lines()
-    expect outcome.exit_code == 0 and (lines[2].contains(" is 0.9") or lines[2].contains(" is 0.8"))
-    expect lines[5] == "Margin: this is less clearance than the 10.00 m that was asked for."
+    report = run_for_report("plan.json", exit_code: 0)
+    expect 0.8 <= report.gap() < 1.0
+    expect report.margins == ["Margin: this is less clearance than the 10.00 m that was asked for."]
   })
 }
 
@@ -612,7 +604,8 @@ test "a line that has an obstacle's own margin to the centimeter isn't adjusted"
     {"name": "crowd", "points": [[20.03, 1.803], [32, 1.803]], "radius": 0.1, "margin": 1}
     `
 
-  expected = """
+  plan = plan_of("Just enough room", tractor_and_wagon, wide_lane, margin: 0.3, obstacles)
+  expect_adjusted(plan, 0, """
     Just enough room
     CLEAR: every unit stays inside the edges and misses every obstacle from step 0 to step 616.
     Tightest spot: unit 2 (wagon) is 1.00 m from obstacle 1 (crowd) at step 254, near (20.1, 1.9).
@@ -623,13 +616,7 @@ test "a line that has an obstacle's own margin to the centimeter isn't adjusted"
       unit 2 (wagon): 1.00 m from obstacle 1 (crowd) at step 254
     Least clearance of each obstacle:
       obstacle 1 (crowd): 1.00 m from unit 2 (wagon) at step 254
-
-    """
-
-  plan = plan_of("Just enough room", tractor_and_wagon, wide_lane, margin: 0.3, obstacles)
-  with_plan(plan, () => {
-    expect run_command("plan.json") == CommandResult { stdout: expected }
-  })
+    """)
 }
 
 test "those lines come in order, after the one about the plan's margin" with scenarios {
@@ -769,10 +756,8 @@ test "a margin that's no more than the plan's changes neither the report nor the
 test "the leader swings away from a crowd, though the middle has the plan's margin" with scenarios {
   set_time_limit(120s)
   plan = plan_of("Past the crowd", tractor_and_wagon, wide_lane, margin: 0.3, crowd(1.2))
-  expect_margin(plan, swing => {
-    swing.words().get(6) == "left"
-      and swing.words().get(4)?.to_float() is some(width)
-      and width < 1.2
+  expect_margin(plan, report => {
+    report.widest_swing().side == "left" and report.widest_swing().width < 1.2
   })
 }
 
@@ -789,7 +774,7 @@ test "the oak and the stalls in the market get their own margins" with scenarios
   market = Edges { left: "[[0, 9], [44, 9, 3], [44, 36]]", right: "[[0, 0], [54, 0, 6], [54, 36]]" }
   train = tractor_towing(["first wagon", "last wagon"])
   plan = plan_of("Hay ride through the market", train, market, margin: 0.3, obstacles)
-  expect_margin(plan, swing => swing.starts_with("Swing: the leader goes"))
+  expect_margin(plan, report => report.swing.starts_with("Swing: the leader goes"))
 }
 
 test "a stall's own margin sends the train round its other side" with scenarios {
@@ -798,20 +783,20 @@ test "a stall's own margin sends the train round its other side" with scenarios 
   stall = `{"name": "stall", "points": [[30, 5.2], [36, 5.2]], "radius": 0.3` + margin + "}"
   van = `{"name": "van", "points": [[29, 0], [37, 0], [37, 1.6], [29, 1.6]]}`
   plan = plan_of("Stall", hay_ride, lane(70, 10.0), margin: 0.3, obstacles: "{stall}, {van}")
-  expect_margin(plan, swing => swing.words().get(6) == side)
+  expect_margin(plan, report => report.widest_swing().side == side)
 }
 
 test "a margin that adjusting can't reach is reported before what it gained" with scenarios {
   set_time_limit(120s)
   plan = plan_of("Big crowd", tractor_and_wagon, wide_lane, margin: 0.3, crowd(5.0))
   with_plan(plan, () => {
-    lines = run_command("plan.json").stdout.lines()
-    expect lines[4].starts_with("Tightest turn") and lines[6].starts_with("Without adjusting")
-    has = lines[lines.size - 1].words().get(3) else panic("it has the crowd's clearance")
-    expect lines[5] == "Margin: obstacle 1 (crowd) has {has} m, where 5.00 m was asked for."
+    report = run_for_report("plan.json", exit_code: 0)
+    has = report.gap_from("crowd").to_fixed(2)
+    expect report.margins == ["Margin: obstacle 1 (crowd) has {has} m, where 5.00 m was asked for."]
+    expect report.without_adjusting is not none
 
     // The wagon keeps the middle's 0.5 m from the left edge, which leaves 2.9 m at most.
-    expect has.to_float() is some(gap) and 2.88 <= gap <= 2.9
+    expect 2.88 <= report.gap_from("crowd") <= 2.9
   })
 }
 
@@ -825,15 +810,9 @@ test "a crowd doesn't take the plan's margin from a post, though a gate lacks it
     `
 
   with_plan(plan_of("Crowd and gate", hay_ride, lane(110, 8.0), margin: 0.3, obstacles), () => {
-    outcome = run_command("plan.json")
-    gaps = outcome.stdout.lines().last_items(4).map(line => {
-      line.cut(':').1?.words().first()?.to_float() else panic("it has a clearance")
-    })
-
-    expect outcome.exit_code == 0
-      and gaps[0] >= 0.5
-      and gaps[1] >= 0.3
-      and gaps[2..] == [0.05, 0.05]
+    report = run_for_report("plan.json", exit_code: 0)
+    expect report.gap_from("crowd") >= 0.5 and report.gap_from("post") >= 0.3
+    expect report.gap_from("right gate") == 0.05 and report.gap_from("left gate") == 0.05
   })
 }
 
@@ -841,7 +820,9 @@ test "in an even lane, the line stays in the middle and the crowd's margin is mi
     with scenarios {
   set_time_limit(120s)
   on_kerb = `{"name": "crowd", "points": [[20.03, 0], [32, 0]], "margin": 1.2}`
-  expected = """
+  plan =
+    plan_of("A crowd along an even lane", tractor_and_wagon, lane(50, 4.0), margin: 0.3, on_kerb)
+  expect_adjusted(plan, 0, """
     A crowd along an even lane
     CLEAR: every unit stays inside the edges and misses every obstacle from step 0 to step 616.
     Tightest spot: unit 2 (wagon) is 0.90 m from the left edge at step 0, near (-5.3, 4.0).
@@ -853,12 +834,5 @@ test "in an even lane, the line stays in the middle and the crowd's margin is mi
       unit 2 (wagon): 0.90 m from the left edge at step 0
     Least clearance of each obstacle:
       obstacle 1 (crowd): 0.90 m from unit 2 (wagon) at step 254
-
-    """
-
-  plan =
-    plan_of("A crowd along an even lane", tractor_and_wagon, lane(50, 4.0), margin: 0.3, on_kerb)
-  with_plan(plan, () => {
-    expect run_command("plan.json") == CommandResult { stdout: expected }
-  })
+    """)
 }

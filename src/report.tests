@@ -1,3 +1,4 @@
+import ./command/reports { clearance_in }
 import ./geometry { point }
 import ./outcome { assess }
 import ./samples { line, post, tractor_and_wagons }
@@ -51,7 +52,7 @@ test "the margin is said to be missed just when the report's own figures show it
   course = Course.new(tractor_and_wagons(), left, left.map(at => point(at.x, -at.y)))
   margin = F64(room / 10 + each(0, 1)) / 100.0
   lines = study_plan(Plan { title: "Lane", margin, course }, true).findings
-  shown = lines[0].words().get(6)?.to_float() else panic("it has the clearance")
+  shown = clearance_in(lines[0])
   expect lines.any(finding => finding.starts_with("Margin")) == (shown < margin)
 }
 
