@@ -84,3 +84,10 @@ pub fn round_a_fence(outside: Str) -> Edges {
 
 // A plan that's clear down the middle, and quick to run.
 pub const easy_plan = plan_of("Farm lane", quad_and_cart(), farm_lane, margin: 0.1)
+
+// In the wide lane, it's 0.5 m from a wagon that keeps to the middle.
+pub fn crowd(margin: F64) -> Text {
+  """
+    \{"name": "crowd", "points": [[20.03, 2.3], [32, 2.3]], "radius": 0.1, "margin": {margin}}
+    """
+}
