@@ -3,8 +3,13 @@
 import server/scenarios { read_file }
 import /src/main { expect_adjusted, expect_margin, run_for_report, with_plan }
 import ./plans {
-  Edges, Vehicles, corner, hay_ride, lane, plan_of, quad_and_cart, round_a_fence, tractor_and_wagon,
-  wide_lane,
+  Edges, Vehicles, corner, hay_ride, lane, plan_of, quad_and_cart, round_a_fence, stage_truck,
+  tractor_and_wagon, wide_lane,
+}
+
+const van = Vehicles {
+  turn_radius: 4.0,
+  units: `{"name": "van", "length": 5, "width": 2, "axle": 4}`,
 }
 
 test "the line is adjusted unless --middle is given, and the report says what that gained"
@@ -25,6 +30,78 @@ test "the line is adjusted unless --middle is given, and the report says what th
     expect middle.tightest_spot.contains(" m over the ")
     expect adjusted.findings().all(line => svg.contains(">{line.replace("'", "&#39;")}</text>"))
   })
+}
+
+test "a van that has the default margin keeps to the middle of a lane that runs north"
+    with scenarios {
+  edges = Edges { left: "[[-102, -50], [-102, -30]]", right: "[[-98.6, -50], [-98.6, -30]]" }
+  plan = plan_of(none, van, edges)
+  expect_adjusted(plan, 0, """
+    Trailers around the hairpin
+    CLEAR: every unit stays inside the edges from step 0 to step 284.
+    Tightest spot: unit 1 (van) is 0.70 m from the left edge at step 0, near (-102.0, -50.0).
+    Swing: none, as the leader keeps to the middle.
+    Tightest turn: none, where the leader's limit is 4.00 m.
+    Least clearance of each unit:
+      unit 1 (van): 0.70 m from the left edge at step 0
+    """)
+}
+
+test "the hay ride swings just wide enough for its margin at the mill hairpin" with scenarios {
+  set_time_limit(120s)
+  edges = Edges {
+    left: "[[0, 0], [30, 0, 4], [30, 8.5, 4], [4, 14]]",
+    right: "[[0, -5.5], [37, -5.5, 9], [37, 12.6, 9], [5.1, 19.4]]",
+  }
+
+  plan = plan_of("Hay ride at the mill hairpin", hay_ride, edges, margin: 0.3)
+  expect_adjusted(plan, 0, """
+    Hay ride at the mill hairpin
+    CLEAR: every unit stays inside the edges from step 0 to step 990.
+    Tightest spot: unit 4 (last wagon) is 0.31 m from the left edge at step 683, near (28.9, 8.0).
+    Swing: the leader goes 1.42 m right of the middle at step 473, and 0.37 m left of the middle at step 706.
+    Tightest turn: a radius of 6.05 m, where the leader's limit is 4.20 m.
+    Without adjusting: steered down the middle, unit 4 (last wagon) gets 1.44 m over the left edge.
+    Least clearance of each unit:
+      unit 1 (tractor): 0.32 m from the right edge at step 482
+      unit 2 (first wagon): 0.54 m from the right edge at step 601
+      unit 3 (second wagon): 0.83 m from the right edge at step 346
+      unit 4 (last wagon): 0.31 m from the left edge at step 683
+    """)
+}
+
+test "a truck that can't get round a fence is shown with its cab inside the edges" with scenarios {
+  set_time_limit(120s)
+  edges = round_a_fence("[[0, -8], [39, -8, 5], [39, 8, 5], [0, 8]]")
+  plan = plan_of("Stage truck round the end of the fence", stage_truck, edges)
+  expect_adjusted(plan, 1, """
+    Stage truck round the end of the fence
+    NOT CLEAR: unit 2 (stage trailer) crosses the left edge at step 533.
+    Tightest spot: unit 2 (stage trailer) is 1.05 m over the left edge at step 595, near (30.0, 0.0).
+    Swing: the leader goes 2.45 m right of the middle at step 368, and 0.55 m left of the middle at step 139.
+    Tightest turn: a radius of 5.20 m, where the leader's limit is 5.20 m.
+    Without adjusting: steered down the middle, unit 2 (stage trailer) gets 2.13 m over the left edge.
+    Least clearance of each unit:
+      unit 1 (cab): 0.05 m from the right edge at step 501
+      unit 2 (stage trailer): 1.05 m over the left edge at step 595
+    """)
+}
+
+test "a van with a wide margin gets all the room at a gate" with scenarios {
+  set_time_limit(120s)
+  edges = Edges { ..lane(40, 12.0), left: "[[0, 12], [20, 12], [20, 3.6], [20, 12], [40, 12]]" }
+  plan = plan_of("All the room at the gate", van, edges, margin: 10.0)
+  expect_adjusted(plan, 0, """
+    All the room at the gate
+    CLEAR: every unit stays inside the edges from step 0 to step 502.
+    Tightest spot: unit 1 (van) is 0.79 m from the left edge at step 248, near (20.0, 3.6).
+    Swing: the leader goes 4.10 m right of the middle at step 171, and 0.68 m left of the middle at step 443.
+    Tightest turn: a radius of 4.00 m, where the leader's limit is 4.00 m.
+    Margin: this is less clearance than the 10.00 m that was asked for.
+    Without adjusting: steered down the middle, unit 1 (van) gets 0.01 m over the right edge.
+    Least clearance of each unit:
+      unit 1 (van): 0.79 m from the left edge at step 248
+    """)
 }
 
 test "the hay ride turns round in a big empty yard" with scenarios {

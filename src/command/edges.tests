@@ -1,7 +1,29 @@
 // How the way that the edges are drawn affects the answer.
-import server/scenarios
+import server/scenarios { run_command }
 import /src/main { expect_middle, run_for_report, with_plan }
-import ./plans { Edges, hay_ride, lane, plan_of, stage_truck }
+import ./plans { Edges, hay_ride, lane, plan_of, stage_truck, tractor_and_wagon }
+
+test "edges that are swapped are refused, with exit code 2" with scenarios {
+  swapped = Edges { left: "[[0, 0], [20, 0]]", right: "[[0, 4], [20, 4]]" }
+  with_plan(plan_of("Edges swapped", tractor_and_wagon, swapped), () => {
+    outcome = run_command("plan.json")
+    expect outcome.exit_code == 2 and outcome.stdout == "" and outcome.stderr.contains("left_edge")
+  })
+}
+
+test "a wagon that's just as wide as the lane crosses its edge" with scenarios {
+  plan = plan_of("Not a hair to spare", tractor_and_wagon, lane(20, 2.2))
+  expect_middle(plan, 1, """
+    Not a hair to spare
+    NOT CLEAR: unit 2 (wagon) crosses the left edge at step 0.
+    Tightest spot: unit 2 (wagon) is 0.00 m over the left edge at step 0, near (-5.3, 2.2).
+    Swing: none, as the leader keeps to the middle.
+    Tightest turn: none, where the leader's limit is 4.20 m.
+    Least clearance of each unit:
+      unit 1 (tractor): 0.10 m from the left edge at step 0
+      unit 2 (wagon): 0.00 m over the left edge at step 0
+    """)
+}
 
 test "a 2 cm jog at either end of a straight lane costs little clearance" with scenarios {
   right = each("[[0, 0], [30, 0], [30.02, 0.02]]", "[[-0.02, 0.02], [0, 0], [30, 0]]")

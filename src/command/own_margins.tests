@@ -13,6 +13,24 @@ test "the leader swings away from a crowd, though the middle has the plan's marg
   })
 }
 
+test "a crowd gets just its own margin, with no more swing than that takes" with scenarios {
+  set_time_limit(120s)
+  plan = plan_of("Room for the crowd", tractor_and_wagon, wide_lane, margin: 0.3, crowd(1.2))
+  expect_adjusted(plan, 0, """
+    Room for the crowd
+    CLEAR: every unit stays inside the edges and misses every obstacle from step 0 to step 616.
+    Tightest spot: unit 2 (wagon) is 1.20 m from obstacle 1 (crowd) at step 281, near (20.0, 2.4).
+    Swing: the leader goes 0.80 m left of the middle at step 260.
+    Tightest turn: a radius of 24.64 m, where the leader's limit is 4.20 m.
+    Without adjusting: steered down the middle, unit 2 (wagon) gets 0.50 m from obstacle 1 (crowd).
+    Least clearance of each unit:
+      unit 1 (tractor): 1.25 m from obstacle 1 (crowd) at step 281
+      unit 2 (wagon): 1.20 m from obstacle 1 (crowd) at step 281
+    Least clearance of each obstacle:
+      obstacle 1 (crowd): 1.20 m from unit 2 (wagon) at step 281
+    """)
+}
+
 test "the oak and the stalls in the market get their own margins" with scenarios {
   set_time_limit(120s)
   obstacles = `

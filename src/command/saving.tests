@@ -1,7 +1,9 @@
 // Saving the picture, and which files that may replace.
-import server/scenarios { CommandResult, read_file, read_file_bytes, run_command, write_file }
+import server/scenarios {
+  CommandResult, main_host, read_file, read_file_bytes, run_command, write_file,
+}
 import /src/main { with_plan }
-import ./plans { easy_plan, farm_lane, plan_of, quad_and_cart }
+import ./plans { easy_plan, farm_lane, lane, plan_of, quad_and_cart, tractor_and_wagon }
 
 test "the picture is saved, and carries the report's verdict" with scenarios {
   (width, verdict) = each((1.4, ">CLEAR<"), (3.5, ">NOT CLEAR<"))
@@ -60,8 +62,16 @@ test "a file is replaced just if it's empty or begins as a picture does, whateve
   })
 }
 
-test "a picture that can't be saved gives exit code 3" with scenarios {
-  with_plan(easy_plan, () => {
-    expect run_command("plan.json nowhere/out.svg").exit_code == 3
+fn names_on_disk() -> List<Text> {
+  main_host().edit_disk(disk => disk.files.keys() + disk.folders.keys())
+}
+
+test "a picture that can't be saved gives exit code 3, and creates no file or folder"
+    with scenarios {
+  with_plan(plan_of("No such folder", tractor_and_wagon, lane(20, 4.0)), () => {
+    before = names_on_disk()
+    outcome = run_command("plan.json nowhere/route.svg")
+    expect outcome.exit_code == 3 and outcome.stdout == "" and outcome.stderr.contains("saved")
+    expect names_on_disk() == before
   })
 }
