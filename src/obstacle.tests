@@ -22,7 +22,7 @@ test "an outline that crosses itself is refused, and the place is named" {
   } and (near - point(2.0, 1.0)).length() < 1e-9
 }
 
-test "so is one that does so at a corner or along a piece, or that goes round twice" {
+test "an outline is refused if it crosses itself at a corner or along a piece, or goes round twice" {
   corners: List<(Int, Int)> = each(
     [(0, 0), (2, 1), (4, 2), (4, 0), (2, 1), (0, 2)],
     [(0, 0), (4, 2), (4, 0), (2, 1), (0, 2)],
@@ -33,7 +33,7 @@ test "so is one that does so at a corner or along a piece, or that goes round tw
   expect Obstacle("stall", each_way(corners), 0.0) fails CrossedOutline { .. }
 }
 
-test "one that only touches itself, repeats a point or has no area isn't" {
+test "an outline may touch itself, repeat a point or have no area" {
   corners: List<(Int, Int)> = each(
     [(0, 0), (2, 1), (4, 0), (4, 2), (2, 1), (0, 2)],
     [(0, 0), (4, 0), (4, 2), (2, 0), (0, 2)],

@@ -152,7 +152,7 @@ test "the verdict and the clearances agree with a plain model" (seed: u64) {
   check_against_model(course, assess(course, random_drive(edit rng, course)))
 }
 
-test "and they do among obstacles" (seed: u64) {
+test "the verdict and the clearances agree with the model among obstacles" (seed: u64) {
   var rng = random.new(seed)
   bare = random_course(edit rng)
   course = bare.with_obstacles(List.filled_by(1 + rng.below(3), _ => {
@@ -165,7 +165,7 @@ test "and they do among obstacles" (seed: u64) {
 }
 
 // Two trains are joined up, and have room to fold right round, so most offenses are hits.
-test "so do those of a long train that swerves hard in a yard" (seed: u64) {
+test "a long train that swerves hard in a yard is judged as the model says" (seed: u64) {
   var rng = random.new(seed)
   var train = random_train(edit rng)
   for unit in random_train(edit rng).units {

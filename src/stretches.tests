@@ -61,7 +61,7 @@ test "a tight spot is no excuse to lose the margin elsewhere, even on the same o
 
 // Both lanes are 3 m wide. One line goes near the fence on the way out, and the other on the way
 // back.
-test "nor on the other side of a fence" {
+test "a tight spot on one side of a fence is no excuse to lose the margin on the other" {
   course = hairpin(Train { units: [cart], turn_radius: 1.0 }, 0, 3)
   (out, back) = (swerving(course, 100, 0.5), swerving(course, 350, 0.5))
   on_fence = stretches(out, course.road, 0.9)

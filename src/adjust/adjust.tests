@@ -55,7 +55,7 @@ test "a line that would jackknife is eased" {
   expect adjusted.verdict == :clear
 }
 
-test "so is one on which a unit would hit its neighbor, or the unit ahead of that" {
+test "a line is eased if a unit would hit its neighbor, or the unit ahead of that" {
   set_time_limit(120s)
   tractor = Unit { name: "tractor", length: 4.0, width: 2.0, axle: 3.0, hitch: 0.1 }
   wagon = Unit { name: "wagon", length: 4.0, width: 2.2, axle: 3.0, drawbar: 0.4 }
@@ -143,7 +143,7 @@ test "the leader gives a post its margin, and no more" {
   expect adjusted.swings[0].side != side and 0.7 <= adjusted.widest_swing() < 0.85
 }
 
-test "it isn't lured into a pocket, or pulled back through a thin barrier" {
+test "the train isn't lured into a pocket, or pulled back through a thin barrier" {
   set_time_limit(120s)
   pocket = line([(22, -3), (28, -3), (28, 5), (22, 5), (22, 4), (27, 4), (27, -2), (22, -2)])
   (points, side): (List<Point>, Side) = each((pocket, :right), (line([(25, -12), (25, 7)]), :left))

@@ -117,7 +117,7 @@ test "a train that's driven inside the edges is never taken to be over one" (see
 }
 
 // The trailer's axle is still below the fence's line, and its front is above the fence.
-test "nor is a long trailer that pivots round the end of a fence, however that's drawn" {
+test "a long trailer that pivots round a fence isn't taken to be over it, however that's drawn" {
   fence = divided(line([(0, 0), (20, 0), (0, 0)]), each(1, 4, 20))
   course = Course.new(tractor_and_wagons(), fence, line([(0, -12), (32, -12), (32, 12), (0, 12)]))
   trailer = Unit { name: "trailer", length: 13.0, width: 2.0, axle: 9.0 }

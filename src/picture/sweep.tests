@@ -1,16 +1,7 @@
+import /src/model { is_within }
 import /src/samples { steady_run, tractor_and_wagons }
 
 // SVG fills the points that a polygon winds round.
-fn is_filled(polygon: [Point], target: Point) -> Bool {
-  var angle = 0.0
-  for side in segments(polygon + [polygon[0]]) {
-    angle += (side.from - target).cross(side.to - target)
-      .atan2((side.from - target).dot(side.to - target))
-  }
-
-  angle.abs() > 3.0
-}
-
 test "through a slalom, what's drawn as swept is what the body covered" {
   var run = steady_run(tractor_and_wagons(), 0.0, 0.0, 0.0, 0)
   for step in 0..150 {
@@ -37,7 +28,7 @@ test "through a slalom, what's drawn as swept is what the body covered" {
         else panic("there are steps")
 
       if depth.abs() > 0.05 {
-        expect polygons.any(polygon => is_filled(polygon, target)) == (depth > 0.0)
+        expect polygons.any(polygon => is_within(polygon, target)) == (depth > 0.0)
       }
     }
   }
@@ -47,7 +38,7 @@ test "a long drawbar sweeps ground that the body doesn't" {
   run = steady_run(tractor_and_wagons(), 0.0, 0.0, 0.2, 100)
   unit = Unit { ..run.train.units[1], drawbar: 5.0 }
   target = run.steps[70][1].ahead(6.5)
-  expect swept_polygons(unit, drawn_poses(run, 1)).any(polygon => is_filled(polygon, target))
+  expect swept_polygons(unit, drawn_poses(run, 1)).any(polygon => is_within(polygon, target))
   expect not swept_polygons(Unit { ..unit, drawbar: 0.0 }, drawn_poses(run, 1))
-    .any(polygon => is_filled(polygon, target))
+    .any(polygon => is_within(polygon, target))
 }
