@@ -1,10 +1,12 @@
 #!/usr/bin/env python3
 # Takes a train of 21 units up a kilometer of switchbacks, which it can't do down the middle.
 # It takes about two minutes. Run it in an empty folder, with the built program's path in PROGRAM.
-import json
-import os
-import subprocess
+import sys
 import xml.etree.ElementTree as xml
+from pathlib import Path
+
+sys.path.insert(0, str(Path(__file__).parent.parent / "test"))
+from plans import expect_margin
 
 left, right = [[0, 3]], [[0, -3]]
 for bend in range(8):
@@ -15,17 +17,8 @@ for bend in range(8):
 
 tug = dict(name="tug", look="tractor", length=3, width=1.6, axle=2.4)
 cart = dict(name="cart", length=2, width=1.4, axle=1, drawbar=0.8)
-plan = dict(
-    turn_radius=4,
-    units=[tug] + [cart] * 20,
-    left_edge=left + [[50, 163]],
-    right_edge=right + [[50, 157]],
-)
-with open("plan.json", "w") as file:
-    json.dump(plan, file)
-
-done = subprocess.run([os.environ["PROGRAM"], "plan.json", "out.svg"], capture_output=True, text=True)
-assert done.returncode == 0, done
-assert "Without adjusting" in done.stdout and "Margin" not in done.stdout, done.stdout
+train = dict(turn_radius=4, units=[tug] + [cart] * 20)
+report = expect_margin(train, "out.svg", left_edge=left + [[50, 163]], right_edge=right + [[50, 157]])
+assert "Without adjusting" in report, report
 assert len(xml.parse("out.svg").findall(".//*[@class='outline']")) == 21
-print(done.stdout)
+print(report)

@@ -2,22 +2,18 @@
 # Takes the hay ride past 500 posts, and round a ragged island with 1,000 corners, neither of which
 # it can do down the middle. It takes about a minute. Run it in an empty folder, with the built
 # program's path in PROGRAM.
-import json
 import math
-import os
-import subprocess
+import sys
 from pathlib import Path
 
-hay_ride = json.loads((Path(__file__).parent.parent / "examples/hayride.json").read_text())
+sys.path.insert(0, str(Path(__file__).parent.parent / "test"))
+from plans import expect_margin, hay_ride, lane
 
 
 def check(length, width, obstacles):
-    edges = dict(left_edge=[[0, width], [length, width]], right_edge=[[0, 0], [length, 0]])
-    Path("plan.json").write_text(json.dumps(dict(hay_ride, obstacles=obstacles, **edges)))
-    done = subprocess.run([os.environ["PROGRAM"], "plan.json", "out.svg"], capture_output=True, text=True)
-    assert done.returncode == 0, done
-    assert "Without adjusting" in done.stdout and "Margin" not in done.stdout, done.stdout
-    assert done.stdout.splitlines()[-1].startswith(f"  obstacle {len(obstacles)} "), done.stdout
+    report = expect_margin(hay_ride, "out.svg", margin=0.3, obstacles=obstacles, **lane(length, width))
+    assert "Without adjusting" in report, report
+    assert report.splitlines()[-1].startswith(f"  obstacle {len(obstacles)} "), report
 
 
 def post(i):

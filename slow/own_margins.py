@@ -2,14 +2,13 @@
 # Takes the hay ride past 500 posts that each ask for their own margin: first one that they can all
 # have, and then the widest, which none can. It takes about four minutes. Run it in an empty folder,
 # with the built program's path in PROGRAM.
-import json
-import os
 import re
-import subprocess
+import sys
 import xml.etree.ElementTree as xml
 from pathlib import Path
 
-hay_ride = json.loads((Path(__file__).parent.parent / "examples/hayride.json").read_text())
+sys.path.insert(0, str(Path(__file__).parent.parent / "test"))
+from plans import clear_report, hay_ride, lane
 
 
 def post(i, margin):
@@ -18,12 +17,10 @@ def post(i, margin):
 
 
 def missed_margins(margin):
-    edges = dict(left_edge=[[0, 10], [520, 10]], right_edge=[[0, 0], [520, 0]])
     obstacles = [post(i, margin) for i in range(500)]
-    Path("plan.json").write_text(json.dumps(dict(hay_ride, obstacles=obstacles, **edges)))
-    done = subprocess.run([os.environ["PROGRAM"], "plan.json", "out.svg"], capture_output=True, text=True)
-    assert done.returncode == 0 and "Margin: this" not in done.stdout, done
-    lines = re.findall(r"^Margin: obstacle .*", done.stdout, re.MULTILINE)
+    report = clear_report(hay_ride, "out.svg", margin=0.3, obstacles=obstacles, **lane(520, 10))
+    assert "Margin: this" not in report, report
+    lines = re.findall(r"^Margin: obstacle .*", report, re.MULTILINE)
     assert lines == [text for text in xml.parse("out.svg").getroot().itertext() if text.startswith("Margin")]
     return [int(line.split()[2]) for line in lines]
 

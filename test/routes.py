@@ -1,36 +1,12 @@
 #!/usr/bin/env python3
 # Runs the built program, $PROGRAM, on families of plans that are too many for the tests in src/.
-import json
-import os
 import re
-import subprocess
-from pathlib import Path
 
-
-def train_of(example):
-    plan = json.loads((Path(__file__).parent.parent / "examples" / example).read_text())
-    return dict(units=plan["units"], turn_radius=plan["turn_radius"])
-
-
-hay_ride, semi = train_of("hayride.json"), train_of("semi.json")
-
-
-def clear_report(train, **rest):
-    Path("plan.json").write_text(json.dumps(dict(train, **rest)))
-    done = subprocess.run([os.environ["PROGRAM"], "plan.json"], capture_output=True, text=True)
-    assert done.returncode == 0, (rest, done)
-    return done.stdout
-
-
-def expect_margin(train, **rest):
-    report = clear_report(train, **rest)
-    assert "Margin" not in report, (rest, report)
-
+from plans import clear_report, expect_margin, hay_ride, lane, obstacle_gaps, semi
 
 kart = dict(turn_radius=8, units=[dict(name="kart", length=1.8, width=0.8, axle=1.4)])
 for length in range(20, 81):
-    lane = dict(left_edge=[[0, 6], [length, 6]], right_edge=[[0, 0], [length, 0]])
-    expect_margin(kart, margin=0.3, obstacles=[dict(name="post", points=[[10, 3]], radius=0.2)], **lane)
+    expect_margin(kart, margin=0.3, obstacles=[dict(name="post", points=[[10, 3]], radius=0.2)], **lane(length, 6))
 
 for size in [60, 70, 80, 100, 200]:
     half = [[0, 5], [30, 5], [30, size / 2], [30 + size, size / 2]]
@@ -58,11 +34,6 @@ clear_report(
         dict(name="pole", points=[[35, 6.5]], radius=0.1),
     ],
 )
-
-
-def obstacle_gaps(report):
-    return [float(gap) for gap in re.findall(r"^  obstacle .*: (\S+) m from", report, re.MULTILINE)]
-
 
 # The line misses the margin in the hairpin, which mustn't stop it making room for a crowd before that.
 report = clear_report(
