@@ -1,4 +1,5 @@
 // Something that stands in the way: a post, a straight barrier or a filled outline.
+import ./centimeters { exceeds }
 import ./geometry { Point, Segment, find_crossing, point, segments, southward_crossings }
 
 pub type Radius = F64 where 0.0 <= it <= 100.0, "must be from 0 to 100 meters"
@@ -25,10 +26,7 @@ pub fn Obstacle.new(name: Str, points: [Point], radius: Radius, margin: Margin =
   obstacle
 }
 
-// Margins are compared to the centimeter, as they're reported.
-pub fn Obstacle.asks_more_than(self, margin: F64) -> Bool {
-  @margin.round_to(2) > margin.round_to(2)
-}
+pub fn Obstacle.asks_more_than(self, margin: F64) -> Bool { exceeds(@margin, margin) }
 
 pub fn Obstacle.pieces(self) -> List<Segment> { segments(@outline) }
 

@@ -1,4 +1,5 @@
 // All that's known about one way of driving a course.
+import ./centimeters { reaches }
 import ./clearance { Survey, survey }
 import ./drive { Course, Drive }
 import ./geometry { Point }
@@ -54,9 +55,6 @@ pub fn Outcome.gap(self) -> F64 {
 pub fn Outcome.has_margin(self, margin: F64) -> Bool {
   @verdict is :clear and reaches(@gap(), margin)
 }
-
-// They're compared to the centimeter, as they're reported.
-pub fn reaches(gap: F64, margin: F64) -> Bool { gap >= margin.round_to(2) - 0.005 }
 
 pub fn Outcome.gap_from(self, obstacle: Int) -> F64 {
   @survey.tightest_by_obstacle[obstacle].pinch.gap

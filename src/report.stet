@@ -1,6 +1,7 @@
 // Puts an outcome into words. Units and obstacles are numbered from 1, and steps from 0, which is
 // the start.
 import printf
+import ./centimeters { meters, to_centimeter }
 import ./clearance { Pinch, Spot }
 import ./drive { Course }
 import ./outcome { Outcome }
@@ -85,7 +86,7 @@ pub fn findings(plan: Plan, outcome: Outcome, middle: Outcome?) -> List<Text> {
 
 fn missed_margin(road: Road, outcome: Outcome, obstacle: Int) -> Text {
   has = meters(outcome.gap_from(obstacle))
-  asked = meters(road.obstacles[obstacle].margin.round_to(2))
+  asked = meters(to_centimeter(road.obstacles[obstacle].margin))
   "Margin: {obstacle_label(road, obstacle)} has {has}, where {asked} was asked for."
 }
 
@@ -153,5 +154,3 @@ fn label(train: Train, unit: Int) -> Text { "unit {unit + 1} ({train.units[unit]
 fn obstacle_label(road: Road, obstacle: Int) -> Text {
   "obstacle {obstacle + 1} ({road.obstacles[obstacle].name})"
 }
-
-pub fn meters(length: F64) -> Text { "{length.to_fixed(2)} m" }

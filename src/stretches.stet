@@ -1,11 +1,12 @@
 // Measures a line's clearance place by place, from each short stretch of the edges and of the
 // obstacles' rims. So a tight spot doesn't hide what's beside it, or on the other side of a fence.
 import math { pi, tau }
+import ./centimeters { reaches, to_centimeter }
 import ./edge { arc }
 import ./footprint { Footprint, body, spine }
 import ./geometry { Heading, Segment, point, segments }
 import ./obstacle { Obstacle }
-import ./outcome { Outcome, reaches }
+import ./outcome { Outcome }
 import ./road { Road }
 
 // No stretch is longer than this.
@@ -113,9 +114,9 @@ pub fn keeps_margin(after: Outcome, plain: Outcome, road: Road, margin: F64) -> 
 
 // The stretches that `plain` has the margin from, and `after` doesn't.
 pub fn lost_stretches(after: Outcome, plain: Outcome, road: Road, margin: F64) -> List<Segment> {
-  had = stretches(plain, road, margin.round_to(2))
+  had = stretches(plain, road, to_centimeter(margin))
   var lost = List<Segment>()
-  for i, has in stretches(after, road, margin.round_to(2)) {
+  for i, has in stretches(after, road, to_centimeter(margin)) {
     if reaches(had[i].gap, margin) and not reaches(has.gap, margin) { lost.push(has.segment) }
   }
 

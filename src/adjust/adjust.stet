@@ -3,6 +3,7 @@
 // verdict.
 part room, widen
 
+import /src/centimeters { centimeter, half_centimeter, to_centimeter }
 import /src/clearance { Spot }
 import /src/drive { Course, Drive }
 import /src/middle { stations_in }

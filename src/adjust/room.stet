@@ -83,7 +83,7 @@ fn gaps_to_hold(course: Course, margin: F64, plain: Outcome, middle_gap: F64) ->
 
   // The spring gives a little, and the middle's gap has to be kept exactly. A line that's held to
   // no gap at all would touch.
-  gaps.map(gap => max(max(gap.round_to(2), middle_gap + least_reach), 0.01))
+  gaps.map(gap => max(max(to_centimeter(gap), middle_gap + least_reach), centimeter))
 }
 
 fn Terms.are_kept_by(self, course: Course, outcome: Outcome) -> Bool {
@@ -106,7 +106,8 @@ fn Terms.guards_for(self, course: Course, outcome: Outcome) -> List<Hazard> {
 fn Terms.shortfall(self, course: Course, outcome: Outcome) -> F64 {
   obstacles = course.road.obstacles
   outcome.missed_margins(obstacles, @margin).sum(i => {
-    least_shortfall + 1.0 / max(outcome.gap_from(i).round_to(2), 0.005) - 1.0 / obstacles[i].margin
+    has = max(to_centimeter(outcome.gap_from(i)), half_centimeter)
+    least_shortfall + 1.0 / has - 1.0 / obstacles[i].margin
   })
 }
 
@@ -122,7 +123,7 @@ fn Terms.cost(
   easy_swing: F64 = F64.infinity(),
 ) -> Cost {
   holding = Spring {
-    gap: @margin.round_to(2) + least_reach,
+    gap: to_centimeter(@margin) + least_reach,
     stiffness: holding_stiffness * stiffness,
   }
 

@@ -1,12 +1,12 @@
 // Points out the tightest spot, the widest swing and the first offense on the map.
 import markup
+import /src/centimeters { meters }
 import /src/clearance { Spot }
 import /src/footprint { body }
 import /src/geometry { Point, Pose, point }
 import /src/motion { Run }
 import /src/obstacle { Obstacle }
 import /src/outcome { Outcome }
-import /src/report { meters }
 import /src/road { Side }
 import ./obstacles { obstacle_names }
 import ./view { Patch, View, letter_width, number }
