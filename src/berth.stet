@@ -88,9 +88,7 @@ data Arc { center: Point, radius: F64, directions: Segment }
 fn corner_slides(part: Footprint, outline: [Point], reach: F64) -> List<Slide> {
   segments(outline).map(piece => {
     away = -piece.vector().perpendicular().normalize_or_zero()
-    corner =
-      point(if away.x < 0.0 { part.front } else { part.rear }, part.half_width.copysign(-away.y))
-    shift = away * reach - corner
+    shift = away * reach - part.corner_toward(-away)
     Slide.straight(Segment { from: piece.from + shift, to: piece.to + shift })
   })
 }

@@ -146,11 +146,10 @@ fn Edges.pinch(self, unit: Unit, pose: Pose, road: Road) -> Pinch {
 // The gap is 0 if the footprint is on an edge, however far.
 fn Edges.nearest_pinch(self, footprint: Footprint) -> Pinch {
   center = footprint.center()
-  radius = (footprint.corners()[0] - center).length()
   var least = @nearest_to(center)
 
   // A piece that's farther than this from the center neither overlaps nor is the nearest.
-  limit = least.gap + radius
+  limit = least.gap + footprint.half_diagonal()
   for (side, piece) in @pieces {
     if (piece.nearest_to(center) - center).length_squared() <= limit * limit {
       least = tighter(least, pinch_with(footprint, side, piece))

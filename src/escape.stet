@@ -3,7 +3,7 @@
 // After that move the unit rests against the edge, with a corner on a piece or a side on a post. So
 // this slides the unit along each such contact, and takes the nearest place where no other part of
 // the edge is in its way. It works in the unit's frame, where a move is a point.
-import ./footprint { Footprint, sides }
+import ./footprint { Footprint, farthest_corner, sides }
 import ./geometry { Point, Segment, point, segments }
 import ./road { Road, Side }
 
@@ -57,7 +57,7 @@ fn corner_slides(part: Footprint, pieces: [Segment], side: Side) -> List<Slide> 
   corners = part.local_corners()
   pieces.map(piece => {
     away = piece.vector().perpendicular().normalize_or_zero() * -side.sign
-    corner = corners.min_by(each => each.dot(away)) else panic("a part has corners")
+    corner = farthest_corner(corners, -away)
     Slide(Segment { from: piece.from - corner, to: piece.to - corner }, piece, away)
   })
 }

@@ -55,6 +55,22 @@ pub fn Footprint.corners(self) -> List<Point> {
   @local_corners().map(corner => @pose.to_ground(corner))
 }
 
+// How far its corners are from its center.
+pub fn Footprint.half_diagonal(self) -> F64 { point((@front - @rear) / 2.0, @half_width).length() }
+
+// The corner that reaches farthest in a direction, in any frame that they share. In a tie, it's the
+// one that's listed first.
+pub fn farthest_corner(corners: [Point], direction: Point) -> Point {
+  corners.max_by(corner => corner.dot(direction)) else panic("a footprint has corners")
+}
+
+// A farthest corner too, in the pose's frame, but one that goes by the direction's signs. If a side
+// faces that way, to within rounding, the two functions may choose different ends of it. That can
+// change the place that's reported or the line that's found, so neither can stand in for the other.
+pub fn Footprint.corner_toward(self, direction: Point) -> Point {
+  point(if direction.x > 0.0 { @front } else { @rear }, @half_width.copysign(direction.y))
+}
+
 // The target and the result are in the pose's frame.
 pub fn Footprint.nearest_to(self, target: Point) -> Point {
   point(target.x.clamp(@rear, @front), target.y.clamp(-@half_width, @half_width))

@@ -31,7 +31,7 @@ pub fn stretches(outcome: Outcome, road: Road, limit: F64) -> List<Stretch> {
   var found = edges.flat_map(piece => divide(piece, parts, limit))
   for obstacle in road.obstacles {
     bounds = obstacle.bounds()
-    near = parts.filter(part => bounds.distance_to(part.center()) < radius(part) + limit)
+    near = parts.filter(part => bounds.distance_to(part.center()) < part.half_diagonal() + limit)
     found.append(rim(obstacle).flat_map(piece => divide(piece, near, limit)))
   }
 
@@ -72,7 +72,7 @@ fn divide(piece: Segment, parts: [Footprint], limit: F64) -> List<Stretch> {
 
   each_length = max(piece.vector().length() / F64(count), stretch_length / 2.0)
   for part in parts {
-    range = radius(part) + limit
+    range = part.half_diagonal() + limit
     foot = piece.nearest_to(part.center())
     if (foot - part.center()).length_squared() > range * range { continue }
 
@@ -92,11 +92,6 @@ fn Stretch.pass(edit self, part: Footprint) {
   approach = part.approach(local)
   is_on_open_side = local.vector().cross(part.nearest_to(approach.on_piece) - local.from) >= -1e-9
   if is_on_open_side { @gap = min(@gap, approach.gap) }
-}
-
-// How far its corners are from its center.
-fn radius(part: Footprint) -> F64 {
-  point((part.front - part.rear) / 2.0, part.half_width).length()
 }
 
 fn whole(value: F64) -> Int { value.to_int() else panic("a plan's distances are finite") }

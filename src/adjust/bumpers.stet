@@ -1,5 +1,5 @@
 // Finds where two units' bodies come near each other, and which way they have to move to part.
-import /src/footprint { Footprint, body, sides }
+import /src/footprint { Footprint, body, farthest_corner, sides }
 import /src/geometry { Pose }
 import /src/train { Train }
 import ./contacts { Contact }
@@ -46,7 +46,7 @@ fn corner_contact(footprint: Footprint, other: Footprint) -> Contact {
   corners = footprint.corners()
   contacts = sides.map(axis => {
     away = axis.rotate(other.pose.heading.vector())
-    at = corners.min_by(corner => corner.dot(away)) else panic("a body has corners")
+    at = farthest_corner(corners, -away)
     Contact { gap: other.pose.to_local(at).dot(axis) - other.extent_along(axis), at, away }
   })
 

@@ -1,6 +1,6 @@
 // Finds where a unit presses on an obstacle, and which way it has to move to get away. That's
 // always the nearest way, so it keeps a line on the side of the obstacle that it's already on.
-import /src/footprint { Footprint, body, sides, spine }
+import /src/footprint { Footprint, body, farthest_corner, sides, spine }
 import /src/geometry { Point, Pose, Segment, point }
 import /src/obstacle { Bounds, Obstacle }
 import /src/train { Unit }
@@ -43,7 +43,7 @@ fn Hazard.contact_with(self, part: Footprint) -> Contact {
   }
 
   // A piece that's farther than this from the center neither overlaps nor is the nearest.
-  limit = max(least.gap, 0.0) + point((part.front - part.rear) / 2.0, part.half_width).length()
+  limit = max(least.gap, 0.0) + part.half_diagonal()
   for piece in @pieces {
     if piece == nearest or (piece.nearest_to(center) - center).length_squared() > limit * limit {
       continue
@@ -94,6 +94,6 @@ fn buried(part: Footprint, nearest: Segment) -> Contact {
 
 // Between a line that faces `away`, and the corner that reaches farthest over it.
 fn corner_contact(part: Footprint, on_line: Point, away: Point) -> Contact {
-  at = part.local_corners().min_by(corner => corner.dot(away)) else panic("a part has corners")
+  at = farthest_corner(part.local_corners(), -away)
   Contact { gap: (at - on_line).dot(away), at, away }
 }
