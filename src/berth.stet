@@ -5,12 +5,15 @@
 // a line or an arc, which is a *slide*. The shortest free move is the shortest on some slide, or is
 // where two slides cross, so this tries those, shortest first. It works in the unit's frame, where
 // a move is a point.
-import ./footprint { Approach, Footprint, sides }
+//
+// escape.stet does this job for an edge, by cutting the blocked parts out of each slide. That only
+// works for straight slides and blockers, and an obstacle's radius rounds both.
+import ./footprint { Approach, Footprint, can_rest_on, least_gap, sides }
 import ./geometry { Point, Pose, Segment, point, segments }
 import ./obstacle { Obstacle }
 
-// A sliding unit is held this far off the obstacle, so that it doesn't count as touching.
-const standoff = 2e-5
+// A sliding unit is held this far off the obstacle, so that `hits` doesn't count it as touching.
+const rim_standoff = 2.0 * least_gap
 
 // `place` is the obstacle's nearest point. If the unit is over it, `gap` is negative, and `place`
 // is where the unit would rest against it once moved.
@@ -21,7 +24,7 @@ pub fn berth(parts: [Footprint], obstacle: Obstacle) -> Berth {
   if not parts.any(part => part.hits(obstacle)) { return from_outside(parts, obstacle) }
   move = shortest_free_move(parts, obstacle)
   place = from_outside(parts.map(part => moved(part, move)), obstacle).place
-  Berth { gap: min(standoff - move.length(), 0.0), place }
+  Berth { gap: min(rim_standoff - move.length(), 0.0), place }
 }
 
 fn from_outside(parts: [Footprint], obstacle: Obstacle) -> Berth {
@@ -48,9 +51,11 @@ fn moved(part: Footprint, move: Point) -> Footprint {
 fn shortest_free_move(parts: [Footprint], obstacle: Obstacle) -> Point {
   var outline = obstacle.counterclockwise().map(at => parts[0].pose.to_local(at))
   outline.dedup()
-  reach = obstacle.radius + standoff
+  reach = obstacle.radius + rim_standoff
   slides = parts
-    .flat_map(part => corner_slides(part, outline, reach) + post_slides(part, outline, reach))
+    .flat_map(
+      part => slides_along_rim(part, outline, reach) + slides_round_corners(part, outline, reach)
+    )
     .sorted_by(slide => slide.nearest().length_squared())
 
   var moves = Heap.of(List<Point>(), is_shorter)
@@ -79,33 +84,32 @@ fn is_on_a_corner(part: Footprint, move: Point, outline: [Point], radius: F64) -
 
 fn is_shorter(a: Point, b: Point) -> Bool { a.length_squared() < b.length_squared() }
 
-type Slide = straight(Segment) | curved(Arc)
+type RimSlide = straight(Segment) | curved(Arc)
 
 // It runs counterclockwise through a quarter turn at most, between the two ends of `directions`.
 data Arc { center: Point, radius: F64, directions: Segment }
 
 // The corner that reaches farthest over each piece slides along it, `reach` outside it.
-fn corner_slides(part: Footprint, outline: [Point], reach: F64) -> List<Slide> {
+fn slides_along_rim(part: Footprint, outline: [Point], reach: F64) -> List<RimSlide> {
   segments(outline).map(piece => {
     away = -piece.vector().perpendicular().normalize_or_zero()
     shift = away * reach - part.corner_toward(-away)
-    Slide.straight(Segment { from: piece.from + shift, to: piece.to + shift })
+    RimSlide.straight(Segment { from: piece.from + shift, to: piece.to + shift })
   })
 }
 
 // Each side slides past the corners of the outline that point at it, and the corner at its end then
 // rolls round them.
-fn post_slides(part: Footprint, outline: [Point], reach: F64) -> List<Slide> {
+fn slides_round_corners(part: Footprint, outline: [Point], reach: F64) -> List<RimSlide> {
   corners = part.local_corners()
   count = max(outline.size - 1, 1)
-  var slides = List<Slide>()
+  var slides = List<RimSlide>()
   for j, post in outline[..count] {
     before = outline[(j + count - 1) % count] - post
     after = outline[(j + 1) % count] - post
     for i, facing in sides {
-      if before.dot(facing) >= 0.0 and after.dot(facing) >= 0.0 {
-        at = post - facing * reach
-        slides.push(:straight(Segment { from: at - corners[(i + 3) % 4], to: at - corners[i] }))
+      if can_rest_on(facing, before, after) {
+        slides.push(:straight(part.moves_past(i, post - facing * reach)))
       }
 
       quarter = Segment { from: -facing, to: -sides[(i + 1) % 4] }
@@ -131,7 +135,7 @@ fn leading_away(directions: Segment, neighbor: Point) -> Segment? {
 }
 
 // Its shortest move.
-fn Slide.nearest(self) -> Point {
+fn RimSlide.nearest(self) -> Point {
   match self {
     :straight(line) => line.nearest_to(point(0.0, 0.0))
     :curved(arc) => {
@@ -158,7 +162,7 @@ fn Arc.spans(self, direction: Point) -> Bool {
 // A crossing may be this far past the end of a slide, so that rounding can't lose one at a joint.
 const slack = 1e-9
 
-fn crossings(one: Slide, other: Slide) -> List<Point> {
+fn crossings(one: RimSlide, other: RimSlide) -> List<Point> {
   found = match (one, other) {
     (:straight(a), :straight(b)) => lines_cross(a, b)
     (:straight(line), :curved(arc)) | (:curved(arc), :straight(line)) => line_cuts_circle(line, arc)
@@ -169,7 +173,7 @@ fn crossings(one: Slide, other: Slide) -> List<Point> {
 }
 
 // Whether a point of the slide's whole line or circle is on the slide.
-fn Slide.takes_in(self, at: Point) -> Bool {
+fn RimSlide.takes_in(self, at: Point) -> Bool {
   match self {
     :straight(line) => line.distance_to(at) <= slack
     :curved(arc) => arc.spans(at - arc.center)

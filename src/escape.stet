@@ -3,12 +3,17 @@
 // After that move the unit rests against the edge, with a corner on a piece or a side on a post. So
 // this slides the unit along each such contact, and takes the nearest place where no other part of
 // the edge is in its way. It works in the unit's frame, where a move is a point.
-import ./footprint { Footprint, farthest_corner, sides }
+//
+// berth.stet does this job for an obstacle, in another way. An edge has no radius, so each slide
+// here is straight, and its blocked parts can be cut out. That's quick even for thousands of
+// pieces, and shows when no move is free, which can't happen with an obstacle.
+import ./footprint { Footprint, can_rest_on, farthest_corner, sides }
 import ./geometry { Point, Segment, point, segments }
 import ./road { Road, Side }
 
-// A sliding unit is held this far off the edge, so that what it rests on isn't in its way.
-const standoff = 1e-5
+// A sliding unit is held this far off the edge, so that what it rests on isn't in its way. It
+// only has to be more than a rounding error.
+const edge_standoff = 1e-5
 
 // The moved unit rests against `on_edge`.
 pub data Escape { distance: F64, on_edge: Point }
@@ -22,7 +27,9 @@ pub fn escape(parts: [Footprint], road: Road, side: Side, beyond: [Segment]) -> 
   in_the_way = pieces + beyond.map(piece => piece.seen_from(pose))
 
   blockers = find_blockers(parts, in_the_way)
-  all = parts.flat_map(part => corner_slides(part, pieces, side) + post_slides(part, edge))
+  all = parts.flat_map(
+    part => slides_along_pieces(part, pieces, side) + slides_past_posts(part, edge)
+  )
   var slides = Heap.of(all, is_nearer), best: Escape? = none
   while slides.pop(is_nearer) is some(slide) {
     if slide.distance >= (best?.distance else F64.infinity()) { break }
@@ -32,7 +39,7 @@ pub fn escape(parts: [Footprint], road: Road, side: Side, beyond: [Segment]) -> 
       if distance >= (best?.distance else F64.infinity()) { continue }
 
       // A fence that points away from the road has no road on either side.
-      beside = slide.contacts.at((span.low + span.high) / 2.0) + slide.away * standoff
+      beside = slide.contacts.at((span.low + span.high) / 2.0) + slide.away * edge_standoff
       if road.contains(pose.to_ground(beside)) {
         best = Escape { distance, on_edge: pose.to_ground(slide.contacts.at(share)) }
       }
@@ -44,34 +51,33 @@ pub fn escape(parts: [Footprint], road: Road, side: Side, beyond: [Segment]) -> 
 
 // A line of moves that keep a part against the edge, with the point of the edge that it touches
 // after each. `away` leads off the edge, and `distance` is the length of the shortest of the moves.
-data Slide { moves: Segment, contacts: Segment, away: Point, distance: F64 }
+data EdgeSlide { moves: Segment, contacts: Segment, away: Point, distance: F64 }
 
-fn Slide.new(moves: Segment, contacts: Segment, away: Point) -> Slide {
-  Slide { moves, contacts, away, distance: moves.distance_to(point(0.0, 0.0)) }
+fn EdgeSlide.new(moves: Segment, contacts: Segment, away: Point) -> EdgeSlide {
+  EdgeSlide { moves, contacts, away, distance: moves.distance_to(point(0.0, 0.0)) }
 }
 
-fn is_nearer(a: Slide, b: Slide) -> Bool { a.distance < b.distance }
+fn is_nearer(a: EdgeSlide, b: EdgeSlide) -> Bool { a.distance < b.distance }
 
 // The corner that reaches farthest over each piece slides along it.
-fn corner_slides(part: Footprint, pieces: [Segment], side: Side) -> List<Slide> {
+fn slides_along_pieces(part: Footprint, pieces: [Segment], side: Side) -> List<EdgeSlide> {
   corners = part.local_corners()
   pieces.map(piece => {
     away = piece.vector().perpendicular().normalize_or_zero() * -side.sign
     corner = farthest_corner(corners, -away)
-    Slide(Segment { from: piece.from - corner, to: piece.to - corner }, piece, away)
+    EdgeSlide(Segment { from: piece.from - corner, to: piece.to - corner }, piece, away)
   })
 }
 
 // Each side slides along the posts that point at it.
-fn post_slides(part: Footprint, edge: [Point]) -> List<Slide> {
-  corners = part.local_corners()
-  var slides = List<Slide>()
+fn slides_past_posts(part: Footprint, edge: [Point]) -> List<EdgeSlide> {
+  var slides = List<EdgeSlide>()
   for i, facing in sides {
     for j in 1..edge.size - 1 {
       post = edge[j]
-      if (edge[j - 1] - post).dot(facing) >= 0.0 and (edge[j + 1] - post).dot(facing) >= 0.0 {
-        moves = Segment { from: post - corners[(i + 3) % 4], to: post - corners[i] }
-        slides.push(Slide(moves, Segment { from: post, to: post }, -facing))
+      if can_rest_on(facing, edge[j - 1] - post, edge[j + 1] - post) {
+        moves = part.moves_past(i, post)
+        slides.push(EdgeSlide(moves, Segment { from: post, to: post }, -facing))
       }
     }
   }
@@ -80,7 +86,7 @@ fn post_slides(part: Footprint, edge: [Point]) -> List<Slide> {
 }
 
 // How far along the slide its shortest move is, on a scale where its ends are 0 and 1.
-fn Slide.nearest_share(self) -> F64 {
+fn EdgeSlide.nearest_share(self) -> F64 {
   along = @moves.vector()
   if along.length_squared() > 0.0 { -@moves.from.dot(along) / along.length_squared() } else { 0.0 }
 }
@@ -90,8 +96,8 @@ data Span { low: F64, high: F64 }
 
 const whole = Span { low: 0.0, high: 1.0 }
 
-fn Slide.free_spans(self, blockers: [Blocker]) -> List<Span> {
-  lift = @away * standoff
+fn EdgeSlide.free_spans(self, blockers: [Blocker]) -> List<Span> {
+  lift = @away * edge_standoff
   path = Segment { from: @moves.from + lift, to: @moves.to + lift }
   var blocked = List<Span>()
   for blocker in blockers {

@@ -7,7 +7,7 @@ import ./road { Road }
 import ./train { Unit }
 
 // A gap has to be wider than this to count, so that rounding can't hide a touch.
-const least_gap = 1e-5
+pub const least_gap = 1e-5
 
 // The way that each side of a rectangle faces, in its own frame. Each ends at the corner that has
 // the same position in `local_corners`.
@@ -69,6 +69,18 @@ pub fn farthest_corner(corners: [Point], direction: Point) -> Point {
 // change the place that's reported or the line that's found, so neither can stand in for the other.
 pub fn Footprint.corner_toward(self, direction: Point) -> Point {
   point(if direction.x > 0.0 { @front } else { @rear }, @half_width.copysign(direction.y))
+}
+
+// The moves that slide one of its `sides` over a point, from end to end, in the pose's frame.
+pub fn Footprint.moves_past(self, side: Int, at: Point) -> Segment {
+  corners = @local_corners()
+  Segment { from: at - corners[(side + 3) % 4], to: at - corners[side] }
+}
+
+// Whether a side that faces this way can rest on a corner of an edge or an outline. `before` and
+// `after` lead from that corner to its neighbors.
+pub fn can_rest_on(facing: Point, before: Point, after: Point) -> Bool {
+  before.dot(facing) >= 0.0 and after.dot(facing) >= 0.0
 }
 
 // The target and the result are in the pose's frame.
