@@ -94,7 +94,7 @@ fn EdgeSlide.nearest_share(self) -> F64 {
 // A part of a slide, on the same scale.
 data Span { low: F64, high: F64 }
 
-const whole = Span { low: 0.0, high: 1.0 }
+const entire_slide = Span { low: 0.0, high: 1.0 }
 
 fn EdgeSlide.free_spans(self, blockers: [Blocker]) -> List<Span> {
   lift = @away * edge_standoff
@@ -102,7 +102,7 @@ fn EdgeSlide.free_spans(self, blockers: [Blocker]) -> List<Span> {
   var blocked = List<Span>()
   for blocker in blockers {
     span = blocker.span_of(path) else continue
-    if span == whole { return [] }
+    if span == entire_slide { return [] }
     blocked.push(span)
   }
 
@@ -148,7 +148,7 @@ fn find_blockers(parts: [Footprint], pieces: [Segment]) -> List<Blocker> {
 // The part of a path that's in the blocker, if any.
 fn Blocker.span_of(self, path: Segment) -> Span? {
   (from, to) = (path.from, path.to)
-  in_x = try whole.narrowed(from.x, to.x, @least.x, @most.x)
+  in_x = try entire_slide.narrowed(from.x, to.x, @least.x, @most.x)
   in_y = try in_x.narrowed(from.y, to.y, @least.y, @most.y)
   in_y.narrowed(from.dot(@normal), to.dot(@normal), @near, @far)
 }

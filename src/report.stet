@@ -17,7 +17,7 @@ pub fn report(plan: Plan, outcome: Outcome, findings: [Text]) -> Text {
   lines.push("Least clearance of each unit:")
   for spot in outcome.survey.tightest_by_unit {
     lines.push(
-      "  {label(course.train, spot.unit)}: {distance_from(course.road, spot.pinch)} at step {spot.step}"
+      "  {unit_label(course.train, spot.unit)}: {distance_from(course.road, spot.pinch)} at step {spot.step}"
     )
   }
 
@@ -94,7 +94,7 @@ fn without_swing(course: Course, middle: Outcome) -> Text {
   spot = middle.survey.tightest()
   trouble = match middle.verdict {
     :not_clear(first) if spot.pinch.gap > 0.0 => offense(course, first)
-    else => "{label(course.train, spot.unit)} gets {distance_from(course.road, spot.pinch)}"
+    else => "{unit_label(course.train, spot.unit)} gets {distance_from(course.road, spot.pinch)}"
   }
 
   "Without adjusting: steered down the middle, {trouble}."
@@ -102,7 +102,7 @@ fn without_swing(course: Course, middle: Outcome) -> Text {
 
 fn tightest_spot(course: Course, outcome: Outcome) -> Text {
   spot = outcome.survey.tightest()
-  unit = label(course.train, spot.unit)
+  unit = unit_label(course.train, spot.unit)
   "Tightest spot: {unit} is {distance_from(course.road, spot.pinch)} at step {spot.step}, near {place(spot.pinch.place)}."
 }
 
@@ -128,11 +128,11 @@ fn offense(course: Course, first: Offense) -> Text {
     :is_off_road => "is off the road"
     :hits_obstacle(hit) => "hits {obstacle_label(course.road, hit)}"
     :jackknifes => "jackknifes"
-    :hits(ahead) => "hits {label(course.train, ahead)}"
+    :hits(ahead) => "hits {unit_label(course.train, ahead)}"
     :stops_short => "still isn't past the exit"
   }
 
-  "{label(course.train, first.unit)} {fault}"
+  "{unit_label(course.train, first.unit)} {fault}"
 }
 
 fn distance_from(road: Road, pinch: Pinch) -> Text {
@@ -146,10 +146,10 @@ fn distance_from(road: Road, pinch: Pinch) -> Text {
 
 fn distance_from_unit(train: Train, spot: Spot) -> Text {
   gap = spot.pinch.gap
-  "{meters(gap.abs())} {if gap > 0.0 { "from" } else { "under" }} {label(train, spot.unit)}"
+  "{meters(gap.abs())} {if gap > 0.0 { "from" } else { "under" }} {unit_label(train, spot.unit)}"
 }
 
-fn label(train: Train, unit: Int) -> Text { "unit {unit + 1} ({train.units[unit].name})" }
+fn unit_label(train: Train, unit: Int) -> Text { "unit {unit + 1} ({train.units[unit].name})" }
 
 fn obstacle_label(road: Road, obstacle: Int) -> Text {
   "obstacle {obstacle + 1} ({road.obstacles[obstacle].name})"

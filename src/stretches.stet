@@ -64,7 +64,7 @@ fn rim(obstacle: Obstacle) -> List<Segment> {
 }
 
 fn divide(piece: Segment, parts: [Footprint], limit: F64) -> List<Stretch> {
-  count = max(whole((piece.vector().length() / stretch_length).ceil()), 1)
+  count = max(rounded_up(piece.vector().length() / stretch_length), 1)
   var found = List.filled_by(count, i => Stretch {
     segment: Segment { from: piece.at(F64(i) / F64(count)), to: piece.at(F64(i + 1) / F64(count)) },
     gap: limit,
@@ -78,8 +78,8 @@ fn divide(piece: Segment, parts: [Footprint], limit: F64) -> List<Stretch> {
 
     // Stretches that are farther along the piece than this are out of range.
     along = (foot - piece.from).length()
-    first = max(whole(((along - range) / each_length).floor()), 0)
-    end = min(whole(((along + range) / each_length).ceil()), count)
+    first = max(rounded_down((along - range) / each_length), 0)
+    end = min(rounded_up((along + range) / each_length), count)
     for edit stretch in found[first..end] { stretch.pass(part) }
   }
 
@@ -94,7 +94,8 @@ fn Stretch.pass(edit self, part: Footprint) {
   if is_on_open_side { @gap = min(@gap, approach.gap) }
 }
 
-fn whole(value: F64) -> Int { value.to_int() else panic("a plan's distances are finite") }
+fn rounded_up(value: F64) -> Int { value.ceil().to_int() else panic("distances are finite") }
+fn rounded_down(value: F64) -> Int { value.floor().to_int() else panic("distances are finite") }
 
 // Wherever `plain` has the margin, from an obstacle or from a stretch, so has `after`.
 pub fn keeps_margin(after: Outcome, plain: Outcome, road: Road, margin: F64) -> Bool {

@@ -30,8 +30,8 @@ pub fn Bumper.contact(self, train: Train, poses: [Pose]) -> Contact? {
   if (poses[@ahead].at - poses[@behind].at).length_squared() > @range * @range { return none }
   front = body(train.units[@ahead], poses[@ahead])
   back = body(train.units[@behind], poses[@behind])
-  on_front = corner_contact(back, front)
-  on_back = corner_contact(front, back)
+  on_front = side_contact(back, front)
+  on_back = side_contact(front, back)
   contact = if on_front.gap > on_back.gap {
     on_front
   } else {
@@ -42,7 +42,7 @@ pub fn Bumper.contact(self, train: Train, poses: [Pose]) -> Contact? {
 }
 
 // The contact between a body and the side of `other` that it's most nearly clear of.
-fn corner_contact(footprint: Footprint, other: Footprint) -> Contact {
+fn side_contact(footprint: Footprint, other: Footprint) -> Contact {
   corners = footprint.corners()
   contacts = sides.map(axis => {
     away = axis.rotate(other.pose.heading.vector())

@@ -75,10 +75,7 @@ fn piece_contact(part: Footprint, piece: Segment) -> Contact {
   })
 
   if piece.vector().perpendicular().normalize() is some(normal) {
-    ways.extend([
-      corner_contact(part, piece.from, normal),
-      corner_contact(part, piece.from, -normal),
-    ])
+    ways.extend([line_contact(part, piece.from, normal), line_contact(part, piece.from, -normal)])
   }
 
   ways.max_by(way => way.gap) else panic("a part has sides")
@@ -89,11 +86,11 @@ fn buried(part: Footprint, nearest: Segment) -> Contact {
   center = point((part.front + part.rear) / 2.0, 0.0)
   exit = nearest.nearest_to(center)
   away = (exit - center).normalize() else return piece_contact(part, nearest)
-  corner_contact(part, exit, away)
+  line_contact(part, exit, away)
 }
 
 // Between a line that faces `away`, and the corner that reaches farthest over it.
-fn corner_contact(part: Footprint, on_line: Point, away: Point) -> Contact {
+fn line_contact(part: Footprint, on_line: Point, away: Point) -> Contact {
   at = farthest_corner(part.local_corners(), -away)
   Contact { gap: (at - on_line).dot(away), at, away }
 }

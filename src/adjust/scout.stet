@@ -47,10 +47,10 @@ fn Grid.cell(self, course: Course, leader: Pose, station: Int) -> Cell? {
   if angle.abs() > most_angle { return none }
   if station >= @finish { return last_cell }
   across = even_cells * (middle.offset_of(leader.at) / (even_cells * @width)).asinh()
-  (station / @leg, whole(across), whole(angle / @angle))
+  (station / @leg, nearest_int(across), nearest_int(angle / @angle))
 }
 
-fn whole(value: F64) -> Int { value.round().to_int() else panic("it's finite") }
+fn nearest_int(value: F64) -> Int { value.round().to_int() else panic("it's finite") }
 
 // A leg follows the one that's at `before` in the list of those that were kept.
 data Leg { before: Int?, curvature: F64, steps: Int = 0 }

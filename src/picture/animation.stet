@@ -2,7 +2,7 @@
 import markup
 import /src/geometry { Heading }
 import /src/motion { Run, step_length }
-import ./figure { art, figure, meters }
+import ./figure { art, figure, to_millimeter }
 import ./sweep { drawn_steps }
 import ./view { View, pair }
 
@@ -59,8 +59,8 @@ pub fn moving_train(view: View, run: Run, timeline: Timeline) -> Html {
   for index, unit in reverse run.train.units {
     pivot = if index == 0 { 0.0 } else { unit.eye() }
     contents: Html = """
-      <g transform="translate({meters(-pivot)})">
-      {figure(run.train, index)}<g transform="translate({meters(unit.pin())})">{behind}</g>
+      <g transform="translate({to_millimeter(-pivot)})">
+      {figure(run.train, index)}<g transform="translate({to_millimeter(unit.pin())})">{behind}</g>
       </g>
       """
 

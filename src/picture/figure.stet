@@ -21,10 +21,10 @@ pub fn figure(train: Train, index: Int) -> Html {
   look = train.look(index)
   """
     <g color="{unit_color(index)}">
-    <rect class="outline" x="{meters(unit.rear())}" y="{meters(-unit.width / 2.0)}" width="{unit.length}" height="{unit.width}"/>
-    <line class="iron" x1="{meters(unit.pin())}" x2="{meters(unit.eye())}"/>
+    <rect class="outline" x="{to_millimeter(unit.rear())}" y="{to_millimeter(-unit.width / 2.0)}" width="{unit.length}" height="{unit.width}"/>
+    <line class="iron" x1="{to_millimeter(unit.pin())}" x2="{to_millimeter(unit.eye())}"/>
     {wheels(unit, look)}
-    <use href="#{look}" transform="translate({meters(unit.rear())}) scale({unit.length} {unit.width})"/>
+    <use href="#{look}" transform="translate({to_millimeter(unit.rear())}) scale({unit.length} {unit.width})"/>
     </g>
 
     """
@@ -40,7 +40,7 @@ fn wheels(unit: Unit, look: Look) -> Html {
 }
 
 fn tire(diameter: F64, outside: F64, tread: F64) -> Text {
-  "M{meters(-diameter / 2.0)} {meters(outside)}h{meters(diameter)}v{meters(tread)}h{meters(-diameter)}z"
+  "M{to_millimeter(-diameter / 2.0)} {to_millimeter(outside)}h{to_millimeter(diameter)}v{to_millimeter(tread)}h{to_millimeter(-diameter)}z"
 }
 
-pub fn meters(length: F64) -> F64 { length.round_to(3) + 0.0 }
+pub fn to_millimeter(length: F64) -> F64 { length.round_to(3) + 0.0 }
