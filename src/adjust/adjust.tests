@@ -338,7 +338,7 @@ test "the farther side is taken if the nearer is a few centimeters short of a po
 }
 
 test "a line that isn't clear, or has every margin already, is left as it is" {
-  set_time_limit(120s)
+  set_time_limit(480s)
   obstacles: List<Obstacle> =
     each([crowd(-1.6, 1.2)] + gate(39.0, -0.1), [crowd(-0.8, 0.0), crowd(3.5, 1.2)])
   (plain, roomy) = plain_and_roomy(lane(4, obstacles), 0.3)

@@ -8,6 +8,9 @@ const kept_share = 0.95
 // The first round asks each obstacle for up to this much more room than it has.
 const first_reach = 1.0
 
+// While the swing is narrowed, each is asked for just this much more, so that it keeps what it has.
+const narrowing_reach = 0.02
+
 // The spring that holds the plan's margin is this much stiffer than an obstacle's own.
 const holding_stiffness = 8.0
 
@@ -29,20 +32,20 @@ data Terms {
   gap_by_station: List<F64>,
 }
 
-// `plain` is the line that's been adjusted for the plan's margin, and `first` is the middle.
-pub fn give_room(course: Course, margin: F64, plain: Outcome, first: Outcome) -> Outcome {
+// `plain` is the line that's been adjusted for the plan's margin alone.
+pub fn give_room(course: Course, margin: F64, plain: Outcome, middle: Outcome) -> Outcome {
   proved require is_judged(plain, course)
   claim is_judged(result, course)
   claim keeps_aims(result, plain, margin)
   claim identical(result, plain) or keeps_margin(result, plain, course.road, margin)
-  claim identical(result, plain) or is_no_worse(result, first)
+  claim identical(result, plain) or is_no_worse(result, middle)
   claim if not has_own_margins(course, margin) { identical(result, plain) }
 
   if plain.verdict is not :clear or plain.missed_margins(course.road.obstacles, margin).is_empty() {
     return plain
   }
 
-  terms = Terms.new(course, margin, plain, first)
+  terms = Terms.new(course, margin, plain, middle)
   roomy = terms.try_other_ways(course, terms.press(course, plain, plain))
   has_gained = terms.shortfall(course, roomy) < terms.shortfall(course, plain)
   if has_gained { terms.narrow(course, roomy) } else { plain }
@@ -58,8 +61,8 @@ pub spec fn keeps_aims(after: Outcome, plain: Outcome, margin: F64) -> Bool {
     and (after.has_margin(margin) or not plain.has_margin(margin))
 }
 
-fn Terms.new(course: Course, margin: F64, plain: Outcome, first: Outcome) -> Terms {
-  middle_gap = if first.verdict is :clear { first.gap() } else { 0.0 }
+fn Terms.new(course: Course, margin: F64, plain: Outcome, middle: Outcome) -> Terms {
+  middle_gap = if middle.verdict is :clear { middle.gap() } else { 0.0 }
   Terms {
     margin,
     plain,
@@ -83,7 +86,7 @@ fn gaps_to_hold(course: Course, margin: F64, plain: Outcome, middle_gap: F64) ->
 
   // The spring gives a little, and the middle's gap has to be kept exactly. A line that's held to
   // no gap at all would touch.
-  gaps.map(gap => max(max(to_centimeter(gap), middle_gap + least_reach), centimeter))
+  gaps.map(gap => max(max(to_centimeter(gap), middle_gap + spare_gap), centimeter))
 }
 
 fn Terms.are_kept_by(self, course: Course, outcome: Outcome) -> Bool {
@@ -123,7 +126,7 @@ fn Terms.cost(
   easy_swing: F64 = F64.infinity(),
 ) -> Cost {
   holding = Spring {
-    gap: to_centimeter(@margin) + least_reach,
+    gap: to_centimeter(@margin) + spare_gap,
     stiffness: holding_stiffness * stiffness,
   }
 
@@ -209,9 +212,10 @@ fn Terms.narrow(self, course: Course, roomy: Outcome) -> Outcome {
   claim identical(result, roomy) or @are_kept_by(course, result)
 
   var drive = roomy.drive, guards = List<Hazard>()
-  easy_swing = max(roomy.widest_swing() / 2.0, overshoot)
+  easy_swing = max(roomy.widest_swing() / 2.0, least_easy_swing)
   for stiffness in narrowing_stiffnesses {
-    drive = settle(course, @cost(course, roomy, overshoot, stiffness, guards, easy_swing), drive)
+    drive =
+      settle(course, @cost(course, roomy, narrowing_reach, stiffness, guards, easy_swing), drive)
     candidate = assess(course, drive)
     if @shortfall(course, candidate) <= @shortfall(course, roomy)
         and @are_kept_by(course, candidate) {

@@ -10,9 +10,9 @@ const nearly = 0.7
 const holding_stages = [firm_stiffness, 100.0, 1000.0]
 
 // `so_far` is the best line for a margin of `tried`. This doubles that for as long as it's reached.
-fn widen(course: Course, margin: F64, tried: F64, so_far: Outcome, first: Outcome) -> Outcome {
-  proved require is_judged(so_far, course), is_judged(first, course), is_no_worse(so_far, first)
-  claim is_no_worse(result, first)
+fn widen(course: Course, margin: F64, tried: F64, so_far: Outcome, middle: Outcome) -> Outcome {
+  proved require is_judged(so_far, course), is_judged(middle, course), is_no_worse(so_far, middle)
+  claim is_no_worse(result, middle)
   claim if so_far.verdict is :clear { result.verdict is :clear } else { identical(result, so_far) }
   claim is_judged(result, course)
 
@@ -22,12 +22,12 @@ fn widen(course: Course, margin: F64, tried: F64, so_far: Outcome, first: Outcom
     best = if course.road.obstacles.is_empty() {
       gain_clearance(course, target, best)
     } else {
-      find_way(course, target, best, first)
+      find_way(course, target, best, middle)
     }
   }
 
   if target < margin and best.verdict is :clear {
-    spread(course, margin, target, best, first)
+    spread(course, margin, target, best, middle)
   } else {
     best
   }
@@ -35,9 +35,9 @@ fn widen(course: Course, margin: F64, tried: F64, so_far: Outcome, first: Outcom
 
 // Missing a target at one tight spot is no reason to stop there everywhere. So this goes on
 // doubling it along the rest of the road, while a hard spring holds the tightest spot as it is.
-fn spread(course: Course, margin: F64, missed: F64, tight: Outcome, first: Outcome) -> Outcome {
-  proved require is_judged(tight, course), is_no_worse(tight, first), tight.verdict is :clear
-  claim is_no_worse(result, first) and result.verdict is :clear
+fn spread(course: Course, margin: F64, missed: F64, tight: Outcome, middle: Outcome) -> Outcome {
+  proved require is_judged(tight, course), is_no_worse(tight, middle), tight.verdict is :clear
+  claim is_no_worse(result, middle) and result.verdict is :clear
   claim is_judged(result, course)
 
   var best = copy tight, target = missed
@@ -59,7 +59,7 @@ fn spread(course: Course, margin: F64, missed: F64, tight: Outcome, first: Outco
     if has_gap_at(best, is_roomy, target) { continue }
     candidate = assess(course, settle_holding(course, tight, gap_by_station, best.drive))
     is_held = candidate.has_margin(tight.gap()) and has_gap_at(candidate, is_roomy, least)
-    if not is_held or (first.verdict is :clear and candidate.gap() < first.gap()) { break }
+    if not is_held or (middle.verdict is :clear and candidate.gap() < middle.gap()) { break }
     best = candidate
   }
 
@@ -78,7 +78,7 @@ fn settle_holding(
   var drive = start
   soft = Spring { gap: tight.gap(), stiffness: firm_stiffness }
   for stiffness in holding_stages {
-    springs = Springs { soft, hard: Spring { gap: tight.gap() + least_reach, stiffness } }
+    springs = Springs { soft, hard: Spring { gap: tight.gap() + spare_gap, stiffness } }
     cost = Cost.new(course, springs.times(firmness(course, tight)))
     drive = settle(
       course,
