@@ -1,5 +1,7 @@
 // Chooses the run that's shown, and words the findings about it.
-import ./adjust/adjust { adjust, give_room, has_own_margins, heedless, is_no_worse, keeps_aims }
+import ./adjust/adjust { adjust, heedless }
+import ./adjust/compare { is_no_worse }
+import ./adjust/room { give_room, has_own_margins, keeps_aims }
 import ./outcome { Outcome, down_the_middle, is_judged }
 import ./plan { Plan, default_margin }
 import ./report { findings }

@@ -8,6 +8,7 @@ import ./bumpers { Bumper, bumpers }
 import ./contacts { Contact, Wall }
 import ./hazards { Hazard }
 import ./regulator { CostToGo }
+import ./springs { Spring, Springs }
 import ./state { angle_index, gradient }
 
 // A step at full lock costs this, where one that's 1 m from the middle costs about 1. If steering
@@ -29,23 +30,6 @@ const bump_scale = 20.0
 // this share, or the line would give up its room everywhere else to lessen it.
 pub const blocking_depth = 0.3
 const deep_share = 0.05
-
-// A gap that's under `gap` costs the square of the shortfall times `stiffness`.
-// One that `allows_cutting` leaves out what's on the inside of a trailer's turn.
-pub data Spring { gap: F64, stiffness: F64, allows_cutting: Bool = false }
-
-// `soft` asks for the plan's margin everywhere. `hard` only reaches the tightest spots, and pushes
-// them open at the expense of the others.
-pub data Springs { soft: Spring, hard: Spring }
-
-pub fn Springs.times(self, factor: F64) -> Springs {
-  Springs {
-    soft: Spring { ..@soft, stiffness: @soft.stiffness * factor },
-    hard: Spring { ..@hard, stiffness: @hard.stiffness * factor },
-  }
-}
-
-fn Springs.stiffest(self) -> F64 { max(@soft.stiffness, @hard.stiffness) }
 
 // For a line that aims for more room in some places. The soft spring's gap goes by the leader's
 // station, and some obstacles and stretches have springs of their own.
@@ -125,7 +109,7 @@ fn Cost.strains(self, course: Course, poses: [Pose], stations: [Int]) -> List<St
       wall.for_each_contact(course.middle, unit, poses[index], stations[index], contact => {
         for spring in [springs.soft, springs.hard] {
           if spring.allows_cutting and is_inside_of_turn(poses, index, wall.side) { continue }
-          if contact.gap < spring.gap { strains.push(spring.strain(index, contact)) }
+          if contact.gap < spring.gap { strains.push(Strain.of(spring, index, contact)) }
         }
       })
     }
@@ -143,7 +127,7 @@ fn Cost.strains(self, course: Course, poses: [Pose], stations: [Int]) -> List<St
   for bumper in @bumpers {
     if bumper.contact(course.train, poses) is some(contact) {
       spring = Spring { gap: bumper.reserve, stiffness: bump_scale * @springs.stiffest() }
-      strains.push(Strain { ..spring.strain(bumper.behind, contact), against: bumper.ahead })
+      strains.push(Strain { ..Strain.of(spring, bumper.behind, contact), against: bumper.ahead })
     }
   }
 
@@ -164,12 +148,12 @@ fn Cost.add_hazards(
     if not hazard.is_within(range, pose) { continue }
     contact = hazard.contact(unit, pose)
     soft = springs.soft
-    if contact.gap < soft.gap { strains.push(soft.strain(index, eased(contact))) }
+    if contact.gap < soft.gap { strains.push(Strain.of(soft, index, eased(contact))) }
 
     hard = springs.hard
     side: Side = if pose.heading.vector().cross(contact.away) < 0.0 { :left } else { :right }
     if hard.allows_cutting and is_inside_of_turn(poses, index, side) { continue }
-    if contact.gap < hard.gap { strains.push(hard.strain(index, contact)) }
+    if contact.gap < hard.gap { strains.push(Strain.of(hard, index, contact)) }
   }
 }
 
@@ -178,7 +162,7 @@ fn Room.add_own_springs(self, edit strains: List<Strain>, unit: Unit, index: Int
   for (hazard, spring) in @own_springs {
     if not hazard.is_within(reach + spring.gap, pose) { continue }
     contact = hazard.contact(unit, pose)
-    if contact.gap < spring.gap { strains.push(spring.strain(index, contact)) }
+    if contact.gap < spring.gap { strains.push(Strain.of(spring, index, contact)) }
   }
 }
 
@@ -193,9 +177,9 @@ fn is_inside_of_turn(poses: [Pose], unit: Int, side: Side) -> Bool {
     and poses[unit].heading.vector().cross(poses[unit - 1].heading.vector()) * side.sign > 0.0
 }
 
-fn Spring.strain(self, unit: Int, contact: Contact) -> Strain {
-  value = (contact.gap - @gap) * @stiffness
-  Strain { unit, value, at: contact.at, direction: contact.away * @stiffness }
+fn Strain.of(spring: Spring, unit: Int, contact: Contact) -> Strain {
+  value = (contact.gap - spring.gap) * spring.stiffness
+  Strain { unit, value, at: contact.at, direction: contact.away * spring.stiffness }
 }
 
 fn Cost.swing_strain(self, middle: Segment, at: Point) -> Strain {

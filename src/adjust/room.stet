@@ -1,5 +1,18 @@
 // Gives obstacles their own margins, out of the room that a clear line has to spare.
-part of adjust
+import /src/centimeters { centimeter, half_centimeter, to_centimeter }
+import /src/drive { Course }
+import /src/middle { stations_in }
+import /src/outcome { Outcome, assess, is_judged }
+import /src/stretches { keeps_margin, lost_stretches }
+import ./compare { is_no_worse }
+import ./cost { Cost, Room }
+import ./finish { least_easy_swing, narrowing_stiffnesses }
+import ./gain { least_reach, most_rounds }
+import ./hazards { Hazard }
+import ./scout { Plug, scout }
+import ./settle { settle }
+import ./springs { Spring, firm_stiffness, firmness, overshoot, soft_springs, spare_gap }
+import ./ways { is_blocked, most_plugs, plug_for, scout_stiffness, widest_half }
 
 // A line that's short of the plan's margin can't be changed without losing a little at its tightest
 // spot. It has to keep this share.

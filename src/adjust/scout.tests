@@ -2,7 +2,7 @@ import random
 import /src/samples { between }
 import /src/train { Train, Unit }
 import /src/verdict { judge }
-import ./cost { Spring, Springs }
+import ./springs { Spring, Springs }
 
 // The radius runs over all that a plan allows, so a leg may be shorter than the leader, or longer
 // than the road.

@@ -1,7 +1,15 @@
 // Works up to a wide margin in stages. Aiming for much more room than there is would push the train
 // through a post to center it between the edges, or hurry it through a gate, or keep it away from
 // one.
-part of adjust
+import /src/drive { Course, Drive }
+import /src/middle { stations_in }
+import /src/outcome { Outcome, assess, is_judged }
+import ./compare { is_no_worse }
+import ./cost { Cost, Room }
+import ./gain { gain_clearance }
+import ./settle { settle }
+import ./springs { Spring, Springs, firm_stiffness, firmness, overshoot, spare_gap }
+import ./ways { find_way }
 
 // A soft spring gives, so a place that has this share of its target has room for more.
 const nearly = 0.7
@@ -10,7 +18,7 @@ const nearly = 0.7
 const holding_stages = [firm_stiffness, 100.0, 1000.0]
 
 // `so_far` is the best line for a margin of `tried`. This doubles that for as long as it's reached.
-fn widen(course: Course, margin: F64, tried: F64, so_far: Outcome, middle: Outcome) -> Outcome {
+pub fn widen(course: Course, margin: F64, tried: F64, so_far: Outcome, middle: Outcome) -> Outcome {
   proved require is_judged(so_far, course), is_judged(middle, course), is_no_worse(so_far, middle)
   claim is_no_worse(result, middle)
   claim if so_far.verdict is :clear { result.verdict is :clear } else { identical(result, so_far) }
