@@ -17,8 +17,16 @@ const nearly = 0.7
 // The spring that holds the tightest spot is slack at first, so that the rest of the line can move.
 const holding_stages = [firm_stiffness, 100.0, 1000.0]
 
-// `so_far` is the best line for a margin of `tried`. This doubles that for as long as it's reached.
-pub fn widen(course: Course, margin: F64, tried: F64, so_far: Outcome, middle: Outcome) -> Outcome {
+// `so_far` is the best line for a margin of `tried`. This doubles that for as long as it's reached,
+// and `aim_for` improves the best line for each new target.
+pub fn widen(
+  course: Course,
+  margin: F64,
+  tried: F64,
+  so_far: Outcome,
+  middle: Outcome,
+  aim_for: fn(Course, F64, Outcome, Outcome) -> Outcome,
+) -> Outcome {
   proved require is_judged(so_far, course), is_judged(middle, course), is_no_worse(so_far, middle)
   claim is_no_worse(result, middle)
   claim if so_far.verdict is :clear { result.verdict is :clear } else { identical(result, so_far) }
@@ -27,11 +35,7 @@ pub fn widen(course: Course, margin: F64, tried: F64, so_far: Outcome, middle: O
   var best = copy so_far, target = tried
   while target < margin and best.has_margin(target) {
     target = min(2.0 * target, margin)
-    best = if course.road.obstacles.is_empty() {
-      gain_clearance(course, target, best)
-    } else {
-      find_way(course, target, best, middle)
-    }
+    best = aim_for(course, target, best, middle)
   }
 
   if target < margin and best.verdict is :clear {
