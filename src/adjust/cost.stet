@@ -35,21 +35,23 @@ const deep_share = 0.05
 // station, and some obstacles and stretches have springs of their own.
 pub data Room { gap_by_station: List<F64>, own_springs: List<(Hazard, Spring)> }
 
-// A swing that's wider than `easy_swing` costs much more, so that a long, shallow one is preferred.
 pub type Cost {
   walls: List<Wall>,
   hazards: List<Hazard>,
   bumpers: List<Bumper>,
   springs: Springs,
-  easy_swing: F64,
+  easy_swing: F64 = F64.infinity(),
   room: Room? = none,
 }
 
-pub fn Cost.new(course: Course, springs: Springs, easy_swing: F64 = F64.infinity()) -> Cost {
+pub fn Cost.new(course: Course, springs: Springs) -> Cost {
   walls = Side.all.map(side => Wall.new(course.road, side))
   hazards = course.road.obstacles.map(obstacle => Hazard(obstacle))
-  Cost { walls, hazards, bumpers: bumpers(course.train), springs, easy_swing }
+  Cost { walls, hazards, bumpers: bumpers(course.train), springs }
 }
+
+// A swing that's wider than `easy_swing` costs much more, so that a long, shallow one is preferred.
+pub fn Cost.with_easy_swing(take self, easy_swing: F64) -> Cost { Cost { ..self, easy_swing } }
 
 pub fn Cost.with_room(take self, take room: Room) -> Cost { Cost { ..self, room } }
 

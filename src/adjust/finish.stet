@@ -7,10 +7,10 @@ import ./settle { settle }
 import ./springs { Spring, Springs, firm_stiffness, firmness, overshoot, soft_springs }
 
 // While a swing is narrowed, these are tried in turn to hold the margin.
-pub const narrowing_stiffnesses = [100.0, 400.0, 1600.0]
+const narrowing_stiffnesses = [100.0, 400.0, 1600.0]
 
 // Half of the swing is then cheap, and never less than this.
-pub const least_easy_swing = 0.02
+const least_easy_swing = 0.02
 
 // The gap that the leader keeps for itself on a route that isn't clear.
 const leader_room = 0.05
@@ -27,29 +27,46 @@ pub fn finish(course: Course, margin: F64, roomy: Outcome, middle: Outcome) -> O
   claim is_judged(result, course)
 
   if roomy.verdict is not :clear { return keep_leader_inside(course, roomy, middle) }
-  if roomy.has_margin(margin) { narrow_swing(course, margin, roomy) } else { roomy }
+  if roomy.has_margin(margin) { narrow_within_margin(course, margin, roomy) } else { roomy }
 }
 
-// Makes the widest part of the swing costly, while a stiff spring holds the margin. Doing this from
-// the start would lose clearance in the tightest bends.
-fn narrow_swing(course: Course, margin: F64, start: Outcome) -> Outcome {
+fn narrow_within_margin(course: Course, margin: F64, start: Outcome) -> Outcome {
   proved require is_judged(start, course)
   claim if start.has_margin(margin) { result.has_margin(margin) }
   claim is_judged(result, course)
 
-  var best = start, drive = best.drive
+  narrow_swing(
+    course,
+    start,
+    (stiffness, _) => Cost.new(course, soft_springs(margin + overshoot, stiffness)),
+    candidate => candidate.has_margin(margin),
+  )
+}
+
+// Makes the widest part of the swing costly, while stiff springs hold the line's room. Doing this
+// from the start would lose clearance in the tightest bends. It tries stiffer springs until a line
+// `keeps_room`. `holding_cost` gets each stiffness, and the line that the one before it gave.
+pub fn narrow_swing(
+  course: Course,
+  start: Outcome,
+  holding_cost: fn(F64, Outcome?) -> Cost,
+  keeps_room: fn(Outcome) -> Bool,
+) -> Outcome {
+  proved require is_judged(start, course)
+
+  var drive = start.drive, rejected: Outcome? = none
   easy_swing = max(start.widest_swing() / 2.0, least_easy_swing)
   for stiffness in narrowing_stiffnesses {
-    springs = soft_springs(margin + overshoot, stiffness)
-    drive = settle(course, Cost.new(course, springs, easy_swing), drive)
+    drive = settle(course, holding_cost(stiffness, rejected).with_easy_swing(easy_swing), drive)
     candidate = assess(course, drive)
-    if candidate.has_margin(margin) {
-      if candidate.widest_swing() < best.widest_swing() { best = candidate }
-      break
+    if keeps_room(candidate) {
+      return if candidate.widest_swing() < start.widest_swing() { candidate } else { start }
     }
+
+    rejected = candidate
   }
 
-  best
+  start
 }
 
 // If no line is clear, the roomiest one sends the leader over one edge to spare its tail the other.

@@ -6,13 +6,12 @@ import /src/outcome { Outcome, assess, is_judged }
 import /src/stretches { keeps_margin, lost_stretches }
 import ./compare { is_no_worse }
 import ./cost { Cost, Room }
-import ./finish { least_easy_swing, narrowing_stiffnesses }
+import ./finish { narrow_swing }
 import ./gain { least_reach, most_rounds }
 import ./hazards { Hazard }
-import ./scout { Plug, scout }
 import ./settle { settle }
 import ./springs { Spring, firm_stiffness, firmness, overshoot, soft_springs, spare_gap }
-import ./ways { is_blocked, most_plugs, plug_for, scout_stiffness, widest_half }
+import ./ways { Ways, is_blocked, scout_stiffness, widest_half }
 
 // A line that's short of the plan's margin can't be changed without losing a little at its tightest
 // spot. It has to keep this share.
@@ -136,7 +135,6 @@ fn Terms.cost(
   reach: F64,
   stiffness: F64,
   guards: [Hazard] = [],
-  easy_swing: F64 = F64.infinity(),
 ) -> Cost {
   holding = Spring {
     gap: to_centimeter(@margin) + spare_gap,
@@ -155,7 +153,7 @@ fn Terms.cost(
     own_springs.push((Hazard(obstacle), Spring { gap, stiffness: stiffness / give }))
   }
 
-  Cost.new(course, soft_springs(@margin, holding.stiffness), easy_swing)
+  Cost.new(course, soft_springs(@margin, holding.stiffness))
     .with_room(Room { gap_by_station: @gap_by_station, own_springs })
 }
 
@@ -194,49 +192,43 @@ fn Terms.press(self, course: Course, start: Outcome, so_far: Outcome) -> Outcome
   best
 }
 
-// The other side of an obstacle may have more room. As in `find_way`, a gap that falls short is
-// plugged, and the scout looks again.
+// The other side of an obstacle may have more room.
 fn Terms.try_other_ways(self, course: Course, so_far: Outcome) -> Outcome {
   proved require is_judged(so_far, course)
   claim is_judged(result, course)
   claim identical(result, so_far) or @are_kept_by(course, result)
 
-  room = widest_half(course)
-  rough_cost = @cost(course, so_far, room, scout_stiffness * room)
-  var best = copy so_far, plugs = List<Plug>()
-  while plugs.size <= most_plugs and @shortfall(course, best) > 0.0 {
-    rough = assess(course, scout(course, rough_cost, plugs) else break)
+  var ways = Ways.new(@cost(course, so_far, widest_half(course), scout_stiffness(course)))
+  var best = copy so_far
+  while @shortfall(course, best) > 0.0 and ways.cheapest(course) is some(rough) {
     if is_blocked(rough) { break }
     before = @shortfall(course, best)
     best = @press(course, rough, best)
-    if not plugs.is_empty() and @shortfall(course, best) > 0.99 * before { break }
+    if not ways.is_on_first() and @shortfall(course, best) > 0.99 * before { break }
     missed = best.missed_margins(course.road.obstacles, @margin)
     nearest = missed.min_by(i => best.gap_from(i)) else break
-    plugs.push(plug_for(best, best.survey.tightest_by_obstacle[nearest]))
+    ways.plug(best, best.survey.tightest_by_obstacle[nearest])
   }
 
   best
 }
 
-// As `narrow_swing` does, while each obstacle keeps the room that it's been given.
+// Narrows the swing, while each obstacle keeps the room that it's been given.
 fn Terms.narrow(self, course: Course, roomy: Outcome) -> Outcome {
   proved require is_judged(roomy, course)
   claim is_judged(result, course)
   claim identical(result, roomy) or @are_kept_by(course, result)
 
-  var drive = roomy.drive, guards = List<Hazard>()
-  easy_swing = max(roomy.widest_swing() / 2.0, least_easy_swing)
-  for stiffness in narrowing_stiffnesses {
-    drive =
-      settle(course, @cost(course, roomy, narrowing_reach, stiffness, guards, easy_swing), drive)
-    candidate = assess(course, drive)
-    if @shortfall(course, candidate) <= @shortfall(course, roomy)
-        and @are_kept_by(course, candidate) {
-      return if candidate.widest_swing() < roomy.widest_swing() { candidate } else { roomy }
-    }
-
-    guards.append(@guards_for(course, candidate))
-  }
-
-  roomy
+  var guards = List<Hazard>()
+  narrow_swing(
+    course,
+    roomy,
+    (stiffness, rejected) => {
+      if rejected is some(line) { guards.append(@guards_for(course, line)) }
+      @cost(course, roomy, narrowing_reach, stiffness, guards)
+    },
+    candidate => {
+      @shortfall(course, candidate) <= @shortfall(course, roomy) and @are_kept_by(course, candidate)
+    },
+  )
 }
