@@ -81,6 +81,18 @@ pub fn Outcome.missed_margins(self, obstacles: [Obstacle], margin: F64) -> List<
   missed
 }
 
+// For each station of the middle, the train's least gap while the leader is there. It's infinite at
+// one where the leader has no step.
+pub fn Outcome.gap_by_station(self, course: Course) -> List<F64> {
+  var gaps = List.filled(course.middle.marks.size, F64.infinity())
+  for step, gap in @survey.gap_by_step {
+    station = @drive.stations[step][0]
+    gaps[station] = min(gaps[station], gap)
+  }
+
+  gaps
+}
+
 pub fn Outcome.leader_gap(self) -> F64 { @survey.tightest_by_unit[0].pinch.gap }
 
 pub fn Outcome.widest_swing(self) -> F64 { @swings.first()?.width else 0.0 }

@@ -87,18 +87,16 @@ fn Terms.new(course: Course, margin: F64, plain: Outcome, middle: Outcome) -> Te
 // That's the plan's margin, or what the line has where it's short of that. Asking for more would
 // have it swerve just to get through a tight spot sooner.
 fn gaps_to_hold(course: Course, margin: F64, plain: Outcome, middle_gap: F64) -> List<F64> {
-  var gaps = List.filled(course.middle.marks.size, margin)
+  gaps = plain.gap_by_station(course)
   spread = stations_in(spot_length)
-  for step, gap in plain.survey.gap_by_step {
-    station = plain.drive.stations[step][0]
-    for near in max(station - spread, 0)..min(station + spread + 1, gaps.size) {
-      gaps[near] = min(gaps[near], gap)
-    }
-  }
+  List.filled_by(gaps.size, station => {
+    near = gaps[max(station - spread, 0)..min(station + spread + 1, gaps.size)]
+    gap = min(margin, near.min() else panic("it has the station itself"))
 
-  // The spring gives a little, and the middle's gap has to be kept exactly. A line that's held to
-  // no gap at all would touch.
-  gaps.map(gap => max(max(to_centimeter(gap), middle_gap + spare_gap), centimeter))
+    // The spring gives a little, and the middle's gap has to be kept exactly. A line that's held to
+    // no gap at all would touch.
+    max(max(to_centimeter(gap), middle_gap + spare_gap), centimeter)
+  })
 }
 
 fn Terms.are_kept_by(self, course: Course, outcome: Outcome) -> Bool {

@@ -53,24 +53,21 @@ fn spread(course: Course, margin: F64, missed: F64, tight: Outcome, middle: Outc
   claim is_judged(result, course)
 
   var best = copy tight, target = missed
-  var gap_by_station = List.filled(course.middle.marks.size, missed + overshoot)
+  var aim_by_station = List.filled(course.middle.marks.size, missed + overshoot)
   while target < margin {
     least = max(nearly * target, tight.gap() + overshoot)
     is_roomy = roomy_stations(course, best, least)
     target = min(2.0 * target, margin)
-    for station, has_room in is_roomy {
-      if has_room { gap_by_station[station] = target + overshoot }
-    }
 
     // Asking for more where there's none would only drown out the rest of the cost.
-    for step, gap in best.survey.gap_by_step {
-      station = best.drive.stations[step][0]
-      if not is_roomy[station] { gap_by_station[station] = min(gap_by_station[station], gap) }
+    for station, gap in best.gap_by_station(course) {
+      edit aim = aim_by_station[station]
+      aim = if is_roomy[station] { target + overshoot } else { min(aim, gap) }
     }
 
-    if has_gap_at(best, is_roomy, target) { continue }
-    candidate = assess(course, settle_holding(course, tight, gap_by_station, best.drive))
-    is_held = candidate.has_margin(tight.gap()) and has_gap_at(candidate, is_roomy, least)
+    if has_gap_at(course, best, is_roomy, target) { continue }
+    candidate = assess(course, settle_holding(course, tight, aim_by_station, best.drive))
+    is_held = candidate.has_margin(tight.gap()) and has_gap_at(course, candidate, is_roomy, least)
     if not is_held or (middle.verdict is :clear and candidate.gap() < middle.gap()) { break }
     best = candidate
   }
@@ -82,7 +79,7 @@ fn spread(course: Course, margin: F64, missed: F64, tight: Outcome, middle: Outc
 fn settle_holding(
   course: Course,
   tight: Outcome,
-  gap_by_station: [F64],
+  aim_by_station: [F64],
   take start: Drive,
 ) -> Drive {
   claim if course.is_course_of((old start).run) { course.is_course_of(result.run) }
@@ -94,7 +91,7 @@ fn settle_holding(
     cost = Cost.new(course, springs.times(firmness(course, tight)))
     drive = settle(
       course,
-      cost.with_room(Room { gap_by_station: copy gap_by_station, own_springs: [] }),
+      cost.with_room(Room { gap_by_station: copy aim_by_station, own_springs: [] }),
       drive,
     )
   }
@@ -102,9 +99,9 @@ fn settle_holding(
   drive
 }
 
-fn has_gap_at(outcome: Outcome, is_chosen: [Bool], least: F64) -> Bool {
-  for step, gap in outcome.survey.gap_by_step {
-    if gap < least and is_chosen[outcome.drive.stations[step][0]] { return false }
+fn has_gap_at(course: Course, outcome: Outcome, is_chosen: [Bool], least: F64) -> Bool {
+  for station, gap in outcome.gap_by_station(course) {
+    if gap < least and is_chosen[station] { return false }
   }
 
   true
@@ -115,9 +112,8 @@ fn has_gap_at(outcome: Outcome, is_chosen: [Bool], least: F64) -> Bool {
 fn roomy_stations(course: Course, outcome: Outcome, least: F64) -> List<Bool> {
   var is_roomy = List.filled(course.middle.marks.size, true), done = 0
   approach = stations_in(course.train.turn_radius)
-  for step, gap in outcome.survey.gap_by_step {
+  for station, gap in outcome.gap_by_station(course) {
     if gap >= least { continue }
-    station = outcome.drive.stations[step][0]
     end = min(station + approach + 1, is_roomy.size)
     for near in max(station - approach, done)..end { is_roomy[near] = false }
     done = end
