@@ -31,17 +31,14 @@ const bump_scale = 20.0
 pub const blocking_depth = 0.3
 const deep_share = 0.05
 
-// For a line that aims for more room in some places. The soft spring's gap goes by the leader's
-// station, and some obstacles and stretches have springs of their own.
-pub data Room { gap_by_station: List<F64>, own_springs: List<(Hazard, Spring)> }
-
 pub type Cost {
   walls: List<Wall>,
   hazards: List<Hazard>,
   bumpers: List<Bumper>,
   springs: Springs,
   easy_swing: F64 = F64.infinity(),
-  room: Room? = none,
+  soft_gap_by_station: List<F64>? = none,
+  own_springs: List<(Hazard, Spring)> = [],
 }
 
 pub fn Cost.new(course: Course, springs: Springs) -> Cost {
@@ -53,7 +50,16 @@ pub fn Cost.new(course: Course, springs: Springs) -> Cost {
 // A swing that's wider than `easy_swing` costs much more, so that a long, shallow one is preferred.
 pub fn Cost.with_easy_swing(take self, easy_swing: F64) -> Cost { Cost { ..self, easy_swing } }
 
-pub fn Cost.with_room(take self, take room: Room) -> Cost { Cost { ..self, room } }
+// The soft spring's gap then goes by the leader's station, so a line can aim for more room in some
+// places.
+pub fn Cost.with_soft_gaps(take self, take by_station: List<F64>) -> Cost {
+  Cost { ..self, soft_gap_by_station: by_station }
+}
+
+// Each of these pushes the line away from just its own hazard, on top of the other springs.
+pub fn Cost.with_own_springs(take self, take own_springs: List<(Hazard, Spring)>) -> Cost {
+  Cost { ..self, own_springs }
+}
 
 // A value that costs its square. It grows as the part of the unit that's at `at` moves along
 // `direction`, and by `by_fold` for each radian that the unit turns against the one ahead. If
@@ -105,7 +111,7 @@ pub fn Cost.add_step(self, edit to_go: CostToGo, course: Course, drive: Drive, s
 fn Cost.strains(self, course: Course, poses: [Pose], stations: [Int]) -> List<Strain> {
   var strains: List<Strain> = [@swing_strain(course.middle.tangent(stations[0]), poses[0].at)]
   var springs = @springs
-  if @room is some(room) { springs.soft.gap = room.gap_by_station[stations[0]] }
+  if @soft_gap_by_station is some(gaps) { springs.soft.gap = gaps[stations[0]] }
   for index, unit in course.train.units {
     for wall in @walls {
       wall.for_each_contact(course.middle, unit, poses[index], stations[index], contact => {
@@ -117,9 +123,7 @@ fn Cost.strains(self, course: Course, poses: [Pose], stations: [Int]) -> List<St
     }
 
     if not @hazards.is_empty() { @add_hazards(edit strains, springs, unit, index, poses) }
-    if @room is some(room) {
-      room.add_own_springs(edit strains, unit, index, poses[index])
-    }
+    if not @own_springs.is_empty() { @add_own_springs(edit strains, unit, index, poses[index]) }
 
     if index > 0 and @fold_strain(poses, index, unit.max_fold) is some(strain) {
       strains.push(strain)
@@ -159,7 +163,7 @@ fn Cost.add_hazards(
   }
 }
 
-fn Room.add_own_springs(self, edit strains: List<Strain>, unit: Unit, index: Int, pose: Pose) {
+fn Cost.add_own_springs(self, edit strains: List<Strain>, unit: Unit, index: Int, pose: Pose) {
   reach = unit.reach()
   for (hazard, spring) in @own_springs {
     if not hazard.is_within(reach + spring.gap, pose) { continue }

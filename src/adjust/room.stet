@@ -5,7 +5,7 @@ import /src/middle { stations_in }
 import /src/outcome { Outcome, assess, is_judged }
 import /src/stretches { keeps_margin, lost_stretches }
 import ./compare { is_no_worse }
-import ./cost { Cost, Room }
+import ./cost { Cost }
 import ./finish { narrow_swing }
 import ./gain { least_reach, most_rounds }
 import ./hazards { Hazard }
@@ -152,7 +152,8 @@ fn Terms.cost(
   }
 
   Cost.new(course, soft_springs(@margin, holding.stiffness))
-    .with_room(Room { gap_by_station: @gap_by_station, own_springs })
+    .with_soft_gaps(@gap_by_station)
+    .with_own_springs(own_springs)
 }
 
 // Pushes the line `start` away from the obstacles, and returns it if it comes to beat `so_far`.

@@ -5,11 +5,9 @@ import /src/drive { Course, Drive }
 import /src/middle { stations_in }
 import /src/outcome { Outcome, assess, is_judged }
 import ./compare { is_no_worse }
-import ./cost { Cost, Room }
-import ./gain { gain_clearance }
+import ./cost { Cost }
 import ./settle { settle }
 import ./springs { Spring, Springs, firm_stiffness, firmness, overshoot, spare_gap }
-import ./ways { find_way }
 
 // A soft spring gives, so a place that has this share of its target has room for more.
 const nearly = 0.7
@@ -89,11 +87,7 @@ fn settle_holding(
   for stiffness in holding_stages {
     springs = Springs { soft, hard: Spring { gap: tight.gap() + spare_gap, stiffness } }
     cost = Cost.new(course, springs.times(firmness(course, tight)))
-    drive = settle(
-      course,
-      cost.with_room(Room { gap_by_station: copy aim_by_station, own_springs: [] }),
-      drive,
-    )
+    drive = settle(course, cost.with_soft_gaps(copy aim_by_station), drive)
   }
 
   drive
