@@ -33,10 +33,12 @@ pub fn Obstacle.pieces(self) -> List<Segment> { segments(@outline) }
 // An upright rectangle that holds all of an obstacle.
 pub data Bounds { low: Point, high: Point }
 
-pub fn Obstacle.bounds(self) -> Bounds {
-  var low = @outline[0], high = @outline[0]
-  for at in @outline { (low, high) = (low.min(at), high.max(at)) }
-  rim = point(@radius, @radius)
+pub fn Obstacle.bounds(self) -> Bounds { Bounds.around(@outline, @radius) }
+
+pub fn Bounds.around(outline: [Point], radius: F64) -> Bounds {
+  var low = outline[0], high = outline[0]
+  for at in outline { (low, high) = (low.min(at), high.max(at)) }
+  rim = point(radius, radius)
   Bounds { low: low - rim, high: high + rim }
 }
 
@@ -51,7 +53,7 @@ pub fn Obstacle.counterclockwise(self) -> List<Point> {
 }
 
 // Whether the target is inside the outline. This leaves out the radius.
-pub fn Obstacle.encloses(self, target: Point) -> Bool { @turns_round(target) != 0 }
+pub fn Obstacle.encloses(self, target: Point) -> Bool { turns_round(@outline, target) != 0 }
 
 // The obstacle's point that's nearest to the target, which is the target itself if that's on it.
 pub fn Obstacle.nearest_to(self, target: Point) -> Point {
@@ -65,11 +67,11 @@ pub fn Obstacle.nearest_to(self, target: Point) -> Point {
   }
 }
 
-// How many times the outline goes clockwise round the target.
-fn Obstacle.turns_round(self, target: Point) -> Int {
+// How many times an outline goes clockwise round the target.
+pub fn turns_round(outline: [Point], target: Point) -> Int {
   var turns = 0
-  for i in 1..@outline.size {
-    turns += southward_crossings(@outline[i - 1], @outline[i], target)
+  for i in 1..outline.size {
+    turns += southward_crossings(outline[i - 1], outline[i], target)
   }
 
   turns
@@ -83,7 +85,7 @@ fn Obstacle.find_twist(self) -> Point? {
   for stretch in @pieces().flat_map(piece => @stretches_of(piece)) {
     aside = (stretch.vector().perpendicular().normalize() else continue) * 1e-5
     for at in [stretch.at(0.5) + aside, stretch.at(0.5) - aside] {
-      turns = @turns_round(at)
+      turns = turns_round(@outline, at)
       (least, most) = (min(least, turns), max(most, turns))
       if most - least > 1 { return stretch.from }
     }

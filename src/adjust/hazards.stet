@@ -1,21 +1,24 @@
 // Finds where a unit presses on an obstacle, and which way it has to move to get away. That's
 // always the nearest way, so it keeps a line on the side of the obstacle that it's already on.
 import /src/footprint { Footprint, body, farthest_corner, sides, spine }
-import /src/geometry { Point, Pose, Segment, point }
-import /src/obstacle { Bounds, Obstacle }
+import /src/geometry { Point, Pose, Segment, point, segments }
+import /src/obstacle { Bounds, Obstacle, turns_round }
 import /src/train { Unit }
 import ./contacts { Contact }
 
-pub type Hazard { obstacle: Obstacle, pieces: List<Segment>, bounds: Bounds }
+// The ground that's within `radius` of an outline, or inside it.
+pub type Hazard { outline: List<Point>, radius: F64, pieces: List<Segment>, bounds: Bounds }
 
-pub fn Hazard.new(obstacle: Obstacle) -> Hazard {
-  Hazard { obstacle, pieces: obstacle.pieces(), bounds: obstacle.bounds() }
+pub fn Hazard.new(obstacle: Obstacle) -> Hazard { Hazard.around(obstacle.outline, obstacle.radius) }
+
+// One stretch of an edge or a rim, so that a spring can guard just that. Its outline runs out and
+// back, as a barrier's does, and so has no inside.
+pub fn Hazard.along(stretch: Segment) -> Hazard {
+  Hazard.around([stretch.from, stretch.to, stretch.from], 0.0)
 }
 
-pub fn Hazard.along(stretch: Segment) -> Hazard {
-  Hazard(Obstacle("stretch", [stretch.from, stretch.to], 0.0) catch _ {
-    panic("it can't cross itself")
-  })
+fn Hazard.around(outline: [Point], radius: F64) -> Hazard {
+  Hazard { outline, radius, pieces: segments(outline), bounds: Bounds.around(outline, radius) }
 }
 
 pub fn Hazard.is_within(self, distance: F64, pose: Pose) -> Bool {
@@ -36,7 +39,7 @@ fn Hazard.contact_with(self, part: Footprint) -> Contact {
   nearest = @pieces.min_by(piece => (piece.nearest_to(center) - center).length_squared())
     else panic("an outline has pieces")
 
-  var least = if @obstacle.encloses(center) {
+  var least = if turns_round(@outline, center) != 0 {
     buried(part, nearest.seen_from(part.pose))
   } else {
     piece_contact(part, nearest.seen_from(part.pose))
@@ -54,7 +57,7 @@ fn Hazard.contact_with(self, part: Footprint) -> Contact {
   }
 
   Contact {
-    gap: least.gap - @obstacle.radius,
+    gap: least.gap - @radius,
     at: part.pose.to_ground(least.at),
     away: least.away.rotate(part.pose.heading.vector()),
   }
