@@ -27,8 +27,6 @@
 12. A picture never replaces a file that has anything but a picture in it, such as a plan.
 
 ## Other rules
-- A route on which a trailer jackknifes isn't clear. Any gap from the edges and obstacles is, and
-  `margin` is only what adjusting aims for.
 - Touching an edge counts as crossing it, and so does a drawbar or a hitch that's over one.
 - Units are numbered from 1, which is the leader, and steps from 0, which is the start. If two units
   first offend at the same step, the one nearer the front is named.
@@ -40,26 +38,24 @@
   obstacle, and a lower number before a higher, across all steps and units. For one obstacle, it's
   then the unit nearer the front, and that unit's first such step.
 - The middle of the road is the line that's as far from one edge as from the other. It takes no
-  notice of obstacles, and nor do the start and `--middle`. A swing of less than 0.1 m isn't reported,
-  and if steering down the middle has the plan's margin and each obstacle's own, the line isn't
-  adjusted.
+  notice of obstacles, and nor does the start. A swing of less than 0.1 m isn't reported.
 - The train starts midway between the edges' starts, even if the road narrows to one side just after
   them. The middle then runs from there to join that line.
 - Steering down the middle looks ahead by 1 m plus 0.6 of the turn radius, so a leader with a large
   radius cuts corners even with `--middle`.
+- If steering down the middle has the plan's margin and each obstacle's own, the line isn't adjusted.
+  Nor do obstacles change a line that already has both margins from them.
 - Clearance is held to the margin to the nearest centimeter, as both are reported. If the margin
-  isn't reached, the roomiest line that was found is used, and the report says so.
+  isn't reached, the roomiest line that was found is used.
 - Where a wide margin is missed, the rest of the road still gets what it can of it, so long as the
   tightest spot keeps its room to the centimeter.
 - If obstacles can't all have their own margins, they share the room that there is. One that's
   farther off, or asks for more, gives way to the others.
-- If no line is clear, obstacles' own margins don't change the one that's shown.
 - If no line is clear, the one that's shown keeps the leader inside and lets the tail cut the corner,
-  where that's possible and better than steering down the middle.
+  where that's possible and better than steering down the middle. Obstacles' own margins don't change it.
 - If an obstacle blocks the road by more than 0.3 m, the line that's shown runs into it and misses all
   else that it can. But if that's any deeper than steering down the middle, as it may be for a wall
   right across the road, the middle is shown.
-- Obstacles don't change the line if it has the plan's margin and their own from them as it is.
 - A unit that's over both edges is reported for the one that takes the longer move. One that's right
   off the road is over the nearer edge.
 - If no move frees a unit from an edge, as when a trailer lies across a hairpin, the place that's named

@@ -1,13 +1,37 @@
 # Trailers Around the Hairpin
 
-Drives a leader and its trailers round a bend, finds how wide the leader must swing, and says whether
-every unit stays inside the edges and misses any obstacles. It can save an animated SVG with the
-wheel tracks, the swept ground and the tightest spot, which plays in a browser.
+The tail of a train cuts the corner, whether it's a tractor with wagons or a dog team with a sled. This
+command tells an event planner whether such a train can get round a bend, and how wide its leader has
+to swing. You describe the train and the bend in a *plan*. The command drives the train through, adjusts
+the leader's line to gain clearance, and prints a report. It can also save an animated picture of the
+wheel tracks, the swept ground and the tightest spot.
 
-    stet release -o out/hairpin
-    out/hairpin examples/hayride.json hayride.svg
+## A first run
+This plan, examples/hayride.json, takes a tractor and three wagons round a hairpin. Lengths are in
+meters, x runs east and y runs north.
 
-That prints this, and then the least clearance of each unit:
+```json
+{
+  "title": "Hay ride at the mill hairpin",
+  "turn_radius": 4.2,
+  "margin": 0.3,
+  "units": [
+    {"name": "tractor", "look": "tractor", "length": 3.8, "width": 2.0, "axle": 2.9, "hitch": 0.2},
+    {"name": "first wagon", "look": "wagon", "length": 4.5, "width": 2.2, "axle": 2.9, "drawbar": 1.3, "hitch": 0.2},
+    {"name": "second wagon", "look": "wagon", "length": 4.5, "width": 2.2, "axle": 2.9, "drawbar": 1.3, "hitch": 0.2},
+    {"name": "last wagon", "look": "wagon", "length": 4.5, "width": 2.2, "axle": 2.9, "drawbar": 1.3}
+  ],
+  "left_edge": [[0, 0], [30, 0, 4], [30, 8.5, 4], [4, 14]],
+  "right_edge": [[0, -5.5], [37, -5.5, 9], [37, 12.6, 9], [5.1, 19.4]]
+}
+```
+
+From the top of the project, build the command and run it on that plan:
+
+    stet build -o tmp/hairpin
+    tmp/hairpin examples/hayride.json tmp/hayride.svg
+
+It saves the picture, which plays in a web browser, and prints this report:
 
     Hay ride at the mill hairpin
     CLEAR: every unit stays inside the edges from step 0 to step 990.
@@ -15,96 +39,83 @@ That prints this, and then the least clearance of each unit:
     Swing: the leader goes 1.42 m right of the middle at step 473, and 0.37 m left of the middle at step 706.
     Tightest turn: a radius of 6.05 m, where the leader's limit is 4.20 m.
     Without adjusting: steered down the middle, unit 4 (last wagon) gets 1.44 m over the left edge.
+    Least clearance of each unit:
+      unit 1 (tractor): 0.32 m from the right edge at step 482
+      unit 2 (first wagon): 0.54 m from the right edge at step 601
+      unit 3 (second wagon): 0.83 m from the right edge at step 346
+      unit 4 (last wagon): 0.31 m from the left edge at step 683
 
-Leave out the picture's name for just the report. With `--middle`, the line isn't adjusted. The exit
-code is 0 if the route is clear, 1 if it isn't, 2 for a mistake in the command or the plan, and 3 if
-output was lost. examples/ also has a dog team, a truck that doesn't fit, and a market with obstacles.
+A *unit* is the leader or one of its trailers, and a *step* is 0.1 m of the leader's travel. A *swing* is
+how far the leader's axle is from the middle of the road.
 
-The picture replaces an existing file only if that's empty or begins with `<svg`, whatever its name. A
-link counts as the file that it leads to. Any other file is left as it is, with no report and an exit
-code of 2. New files, devices and pipes, such as /dev/stdout, are simply written.
+The report says NOT CLEAR if a unit touches an edge, an obstacle or another unit, jackknifes, or doesn't
+get through. It then names the first unit and step at fault. That means that the search found no clear
+line, which doesn't prove that there's none.
 
-A bend takes a second or two. The time grows with the road and faster with the train, so 21 units on
-a kilometer of switchbacks take about two minutes. Edges with thousands of points slow it too. A few
-obstacles add little, or some seconds if the margin can't be had, and more in a wide yard. 500 posts
-take about 20 seconds, and a ragged outline of 1,000 corners that stands on the middle about 40.
-Obstacles' own margins add a second or so, or up to ten if they can't be had. 500 posts that all miss
-theirs take three or four minutes. A route that isn't clear may take twice as long with a margin other
-than the default, since the default is then tried too.
+Leave out the picture's name if you only want the report. Add `--middle` to steer down the middle of the
+road without adjusting. The exit code is 0 if the route is clear, 1 if it isn't, 2 for a mistake in the
+command or the plan, and 3 if the report or the picture couldn't be written.
 
-## The plan
-Lengths are in meters. x runs east and y runs north.
+The folder examples/ also has a dog team, a truck that doesn't fit, and a market with obstacles.
 
-```json
-{
-  "title": "Quad and cart at the gate",
-  "turn_radius": 3,
-  "margin": 0.2,
-  "units": [
-    {"name": "quad", "length": 2, "width": 1.2, "axle": 1.6, "hitch": 0.1},
-    {"name": "cart", "look": "wagon", "length": 3, "width": 1.4, "axle": 1.8, "drawbar": 1}
-  ],
-  "left_edge": [[0, 3], [10, 3, 1], [10, 12]],
-  "right_edge": [[0, 0], [13, 0], [13, 12]]
-}
-```
+## Writing a plan
+A plan is a JSON file with these fields.
 
 | Field | Meaning |
 |-|-|
-| `turn_radius` | The leader's tightest turn, as the radius that the middle of its axle follows |
-| `margin` | The clearance to swing out for. It's 0.5 if left out. A wide one, up to 100, asks for all the room there is |
-| `units` | The leader, and then each trailer. A unit is a rectangle, with a `length` and a `width` from 0.2 to 100 |
-| `axle` | How far behind the unit's front its fixed (rear) axle is. For runners or dogs, use their middle |
-| `drawbar` | How far ahead of a trailer's front it's hitched. It's negative for a semitrailer's kingpin, and 0 if left out |
-| `hitch` | How far behind the unit's rear the next one is hitched. It's negative for a fifth wheel, and 0 if left out |
-| `max_fold` | How many degrees a trailer can turn against the unit ahead before it jackknifes. It's 90 if left out |
-| `look` | Optionally `tractor`, `truck`, `trailer`, `wagon`, `dogs` or `sled`. It only changes the drawing |
-| `left_edge`, `right_edge` | Each edge's corners in the order of travel, as `[x, y]`, or as `[x, y, radius]` to round one off. No number may be beyond ±10,000 |
-| `obstacles` | Optionally, what stands in the way, each as `{"name": "oak", "points": [[33, 7]], "radius": 0.5}`, and perhaps with its own `margin` |
+| `title` | This heads the report and the picture. It's optional. |
+| `turn_radius` | This is the leader's tightest turn, as the radius that the middle of its axle follows. |
+| `margin` | The leader swings out to gain this much clearance. It's 0.5 if left out. A wide one, up to 100, asks for all the room there is. A route with less is still clear, and the report says that it's short. |
+| `units` | This lists the leader, and then each trailer. |
+| `left_edge`, `right_edge` | Each lists an edge's corners in the order of travel, as `[x, y]`, or as `[x, y, radius]` to round one off. No number may be beyond ±10,000. |
+| `obstacles` | This lists what stands in the way. It's optional. |
 
-Enter a wagon whose front axle steers as two units: a short one for that axle, and then the body.
+Nothing is checked between one step and the next, when a swinging corner can clip a post unseen. So ask
+for a margin of at least 0.1 m, and more for a long unit that turns almost on the spot.
 
+### The units
+Each unit is a rectangle on one fixed axle. Enter a wagon whose front axle steers as two units: a short
+one for that axle, and then the body.
+
+| Field | Meaning |
+|-|-|
+| `name` | The report calls the unit by this name. |
+| `length`, `width` | These give the size of its body, each from 0.2 to 100. |
+| `axle` | Its fixed (rear) axle is this far behind its front. For runners or dogs, use their middle. |
+| `drawbar` | A trailer is hitched this far ahead of its front. It's negative for a semitrailer's kingpin, and 0 if left out. |
+| `hitch` | The next unit is hitched this far behind its rear. It's negative for a fifth wheel, and 0 if left out. |
+| `max_fold` | A trailer jackknifes if it turns more than this many degrees against the unit ahead. It's 90 if left out. |
+| `look` | This may be `tractor`, `truck`, `trailer`, `wagon`, `dogs` or `sled`. It's optional, and only changes the drawing. |
+
+### The road
 The train starts straight, in the middle of the road, with its nose at the start of the edges. So draw
-enough of the approach for it to swing out. It goes forward only, and slowly enough not to slide. A
-step is 0.1 m of the leader's travel. A swing is how far the leader's axle is from the middle of the
-road.
+enough of the approach for it to swing out. It goes forward only, and slowly enough not to slide.
 
-Past each end, the road carries straight on. An edge's direction there is that of the straight line
-between its end and the point 1 m along it, once corners are rounded, or its other end if it's shorter
-than that. So draw the first and last meter the way that the road really goes on.
+Past each end, the road carries straight on. So draw the first and last meter of each edge the way that
+the road really goes on.
 
-Two bodies that are more than 1 mm apart when the train is straight must never touch, whether or not
-they're neighbors. If they do, the rear one *hits* the other, and the route isn't clear. Other pairs,
-such as a semitrailer and its cab, are held by `max_fold` alone. Drawbars and hitches don't count
-here, and clearances and the margin only concern the edges and obstacles. Adjusting steers to avoid a
-hit, as it does a jackknife.
+### Obstacles
+An obstacle is something that the train has to miss, such as a tree, a parked van or a crowd. It takes
+up all the ground within `radius` of its `points`. The radius is from 0 to 100, and 0 if left out.
 
-How far a unit is *over* an edge is the shortest distance that it would have to be moved, with its
-drawbar and hitch and without turning, to stand clear of that whole edge on the road's side. Either
-side of a fence will do. The place that's named is where it would then rest against the edge. So if
-it's jammed between two stretches of one edge, the figure is the distance to where there's room for
-it. If there's none, the figure is how far its farthest corner is from the road.
+```json
+"obstacles": [
+  {"name": "oak", "points": [[33, 7]], "radius": 0.5},
+  {"name": "crowd", "points": [[10, -5], [20, -5]], "margin": 1.2}
+]
+```
 
-An obstacle is all the ground within `radius` of its `points`. The radius is from 0 to 100, and 0 if
-left out. One point is a post, two are a straight barrier, and three or more are a filled outline,
-which may be concave but can't cross itself. Obstacles are numbered from 1, and may overlap each other
-or an edge, or be off the road. A unit *hits* one if its body, drawbar or hitch touches it. It's *over*
-one by the shortest move, without turning and in any direction, that frees it from that one alone. The
-report ends with each obstacle's least clearance. Adjusting chooses the side to pass each one on, while
-the middle of the road and `--middle` take no notice of them.
+One point is a post, two are a straight barrier, and three or more are a filled outline, which may be
+concave but can't cross itself. Obstacles may overlap each other or an edge, or be off the road.
+Adjusting chooses the side to pass each one on, while `--middle` steers as if they weren't there. The
+report numbers them from 1, and ends with each one's least clearance.
 
 An obstacle may have its own `margin`, from 0 to 100, which counts if it's more than the plan's, to the
 centimeter. Adjusting then aims to keep every unit, drawbar and hitch that far from it, and still aims
-for the plan's margin from everything else. It only uses room that's spare: it won't give up a clear
-route, or the plan's margin in any place that has it, or make the tightest spot any tighter than it is
-on a clear route down the middle. So in a lane that's as tight on the kerb's side as on the crowd's, the
-line stays in the middle, as it usually does if the tightest spot is a gate that's centered on the middle.
-Clearances are still the true distances. On a clear route, with or without `--middle`, the report and
+for the plan's margin from everything else. On a clear route, with or without `--middle`, the report and
 the picture have a line for each obstacle whose own margin is missed:
 
-    Margin: obstacle 1 (crowd) has 0.50 m, where 1.20 m was asked for.
-
-NOT CLEAR means that the search found no clear line, which doesn't prove that there's none.
+    Margin: obstacle 2 (crowd) has 0.50 m, where 1.20 m was asked for.
 
 ## Known limits
 - The search can miss a line that has ample room, as it does for a tug with 12 carts round a fence.
@@ -116,12 +127,52 @@ NOT CLEAR means that the search found no clear line, which doesn't prove that th
 - A lane that ends at a T-junction is refused, as if its edges were in the wrong order.
 - A blocked route can be slow. One with seven units among three obstacles took 83 seconds.
 
+## How long it takes
+A bend takes a second or two. The time grows with the road and faster with the train, so 21 units on
+a kilometer of switchbacks take about two minutes. Edges with thousands of points slow it too.
+
+A few obstacles usually add little. They add more if a margin can't be had, or in a wide yard. A road
+with 500 posts takes about 20 seconds, or three or four minutes if they all miss their own margins. A
+ragged outline of 1,000 corners that stands on the middle takes about 40 seconds.
+
+A route that isn't clear may take twice as long with a margin other than the default, since the default
+is then tried too.
+
+## The finer points
+**What counts as a hit.** A unit *hits* an obstacle if its body, drawbar or hitch touches it. Two bodies
+that are more than 1 mm apart when the train is straight must never touch, whether or not they're
+neighbors. If they do, the rear one hits the other. Drawbars and hitches don't count for that, and other
+pairs, such as a semitrailer and its cab, are held by `max_fold` alone. Adjusting steers to avoid such a
+hit, as it does a jackknife, but clearances and margins only concern the edges and obstacles.
+
+**How far a unit is over something.** A unit is *over* an edge by the shortest distance that it would
+have to be moved, with its drawbar and hitch and without turning, to stand clear of that whole edge on
+the road's side. Either side of a fence will do. The place that's named is where it would then rest
+against the edge. So if it's jammed between two stretches of one edge, the figure is the distance to
+where there's room for it. If there's none, the figure is how far its farthest corner is from the road.
+A unit is over an obstacle by the shortest such move, in any direction, that frees it from that one alone.
+
+**The room that an obstacle's own margin may take.** Adjusting only gives it room that's spare. It won't
+give up a clear route, or the plan's margin in any place that has it, or make the tightest spot any
+tighter than it is on a clear route down the middle. So in a lane that's as tight on the kerb's side as
+on the crowd's, the line stays in the middle. It usually does so too if the tightest spot is a gate
+that's centered on the middle.
+
+**Which way the road carries on.** An edge's direction at each end is that of the straight line between
+that end and the point 1 m along it, once corners are rounded. If the edge is shorter than that, its
+other end is used.
+
+**Which files the picture replaces.** It replaces an existing file only if that's empty or begins with
+`<svg`, whatever its name. A link counts as the file that it leads to. Any other file is left as it is,
+with no report and an exit code of 2. New files, devices and pipes, such as /dev/stdout, are simply
+written.
+
 ## What's proved
-These hold whenever the command gives an answer. Four gaps apply to all of them:
+Stet's prover shows that the rules below hold for every plan, whenever the command gives an answer. What
+is "only tested" has been tried on examples or random plans. Four gaps apply to all of the rules:
 
 - It isn't proved that the command never crashes, or that it accepts every good plan.
-- Nothing is checked between one step and the next, when a swinging corner can clip a post unseen. So
-  leave a margin of 0.1 m at least, and more for a long unit that turns almost on the spot.
+- The rules are about each step, and not what happens between one step and the next.
 - Measuring a clearance, a swing or a trailer's fold is only tested. The rules use those figures as
   they're measured.
 - The report's words and figures, and the picture's shapes, are only tested.
@@ -210,3 +261,13 @@ That it gains any room at all, and that steering down the middle follows the mid
 
 The ranges that keep rounding small, such as every axle being within 10,000 km of the origin, are checked
 as the program runs.
+
+## Working on the code
+A run starts in src/main.stet. It reads the plan (src/plan.stet), chooses a line (src/study.stet), and
+shows it (src/report.stet and src/picture/). Every line is judged by src/verdict.stet and measured by
+src/clearance.stet. The top of src/adjust/adjust.stet lists the stages of the search.
+
+A module's tests are beside it, and those of the whole command are in src/command/. Before a change
+lands, run `stet prove --thorough` and then `stet test --thorough --scripts`. The scripts in slow/ try
+the largest plans, and each says how to run it. To make a copy for others to use, run
+`stet release -o out/hairpin`, which takes some minutes, since it proves and tests everything first.
