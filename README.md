@@ -100,7 +100,7 @@ up all the ground within `radius` of its `points`. The radius is from 0 to 100, 
 
 ```json
 "obstacles": [
-  {"name": "oak", "points": [[33, 7]], "radius": 0.5},
+  {"name": "oak", "points": [[15, 0]], "radius": 0.5},
   {"name": "crowd", "points": [[10, -5], [20, -5]], "margin": 1.2}
 ]
 ```
@@ -113,7 +113,7 @@ report numbers them from 1, and ends with each one's least clearance.
 An obstacle may have its own `margin`, from 0 to 100, which counts if it's more than the plan's, to the
 centimeter. Adjusting then aims to keep every unit, drawbar and hitch that far from it, and still aims
 for the plan's margin from everything else. On a clear route, with or without `--middle`, the report and
-the picture have a line for each obstacle whose own margin is missed:
+the picture have a line for each obstacle whose own margin is missed. Such a line reads like this:
 
     Margin: obstacle 2 (crowd) has 0.50 m, where 1.20 m was asked for.
 
